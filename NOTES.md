@@ -1,0 +1,49 @@
+# Notes
+
+## Open questions about the spec
+- **May the host guess?** The host enters the subjects, so they can't fairly guess one. With just
+  five friends they'd never get a turn, so on the host's turn the subject is a surprise from a deck
+  that the server keeps.
+- **Does the guesser see the whole print once the round is over?** The brief says that they see
+  only the plates they've revealed, so that stays true for good. They can reveal the rest
+  afterwards, which doesn't change the score.
+- **Who says whether a guess is right?** The app does, and any of the four printers can count a
+  near miss, such as "macaw" for "parrot".
+
+## Rules that must always hold
+Who may see what:
+- Someone who isn't in a game sees nothing of it. With its invitation code they see its name, its
+  host and how many players it has. Staff and admins look after accounts, and see no more of a game
+  than anyone else.
+- A printer sees their own plate, and nobody else's until all four are locked.
+- The guesser sees only the plates that they've revealed.
+- A player who has no part in a round sees the plates that the guesser has revealed, and all four
+  once the round has been scored.
+- All four printers are given the same subject. Nobody else is shown it until the round is over.
+- Only the host sees the subjects that are waiting to be dealt.
+
+Who may do what:
+- Anyone with an account can host a game, or join one with its code.
+- Only the host enters subjects, deals or scraps a round, removes a player or finishes the game.
+- Nobody is put in a game by someone else.
+- A round has five different players: one for each ink, and a guesser. Their parts never change,
+  and nor does the subject.
+- Nobody guesses a subject that they entered.
+- A game has one round going at a time.
+- Only its printer inks, locks or unlocks a plate.
+- A plate has at most fifteen squares.
+- A locked plate doesn't change, and once all four are locked they stay locked.
+- Only the guesser reveals and guesses, and only once all four plates are locked.
+- Plates are revealed one at a time, with one guess after each. Neither can be taken back.
+- Only one of the round's printers can count a near miss.
+
+What comes out:
+- A square's color depends only on which inks cover it, whatever order the plates were shown in.
+- Fewer plates always means a better score.
+
+## Other rules that a player would notice
+- The grid is 8 by 8. A plate may be left blank.
+- A right guess scores 4 points after one plate, then 3, 2 and 1. A miss scores 0. Points belong to
+  the whole group.
+- The guesser picks which plate to reveal, and may pass in place of a guess.
+- A printer can unlock their plate until the fourth is locked.
