@@ -1,0 +1,17 @@
+import test_tabs { BrowserTab, css }
+
+// The letter for each color that a test expects, as the page writes that color.
+const letters: [(Str, Str)] = [
+  ("#fffcf2", "."), ("#12b0e8", "C"), ("#e6308c", "M"), ("#ffdd1f", "Y"), ("#2b282b", "K"),
+  ("#e3302a", "r"), ("#17a24a", "g"), ("#3a3a9f", "b"), ("#6b4228", "w"), ("#0c0908", "j"),
+]
+
+// Reads back the print that's inside `scope`, as eight rows with a letter for each square.
+pub fn picture(tab: BrowserTab, scope: Str) -> List<Text> {
+  List.filled_by(8, y => List.filled_by(8, x => letter_at(tab, scope, x, y)).join(""))
+}
+
+fn letter_at(tab: BrowserTab, scope: Str, x: Int, y: Int) -> Text {
+  fill = tab.attribute(css("{scope} rect[x='{x}'][y='{y}']"), "fill") else ""
+  letters.first_where(it => it.0 == fill)?.1 else "?"
+}
