@@ -26,6 +26,9 @@ h1, h2, h3 { overflow-wrap: anywhere }
 .logo rect { fill: var(--ink) }
 .account { display: flex; align-items: center; gap: 0.5rem; color: inherit; text-decoration: none }
 
+.eyebrow { color: var(--muted-foreground); font-size: 0.75rem; font-weight: 700; letter-spacing: 0.08em; text-transform: uppercase }
+.invitation { align-items: center; justify-items: center; padding-block: 3rem; text-align: center }
+
 .sign-in { width: 100%; max-width: 24rem; margin-inline: auto }
 .signed-out { visibility: hidden }
 .sign-in-again { width: 26rem; border: 0; background: none; box-shadow: none }

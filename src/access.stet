@@ -1,10 +1,43 @@
 // Who may see and do what. Queries and mutations get their rows from these functions, and don't
 // test the user themselves.
+import calls
 import server/backend { User }
+import ./codes
 import ./game { Game }
 import ./state { State }
+
+// ## Games
 
 // The games that the user plays in, with their ids, newest first.
 pub fn own_games(db: State, user: User) -> List<(Text, Game)> {
   db.games.all_with_key(it => it.player, user.id).reversed().to_list()
+}
+
+// A stranger can't tell this refusal from the one for a game that doesn't exist.
+pub fn game(db: State, user: User, game_id: Str) -> Game {
+  claim succeeds == (db.games.row(game_id) is some(saved) and saved.players.has(user.id))
+
+  if db.games.get(game_id) is some(found) and found.players.has(user.id) { return found }
+  fail calls.not_found("You aren't in that game. Ask its host for an invitation.")
+}
+
+pub fn is_host(user: User, found: Game) -> Bool { found.host_id == user.id }
+
+pub fn hosted_game(db: State, user: User, game_id: Str) -> Game {
+  claim if succeeds { db.games.row(game_id)?.host_id == user.id }
+
+  found = game(db, user, game_id)
+  if not is_host(user, found) { fail calls.forbidden("Only the host can do that.") }
+  found
+}
+
+// A player may make a change that's about themselves, and the host one that's about anyone.
+pub fn game_to_change_for(db: State, user: User, game_id: Str, player_id: Str) -> Game {
+  if player_id == user.id { game(db, user, game_id) } else { hosted_game(db, user, game_id) }
+}
+
+// The code is all that it takes. This returns the game's id too.
+pub fn invited_game(db: State, typed_code: Str) -> (Text, Game) {
+  db.games.find(it => it.code, codes.tidy(typed_code))
+    else fail calls.not_found("No game has that code. Check it with the host.")
 }

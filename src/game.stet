@@ -1,10 +1,35 @@
 // A game is one group of friends, and the rounds that they play together.
+import calls
+
+pub const max_players = 12
 
 pub type Title = Text
   where not it.is_blank() and it.char_count() <= 60, "Give the game a name of up to 60 characters."
 
 pub data Game {
   title: Title,
+  code: Text,  // Whoever has this may join.
   host_id: Text,
   players: List<Text>,  // Their account ids in the order that they joined, so the host is first.
+  sitting_out: Set<Text> = Set(),
+}
+
+pub fn Game.add_player(edit self, player_id: Str) {
+  if @players.has(player_id) { return }
+  if @players.size >= max_players {
+    fail calls.invalid("That game is full. It has room for {max_players} players.")
+  }
+
+  @players.push(player_id)
+}
+
+pub fn Game.remove_player(edit self, player_id: Str) {
+  if player_id == @host_id { fail calls.invalid("The host can't leave their own game.") }
+  @players.retain(id => id != player_id)
+  @sitting_out.swap_remove(player_id)
+}
+
+pub fn Game.set_sitting_out(edit self, player_id: Str, is_sitting_out: Bool) {
+  if not @players.has(player_id) { fail calls.invalid("They've left the game.") }
+  if is_sitting_out { @sitting_out.add(player_id) } else { @sitting_out.swap_remove(player_id) }
 }

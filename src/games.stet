@@ -1,7 +1,8 @@
-// Starting a game, and listing a player's games.
-import server/backend { Tx, User }
+// Starting a game, and what its players see of it.
+import server/backend { After, Tx, User }
 import ./access
 import ./account
+import ./codes
 import ./game { Game, Title }
 import ./state { State }
 
@@ -15,9 +16,38 @@ export query list(user: User, db: State) -> List<ListedGame> {
   })
 }
 
+pub data Player { key id: Text, name: Text, is_me: Bool, is_host: Bool, is_sitting_out: Bool }
+
+pub data ShownGame { key id: Text, title: Text, code: Text, am_host: Bool, players: List<Player> }
+
+export query show(user: User, db: State, game_id: Text) -> ShownGame {
+  game = access.game(db, user, game_id)
+  ShownGame {
+    id: game_id,
+    title: game.title,
+    code: game.code,
+    am_host: access.is_host(user, game),
+    players: game.players.map(id => Player {
+      id,
+      name: account.name_of(db, id),
+      is_me: id == user.id,
+      is_host: id == game.host_id,
+      is_sitting_out: game.sitting_out.has(id),
+    }),
+  }
+}
+
 // Returns the new game's id.
-export mutation create(user: User, edit db: State, edit tx: Tx, title: Title) -> Text {
-  id = tx.new_id()
-  db.games.insert(id, Game { title, host_id: user.id, players: [user.id] })
-  id
+export mutation create(_: User, title: Title) -> After<NewGame, Text> {
+  After(NewGame { title, code: codes.random_code() })
+}
+
+data NewGame { title: Title, code: Text }
+
+NewGame is backend.Change {
+  fn save(self, user: User, edit db: State, edit tx: Tx) -> Text {
+    id = tx.new_id()
+    db.games.insert(id, Game { title: @title, code: @code, host_id: user.id, players: [user.id] })
+    id
+  }
 }

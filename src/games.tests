@@ -11,6 +11,8 @@ test "a player's games are listed newest first, and nobody else's are" with scen
     for title in ["Friday", "Saturday"] {
       tab.type("Name your game", title)
       tab.click("Host a game")
+      expect tab.texts(css("h1")) == [title]
+      tab.visit("/")
     }
 
     expect tab.texts(css(".games h3")) == ["Saturday", "Friday"]

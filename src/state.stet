@@ -4,16 +4,18 @@ import server/members
 import server/saved_state
 import server/store
 import ./game { Game }
+import ./game_rules
 import ./roles { Role }
 
 // A form shows the message that follows each `where`.
 pub type UserName = Text
   where not it.is_blank() and it.char_count() <= 100, "Enter a name of up to 100 characters."
 
-pub data GameIndexes { player: store.Index<Text> }
+pub data GameIndexes { code: store.Index<Text>, player: store.Index<Text> }
 
 pub GameIndexes is store.Indexes<Text, Game> {
   fn add_keys(edit self, _id: Text, game: Game) {
+    @code.add_unique(game.code)
     for player_id in game.players { @player.add(player_id) }
   }
 }
@@ -48,7 +50,7 @@ pub State is saved_state.Stored {
   // nothing is saved.
   fn rules(before: State, after: State, edit tx: saved_state.Tx) {
     // A new table won't compile until it's listed here. Give it a rule, or write `name: _`.
-    State { names, games } = after
+    State { names, games: _ } = after
 
     only_own_name = names.all_changes(before.names, (member_id, _, _) => member_id == tx.user_id)
     tx.guard_rule(
@@ -56,9 +58,6 @@ pub State is saved_state.Stored {
       only_own_name or tx.role >= Role.staff.rank(),
     )
 
-    hosts_for_self =
-      games.all_new_values(before.games, game => game.host_id, id => id == tx.user_id)
-    kept_hosts = tx.keeps_rule("nobody starts a game in someone else's name", hosts_for_self)
-    proved require kept_hosts
+    game_rules.check(before, after, edit tx)
   }
 }

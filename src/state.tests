@@ -1,9 +1,15 @@
 // These tests break each rule in `State.rules` on purpose. The mutations never do, so nothing else
 // would notice if a rule were weakened or removed.
 
-// Returns whether the rules let `user_id` make this edit.
-fn is_allowed(user_id: Str, role: Int = 0, make_edit: fn(edit State)) -> Bool {
-  before = State {}
+pub fn sample_game() -> Game {
+  players: List<Text> = ["ann", "bo", "cy", "di", "ed", "flo"]
+  Game { title: "Friday", code: "CODE", host_id: "ann", players }
+}
+
+// Returns whether the rules let `user_id` make this edit, in a State that has the sample game.
+pub fn is_allowed(user_id: Str, role: Int = 0, make_edit: fn(edit State)) -> Bool {
+  var before = State {}
+  before.games.insert("friday", sample_game())
   var after = copy before, tx = saved_state.fake_tx(user_id, Moment.epoch(), role)
   make_edit(edit after)
   saved_state.run_rules(before, after, edit tx)
@@ -14,10 +20,4 @@ test "only staff can set someone else's name" {
   expect is_allowed("ann", current => current.names.put("ann", "Ann"))
   expect not is_allowed("bo", current => current.names.put("ann", "Ann"))
   expect is_allowed("bo", Role.staff.rank(), current => current.names.put("ann", "Ann"))
-}
-
-test "nobody starts a game in someone else's name" {
-  anns_game = Game { title: "Friday", host_id: "ann", players: ["ann"] }
-  expect is_allowed("ann", current => current.games.put("new", anns_game))
-  expect not is_allowed("bo", current => current.games.put("new", anns_game))
 }

@@ -1,0 +1,80 @@
+// Who is in a game, and how to bring in more.
+import avatar { Avatar }
+import browser
+import icons { Icon }
+import router
+import widgets/dialog
+import widgets/menus
+import widgets/toasts
+import ../../src/games { Player, ShownGame }
+import ../../src/players
+
+pub view InviteCard(code: Text) {
+  fn copy_link() {
+    if await Clipboard.write("{window.origin}/join/{code}") {
+      toasts.show("The link is copied. Send it to your friends.", kind: :success)
+    } else {
+      toasts.show("Your browser wouldn't copy it. Give them the code instead.", kind: :warning)
+    }
+  }
+
+  <div class="card invite">
+    <div>
+      <p class="eyebrow">"Invitation code"</p>
+      <p class="code">{code}</p>
+    </div>
+    <button on.click={await copy_link()}><Icon name={icons.link}/>"Copy the link"</button>
+  </div>
+}
+
+pub view PlayerList(game: ShownGame) {
+  <div class="card stack">
+    <h2>"Players"</h2>
+    <ul class="list players" tabindex="-1">
+      for player in game.players {
+        <li class.away={player.is_sitting_out}>
+          <Avatar name={player.name}/>
+          <div>
+            <span class="name">{player.name}</span>
+            if player.is_me { <span class="muted">" (you)"</span> }
+          </div>
+          if player.is_sitting_out { <span class="badge">"Sitting out"</span> }
+          if player.is_host { <span class="badge primary">"Host"</span> }
+          if player.is_me or game.am_host { <PlayerMenu game_id={game.id} player={player}/> }
+        </li>
+      }
+    </ul>
+  </div>
+}
+
+view PlayerMenu(game_id: Text, player: Player) {
+  fn leave() {
+    detail = "You can come back with its invitation code."
+    if await dialog.confirm("Leave this game?", detail: detail, accept: "Leave") {
+      await Server.players.leave(game_id)
+      router.push("/")
+    }
+  }
+
+  fn remove() {
+    detail = "The game gets a new invitation code, so the old one stops working."
+    question = "Remove {player.name}?"
+    if await dialog.confirm(question, detail: detail, accept: "Remove", is_destructive: true) {
+      await Server.players.remove(game_id, player.id)
+    }
+  }
+
+  <menus.Menu class="ghost icon small" aria-label="Options for {player.name}">
+    view label() { <Icon name={icons.ellipsis}/> }
+    <menus.MenuItem
+      on.click={await Server.players.set_sitting_out(game_id, player.id, not player.is_sitting_out)}
+    >
+      if player.is_sitting_out { "Deal in again" } else { "Sit out" }
+    </menus.MenuItem>
+    if not player.is_me {
+      <menus.MenuItem on.click={await remove()}>"Remove from the game"</menus.MenuItem>
+    } else if not player.is_host {
+      <menus.MenuItem on.click={await leave()}>"Leave the game"</menus.MenuItem>
+    }
+  </menus.Menu>
+}

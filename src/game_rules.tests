@@ -1,0 +1,28 @@
+import ./state { is_allowed, sample_game }
+
+fn may_change(user_id: Str, change: fn(edit Game)) -> Bool {
+  var game = sample_game()
+  change(edit game)
+  is_allowed(user_id, current => current.games.put("friday", game))
+}
+
+test "whoever starts a game is its host for good" {
+  anns_game = Game { title: "Sunday", code: "NEW", host_id: "ann", players: [] }
+  expect is_allowed("ann", current => current.games.put("sunday", anns_game))
+  expect not is_allowed("bo", current => current.games.put("sunday", anns_game))
+  expect not may_change(each("ann", "bo"), game => { game.host_id = "bo" })
+  expect not is_allowed(each("ann", "bo"), current => current.games.remove("friday"))
+}
+
+test "nobody is put in a game by someone else" {
+  expect may_change("gus", game => game.players.push("gus"))
+  expect not may_change(each("ann", "bo"), game => game.players.push("gus"))
+}
+
+test "all that a guest can change is their own place" {
+  user_id = each("ann", "bo", "cy")
+  expect may_change(user_id, game => game.players.retain(id => id != "bo")) == (user_id != "cy")
+  expect may_change(user_id, game => { game.sitting_out.add("bo") }) == (user_id != "cy")
+  expect may_change(user_id, game => { game.code = "NEW" }) == (user_id == "ann")
+  expect may_change(user_id, game => { game.title = "Mine" }) == (user_id == "ann")
+}

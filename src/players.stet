@@ -1,0 +1,62 @@
+// Joining a game, sitting out, and leaving.
+import server/backend { After, Tx, User }
+import ./access
+import ./account
+import ./codes
+import ./state { State }
+
+// `game_id` is only there for someone who has joined already.
+pub data Invitation { title: Text, host: Text, player_count: Int, game_id: Text? }
+
+export query invitation(user: User, db: State, code: Text) -> Invitation {
+  (id, game) = access.invited_game(db, code)
+  Invitation {
+    title: game.title,
+    host: account.name_of(db, game.host_id),
+    player_count: game.players.size,
+    game_id: if game.players.has(user.id) { id } else { none },
+  }
+}
+
+// Returns the game's id.
+export mutation join(user: User, edit db: State, code: Text) -> Text {
+  (id, found) = access.invited_game(db, code)
+  var game = found
+  game.add_player(user.id)
+  db.games.put(id, game)
+  id
+}
+
+export mutation set_sitting_out(
+  user: User,
+  edit db: State,
+  game_id: Text,
+  player_id: Text,
+  is_sitting_out: Bool,
+) {
+  var game = access.game_to_change_for(db, user, game_id, player_id)
+  game.set_sitting_out(player_id, is_sitting_out)
+  db.games.put(game_id, game)
+}
+
+export mutation leave(user: User, edit db: State, game_id: Text) {
+  var game = access.game(db, user, game_id)
+  game.remove_player(user.id)
+  db.games.put(game_id, game)
+}
+
+// The game gets a new code, or they could come straight back.
+export mutation remove(_: User, game_id: Text, player_id: Text) -> After<Removal, ()> {
+  After(Removal { game_id, player_id, new_code: codes.random_code() })
+}
+
+data Removal { game_id: Text, player_id: Text, new_code: Text }
+
+Removal is backend.Change {
+  fn save(self, user: User, edit db: State, edit _tx: Tx) {
+    var game = access.hosted_game(db, user, @game_id)
+    game.remove_player(@player_id)
+    game.code = @new_code
+    db.games.put(@game_id, game)
+  }
+}

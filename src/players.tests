@@ -1,0 +1,92 @@
+import test_tabs { css, open_tab }
+import server/scenarios { becomes_true, wait }
+import ./account { join_by_form, joined }
+import ./group { five_friends, guest, refusal }
+import ./main { play }
+
+test "friends join by the link or the code, and the host sees them come" with scenarios, test_tabs {
+  play(() => {
+    host = joined("Ann").open_tab("/")
+    host.type("Name your game", "Friday")
+    host.click("Host a game")
+    code = copy host.texts(css(".code"))[0]
+    host.click("Copy the link")
+    expect (host.copied() else "").ends_with("/join/{code}")
+
+    newcomer = open_tab("/join/{code}", browser: "phone")
+    join_by_form(newcomer, "Bo")
+    expect newcomer.is_visible("Ann is hosting, and 1 player has joined.")
+    newcomer.click("Join the game")
+    expect newcomer.address() == host.address()
+
+    typist = joined("Cy").open_tab("/")
+    typist.type("Invitation code", "AAAA-AAAA")
+    typist.click("Join a game")
+    expect typist.is_visible("No game has that code. Check it with the host.")
+    typist.type("Invitation code", code.lower_ascii().replace("-", " "))
+    typist.click("Join a game")
+    expect becomes_true(1s, () => host.texts(css(".players .name")) == ["Ann", "Bo", "Cy"])
+  })
+}
+
+test "joining twice takes one place, and a thirteenth player is turned away" with scenarios {
+  play(() => {
+    group = five_friends()
+    code = group.shown().code
+    for number in 6..=12 { _ = guest("guest{number}", code) }
+    expect group.bo.send(Server.players.join(code)) == group.id
+    expect refusal(() => { _ = joined("Late").send(Server.players.join(code)) })
+      == "That game is full. It has room for 12 players."
+    expect group.shown().players.size == 12
+  })
+}
+
+test "someone who is removed can't see the game, or use its old code" with scenarios, test_tabs {
+  play(() => {
+    group = five_friends()
+    old_code = group.shown().code
+    (host, removed) = (group.ann.open_tab(group.address()), group.bo.open_tab(group.address()))
+    host.click("Options for Bo")
+    host.click("Remove from the game")
+    host.click("Remove")
+    expect host.texts(css(".players .name")) == ["Ann", "Cy", "Di", "Ed"]
+    expect becomes_true(
+      1s,
+      () => removed.is_visible("You aren't in that game. Ask its host for an invitation."),
+    )
+    expect group.bo.send(Server.players.join(old_code)) fails e and e.kind is :not_found
+  })
+}
+
+test "a player sits out, comes back and leaves" with scenarios, test_tabs {
+  play(() => {
+    group = five_friends()
+    tab = group.cy.open_tab(group.address())
+    expect not tab.is_visible("Options for Bo")
+    tab.click("Options for Cy")
+    tab.click("Sit out")
+    expect group.shown().players.map(it => it.is_sitting_out) == [false, false, true, false, false]
+    wait(1s)
+    tab.click("Options for Cy")
+    tab.click("Deal in again")
+    expect not group.shown().players[2].is_sitting_out
+    wait(1s)
+    tab.click("Options for Cy")
+    tab.click("Leave the game")
+    tab.click("Leave")
+    expect tab.address() == "/" and group.shown().players.size == 4
+  })
+}
+
+test "only the host decides for others, and the host stays" with scenarios {
+  play(() => {
+    group = five_friends()
+    (id, cy_id, only_host) = (group.id, group.id_of("Cy"), "Only the host can do that.")
+    expect refusal(() => group.bo.send(Server.players.remove(id, cy_id))) == only_host
+    expect refusal(() => group.bo.send(Server.players.set_sitting_out(id, cy_id, true)))
+      == only_host
+    expect refusal(() => group.ann.send(Server.players.set_sitting_out(id, cy_id, true))) == ""
+    expect refusal(() => group.ann.send(Server.players.leave(id)))
+      == "The host can't leave their own game."
+  })
+}
