@@ -2,9 +2,11 @@
 // test the user themselves.
 import calls
 import server/backend { User }
+import server/private_rows
 import ./codes
 import ./game { Game }
 import ./state { State }
+import ./wording { Subject }
 
 // ## Games
 
@@ -40,4 +42,18 @@ pub fn game_to_change_for(db: State, user: User, game_id: Str, player_id: Str) -
 pub fn invited_game(db: State, typed_code: Str) -> (Text, Game) {
   db.games.find(it => it.code, codes.tidy(typed_code))
     else fail calls.not_found("No game has that code. Check it with the host.")
+}
+
+// ## Subjects
+
+// The subjects that the host has entered and not yet dealt, with their ids, oldest first.
+pub fn waiting_subjects(db: State, user: User, game_id: Str) -> List<(Text, Subject)> {
+  claim if succeeds { db.games.row(game_id)?.host_id == user.id }
+
+  _ = hosted_game(db, user, game_id)
+  reader = private_rows.read_as(user.id)
+  db.subjects.all()
+    .under(game_id)
+    .to_list()
+    .filter_map(((key, stored)) => { (copy key.1, copy try stored.read(reader)) })
 }

@@ -1,3 +1,5 @@
+import server/private_rows { Private }
+import ./wording { Subject }
 import ./state { is_allowed, sample_game }
 
 fn may_change(user_id: Str, change: fn(edit Game)) -> Bool {
@@ -25,4 +27,11 @@ test "all that a guest can change is their own place" {
   expect may_change(user_id, game => { game.sitting_out.add("bo") }) == (user_id != "cy")
   expect may_change(user_id, game => { game.code = "NEW" }) == (user_id == "ann")
   expect may_change(user_id, game => { game.title = "Mine" }) == (user_id == "ann")
+}
+
+test "only the host changes the subjects" {
+  user_id = each("ann", "bo")
+  subject = Private<Subject>(user_id, "parrot")
+  expect is_allowed(user_id, current => current.subjects.put(("friday", "1"), subject))
+    == (user_id == "ann")
 }

@@ -1,11 +1,13 @@
 // What the server saves, and the rules that it follows. Rows are held in memory, and each change is
 // synced to a log on disk before the reply is sent.
 import server/members
+import server/private_rows { Private }
 import server/saved_state
 import server/store
 import ./game { Game }
 import ./game_rules
 import ./roles { Role }
+import ./wording { Subject }
 
 // A form shows the message that follows each `where`.
 pub type UserName = Text
@@ -24,6 +26,9 @@ pub type State {
   // By user id. Show these to others, and not email addresses.
   pub names: store.Table<Text, UserName> = store.Table(),
   pub games: store.Table<Text, Game, store.InMemory, GameIndexes> = store.Table(),  // by id
+
+  // The subjects that are waiting to be dealt, by game and id. The host owns them.
+  pub subjects: store.Table<(Text, Text), Private<Subject>> = store.Table(),
 }
 
 pub State is store.Tables
@@ -50,7 +55,7 @@ pub State is saved_state.Stored {
   // nothing is saved.
   fn rules(before: State, after: State, edit tx: saved_state.Tx) {
     // A new table won't compile until it's listed here. Give it a rule, or write `name: _`.
-    State { names, games: _ } = after
+    State { names, games: _, subjects: _ } = after
 
     only_own_name = names.all_changes(before.names, (member_id, _, _) => member_id == tx.user_id)
     tx.guard_rule(
@@ -58,6 +63,21 @@ pub State is saved_state.Stored {
       only_own_name or tx.role >= Role.staff.rank(),
     )
 
-    game_rules.check(before, after, edit tx)
+    keeps_host = game_rules.keeps_host(before, after, tx.user_id)
+    kept_host = tx.keeps_rule("whoever starts a game is its host for good", keeps_host)
+    proved require kept_host
+
+    joins_alone = game_rules.joins_alone(before, after, tx.user_id)
+    kept_joining = tx.keeps_rule("nobody is put in a game by someone else", joins_alone)
+    proved require kept_joining
+
+    guest_changes_own_place = game_rules.guest_changes_own_place(before, after, tx.user_id)
+    kept_places =
+      tx.keeps_rule("all that a guest can change is their own place", guest_changes_own_place)
+    proved require kept_places
+
+    host_enters_subjects = game_rules.host_enters_subjects(before, after, tx.user_id)
+    kept_subjects = tx.keeps_rule("only the host changes the subjects", host_enters_subjects)
+    proved require kept_subjects
   }
 }
