@@ -24,6 +24,21 @@ pub fn Inks.has(self, ink: Ink) -> Bool {
   }
 }
 
+pub fn Inks.set(edit self, ink: Ink, is_in: Bool) {
+  match ink {
+    :cyan => @cyan = is_in
+    :magenta => @magenta = is_in
+    :yellow => @yellow = is_in
+    :black => @black = is_in
+  }
+}
+
+pub fn Inks.is_full(self) -> Bool {
+  claim result == every ink: Ink { @has(ink) }
+
+  @cyan and @magenta and @yellow and @black
+}
+
 pub fn Inks.where_true(is_in: pure fn(Ink) -> Bool) -> Inks {
   Inks {
     cyan: is_in(:cyan),

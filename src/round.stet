@@ -1,0 +1,173 @@
+// How a round goes, from the deal to the score. Every player may know all that's in a Round. Its
+// secrets, the subject and the plates, are in private tables.
+import calls
+import ../share/inks { Ink, Inks }
+import ./seats { Seats, are_different }
+
+const plate_count = 4
+
+// A guess that's `close_enough` didn't match, but a printer has counted it.
+pub type Verdict = wrong | right | close_enough
+
+// `text` is none for a pass.
+pub data Guess { text: Text?, verdict: Verdict }
+
+pub data Round {
+  seats: Seats,
+  is_from_deck: Bool,  // If not, the host entered its subject.
+  locked: Inks = Inks {},
+  revealed: List<Ink> = [],   // in the order that they were revealed
+  guesses: List<Guess> = [],  // The first follows the first plate, and so on.
+  is_scrapped: Bool = false,
+}
+  where revealed.is_empty() or locked.is_full(),
+    revealed.size <= plate_count and are_different(revealed),
+    guesses.size <= revealed.size
+
+pub type Stage = inking | guessing | scored | scrapped
+
+pub fn Round.stage(self) -> Stage {
+  if @is_scrapped { return :scrapped }
+  if not @locked.is_full() { return :inking }
+  if @plates_used() is not none or @guesses.size == plate_count { :scored } else { :guessing }
+}
+
+pub fn Round.is_over(self) -> Bool { @stage() is :scored | :scrapped }
+
+pub fn Round.awaits_guess(self) -> Bool { @stage() is :guessing and @guesses.size < @revealed.size }
+
+// ## The score
+
+// How many plates were showing at the first guess that counts.
+pub fn Round.plates_used(self) -> Int? {
+  claim (result is none) == every guess in @guesses { guess.verdict is :wrong }
+  claim if result is some(used) {
+    1 <= used <= @guesses.size
+      and @guesses[used - 1].verdict is not :wrong
+      and every earlier in 0..used - 1 { @guesses[earlier].verdict is :wrong }
+  }
+
+  (try @guesses.find_where(guess => guess.verdict is not :wrong)) + 1
+}
+
+pub fn points_for(plates_used: Int) -> Int {
+  require 1 <= plates_used <= plate_count
+
+  plate_count + 1 - plates_used
+}
+
+pub fn Round.points(self) -> Int {
+  claim result == match @plates_used() {
+    some(1) => 4
+    some(2) => 3
+    some(3) => 2
+    some(4) => 1
+    else => 0
+  }
+
+  points_for(@plates_used() else return 0)
+}
+
+// A round that's guessed beats one that took more plates, and one that wasn't guessed at all.
+pub proof fn fewer_plates_score_better(quick: Round, slow: Round) {
+  claim if quick.plates_used() is some(used) and used < (slow.plates_used() else 5) {
+    quick.points() > slow.points()
+  }
+}
+
+// ## Moves
+// These say when a move may be made, and access.stet says who may make it.
+
+fn Round.check_stage(self, wanted: Stage) {
+  if @stage() == wanted { return }
+  fail calls.invalid(match @stage() {
+    :inking => "The printers haven't all locked their plates yet."
+    :guessing => "All four plates are locked, and on the press."
+    :scored => "That round is over."
+    :scrapped => "The host has scrapped that round."
+  })
+}
+
+pub fn Round.check_can_ink(self, ink: Ink) {
+  claim succeeds == (not @is_scrapped and not @locked.has(ink))
+
+  @check_stage(:inking)
+  if @locked.has(ink) {
+    fail calls.invalid("Your plate is locked. Unlock it to change it.")
+  }
+}
+
+pub fn Round.set_locked(edit self, ink: Ink, is_locked: Bool) {
+  claim succeeds == (old @stage() is :inking)
+
+  @check_stage(:inking)
+  @locked.set(ink, is_locked)
+}
+
+pub fn Round.show_plate(edit self, ink: Ink) {
+  claim succeeds
+    == (old @stage() is :guessing and not old @awaits_guess() and not (old @revealed).has(ink))
+  claim if succeeds { @revealed == old @revealed + [ink] }
+
+  @check_stage(:guessing)
+  if @revealed.has(ink) { fail calls.invalid("That plate is showing already.") }
+  if @awaits_guess() {
+    fail calls.invalid("Guess or pass before you reveal another plate.")
+  }
+
+  @revealed.push(ink)
+}
+
+// `plates_seen` keeps a guess from an out-of-date screen from using up a later turn.
+pub fn Round.add_guess(edit self, plates_seen: Int, guess: Guess) {
+  claim succeeds == (old @awaits_guess() and plates_seen == old @revealed.size)
+  claim if succeeds { @guesses == old @guesses + [guess] }
+
+  @check_stage(:guessing)
+  if not @awaits_guess() {
+    fail calls.invalid("Reveal a plate first. You get one guess for each.")
+  }
+
+  if plates_seen != @revealed.size {
+    fail calls.invalid("Another plate has been revealed. Have a look, and then guess.")
+  }
+
+  @guesses.push(guess)
+}
+
+// Only a guess that would improve the score is worth counting.
+pub fn Round.can_count(self, position: Int) -> Bool {
+  not @is_scrapped
+    and @guesses.get(position) is some(guess)
+    and guess.text is not none
+    and (@plates_used() is not some(used) or position + 1 < used)
+}
+
+pub fn Round.count_guess(edit self, position: Int) {
+  claim if succeeds { @plates_used() == position + 1 and @points() > old @points() }
+
+  if @is_scrapped { fail calls.invalid("The host has scrapped that round.") }
+  if not @can_count(position) {
+    fail calls.invalid("Counting that wouldn't change the score.")
+  }
+
+  @guesses[position].verdict = :close_enough
+}
+
+// Once the score is in, the guesser may see what they didn't need.
+// allow(slow-guard): the list has four inks.
+pub fn Round.show_the_rest(edit self) {
+  claim @points() == old @points()
+
+  if @stage() is :guessing { fail calls.invalid("Finish guessing first.") }
+  @check_stage(:scored)
+  @revealed = @revealed + Ink.all.filter(ink => not @revealed.has(ink))
+}
+
+pub fn Round.scrap(edit self) {
+  if @stage() is :scored {
+    fail calls.invalid("That round has been scored, so it stands.")
+  }
+
+  @is_scrapped = true
+}

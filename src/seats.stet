@@ -1,0 +1,38 @@
+// Who has which part in a round.
+import ../share/inks { Ink }
+
+pub type Part = printer(Ink) | guesser | watcher
+
+// Each field is an account id.
+pub data Seats { cyan: Text, magenta: Text, yellow: Text, black: Text, guesser: Text }
+  where are_different([cyan, magenta, yellow, black, guesser])
+
+pub fn are_different<T: Equal>(items: [T]) -> Bool {
+  claim result == every later in 0..items.size {
+    every earlier in 0..later { items[earlier] != items[later] }
+  }
+
+  for position, item in items {
+    if items[..position].has(item) { return false }
+  }
+
+  true
+}
+
+pub fn Seats.printer(self, ink: Ink) -> Str {
+  match ink {
+    :cyan => @cyan
+    :magenta => @magenta
+    :yellow => @yellow
+    :black => @black
+  }
+}
+
+pub fn Seats.part_of(self, player_id: Str) -> Part {
+  claim (result is :guesser) == (player_id == @guesser)
+  claim every ink: Ink { (result == :printer(ink)) == (player_id == @printer(ink)) }
+
+  if player_id == @guesser { return :guesser }
+  ink = Ink.all.first_where(ink => @printer(ink) == player_id) else return :watcher
+  :printer(ink)
+}
