@@ -3,8 +3,10 @@
 import calls
 import server/backend { User }
 import server/private_rows
+import ../share/inks { Ink }
 import ./codes
 import ./game { Game }
+import ./round { Round }
 import ./state { State }
 import ./wording { Subject }
 
@@ -44,7 +46,28 @@ pub fn invited_game(db: State, typed_code: Str) -> (Text, Game) {
     else fail calls.not_found("No game has that code. Check it with the host.")
 }
 
+// ## Rounds
+
+pub fn round(db: State, user: User, game_id: Str, number: Int) -> Round {
+  _ = game(db, user, game_id)
+  db.rounds.get((game_id, number)) else fail calls.not_found("There's no such round.")
+}
+
 // ## Subjects
+
+// Returns none while the round's subject is a secret from this player.
+pub fn subject(db: State, user: User, game_id: Str, number: Int) -> Subject? {
+  claim if succeeds and result is not none {
+    db.games.row(game_id)?.players.has(user.id) == true
+      and db.rounds.row((game_id, number)) is some(saved)
+      and (saved.is_over() or any ink: Ink { saved.seats.printer(ink) == user.id })
+  }
+
+  found = round(db, user, game_id, number)
+  if not found.is_over() and found.seats.part_of(user.id) is not :printer(_) { return none }
+  stored = try db.answers.get((game_id, number))
+  copy try stored.read(private_rows.read_as(game_id))
+}
 
 // The subjects that the host has entered and not yet dealt, with their ids, oldest first.
 pub fn waiting_subjects(db: State, user: User, game_id: Str) -> List<(Text, Subject)> {

@@ -1,7 +1,10 @@
 // A game is one group of friends, and the rounds that they play together.
 import calls
+import ./round { Round }
+import ./seats { Seats }
 
 pub const max_players = 12
+pub const max_rounds = 50
 
 pub type Title = Text
   where not it.is_blank() and it.char_count() <= 60, "Give the game a name of up to 60 characters."
@@ -32,4 +35,12 @@ pub fn Game.remove_player(edit self, player_id: Str) {
 pub fn Game.set_sitting_out(edit self, player_id: Str, is_sitting_out: Bool) {
   if not @players.has(player_id) { fail calls.invalid("They've left the game.") }
   if is_sitting_out { @sitting_out.add(player_id) } else { @sitting_out.swap_remove(player_id) }
+}
+
+// This is none if fewer than five are ready. The host guesses last, so that the game opens with
+// their own subjects, and a scrapped round doesn't use up a turn.
+pub fn Game.next_seats(self, past_rounds: [Round]) -> Seats? {
+  ready = @players.filter(id => not @sitting_out.has(id)).sorted_by(id => id == @host_id)
+  played = past_rounds.filter(round => not round.is_scrapped)
+  seats.next_seats(ready, played.map(round => round.seats.guesser))
 }

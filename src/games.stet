@@ -3,7 +3,8 @@ import server/backend { After, Tx, User }
 import ./access
 import ./account
 import ./codes
-import ./game { Game, Title }
+import ./game { Game, Title, max_rounds }
+import ./rounds { Lineup, ShownRound }
 import ./state { State }
 
 pub data ListedGame { key id: Text, title: Text, players: List<Text> }
@@ -18,10 +19,22 @@ export query list(user: User, db: State) -> List<ListedGame> {
 
 pub data Player { key id: Text, name: Text, is_me: Bool, is_host: Bool, is_sitting_out: Bool }
 
-pub data ShownGame { key id: Text, title: Text, code: Text, am_host: Bool, players: List<Player> }
+// `lineup` is none while fewer than five are ready.
+pub data NextRound { number: Int, lineup: Lineup? }
+
+pub data ShownGame {
+  key id: Text,
+  title: Text,
+  code: Text,
+  am_host: Bool,
+  players: List<Player>,
+  latest: ShownRound?,
+  next: NextRound?,  // This is none while a round is in play, and after the last.
+}
 
 export query show(user: User, db: State, game_id: Text) -> ShownGame {
   game = access.game(db, user, game_id)
+  dealt = db.round_count(game_id)
   ShownGame {
     id: game_id,
     title: game.title,
@@ -34,7 +47,16 @@ export query show(user: User, db: State, game_id: Text) -> ShownGame {
       is_host: id == game.host_id,
       is_sitting_out: game.sitting_out.has(id),
     }),
+    latest: if dealt > 0 { rounds.show(user, db, game_id, dealt) } else { none },
+    next: next_round(user, db, game_id, game),
   }
+}
+
+fn next_round(user: User, db: State, game_id: Str, game: Game) -> NextRound? {
+  past = db.rounds_of(game_id)
+  if db.round_in_play(game_id) is not none or past.size >= max_rounds { return none }
+  lineup = game.next_seats(past).map(seats => rounds.lineup(user, db, seats))
+  NextRound { number: past.size + 1, lineup }
 }
 
 // Returns the new game's id.

@@ -4,6 +4,10 @@ import server/scenarios { TestClient }
 import ./account { joined }
 import ./games { ShownGame }
 import ./players
+import ./dealing
+import ./rounds { ShownRound }
+import ./subjects
+import ./wording { Subject }
 
 // Ann is the host, and the others joined in this order.
 pub data Group {
@@ -41,6 +45,17 @@ pub fn Group.address(self) -> Text { "/games/{@id}" }
 
 pub fn Group.id_of(self, name: Str) -> Text {
   @shown().players.first_where(it => it.name == name)?.id else panic("they aren't in the game")
+}
+
+// Among five friends, Bo guesses first. Cy has cyan, Di magenta, Ed yellow and Ann black.
+pub fn Group.deal(self, subject: Subject) {
+  @ann.send(Server.subjects.add(@id, subject))
+  @ann.send(Server.dealing.deal(@id, @shown().next?.number else 0))
+}
+
+// The latest round, as this player is shown it.
+pub fn Group.round_for(self, player: TestClient) -> ShownRound {
+  player.send(Server.games.show(@id)).latest else panic("nothing has been dealt")
 }
 
 // Returns what the person is told, or "" if the call works.

@@ -1,4 +1,5 @@
 // Joining a game, sitting out, and leaving.
+import calls
 import server/backend { After, Tx, User }
 import ./access
 import ./account
@@ -42,6 +43,7 @@ export mutation set_sitting_out(
 export mutation leave(user: User, edit db: State, game_id: Text) {
   var game = access.game(db, user, game_id)
   game.remove_player(user.id)
+  check_is_free(db, game_id, user.id)
   db.games.put(game_id, game)
 }
 
@@ -56,7 +58,15 @@ Removal is backend.Change {
   fn save(self, user: User, edit db: State, edit _tx: Tx) {
     var game = access.hosted_game(db, user, @game_id)
     game.remove_player(@player_id)
+    check_is_free(db, @game_id, @player_id)
     game.code = @new_code
     db.games.put(@game_id, game)
   }
+}
+
+fn check_is_free(db: State, game_id: Str, player_id: Str) {
+  round = db.round_in_play(game_id) else return
+  if round.seats.part_of(player_id) is :watcher { return }
+  name = account.name_of(db, player_id)
+  fail calls.invalid("{name} has a part in this round. Finish or scrap it first.")
 }

@@ -3,10 +3,12 @@ import server/backend
 import server/http
 import ./account
 import ./account_mail
+import ./dealing
 import ./games
 import ./people
 import ./players
 import ./reset
+import ./rounds
 import ./state { database }
 import ./subjects
 
@@ -20,10 +22,12 @@ pub fn config() -> http.Config {
 // A file's add_routes serves its queries and mutations.
 pub fn add(edit router: backend.Router) {
   account.add_routes(edit router)
+  dealing.add_routes(edit router)
   games.add_routes(edit router)
   people.add_routes(edit router)
   players.add_routes(edit router)
   reset.add_routes(edit router)
+  rounds.add_routes(edit router)
   subjects.add_routes(edit router)
   backend.add_sign_out(edit router, database)
   router.background(() => account_mail.send_codes(database))

@@ -36,3 +36,13 @@ pub fn Seats.part_of(self, player_id: Str) -> Part {
   ink = Ink.all.first_where(ink => @printer(ink) == player_id) else return :watcher
   :printer(ink)
 }
+
+// The guesser is whoever has waited longest for a turn, and the next four round the circle print.
+// So over five rounds, five friends each get every part once. `past_guessers` is oldest first.
+pub fn next_seats(circle: [Text], past_guessers: [Text]) -> Seats? {
+  if circle.size < 5 { return none }
+  guesser = try circle.min_by(id => past_guessers.find_last_where(it => it == id) else -1)
+  at = try circle.find(guesser)
+  others = circle[at + 1..] + circle[..at]
+  Seats { cyan: others[0], magenta: others[1], yellow: others[2], black: others[3], guesser }
+}

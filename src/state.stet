@@ -7,6 +7,8 @@ import server/store
 import ./game { Game }
 import ./game_rules
 import ./roles { Role }
+import ./round { Round }
+import ./round_rules
 import ./wording { Subject }
 
 // A form shows the message that follows each `where`.
@@ -29,9 +31,24 @@ pub type State {
 
   // The subjects that are waiting to be dealt, by game and id. The host owns them.
   pub subjects: store.Table<(Text, Text), Private<Subject>> = store.Table(),
+
+  // By game and number. A game's rounds are numbered from 1.
+  pub rounds: store.Table<(Text, Int), Round> = store.Table(),
+
+  // Each round's subject, under the same key. The game owns them.
+  pub answers: store.Table<(Text, Int), Private<Subject>> = store.Table(),
 }
 
 pub State is store.Tables
+
+pub fn State.round_count(self, game_id: Str) -> Int { @rounds.count_under(game_id) }
+
+pub fn State.rounds_of(self, game_id: Str) -> List<Round> { @rounds.all().under(game_id).values() }
+
+pub fn State.round_in_play(self, game_id: Str) -> Round? {
+  latest = try @rounds.get((game_id, @round_count(game_id)))
+  if latest.is_over() { none } else { latest }
+}
 
 pub const database = saved_state.Database<State>.new()
 
@@ -55,7 +72,7 @@ pub State is saved_state.Stored {
   // nothing is saved.
   fn rules(before: State, after: State, edit tx: saved_state.Tx) {
     // A new table won't compile until it's listed here. Give it a rule, or write `name: _`.
-    State { names, games: _, subjects: _ } = after
+    State { names, games: _, subjects: _, rounds: _, answers: _ } = after
 
     only_own_name = names.all_changes(before.names, (member_id, _, _) => member_id == tx.user_id)
     tx.guard_rule(
@@ -79,5 +96,26 @@ pub State is saved_state.Stored {
     host_enters_subjects = game_rules.host_enters_subjects(before, after, tx.user_id)
     kept_subjects = tx.keeps_rule("only the host changes the subjects", host_enters_subjects)
     proved require kept_subjects
+
+    host_deals_and_scraps = round_rules.host_deals_and_scraps(before, after, tx.user_id)
+    kept_dealer = tx.keeps_rule("only the host deals or scraps a round", host_deals_and_scraps)
+    proved require kept_dealer
+
+    starts_fresh = round_rules.starts_fresh(before, after)
+    kept_fresh = tx.keeps_rule("a round starts with nothing locked", starts_fresh)
+    proved require kept_fresh
+
+    keeps_the_deal = round_rules.keeps_the_deal(before, after)
+    kept_deal = tx.keeps_rule("a round's parts and subject never change", keeps_the_deal)
+    proved require kept_deal
+
+    host_guesses_surprises = round_rules.host_guesses_surprises(before, after)
+    kept_surprise =
+      tx.keeps_rule("the host never guesses a subject of their own", host_guesses_surprises)
+    proved require kept_surprise
+
+    one_at_a_time = round_rules.one_at_a_time(before, after)
+    kept_one_round = tx.keeps_rule("a game has one round going at a time", one_at_a_time)
+    proved require kept_one_round
   }
 }

@@ -8,8 +8,18 @@ pub fn sample_game() -> Game {
 
 // Returns whether the rules let `user_id` make this edit, in a State that has the sample game.
 pub fn is_allowed(user_id: Str, role: Int = 0, make_edit: fn(edit State)) -> Bool {
+  is_allowed_after(user_id, role: role, _ => {}, make_edit)
+}
+
+pub fn is_allowed_after(
+  user_id: Str,
+  role: Int = 0,
+  set_up: fn(edit State),
+  make_edit: fn(edit State),
+) -> Bool {
   var before = State {}
   before.games.insert("friday", sample_game())
+  set_up(edit before)
   var after = copy before, tx = saved_state.fake_tx(user_id, Moment.epoch(), role)
   make_edit(edit after)
   saved_state.run_rules(before, after, edit tx)

@@ -1,0 +1,74 @@
+import server/scenarios
+import ./group { five_friends, guest, refusal }
+import ./main { play }
+import ./players
+import ./subjects
+
+test "the four printers get the host's first subject, and nobody else does" with scenarios {
+  play(() => {
+    group = five_friends()
+    flo = guest("Flo", group.shown().code)
+    group.deal("parrot")
+    expect group.round_for(group.ann).lineup.my_part == :watcher
+    for printer in [copy group.cy, copy group.di, copy group.ed, flo] {
+      expect group.round_for(printer).subject == "parrot"
+    }
+
+    expect group.round_for(each(copy group.ann, copy group.bo)).subject is none
+    expect group.ann.send(Server.subjects.list(group.id)).is_empty()
+  })
+}
+
+test "those who are sitting out aren't dealt in" with scenarios {
+  play(() => {
+    group = five_friends()
+    group.cy.send(Server.players.set_sitting_out(group.id, group.id_of("Cy"), true))
+    expect refusal(() => group.ann.send(Server.dealing.deal(group.id, 1)))
+      == "A round takes five players who aren't sitting out."
+  })
+}
+
+test "only the host deals and scraps, one round at a time" with scenarios {
+  play(() => {
+    group = five_friends()
+    (id, only_host) = (group.id, "Only the host can do that.")
+    expect refusal(() => group.bo.send(Server.dealing.deal(id, 1))) == only_host
+    group.ann.send(Server.dealing.deal(id, 1))
+    expect refusal(() => group.ann.send(Server.dealing.deal(id, 1)))
+      == "That round has been dealt already."
+    expect refusal(() => group.ann.send(Server.dealing.deal(id, 2)))
+      == "Finish or scrap this round before you deal another."
+    expect refusal(() => group.bo.send(Server.dealing.scrap(id, 1))) == only_host
+
+    // A scrapped round doesn't use up the guesser's turn.
+    group.ann.send(Server.dealing.scrap(id, 1))
+    group.ann.send(Server.dealing.deal(id, 2))
+    expect group.round_for(group.bo).lineup.my_part == :guesser
+  })
+}
+
+test "nobody walks out on a round that needs them" with scenarios {
+  play(() => {
+    group = five_friends()
+    group.deal("parrot")
+    needed = "Cy has a part in this round. Finish or scrap it first."
+    expect refusal(() => group.cy.send(Server.players.leave(group.id))) == needed
+    expect refusal(() => group.ann.send(Server.players.remove(group.id, group.id_of("Cy"))))
+      == needed
+    group.ann.send(Server.dealing.scrap(group.id, 1))
+    expect refusal(() => group.cy.send(Server.players.leave(group.id))) == ""
+  })
+}
+
+test "a game stops at fifty rounds" with scenarios {
+  play(() => {
+    group = five_friends()
+    for number in 1..=50 {
+      group.ann.send(Server.dealing.deal(group.id, number))
+      group.ann.send(Server.dealing.scrap(group.id, number))
+    }
+
+    expect refusal(() => group.ann.send(Server.dealing.deal(group.id, 51)))
+      == "A game has at most 50 rounds. Host a new one to go on."
+  })
+}

@@ -1,0 +1,39 @@
+// How a round and its secrets may change. `State.rules` holds every change to these.
+import ./round { Round }
+import ./state { State }
+
+// ## Dealing
+
+pub fn host_deals_and_scraps(before: State, after: State, user_id: Str) -> Bool {
+  after.rounds.all_changes(before.rounds, (key, was, now) => {
+    was?.is_scrapped == now?.is_scrapped or before.games.get(key.0)?.host_id == user_id
+  })
+}
+
+pub fn starts_fresh(before: State, after: State) -> Bool {
+  after.rounds.all_changes(before.rounds, (_, was, now) => {
+    (none, some(dealt)) = (was, now) else return true
+    dealt == Round { seats: dealt.seats, is_from_deck: dealt.is_from_deck }
+  })
+}
+
+pub fn keeps_the_deal(before: State, after: State) -> Bool {
+  after.answers.all_old_rows(before.answers, _ => false)
+    and after.rounds.all_changes(before.rounds, (_, was, now) => {
+      was is none or (now?.seats == was?.seats and now?.is_from_deck == was?.is_from_deck)
+    })
+}
+
+pub fn host_guesses_surprises(before: State, after: State) -> Bool {
+  after.rounds.all_changes(before.rounds, (key, was, now) => {
+    (none, some(dealt)) = (was, now) else return true
+    dealt.is_from_deck or before.games.get(key.0)?.host_id != dealt.seats.guesser
+  })
+}
+
+pub fn one_at_a_time(before: State, after: State) -> Bool {
+  after.rounds.all_changes(before.rounds, (key, was, now) => {
+    if was is some(round) { return not round.is_over() or now?.is_over() == true }
+    key.1 == 1 or (key.1 > 1 and before.rounds.get((key.0, key.1 - 1))?.is_over() == true)
+  })
+}

@@ -1,0 +1,58 @@
+import server/private_rows { Private }
+import ./round { guessed_round, locked_round, new_round }
+import ./state { is_allowed_after }
+import ./wording { Subject }
+
+// Whether the user may change the first round from `was` to `now`.
+fn may_save(user_id: Str, was: Round?, now: Round) -> Bool {
+  is_allowed_after(
+    user_id,
+    current => {
+      if was is some(round) { current.rounds.put(("friday", 1), round) }
+    },
+    current => current.rounds.put(("friday", 1), now),
+  )
+}
+
+fn may_change(user_id: Str, was: Round, change: fn(edit Round)) -> Bool {
+  var now = copy was
+  change(edit now)
+  may_save(user_id, was, now)
+}
+
+test "only the host deals or scraps a round" {
+  user_id = each("ann", "bo", "cy", "stranger")
+  expect may_save(user_id, none, new_round()) == (user_id == "ann")
+  expect may_change(user_id, new_round(), it => { it.is_scrapped = true }) == (user_id == "ann")
+}
+
+test "a round starts with nothing locked" { expect not may_save("ann", none, locked_round()) }
+
+test "a round's parts and subject never change" {
+  expect not may_change("ann", new_round(), it => { it.seats.guesser = "flo" })
+  expect not may_change("ann", new_round(), it => { it.is_from_deck = true })
+  expect not is_allowed_after(
+    "ann",
+    current => current.answers.put(("friday", 1), Private<Subject>("friday", "parrot")),
+    current => current.answers.put(("friday", 1), Private<Subject>("friday", "owl")),
+  )
+}
+
+test "the host never guesses a subject of their own" {
+  var round = new_round()
+  round.seats.black = "flo"
+  round.seats.guesser = "ann"
+  round.is_from_deck = each(false, true)
+  expect may_save("ann", none, round) == round.is_from_deck
+}
+
+test "a game has one round going at a time" {
+  (first, number) = (each(new_round(), guessed_round([:right])), each(0, 2, 3))
+  may_deal = is_allowed_after(
+    "ann",
+    current => current.rounds.put(("friday", 1), first),
+    current => current.rounds.put(("friday", number), new_round()),
+  )
+  expect may_deal == (first.is_over() and number == 2)
+  expect not may_save("ann", Round { ..new_round(), is_scrapped: true }, new_round())
+}
