@@ -1,4 +1,5 @@
-import server/scenarios
+import test_tabs { css }
+import server/scenarios { becomes_true }
 import ./group { five_friends, guest, refusal }
 import ./main { play }
 import ./players
@@ -70,5 +71,39 @@ test "a game stops at fifty rounds" with scenarios {
 
     expect refusal(() => group.ann.send(Server.dealing.deal(group.id, 51)))
       == "A game has at most 50 rounds. Host a new one to go on."
+  })
+}
+
+// ## Through the page
+
+test "the host deals, and each player is told their part" with scenarios, test_tabs {
+  play(() => {
+    group = five_friends()
+    group.ann.send(Server.subjects.add(group.id, "parrot"))
+    (host, guesser) = (group.ann.open_tab(group.address()), group.bo.open_tab(group.address()))
+    expect host.texts(css(".seat span")) == ["Cy", "Di", "Ed", "You", "Bo"]
+    expect host.texts(css(".seat small")) == ["Cyan", "Magenta", "Yellow", "Black", "Guesser"]
+    expect not guesser.is_visible("Deal round 1")
+
+    host.click("Deal round 1")
+    expect host.is_visible("Round 1 · Black printer") and host.is_visible("Print “parrot”")
+    expect becomes_true(1s, () => guesser.is_visible("The printers are inking their plates"))
+    expect not guesser.is_visible("Scrap the round")
+    expect not guesser.received_text().contains("parrot")
+
+    host.click("Scrap the round")
+    host.click("Scrap it")
+    expect becomes_true(1s, () => guesser.is_visible("“parrot” was scrapped"))
+    expect host.is_visible("Deal round 2")
+  })
+}
+
+test "the lobby counts the players that are still needed" with scenarios, test_tabs {
+  play(() => {
+    group = five_friends()
+    group.di.send(Server.players.leave(group.id))
+    group.ann.send(Server.players.set_sitting_out(group.id, group.id_of("Ed"), true))
+    host = group.ann.open_tab(group.address())
+    expect host.is_visible("Waiting for 2 more players") and not host.is_visible("Deal round 1")
   })
 }

@@ -1,0 +1,47 @@
+// One round, as it looks from this player's part in it.
+import widgets/dialog
+import ../../src/dealing
+import ../../src/rounds { ShownRound }
+import ./lineup { LineupList }
+
+pub view RoundCard(round: ShownRound, may_scrap: Bool) {
+  <article class="card round">
+    <header>
+      <hgroup aria-live="polite">
+        <p class="eyebrow">"Round {round.number} · {part_name(round)}"</p>
+        <h2>{headline(round)}</h2>
+      </hgroup>
+      if may_scrap and round.stage is :inking | :guessing {
+        <button class="ghost small" on.click={await scrap(round)}>"Scrap the round"</button>
+      }
+    </header>
+    <LineupList lineup={round.lineup}/>
+  </article>
+}
+
+fn part_name(round: ShownRound) -> Text {
+  match round.lineup.my_part {
+    :printer(ink) => "{ink.label} printer"
+    :guesser => "Guesser"
+    :watcher => "Watching"
+  }
+}
+
+fn headline(round: ShownRound) -> Text {
+  match (round.stage, round.subject) {
+    (:inking, some(subject)) => "Print “{subject}”"
+    (:inking, none) => "The printers are inking their plates"
+    (:guessing, some(subject)) => "Will {round.lineup.guesser} see “{subject}”?"
+    (:guessing, none) => "What have they printed?"
+    (:scored, subject) => "It was “{subject else ""}”"
+    (:scrapped, subject) => "“{subject else ""}” was scrapped"
+  }
+}
+
+fn scrap(round: ShownRound) {
+  detail = "It won't be scored, and its subject is given away. Use this if someone has had to go."
+  question = "Scrap round {round.number}?"
+  if await dialog.confirm(question, detail: detail, accept: "Scrap it", is_destructive: true) {
+    await Server.dealing.scrap(round.game_id, round.number)
+  }
+}
