@@ -4,6 +4,7 @@ import calls
 import server/backend { User }
 import server/private_rows
 import ../share/inks { Ink }
+import ../share/plates { Plate }
 import ./codes
 import ./game { Game }
 import ./round { Round }
@@ -51,6 +52,47 @@ pub fn invited_game(db: State, typed_code: Str) -> (Text, Game) {
 pub fn round(db: State, user: User, game_id: Str, number: Int) -> Round {
   _ = game(db, user, game_id)
   db.rounds.get((game_id, number)) else fail calls.not_found("There's no such round.")
+}
+
+// Returns the user's ink too.
+pub fn round_to_print(db: State, user: User, game_id: Str, number: Int) -> (Round, Ink) {
+  found = round(db, user, game_id, number)
+  :printer(ink) = found.seats.part_of(user.id)
+    else fail calls.forbidden("Only this round's printers can do that.")
+  (found, ink)
+}
+
+// ## Plates
+
+// Returns none while that plate is hidden from this player.
+pub fn plate(db: State, user: User, game_id: Str, number: Int, ink: Ink) -> Plate? {
+  claim if succeeds and result is not none {
+    db.games.row(game_id)?.players.has(user.id) == true
+      and db.rounds.row((game_id, number)) is some(saved)
+      and may_see_plate(saved, user.id, ink)
+  }
+
+  found = round(db, user, game_id, number)
+  if not may_see_plate(found, user.id, ink) { return none }
+  printer_id = found.seats.printer(ink)
+  stored = db.plates.get((game_id, number, printer_id)) else return Set()
+  copy try stored.read(private_rows.read_as(printer_id))
+}
+
+fn may_see_plate(found: Round, player_id: Str, ink: Ink) -> Bool {
+  // Until all four are locked, a plate is seen by its own printer and nobody else.
+  claim if any other: Ink { not found.locked.has(other) } {
+    result == (player_id == found.seats.printer(ink))
+  }
+
+  // The guesser sees just the plates that they've revealed.
+  claim if player_id == found.seats.guesser { result == found.revealed.has(ink) }
+
+  match found.seats.part_of(player_id) {
+    :printer(own) => ink == own or found.locked.is_full()
+    :guesser => found.revealed.has(ink)
+    :watcher => found.revealed.has(ink) or found.stage() is :scored
+  }
 }
 
 // ## Subjects

@@ -1,10 +1,13 @@
 // Sets up a group of friends for a scene.
 import calls { CallError }
 import server/scenarios { TestClient }
+import ../share/inks { Ink }
+import ../share/plates { Plate, Square }
 import ./account { joined }
 import ./games { ShownGame }
 import ./players
 import ./dealing
+import ./printing
 import ./rounds { ShownRound }
 import ./subjects
 import ./wording { Subject }
@@ -56,6 +59,34 @@ pub fn Group.deal(self, subject: Subject) {
 // The latest round, as this player is shown it.
 pub fn Group.round_for(self, player: TestClient) -> ShownRound {
   player.send(Server.games.show(@id)).latest else panic("nothing has been dealt")
+}
+
+pub fn Group.inks_seen_by(self, player: TestClient) -> List<Ink> {
+  @round_for(player).layers.map(layer => layer.ink)
+}
+
+// Who has this ink in the latest round.
+pub fn Group.printer(self, ink: Ink) -> TestClient {
+  friends = [copy @ann, copy @bo, copy @cy, copy @di, copy @ed]
+  copy (friends.first_where(it => @round_for(it).lineup.my_part == :printer(ink))
+    else panic("it's someone else's"))
+}
+
+// Together these print a top row of jet, blue, green, red, and then each ink alone.
+table test_plate(ink: Ink) -> List<Square> {
+  :cyan    => [0, 1, 2, 4]
+  :magenta => [0, 1, 3, 5]
+  :yellow  => [0, 2, 3, 6]
+  :black   => [0, 7]
+}
+
+pub fn Group.lock(self, ink: Ink) {
+  plate: Plate = Set.of(test_plate(ink))
+  @printer(ink).send(Server.printing.lock(@id, @round_for(@ann).number, plate))
+}
+
+pub fn Group.lock_all(self) {
+  for ink in Ink.all { @lock(ink) }
 }
 
 // Returns what the person is told, or "" if the call works.

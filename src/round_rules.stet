@@ -1,4 +1,5 @@
 // How a round and its secrets may change. `State.rules` holds every change to these.
+import ../share/inks { Ink }
 import ./round { Round }
 import ./state { State }
 
@@ -35,5 +36,31 @@ pub fn one_at_a_time(before: State, after: State) -> Bool {
   after.rounds.all_changes(before.rounds, (key, was, now) => {
     if was is some(round) { return not round.is_over() or now?.is_over() == true }
     key.1 == 1 or (key.1 > 1 and before.rounds.get((key.0, key.1 - 1))?.is_over() == true)
+  })
+}
+
+// ## Printing
+
+pub fn inks_own_plate(before: State, after: State, user_id: Str) -> Bool {
+  after.plates.all_changes(before.plates, (key, _, _) => {
+    key.2 == user_id
+      and before.rounds.get((key.0, key.1)) is some(round)
+      and round.seats.part_of(user_id) is :printer(ink)
+      and not round.locked.has(ink)
+  })
+}
+
+pub fn locks_own_plate(before: State, after: State, user_id: Str) -> Bool {
+  all_moves(before, after, (was, now) => Ink.all.all(ink => {
+    now.locked.has(ink) == was.locked.has(ink)
+      or (was.seats.printer(ink) == user_id and not was.locked.is_full())
+  }))
+}
+
+// Tests each round that was dealt earlier and has now changed.
+fn all_moves(before: State, after: State, is_allowed: fn(Round, Round) -> Bool) -> Bool {
+  after.rounds.all_changes(before.rounds, (_, old_round, new_round) => {
+    (some(was), some(now)) = (old_round, new_round) else return true
+    is_allowed(was, now)
   })
 }

@@ -1,4 +1,5 @@
 import server/private_rows { Private }
+import ../share/plates { Plate }
 import ./round { guessed_round, locked_round, new_round }
 import ./state { is_allowed_after }
 import ./wording { Subject }
@@ -55,4 +56,22 @@ test "a game has one round going at a time" {
   )
   expect may_deal == (first.is_over() and number == 2)
   expect not may_save("ann", Round { ..new_round(), is_scrapped: true }, new_round())
+}
+
+test "only its printer changes a plate, and not while it's locked" {
+  (user_id, owner, is_locked) = (each("cy", "ann", "bo"), each("cy", "bo"), each(false, true))
+  var round = new_round()
+  round.locked.cyan = is_locked
+  may_ink = is_allowed_after(
+    user_id,
+    current => current.rounds.put(("friday", 1), round),
+    current => current.plates.put(("friday", 1, owner), Private<Plate>(owner, Set.of([3]))),
+  )
+  expect may_ink == (user_id == "cy" and owner == "cy" and not is_locked)
+}
+
+test "only its printer locks or unlocks a plate, until all four are locked" {
+  user_id = each("cy", "ann", "bo")
+  expect may_change(user_id, new_round(), it => { it.locked.cyan = true }) == (user_id == "cy")
+  expect not may_change(user_id, locked_round(), it => { it.locked.cyan = false })
 }

@@ -1,6 +1,7 @@
 // What a player is shown of a round.
 import server/backend { User }
-import ../share/inks { Ink }
+import ../share/inks { Ink, Inks }
+import ../share/plates { Layer }
 import ./access
 import ./account
 import ./round { Stage }
@@ -11,7 +12,15 @@ pub data Printer { key ink: Ink, name: Text }
 
 pub data Lineup { printers: List<Printer>, guesser: Text, my_part: Part }
 
-pub data ShownRound { game_id: Text, key number: Int, stage: Stage, lineup: Lineup, subject: Text? }
+pub data ShownRound {
+  game_id: Text,
+  key number: Int,
+  stage: Stage,
+  lineup: Lineup,
+  subject: Text?,
+  locked: Inks,
+  layers: List<Layer>,  // Just the plates that this player may see.
+}
 
 export query show(user: User, db: State, game_id: Text, number: Int) -> ShownRound {
   round = access.round(db, user, game_id, number)
@@ -21,6 +30,11 @@ export query show(user: User, db: State, game_id: Text, number: Int) -> ShownRou
     stage: round.stage(),
     lineup: lineup(user, db, round.seats),
     subject: access.subject(db, user, game_id, number),
+    locked: round.locked,
+    layers: Ink.all.filter_map(ink => Layer {
+      ink,
+      plate: try access.plate(db, user, game_id, number, ink),
+    }),
   }
 }
 

@@ -7,6 +7,7 @@ import ./dealing
 import ./games
 import ./people
 import ./players
+import ./printing
 import ./reset
 import ./rounds
 import ./state { database }
@@ -26,6 +27,7 @@ pub fn add(edit router: backend.Router) {
   games.add_routes(edit router)
   people.add_routes(edit router)
   players.add_routes(edit router)
+  printing.add_routes(edit router)
   reset.add_routes(edit router)
   rounds.add_routes(edit router)
   subjects.add_routes(edit router)

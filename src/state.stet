@@ -4,6 +4,7 @@ import server/members
 import server/private_rows { Private }
 import server/saved_state
 import server/store
+import ../share/plates { Plate }
 import ./game { Game }
 import ./game_rules
 import ./roles { Role }
@@ -37,6 +38,9 @@ pub type State {
 
   // Each round's subject, under the same key. The game owns them.
   pub answers: store.Table<(Text, Int), Private<Subject>> = store.Table(),
+
+  // By game, round and printer, who is the owner. A plate that has no row is blank.
+  pub plates: store.Table<(Text, Int, Text), Private<Plate>> = store.Table(),
 }
 
 pub State is store.Tables
@@ -72,7 +76,7 @@ pub State is saved_state.Stored {
   // nothing is saved.
   fn rules(before: State, after: State, edit tx: saved_state.Tx) {
     // A new table won't compile until it's listed here. Give it a rule, or write `name: _`.
-    State { names, games: _, subjects: _, rounds: _, answers: _ } = after
+    State { names, games: _, subjects: _, rounds: _, answers: _, plates: _ } = after
 
     only_own_name = names.all_changes(before.names, (member_id, _, _) => member_id == tx.user_id)
     tx.guard_rule(
@@ -117,5 +121,17 @@ pub State is saved_state.Stored {
     one_at_a_time = round_rules.one_at_a_time(before, after)
     kept_one_round = tx.keeps_rule("a game has one round going at a time", one_at_a_time)
     proved require kept_one_round
+
+    inks_own_plate = round_rules.inks_own_plate(before, after, tx.user_id)
+    kept_plates =
+      tx.keeps_rule("only its printer changes a plate, and not while it's locked", inks_own_plate)
+    proved require kept_plates
+
+    locks_own_plate = round_rules.locks_own_plate(before, after, tx.user_id)
+    kept_locks = tx.keeps_rule(
+      "only its printer locks or unlocks a plate, until all four are locked",
+      locks_own_plate,
+    )
+    proved require kept_locks
   }
 }

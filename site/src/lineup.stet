@@ -8,7 +8,11 @@ pub view LineupList(lineup: Lineup, status: view(Printer) = view(_printer) {}) {
     for printer in lineup.printers {
       <li class="ink-{printer.ink.name}">
         <span class="swatch"><Icon name={icons.droplet}/></span>
-        <Seat part={printer.ink.label} name={printer.name} is_me={lineup.my_part == :printer(printer.ink)}/>
+        <Seat
+          part={printer.ink.label}
+          name={printer.name}
+          is_me={lineup.my_part == :printer(printer.ink)}
+        />
         status(printer)
       </li>
     }
@@ -20,5 +24,10 @@ pub view LineupList(lineup: Lineup, status: view(Printer) = view(_printer) {}) {
 }
 
 view Seat(part: Str, name: Str, is_me: Bool) {
-  <p class="seat"><small>"{part} "</small><span class.me={is_me}>if is_me { "You" } else { {name} }</span></p>
+  <p class="seat">
+    <small>"{part} "</small>
+    <span class.me={is_me}>
+      if is_me { "You" } else { {name} }
+    </span>
+  </p>
 }
