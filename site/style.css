@@ -29,6 +29,12 @@ h1, h2, h3 { overflow-wrap: anywhere }
 .eyebrow { color: var(--muted-foreground); font-size: 0.75rem; font-weight: 700; letter-spacing: 0.08em; text-transform: uppercase }
 .invitation { align-items: center; justify-items: center; padding-block: 3rem; text-align: center }
 
+/* A sheet of paper, and beside it whatever there is to do. */
+.press { display: grid; grid-template-columns: minmax(0, 1fr); align-items: start; gap: 1.25rem 1.75rem }
+@container (min-width: 36rem) {
+  .press { grid-template-columns: minmax(0, 28rem) minmax(15rem, 1fr) }
+}
+
 .sign-in { width: 100%; max-width: 24rem; margin-inline: auto }
 .signed-out { visibility: hidden }
 .sign-in-again { width: 26rem; border: 0; background: none; box-shadow: none }

@@ -1,5 +1,6 @@
 import json
-import server/scenarios { kill, start }
+import test_tabs { BrowserTab, css }
+import server/scenarios { becomes_true, kill, start, wait }
 import ../share/inks { Ink }
 import ./group { Group, five_friends, refusal }
 import ./main { play }
@@ -78,5 +79,102 @@ test "the server takes fifteen squares, but no more and none off the grid" with 
     kill()
     start([])
     expect group.round_for(group.cy).layers[0].plate.keys() == fifteen
+  })
+}
+
+// ## Through the page
+
+fn saved_squares(group: Group) -> List<Int> {
+  group.round_for(group.cy).layers[0].plate.keys().sorted()
+}
+
+fn cyan_tab(group: Group) -> BrowserTab {
+  group.deal("parrot")
+  group.cy.open_tab(group.address())
+}
+
+test "a printer ticks squares until the ink runs out, and locks them" with scenarios, test_tabs {
+  play(() => {
+    group = five_friends()
+    tab = cyan_tab(group)
+    guesser = group.bo.open_tab(group.address())
+    expect tab.texts(css(".mixes li"))
+      == ["Magenta makes blue", "Yellow makes green", "Black makes petrol"]
+    for column in "ABCDEFGH".chars { tab.click("{column}1") }
+    expect tab.is_visible("7 squares left")
+    for column in "ABCDEFGH".chars { tab.click("{column}3") }
+    expect tab.is_visible("Out of ink") and not tab.is_checked("H3")
+
+    tab.click("B1")
+    tab.reload()
+    expect tab.is_visible("1 square left") and tab.is_checked("G3") and not tab.is_checked("B1")
+    tab.click("Lock my plate")
+    expect saved_squares(group) == [0, 2, 3, 4, 5, 6, 7, 16, 17, 18, 19, 20, 21, 22]
+    expect tab.is_disabled("B1")
+    expect becomes_true(1s, () => guesser.is_visible("1 of 4 plates locked"))
+    expect guesser.texts(css(".lineup .badge")) == ["Locked", "Inking", "Inking", "Inking"]
+
+    wait(1s)
+    tab.click("Unlock")
+    wait(1s)
+    tab.click("Clear")
+    expect saved_squares(group).is_empty()
+  })
+}
+
+test "a plate can be inked from the keyboard" with scenarios, test_tabs {
+  play(() => {
+    group = five_friends()
+    tab = cyan_tab(group)
+    tab.focus("A1")
+    for key in ["right", "down", "space", "down", "left", "left", "space"] { tab.press(key) }
+    expect saved_squares(group) == [9, 16]
+  })
+}
+
+fn drag_through(tab: BrowserTab, names: [Str]) {
+  for step, name in names {
+    tab.point_at(name, 10.0, 10.0)
+    if step == 0 { tab.pointer_down() }
+  }
+
+  tab.pointer_up()
+}
+
+test "a drag inks every square that it crosses, or clears them" with scenarios, test_tabs {
+  set_time_limit(120s)
+  play(() => {
+    group = five_friends()
+    tab = cyan_tab(group)
+    drag_through(tab, ["B2", "C2", "C3", "B3", "B2"])
+    expect saved_squares(group) == [9, 10, 17, 18]
+    drag_through(tab, ["C2", "C3", "C4"])
+    expect saved_squares(group) == [9, 17]
+    tab.click("H8")
+    expect saved_squares(group) == [9, 17, 63]
+  })
+}
+
+test "ticks show at once on a slow network, and none is lost" with scenarios, test_tabs {
+  play(() => {
+    group = five_friends()
+    tab = cyan_tab(group)
+    tab.set_network(each(:late_request(5s), :lost_reply(1), :repeat(5s)))
+    for name in ["A1", "B1", "C1"] { tab.click(name) }
+    expect tab.is_visible("12 squares left")
+    tab.click("Lock my plate")
+    wait(20s)
+    expect saved_squares(group) == [0, 1, 2] and tab.is_visible("Unlock")
+  })
+}
+
+test "a blank plate is only locked on purpose" with scenarios, test_tabs {
+  play(() => {
+    group = five_friends()
+    tab = cyan_tab(group)
+    tab.click("Lock my plate")
+    expect not group.round_for(group.cy).locked.cyan
+    tab.click("Lock it")
+    expect group.round_for(group.cy).locked.cyan
   })
 }

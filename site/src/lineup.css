@@ -1,4 +1,4 @@
-.lineup { display: grid; gap: 0.5rem; margin: 0; padding: 0; list-style: none }
+.lineup { display: grid; grid-template-columns: repeat(auto-fit, minmax(var(--seat-width, 100%), 1fr)); gap: 0.5rem; margin: 0; padding: 0; list-style: none }
 .lineup li { display: flex; align-items: center; gap: 0.6rem; margin: 0 }
 
 .swatch {

@@ -2,6 +2,7 @@
 import widgets/dialog
 import ../../src/dealing
 import ../../src/rounds { ShownRound }
+import ./inking { Inking }
 import ./lineup { LineupList }
 
 pub view RoundCard(round: ShownRound, may_scrap: Bool) {
@@ -15,7 +16,11 @@ pub view RoundCard(round: ShownRound, may_scrap: Bool) {
         <button class="ghost small" on.click={await scrap(round)}>"Scrap the round"</button>
       }
     </header>
-    <LineupList lineup={round.lineup}/>
+    if round.stage is :inking {
+      <Inking round={round}/>
+    } else {
+      <LineupList lineup={round.lineup}/>
+    }
   </article>
 }
 

@@ -1,0 +1,1 @@
+.next-round { --seat-width: 8rem }

@@ -1,0 +1,93 @@
+// The grid that a printer inks, by tapping, by dragging or with the keyboard.
+import ../../share/inks { Ink }
+import ../../share/plates { Plate, Square, max_inked, square_count }
+import ./print { Sheet }
+import ./strokes
+
+// A drag inks or clears every square that it crosses, whichever it did to the first.
+data Drag { start: Square, is_inking: Bool, plate: Plate? = none }
+
+pub view PlateEditor(ink: Ink, plate: Plate, is_locked: Bool = false, on.change: Plate) {
+  var drag: Drag? = none
+  var has_just_dragged = false
+  var focused: Square = 0
+  live shown = @drag?.plate else plate
+
+  fn press(square: Square) {
+    @has_just_dragged = false
+    if not is_locked {
+      @drag = Drag { start: square, is_inking: not plate.has(square) }
+    }
+  }
+
+  // A press only becomes a drag once it leaves its first square. Until then it's a click.
+  fn move_to(square: Square?) {
+    (some(held), some(reached)) = (@drag, square) else return
+    if held.plate is none and reached == held.start { return }
+    so_far = held.plate else strokes.with_square(plate, held.start, held.is_inking)
+    @drag = Drag { ..held, plate: strokes.with_square(so_far, reached, held.is_inking) }
+  }
+
+  fn release() {
+    dragged = @drag.take()?.plate else return
+    @has_just_dragged = true
+    if dragged != plate { on.change(dragged) }
+  }
+
+  fn toggle(square: Square, is_by_pointer: Bool) {
+    if is_by_pointer and @has_just_dragged { return }
+    toggled = strokes.with_square(plate, square, not plate.has(square))
+    if toggled != plate { on.change(toggled) }
+  }
+
+  <div class="editor ink-{ink.name}" class.full={@shown.size == max_inked} class.locked={is_locked}>
+    <Sheet>
+      <div
+        class="squares"
+        role="group"
+        aria-label="{ink.label} plate"
+        on.pointermove={
+          if @drag is none { return }
+          move_to(strokes.square_at(event.x / event.width, event.y / event.height))
+        }
+        on.pointerup={release()}
+        on.pointerleave={release()}
+        on.pointercancel={release()}
+        on.keydown={
+          if strokes.square_beside(@focused, event.key) is some(next) {
+            event.prevent_default()
+            Window.focus("square-{next}")
+          }
+        }
+      >
+        for square in 0..square_count {
+          <button
+            type="button"
+            id="square-{square}"
+            class="plain"
+            role="checkbox"
+            aria-label={strokes.square_name(square)}
+            aria-checked={@shown.has(square)}
+            tabindex={if square == @focused { 0 } else { -1 }}
+            disabled={is_locked}
+            on.focus={@focused = square}
+            on.pointerdown={if event.button == 0 { press(square) }}
+            on.click={toggle(square, event.click_count > 0)}
+          ></button>
+        }
+      </div>
+    </Sheet>
+    <InkLevel left={max_inked - @shown.size}/>
+  </div>
+}
+
+view InkLevel(left: Int) {
+  <div class="level">
+    <div class="drops" aria-hidden="true">
+      for drop in 0..max_inked { <span class.spent={drop >= left}></span> }
+    </div>
+    <p role="status">
+      if left > 0 { "{left.with_noun("square", "squares")} left" } else { "Out of ink" }
+    </p>
+  </div>
+}
