@@ -62,6 +62,19 @@ pub fn round_to_print(db: State, user: User, game_id: Str, number: Int) -> (Roun
   (found, ink)
 }
 
+pub fn round_to_guess(db: State, user: User, game_id: Str, number: Int) -> Round {
+  found = round(db, user, game_id, number)
+  if found.seats.guesser != user.id {
+    fail calls.forbidden("Only this round's guesser can do that.")
+  }
+
+  found
+}
+
+pub fn may_count(user: User, found: Round, position: Int) -> Bool {
+  found.seats.part_of(user.id) is :printer(_) and found.can_count(position)
+}
+
 // ## Plates
 
 // Returns none while that plate is hidden from this player.
@@ -109,6 +122,20 @@ pub fn subject(db: State, user: User, game_id: Str, number: Int) -> Subject? {
   if not found.is_over() and found.seats.part_of(user.id) is not :printer(_) { return none }
   stored = try db.answers.get((game_id, number))
   copy try stored.read(private_rows.read_as(game_id))
+}
+
+// This is all that a guesser learns of the subject, and only while they have a guess to make.
+pub fn is_the_subject(db: State, user: User, game_id: Str, number: Int, guess: Str) -> Bool {
+  claim if succeeds and result {
+    db.rounds.row((game_id, number)) is some(saved)
+      and saved.seats.guesser == user.id
+      and saved.awaits_guess()
+  }
+
+  round_to_guess(db, user, game_id, number).awaits_guess()
+    and db.answers.get((game_id, number)) is some(stored)
+    and stored.read(private_rows.read_as(game_id)) is some(answer)
+    and wording.is_same_thing(answer, guess)
 }
 
 // The subjects that the host has entered and not yet dealt, with their ids, oldest first.

@@ -5,12 +5,14 @@ import ../share/inks { Ink }
 import ../share/plates { Plate, Square }
 import ./account { joined }
 import ./games { ShownGame }
+import ./guessing
 import ./players
 import ./dealing
 import ./printing
 import ./rounds { ShownRound }
+import ./seats { Part }
 import ./subjects
-import ./wording { Subject }
+import ./wording { GuessText, Subject }
 
 // Ann is the host, and the others joined in this order.
 pub data Group {
@@ -65,12 +67,14 @@ pub fn Group.inks_seen_by(self, player: TestClient) -> List<Ink> {
   @round_for(player).layers.map(layer => layer.ink)
 }
 
-// Who has this ink in the latest round.
-pub fn Group.printer(self, ink: Ink) -> TestClient {
+// Whoever has this part in the latest round.
+fn Group.player(self, part: Part) -> TestClient {
   friends = [copy @ann, copy @bo, copy @cy, copy @di, copy @ed]
-  copy (friends.first_where(it => @round_for(it).lineup.my_part == :printer(ink))
-    else panic("it's someone else's"))
+  found = friends.first_where(it => @round_for(it).lineup.my_part == part)
+  copy (found else panic("that part went to someone else"))
 }
+
+pub fn Group.printer(self, ink: Ink) -> TestClient { @player(:printer(ink)) }
 
 // Together these print a top row of jet, blue, green, red, and then each ink alone.
 table test_plate(ink: Ink) -> List<Square> {
@@ -87,6 +91,13 @@ pub fn Group.lock(self, ink: Ink) {
 
 pub fn Group.lock_all(self) {
   for ink in Ink.all { @lock(ink) }
+}
+
+// The guesser reveals this plate, and makes this guess.
+pub fn Group.try_plate(self, ink: Ink, guess: GuessText) {
+  (guesser, round) = (@player(:guesser), @round_for(@ann))
+  guesser.send(Server.guessing.show_plate(@id, round.number, ink))
+  guesser.send(Server.guessing.guess(@id, round.number, round.revealed.size + 1, guess))
 }
 
 // Returns what the person is told, or "" if the call works.

@@ -1,6 +1,6 @@
 // How a round and its secrets may change. `State.rules` holds every change to these.
 import ../share/inks { Ink }
-import ./round { Round }
+import ./round { Guess, Round }
 import ./state { State }
 
 // ## Dealing
@@ -55,6 +55,49 @@ pub fn locks_own_plate(before: State, after: State, user_id: Str) -> Bool {
     now.locked.has(ink) == was.locked.has(ink)
       or (was.seats.printer(ink) == user_id and not was.locked.is_full())
   }))
+}
+
+// ## Guessing
+
+pub fn guesser_moves(before: State, after: State, user_id: Str) -> Bool {
+  all_moves(before, after, (was, now) => {
+    was.seats.guesser == user_id
+      or (now.revealed == was.revealed and now.guesses.size == was.guesses.size)
+  })
+}
+
+// Round's own `where` keeps the guesses from outnumbering the plates.
+pub fn takes_turns(before: State, after: State) -> Bool {
+  all_moves(before, after, (was, now) => {
+    if was.is_over() { return now.guesses.size == was.guesses.size }
+    now.revealed.size == was.revealed.size
+      or (now.revealed.size == was.guesses.size + 1 and now.guesses.size == was.guesses.size)
+  })
+}
+
+pub fn keeps_history(before: State, after: State, user_id: Str) -> Bool {
+  all_moves(before, after, (was, now) => {
+    is_printer = was.seats.part_of(user_id) is :printer(_)
+    now.revealed.size >= was.revealed.size
+      and now.revealed[..was.revealed.size] == was.revealed
+      and keeps_guesses(was.guesses, now.guesses, may_count: is_printer)
+  })
+}
+
+fn keeps_guesses(was: [Guess], now: [Guess], may_count: Bool = false) -> Bool {
+  claim result == every position, guess in was {
+    now.get(position) is some(kept) and is_kept(guess, kept, may_count)
+  }
+
+  for position, guess in was {
+    if not (now.get(position) is some(kept) and is_kept(guess, kept, may_count)) { return false }
+  }
+
+  true
+}
+
+fn is_kept(was: Guess, now: Guess, may_count: Bool) -> Bool {
+  now == was or (may_count and now.text == was.text and now.verdict is :close_enough)
 }
 
 // Tests each round that was dealt earlier and has now changed.

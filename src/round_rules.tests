@@ -75,3 +75,33 @@ test "only its printer locks or unlocks a plate, until all four are locked" {
   expect may_change(user_id, new_round(), it => { it.locked.cyan = true }) == (user_id == "cy")
   expect not may_change(user_id, locked_round(), it => { it.locked.cyan = false })
 }
+
+const wrong_guess = Guess { text: "cat", verdict: :wrong }
+
+test "only the guesser reveals and guesses" {
+  user_id = each("bo", "ann", "flo")
+  expect may_change(user_id, locked_round(), it => it.revealed.push(:cyan)) == (user_id == "bo")
+  showing = Round { ..locked_round(), revealed: [:cyan] }
+  expect may_change(user_id, showing, it => it.guesses.push(wrong_guess)) == (user_id == "bo")
+}
+
+test "a plate is revealed, and then there's one guess" {
+  expect not may_change("bo", locked_round(), it => it.revealed.extend([:cyan, :black]))
+  showing = Round { ..locked_round(), revealed: [:cyan] }
+  expect not may_change("bo", showing, it => it.revealed.push(:black))
+
+  var scored = guessed_round([:right])
+  expect may_change("bo", scored, it => it.revealed.extend([:yellow, :black]))
+  scored.revealed.push(:black)
+  expect not may_change("bo", scored, it => it.guesses.push(wrong_guess))
+}
+
+test "nothing is taken back, and only a printer counts a near miss" {
+  (user_id, round) = (each("bo", "cy", "flo"), guessed_round([:wrong]))
+  expect not may_change(user_id, round, it => it.guesses.clear())
+  expect not may_change(user_id, round, it => { it.revealed[0] = :black })
+  expect not may_change(user_id, round, it => { it.guesses[0].text = "parrot" })
+  expect not may_change(user_id, round, it => { it.guesses[0].verdict = :right })
+  expect may_change(user_id, round, it => { it.guesses[0].verdict = :close_enough })
+    == (user_id == "cy")
+}

@@ -4,13 +4,16 @@ import ../share/inks { Ink, Inks }
 import ../share/plates { Layer }
 import ./access
 import ./account
-import ./round { Stage }
+import ./round { Guess, Round, Stage, points_for }
 import ./seats { Part, Seats }
 import ./state { State }
 
 pub data Printer { key ink: Ink, name: Text }
 
 pub data Lineup { printers: List<Printer>, guesser: Text, my_part: Part }
+
+// A round has four turns. `ink` is none until its plate is revealed.
+pub data Turn { key position: Int, worth: Int, ink: Ink?, guess: Guess?, may_count: Bool }
 
 pub data ShownRound {
   game_id: Text,
@@ -20,6 +23,11 @@ pub data ShownRound {
   subject: Text?,
   locked: Inks,
   layers: List<Layer>,  // Just the plates that this player may see.
+  revealed: List<Ink>,
+  turns: List<Turn>,
+  awaits_guess: Bool,
+  plates_used: Int?,
+  points: Int,
 }
 
 export query show(user: User, db: State, game_id: Text, number: Int) -> ShownRound {
@@ -35,6 +43,21 @@ export query show(user: User, db: State, game_id: Text, number: Int) -> ShownRou
       ink,
       plate: try access.plate(db, user, game_id, number, ink),
     }),
+    revealed: round.revealed,
+    turns: List.filled_by(4, position => turn(user, round, position)),
+    awaits_guess: round.awaits_guess(),
+    plates_used: round.plates_used(),
+    points: round.points(),
+  }
+}
+
+fn turn(user: User, round: Round, position: Int) -> Turn {
+  Turn {
+    position,
+    worth: points_for(position + 1),
+    ink: round.revealed.get(position),
+    guess: round.guesses.get(position),
+    may_count: access.may_count(user, round, position),
   }
 }
 

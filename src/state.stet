@@ -133,5 +133,18 @@ pub State is saved_state.Stored {
       locks_own_plate,
     )
     proved require kept_locks
+
+    guesser_moves = round_rules.guesser_moves(before, after, tx.user_id)
+    kept_guesser = tx.keeps_rule("only the guesser reveals and guesses", guesser_moves)
+    proved require kept_guesser
+
+    takes_turns = round_rules.takes_turns(before, after)
+    kept_turns = tx.keeps_rule("a plate is revealed, and then there's one guess", takes_turns)
+    proved require kept_turns
+
+    keeps_history = round_rules.keeps_history(before, after, tx.user_id)
+    kept_history =
+      tx.keeps_rule("nothing is taken back, and only a printer counts a near miss", keeps_history)
+    proved require kept_history
   }
 }

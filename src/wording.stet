@@ -5,6 +5,9 @@ import unicode
 pub type Subject = Text
   where not it.is_blank() and it.char_count() <= 40, "Enter a subject of up to 40 characters."
 
+pub type GuessText = Text
+  where not it.is_blank() and it.char_count() <= 40, "Enter a guess of up to 40 characters."
+
 // This overlooks case, accents, spaces, punctuation, a leading article and a plain English plural.
 // Anything looser is left to the printers, who can count a near miss.
 pub fn is_same_thing(first: Str, second: Str) -> Bool {

@@ -1,0 +1,96 @@
+import server/scenarios
+import ./dealing
+import ./group { Group, five_friends, guest, refusal }
+import ./main { play }
+import ./subjects
+
+fn on_the_press() -> Group {
+  group = five_friends()
+  group.deal("a parrot")
+  group.lock_all()
+  group
+}
+
+test "the guesser sees only the plates that they've revealed, even afterwards" with scenarios {
+  play(() => {
+    group = on_the_press()
+    flo = guest("Flo", group.shown().code)
+    group.try_plate(:yellow, "banana")
+    expect group.inks_seen_by(group.bo) == [:yellow] and group.inks_seen_by(flo) == [:yellow]
+    expect group.round_for(group.bo).subject is none and group.round_for(flo).subject is none
+
+    group.try_plate(:cyan, "Parrots")
+    shown = group.round_for(group.bo)
+    expect shown.stage == :scored and shown.points == 3 and shown.subject == "a parrot"
+    expect group.inks_seen_by(group.bo) == [:cyan, :yellow] and group.inks_seen_by(flo) == Ink.all
+
+    group.bo.send(Server.guessing.show_the_rest(group.id, 1))
+    expect group.inks_seen_by(group.bo) == Ink.all and group.round_for(group.bo).points == 3
+  })
+}
+
+test "the guesser can't get ahead of the game" with scenarios {
+  play(() => {
+    group = five_friends()
+    (id, bo) = (group.id, group.bo)
+    group.deal("parrot")
+    not_locked = "The printers haven't all locked their plates yet."
+    expect refusal(() => bo.send(Server.guessing.show_plate(id, 1, :cyan))) == not_locked
+    expect refusal(() => bo.send(Server.guessing.show_the_rest(id, 1))) == not_locked
+
+    group.lock_all()
+    no_plate = "Reveal a plate first. You get one guess for each."
+    expect refusal(() => bo.send(Server.guessing.guess(id, 1, 0, "parrot"))) == no_plate
+    bo.send(Server.guessing.show_plate(id, 1, :cyan))
+    expect refusal(() => bo.send(Server.guessing.show_plate(id, 1, :black)))
+      == "Guess or pass before you reveal another plate."
+    expect refusal(() => bo.send(Server.guessing.show_the_rest(id, 1))) == "Finish guessing first."
+    bo.send(Server.guessing.pass(id, 1, 1))
+    expect refusal(() => bo.send(Server.guessing.guess(id, 1, 1, "parrot"))) == no_plate
+    expect refusal(() => bo.send(Server.guessing.show_plate(id, 1, :cyan)))
+      == "That plate is showing already."
+  })
+}
+
+test "only the guesser reveals and guesses, and only a printer counts a guess" with scenarios {
+  play(() => {
+    group = on_the_press()
+    (id, flo) = (group.id, guest("Flo", group.shown().code))
+    group.try_plate(:cyan, "macaw")
+    only_guesser = "Only this round's guesser can do that."
+    for other in [copy group.ann, copy flo] {
+      expect refusal(() => other.send(Server.guessing.show_plate(id, 1, :black))) == only_guesser
+      expect refusal(() => other.send(Server.guessing.guess(id, 1, 1, "parrot"))) == only_guesser
+      expect refusal(() => other.send(Server.guessing.pass(id, 1, 1))) == only_guesser
+      expect refusal(() => other.send(Server.guessing.show_the_rest(id, 1))) == only_guesser
+    }
+
+    for other in [copy group.bo, flo] {
+      expect not group.round_for(other).turns[0].may_count
+      expect refusal(() => other.send(Server.guessing.count_guess(id, 1, 0)))
+        == "Only this round's printers can do that."
+    }
+
+    group.di.send(Server.guessing.count_guess(id, 1, 0))
+    expect group.round_for(group.bo).points == 4
+    expect refusal(() => group.ann.send(Server.dealing.scrap(id, 1)))
+      == "That round has been scored, so it stands."
+  })
+}
+
+test "on the host's turn to guess, the subject is a surprise and theirs wait" with scenarios {
+  play(() => {
+    group = five_friends()
+    for subject in ["newt", "yak", "emu", "gnu"] {
+      group.deal(subject)
+      group.lock_all()
+      group.try_plate(:black, subject)
+    }
+
+    group.deal("okapi")
+    hosts_view = group.round_for(group.ann)
+    expect hosts_view.lineup.my_part == :guesser and hosts_view.subject is none
+    expect group.round_for(group.bo).subject is some(surprise) and surprise != "okapi"
+    expect group.ann.send(Server.subjects.list(group.id)).map(it => it.text) == ["okapi"]
+  })
+}
