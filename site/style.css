@@ -35,6 +35,26 @@ h1, h2, h3 { overflow-wrap: anywhere }
   .press { grid-template-columns: minmax(0, 28rem) minmax(15rem, 1fr) }
 }
 
+/* The four plates, small, in a row under a print. */
+.rack { display: grid; grid-template-columns: repeat(4, minmax(0, 1fr)); gap: 0.6rem }
+
+.rack .plate {
+  display: grid;
+  grid-template-columns: 100%;
+  gap: 0;
+  padding: 0;
+  overflow: hidden;
+  border: 2px solid var(--ink);
+  border-radius: var(--radius);
+  outline-offset: 2px;
+  background: var(--ink);
+  color: var(--on-ink);
+  box-shadow: 0 0 0 1px var(--border);
+}
+
+.rack button.plate:hover { box-shadow: 0 0 0 2px var(--foreground) }
+.rack .caption { padding: 0.15rem; overflow: hidden; font-size: 0.8rem; font-weight: 600; text-align: center; text-overflow: ellipsis; white-space: nowrap }
+
 .sign-in { width: 100%; max-width: 24rem; margin-inline: auto }
 .signed-out { visibility: hidden }
 .sign-in-again { width: 26rem; border: 0; background: none; box-shadow: none }

@@ -1,7 +1,9 @@
-import server/scenarios
+import test_tabs { css }
+import server/scenarios { becomes_true, wait }
 import ./dealing
 import ./group { Group, five_friends, guest, refusal }
 import ./main { play }
+import ./pictures { picture }
 import ./subjects
 
 fn on_the_press() -> Group {
@@ -92,5 +94,69 @@ test "on the host's turn to guess, the subject is a surprise and theirs wait" wi
     expect hosts_view.lineup.my_part == :guesser and hosts_view.subject is none
     expect group.round_for(group.bo).subject is some(surprise) and surprise != "okapi"
     expect group.ann.send(Server.subjects.list(group.id)).map(it => it.text) == ["okapi"]
+  })
+}
+
+// ## Through the page
+
+test "the print builds up as the guesser reveals plates" with scenarios, test_tabs {
+  play(() => {
+    group = on_the_press()
+    tab = group.bo.open_tab(group.address())
+    expect picture(tab, ".paper").all(row => row == "........")
+    tab.click("Reveal yellow")
+    expect picture(tab, ".paper")[0] == "Y.YY..Y." and not tab.is_visible("Reveal cyan")
+    tab.type("Your guess", "banana")
+    tab.click("Guess")
+    wait(1s)
+    tab.click("Reveal magenta")
+    expect picture(tab, ".paper")[0] == "rMYr.MY."
+    wait(1s)
+    tab.click("Pass")
+    wait(1s)
+    tab.click("Reveal cyan")
+    expect picture(tab, ".paper")[0] == "wbgrCMY." and not tab.received_text().contains("parrot")
+
+    tab.type("Your guess", "Parrot")
+    tab.click("Guess")
+    expect tab.is_visible("It was “a parrot”") and tab.texts(css(".points")) == ["2 points"]
+    expect tab.is_visible("Bo got it from 3 plates.")
+    expect tab.texts(css(".turns p")) == ["banana", "Passed", "Parrot Right", "4 plates"]
+    expect tab.texts(css(".scoring .worth")) == ["2 points"]
+    expect picture(tab, ".paper")[0] == "wbgrCMY."
+    wait(1s)
+    tab.click("Reveal the rest")
+    expect picture(tab, ".paper")[0] == "jbgrCMYK" and not tab.is_visible("Reveal the rest")
+  })
+}
+
+test "the finished print is the same in any order, and a miss scores nothing"
+    with scenarios, test_tabs {
+  play(() => {
+    group = on_the_press()
+    order = each([Ink.cyan, :magenta, :yellow, :black], [Ink.black, :yellow, :cyan, :magenta])
+    for ink in order { group.try_plate(ink, "kite") }
+    tab = group.bo.open_tab(group.address())
+    expect picture(tab, ".paper")[..2] == ["jbgrCMYK", "........"]
+    expect tab.texts(css(".points")) == ["0 points"]
+  })
+}
+
+test "a printer follows the guesses, and counts a near miss" with scenarios, test_tabs {
+  play(() => {
+    group = on_the_press()
+    tab = group.di.open_tab(group.address())
+    expect picture(tab, ".paper")[0] == "jbgrCMYK" and not tab.is_visible("Reveal cyan")
+    expect picture(tab, ".plate.ink-magenta")[0] == "MM.M.M.."
+    expect tab.texts(css(".rack .caption")) == ["Cy", "Di", "Ed", "Ann"]
+
+    group.try_plate(:black, "fence")
+    group.try_plate(:cyan, "macaw")
+    expect becomes_true(1s, () => tab.is_visible("macaw"))
+    wait(1s)
+    tab.click("What Bo sees")
+    expect picture(tab, ".paper")[0] == "pCC.C..K"
+    tab.click("Count “macaw” for 3")
+    expect tab.texts(css(".points")) == ["3 points"] and tab.is_visible("Close enough")
   })
 }

@@ -4,6 +4,7 @@ import test_tabs { BrowserTab, css }
 const letters: [(Str, Str)] = [
   ("#fffcf2", "."), ("#12b0e8", "C"), ("#e6308c", "M"), ("#ffdd1f", "Y"), ("#2b282b", "K"),
   ("#e3302a", "r"), ("#17a24a", "g"), ("#3a3a9f", "b"), ("#6b4228", "w"), ("#0c0908", "j"),
+  ("#0b3547", "p"),
 ]
 
 // Reads back the print that's inside `scope`, as eight rows with a letter for each square.

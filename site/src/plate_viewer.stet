@@ -8,16 +8,16 @@ pub view PlateViewer(layers: List<Layer>, label: Str) {
 
   <div class="viewer">
     <Sheet><Print layers={layers.filter(it => not @lifted.has(it.ink))} label={label}/></Sheet>
-    <div class="plates" role="group" aria-label="Plates in the print">
+    <div class="rack" role="group" aria-label="Plates in the print">
       for layer in layers key layer.ink {
         <button
-          class="plain ink-{layer.ink.name}"
+          class="plain plate ink-{layer.ink.name}"
           aria-label="{layer.ink.label} plate"
           aria-pressed={not @lifted.has(layer.ink)}
           on.click={if not @lifted.swap_remove(layer.ink) { @lifted.add(layer.ink) }}
         >
           <Print layers={[layer]} label="{layer.ink.label} alone"/>
-          <span>{layer.ink.label}</span>
+          <span class="caption">{layer.ink.label}</span>
         </button>
       }
     </div>

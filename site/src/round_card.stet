@@ -3,7 +3,8 @@ import widgets/dialog
 import ../../src/dealing
 import ../../src/rounds { ShownRound }
 import ./inking { Inking }
-import ./lineup { LineupList }
+import ./on_the_press { OnThePress }
+import ./outcome { Outcome }
 
 pub view RoundCard(round: ShownRound, may_scrap: Bool) {
   <article class="card round">
@@ -16,10 +17,10 @@ pub view RoundCard(round: ShownRound, may_scrap: Bool) {
         <button class="ghost small" on.click={await scrap(round)}>"Scrap the round"</button>
       }
     </header>
-    if round.stage is :inking {
-      <Inking round={round}/>
-    } else {
-      <LineupList lineup={round.lineup}/>
+    match round.stage {
+      :inking => <Inking round={round}/>
+      :guessing => <OnThePress round={round}/>
+      :scored | :scrapped => <Outcome round={round}/>
     }
   </article>
 }

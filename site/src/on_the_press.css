@@ -1,0 +1,14 @@
+.prompt { font-size: 1.15rem; font-weight: 600; overflow-wrap: anywhere }
+.unrevealed { opacity: 0.45 }
+
+.face-down {
+  display: grid;
+  place-content: center;
+  justify-items: center;
+  gap: 0.2rem;
+  aspect-ratio: 1;
+  background: radial-gradient(#ffffff38 1.5px, transparent 2px) 0 0 / 8px 8px;
+  font-weight: 700;
+}
+
+.face-down :global(svg) { width: 1.5rem; height: 1.5rem }
