@@ -54,6 +54,13 @@ pub fn round(db: State, user: User, game_id: Str, number: Int) -> Round {
   db.rounds.get((game_id, number)) else fail calls.not_found("There's no such round.")
 }
 
+// With their numbers, newest first.
+pub fn scored_rounds(db: State, user: User, game_id: Str) -> List<(Int, Round)> {
+  _ = game(db, user, game_id)
+  newest_first = db.rounds.all().under(game_id).reversed().to_list()
+  newest_first.filter(it => it.1.stage() is :scored).map(((key, found)) => (key.1, copy found))
+}
+
 // Returns the user's ink too.
 pub fn round_to_print(db: State, user: User, game_id: Str, number: Int) -> (Round, Ink) {
   found = round(db, user, game_id, number)

@@ -19,6 +19,7 @@ data Deal { game_id: Text, number: Int, luck: u32 }
 Deal is backend.Change {
   fn save(self, user: User, edit db: State, edit _tx: Tx) {
     game = access.hosted_game(db, user, @game_id)
+    if game.is_finished { fail calls.invalid("This game has finished.") }
     check_is_next(db, @game_id, @number)
     seats = game.next_seats(db.rounds_of(@game_id))
       else fail calls.invalid("A round takes five players who aren't sitting out.")

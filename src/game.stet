@@ -15,10 +15,12 @@ pub data Game {
   host_id: Text,
   players: List<Text>,  // Their account ids in the order that they joined, so the host is first.
   sitting_out: Set<Text> = Set(),
+  is_finished: Bool = false,
 }
 
 pub fn Game.add_player(edit self, player_id: Str) {
   if @players.has(player_id) { return }
+  if @is_finished { fail calls.invalid("That game has finished.") }
   if @players.size >= max_players {
     fail calls.invalid("That game is full. It has room for {max_players} players.")
   }

@@ -23,9 +23,13 @@ pub fn guest_changes_own_place(before: State, after: State, user_id: Str) -> Boo
 }
 
 fn changes_only_player(was: Game, now: Game, player_id: Str) -> Bool {
-  now.title == was.title and now.code == was.code and was.players.all(id => {
-    id == player_id or (now.players.has(id) and now.sitting_out.has(id) == was.sitting_out.has(id))
-  })
+  now.title == was.title
+    and now.code == was.code
+    and now.is_finished == was.is_finished
+    and was.players.all(id => {
+      id == player_id
+        or (now.players.has(id) and now.sitting_out.has(id) == was.sitting_out.has(id))
+    })
 }
 
 pub fn host_enters_subjects(before: State, after: State, user_id: Str) -> Bool {

@@ -26,6 +26,7 @@ test "all that a guest can change is their own place" {
   expect may_change(user_id, game => game.players.retain(id => id != "bo")) == (user_id != "cy")
   expect may_change(user_id, game => { game.sitting_out.add("bo") }) == (user_id != "cy")
   expect may_change(user_id, game => { game.code = "NEW" }) == (user_id == "ann")
+  expect may_change(user_id, game => { game.is_finished = true }) == (user_id == "ann")
   expect may_change(user_id, game => { game.title = "Mine" }) == (user_id == "ann")
 }
 

@@ -1,4 +1,5 @@
-// Starting a game, and what its players see of it.
+// Starting and finishing a game, and what its players see of it.
+import calls
 import server/backend { After, Tx, User }
 import ./access
 import ./account
@@ -6,6 +7,7 @@ import ./codes
 import ./game { Game, Title, max_rounds }
 import ./rounds { Lineup, ShownRound }
 import ./state { State }
+import ./tally { Tally }
 
 pub data ListedGame { key id: Text, title: Text, players: List<Text> }
 
@@ -22,11 +24,15 @@ pub data Player { key id: Text, name: Text, is_me: Bool, is_host: Bool, is_sitti
 // `lineup` is none while fewer than five are ready.
 pub data NextRound { number: Int, lineup: Lineup? }
 
+pub data Score { points: Int, most_possible: Int, rounds: Int, rank: Text }
+
 pub data ShownGame {
   key id: Text,
   title: Text,
   code: Text,
   am_host: Bool,
+  is_finished: Bool,
+  score: Score,
   players: List<Player>,
   latest: ShownRound?,
   next: NextRound?,  // This is none while a round is in play, and after the last.
@@ -40,6 +46,8 @@ export query show(user: User, db: State, game_id: Text) -> ShownGame {
     title: game.title,
     code: game.code,
     am_host: access.is_host(user, game),
+    is_finished: game.is_finished,
+    score: score(db, game_id),
     players: game.players.map(id => Player {
       id,
       name: account.name_of(db, id),
@@ -52,9 +60,22 @@ export query show(user: User, db: State, game_id: Text) -> ShownGame {
   }
 }
 
+fn score(db: State, game_id: Str) -> Score {
+  total = Tally.of_rounds(db.rounds_of(game_id))
+  Score {
+    points: total.points,
+    most_possible: total.most_possible(),
+    rounds: total.rounds,
+    rank: total.rank(),
+  }
+}
+
 fn next_round(user: User, db: State, game_id: Str, game: Game) -> NextRound? {
   past = db.rounds_of(game_id)
-  if db.round_in_play(game_id) is not none or past.size >= max_rounds { return none }
+  if game.is_finished or db.round_in_play(game_id) is not none or past.size >= max_rounds {
+    return none
+  }
+
   lineup = game.next_seats(past).map(seats => rounds.lineup(user, db, seats))
   NextRound { number: past.size + 1, lineup }
 }
@@ -72,4 +93,14 @@ NewGame is backend.Change {
     db.games.insert(id, Game { title: @title, code: @code, host_id: user.id, players: [user.id] })
     id
   }
+}
+
+export mutation set_finished(user: User, edit db: State, game_id: Text, is_finished: Bool) {
+  var game = access.hosted_game(db, user, game_id)
+  if is_finished and db.round_in_play(game_id) is not none {
+    fail calls.invalid("A round is still being played. Finish or scrap it first.")
+  }
+
+  game.is_finished = is_finished
+  db.games.put(game_id, game)
 }

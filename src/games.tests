@@ -1,7 +1,12 @@
 import test_tabs { css }
-import server/scenarios { anonymous }
+import server/scenarios { anonymous, wait }
+import ../share/inks { Ink }
 import ./account { joined }
+import ./dealing
+import ./group { Group, five_friends, refusal }
 import ./main { play }
+import ./pictures { picture }
+import ./players
 
 test "a player's games are listed newest first, and nobody else's are" with scenarios, test_tabs {
   play(() => {
@@ -26,5 +31,64 @@ test "a game needs a name" with scenarios, test_tabs {
     tab.type("Name your game", " ")
     tab.click("Host a game")
     expect tab.is_visible("Give the game a name of up to 60 characters.")
+  })
+}
+
+// Bo gets the parrot from two plates, a round is scrapped, and Cy gets the snail from four.
+fn after_three_rounds() -> Group {
+  group = five_friends()
+  group.deal("parrot")
+  group.lock_all()
+  group.try_plate(:cyan, "fish")
+  group.try_plate(:yellow, "parrot")
+  group.deal("kite")
+  group.ann.send(Server.dealing.scrap(group.id, 2))
+  group.deal("snail")
+  group.lock_all()
+  for ink in [Ink.cyan, :magenta, :yellow] { group.try_plate(ink, "shell") }
+  group.try_plate(:black, "snail")
+  group
+}
+
+test "the score and the gallery have the rounds that were scored" with scenarios, test_tabs {
+  play(() => {
+    group = after_three_rounds()
+    group.deal("crab")
+    tab = group.bo.open_tab(group.address())
+    expect tab.texts(css(".running-score")) == ["4 of 8 points in 2 rounds"]
+    expect tab.texts(css(".gallery strong")) == ["snail", "parrot"]
+    expect tab.texts(css(".gallery small")) == ["1 point · Cy guessing", "3 points · Bo guessing"]
+
+    // Bo printed the snail, but has only revealed two plates of the parrot.
+    expect picture(tab, ".gallery li:first-child")[0] == "jbgrCMYK"
+    expect picture(tab, ".gallery li:last-child")[0] == "gCgYC.Y."
+    tab.click(css(".gallery li:last-child a"))
+    expect tab.is_visible("It was “parrot”") and tab.is_visible("Reveal the rest")
+  })
+}
+
+test "the host finishes the game, and can take it up again" with scenarios, test_tabs {
+  play(() => {
+    group = after_three_rounds()
+    expect not group.bo.open_tab(group.address()).is_visible("Finish the game")
+    expect refusal(() => group.bo.send(Server.games.set_finished(group.id, true)))
+      == "Only the host can do that."
+
+    tab = group.ann.open_tab(group.address())
+    tab.click("Finish the game")
+    expect tab.is_visible("Press hands") and not tab.is_visible("Deal round 4")
+    expect refusal(() => group.ann.send(Server.dealing.deal(group.id, 4)))
+      == "This game has finished."
+    expect refusal(() => {
+      _ = joined("Flo").send(Server.players.join(group.shown().code))
+    }) == "That game has finished."
+
+    wait(1s)
+    tab.click("Keep playing")
+    wait(1s)
+    tab.click("Deal round 4")
+    expect not tab.is_visible("Finish the game")
+    expect refusal(() => group.ann.send(Server.games.set_finished(group.id, true)))
+      == "A round is still being played. Finish or scrap it first."
   })
 }

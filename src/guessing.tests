@@ -103,19 +103,20 @@ test "the print builds up as the guesser reveals plates" with scenarios, test_ta
   play(() => {
     group = on_the_press()
     tab = group.bo.open_tab(group.address())
-    expect picture(tab, ".paper").all(row => row == "........")
+    expect picture(tab, ".round .paper").all(row => row == "........")
     tab.click("Reveal yellow")
-    expect picture(tab, ".paper")[0] == "Y.YY..Y." and not tab.is_visible("Reveal cyan")
+    expect picture(tab, ".round .paper")[0] == "Y.YY..Y." and not tab.is_visible("Reveal cyan")
     tab.type("Your guess", "banana")
     tab.click("Guess")
     wait(1s)
     tab.click("Reveal magenta")
-    expect picture(tab, ".paper")[0] == "rMYr.MY."
+    expect picture(tab, ".round .paper")[0] == "rMYr.MY."
     wait(1s)
     tab.click("Pass")
     wait(1s)
     tab.click("Reveal cyan")
-    expect picture(tab, ".paper")[0] == "wbgrCMY." and not tab.received_text().contains("parrot")
+    expect picture(tab, ".round .paper")[0] == "wbgrCMY."
+      and not tab.received_text().contains("parrot")
 
     tab.type("Your guess", "Parrot")
     tab.click("Guess")
@@ -123,10 +124,10 @@ test "the print builds up as the guesser reveals plates" with scenarios, test_ta
     expect tab.is_visible("Bo got it from 3 plates.")
     expect tab.texts(css(".turns p")) == ["banana", "Passed", "Parrot Right", "4 plates"]
     expect tab.texts(css(".scoring .worth")) == ["2 points"]
-    expect picture(tab, ".paper")[0] == "wbgrCMY."
+    expect picture(tab, ".round .paper")[0] == "wbgrCMY."
     wait(1s)
     tab.click("Reveal the rest")
-    expect picture(tab, ".paper")[0] == "jbgrCMYK" and not tab.is_visible("Reveal the rest")
+    expect picture(tab, ".round .paper")[0] == "jbgrCMYK" and not tab.is_visible("Reveal the rest")
   })
 }
 
@@ -137,7 +138,7 @@ test "the finished print is the same in any order, and a miss scores nothing"
     order = each([Ink.cyan, :magenta, :yellow, :black], [Ink.black, :yellow, :cyan, :magenta])
     for ink in order { group.try_plate(ink, "kite") }
     tab = group.bo.open_tab(group.address())
-    expect picture(tab, ".paper")[..2] == ["jbgrCMYK", "........"]
+    expect picture(tab, ".round .paper")[..2] == ["jbgrCMYK", "........"]
     expect tab.texts(css(".points")) == ["0 points"]
   })
 }
@@ -146,7 +147,7 @@ test "a printer follows the guesses, and counts a near miss" with scenarios, tes
   play(() => {
     group = on_the_press()
     tab = group.di.open_tab(group.address())
-    expect picture(tab, ".paper")[0] == "jbgrCMYK" and not tab.is_visible("Reveal cyan")
+    expect picture(tab, ".round .paper")[0] == "jbgrCMYK" and not tab.is_visible("Reveal cyan")
     expect picture(tab, ".plate.ink-magenta")[0] == "MM.M.M.."
     expect tab.texts(css(".rack .caption")) == ["Cy", "Di", "Ed", "Ann"]
 
@@ -155,7 +156,7 @@ test "a printer follows the guesses, and counts a near miss" with scenarios, tes
     expect becomes_true(1s, () => tab.is_visible("macaw"))
     wait(1s)
     tab.click("What Bo sees")
-    expect picture(tab, ".paper")[0] == "pCC.C..K"
+    expect picture(tab, ".round .paper")[0] == "pCC.C..K"
     tab.click("Count “macaw” for 3")
     expect tab.texts(css(".points")) == ["3 points"] and tab.is_visible("Close enough")
   })

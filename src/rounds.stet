@@ -39,16 +39,36 @@ export query show(user: User, db: State, game_id: Text, number: Int) -> ShownRou
     lineup: lineup(user, db, round.seats),
     subject: access.subject(db, user, game_id, number),
     locked: round.locked,
-    layers: Ink.all.filter_map(ink => Layer {
-      ink,
-      plate: try access.plate(db, user, game_id, number, ink),
-    }),
+    layers: visible_layers(user, db, game_id, number),
     revealed: round.revealed,
     turns: List.filled_by(4, position => turn(user, round, position)),
     awaits_guess: round.awaits_guess(),
     plates_used: round.plates_used(),
     points: round.points(),
   }
+}
+
+pub data HungPrint {
+  key number: Int,
+  subject: Text,
+  guesser: Text,
+  points: Int,
+  layers: List<Layer>,
+}
+
+// The rounds that have been scored, newest first.
+export query gallery(user: User, db: State, game_id: Text) -> List<HungPrint> {
+  access.scored_rounds(db, user, game_id).map(((number, round)) => HungPrint {
+    number,
+    subject: access.subject(db, user, game_id, number) else "",
+    guesser: account.name_of(db, round.seats.guesser),
+    points: round.points(),
+    layers: visible_layers(user, db, game_id, number),
+  })
+}
+
+pub fn visible_layers(user: User, db: State, game_id: Str, number: Int) -> List<Layer> {
+  Ink.all.filter_map(ink => Layer { ink, plate: try access.plate(db, user, game_id, number, ink) })
 }
 
 fn turn(user: User, round: Round, position: Int) -> Turn {
