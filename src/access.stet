@@ -3,6 +3,7 @@
 import calls
 import server/backend { User }
 import server/private_rows
+import server/store
 import ../share/inks { Ink }
 import ../share/plates { Plate }
 import ./codes
@@ -13,9 +14,12 @@ import ./wording { Subject }
 
 // ## Games
 
+const page_size = 12
+
 // The games that the user plays in, with their ids, newest first.
-pub fn own_games(db: State, user: User) -> List<(Text, Game)> {
-  db.games.all_with_key(it => it.player, user.id).reversed().to_list()
+pub fn own_games(db: State, user: User, cursor: Str) -> store.Page<(Text, Game)> {
+  newest_first = db.games.all_with_key(it => it.player, user.id).reversed()
+  newest_first.page(cursor, page_size, (id, found) => (copy id, copy found))
 }
 
 // A stranger can't tell this refusal from the one for a game that doesn't exist.

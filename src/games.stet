@@ -9,16 +9,6 @@ import ./rounds { Lineup, ShownRound }
 import ./state { State }
 import ./tally { Tally }
 
-pub data ListedGame { key id: Text, title: Text, players: List<Text> }
-
-export query list(user: User, db: State) -> List<ListedGame> {
-  access.own_games(db, user).map(((id, game)) => ListedGame {
-    id,
-    title: game.title,
-    players: game.players.map(player_id => account.name_of(db, player_id)),
-  })
-}
-
 pub data Player { key id: Text, name: Text, is_me: Bool, is_host: Bool, is_sitting_out: Bool }
 
 // `lineup` is none while fewer than five are ready.

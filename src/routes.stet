@@ -6,6 +6,7 @@ import ./account_mail
 import ./dealing
 import ./games
 import ./guessing
+import ./home
 import ./people
 import ./players
 import ./printing
@@ -27,6 +28,7 @@ pub fn add(edit router: backend.Router) {
   dealing.add_routes(edit router)
   games.add_routes(edit router)
   guessing.add_routes(edit router)
+  home.add_routes(edit router)
   people.add_routes(edit router)
   players.add_routes(edit router)
   printing.add_routes(edit router)

@@ -1,21 +1,32 @@
 // The first screen has the player's games, and forms to host or join another.
 import router
-import ../../src/games { ListedGame }
+import ../../src/games
+import ../../src/home { ListedGame }
 import ./join_screen
 import ./layout { Field, Shell }
+import ./print { Print, Sheet }
+import ./welcome { HowToPlay }
 
-view HomeScreen() at "/" in Shell {
-  live my_games = await Server.games.list()
+view HomeScreen(before: Text? = none) at "/" in Shell {
+  live page = await Server.home.my_games(before)
 
   <main class="flow">
-    <h1>"Your games"</h1>
-    <div class="columns"><HostForm/><CodeForm/></div>
-    if @my_games.is_empty() {
+    <header><h1>"Your games"</h1></header>
+    if @page.games.is_empty() {
       <p class="empty">"You aren't in a game yet. Host one, or ask a friend for their code."</p>
+    } else {
+      <ul class="games">
+        for game in @page.games { <GameCard game={game}/> }
+      </ul>
     }
-    <ul class="games">
-      for game in @my_games { <GameCard game={game}/> }
-    </ul>
+    if before is not none or @page.next is not none {
+      <nav class="row">
+        if before is not none { <a href="/">"Newest games"</a> }
+        if @page.next is some(next) { <a href="/?before={next}" class="end">"Older games"</a> }
+      </nav>
+    }
+    <div class="columns"><HostForm/><CodeForm/></div>
+    <HowToPlay/>
   </main>
 }
 
@@ -48,7 +59,21 @@ view CodeForm() {
 
 view GameCard(game: ListedGame) {
   <li class="card">
-    <h3><a href="/games/{game.id}">{game.title}</a></h3>
-    <p class="muted">{game.players.join(", ")}</p>
+    <Sheet><Print layers={game.cover} label="The latest print"/></Sheet>
+    <div class="stack about">
+      <h3><a href="/games/{game.id}">{game.title}</a></h3>
+      <p class="muted">{game.players.join(", ")}</p>
+      <div class="row">
+        match game.status {
+          :my_move => <span class="badge primary">"Your move"</span>
+          :playing => <span class="badge success">"In play"</span>
+          :between_rounds => <span class="badge">"Waiting to deal"</span>
+          :finished => <span class="badge">"Finished"</span>
+        }
+        if game.points > 0 {
+          <span class="badge">{game.points.with_noun("point", "points")}</span>
+        }
+      </div>
+    </div>
   </li>
 }
