@@ -8,6 +8,7 @@ import ./game_screen
 import ./home_screen
 import ./join_screen
 import ./people_screen
+import ./practice_screen
 import ./reset_screens
 import ./welcome { Welcome }
 

@@ -11,7 +11,10 @@ view HomeScreen(before: Text? = none) at "/" in Shell {
   live page = await Server.home.my_games(before)
 
   <main class="flow">
-    <header><h1>"Your games"</h1></header>
+    <header>
+      <h1>"Your games"</h1>
+      <a class="button" href="/practice">"Practice press"</a>
+    </header>
     if @page.games.is_empty() {
       <p class="empty">"You aren't in a game yet. Host one, or ask a friend for their code."</p>
     } else {

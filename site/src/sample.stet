@@ -1,4 +1,4 @@
-// A parrot, to show newcomers what four plates can make.
+// A parrot, to show newcomers what four plates can make. The plates are in `Ink.all`'s order.
 import ../../share/plates { Layer }
 
 pub fn parrot() -> List<Layer> {
