@@ -15,11 +15,11 @@
 h1 { font-size: clamp(1.6rem, 4vw, 2.2rem); font-weight: 700 }
 h1, h2, h3 { overflow-wrap: anywhere }
 
-/* An element with one of these classes is drawn in that ink. */
+/* An element with one of these classes is drawn in that ink. Black needs an edge in dark mode. */
 .ink-cyan { --ink: #12b0e8; --on-ink: #06222d }
 .ink-magenta { --ink: #e6308c; --on-ink: #1f0311 }
 .ink-yellow { --ink: #ffdd1f; --on-ink: #2d2600 }
-.ink-black { --ink: #2b282b; --on-ink: #fffcf2 }
+.ink-black { --ink: #2b282b; --on-ink: #fffcf2; --ink-edge: light-dark(#2b282b, #8d8573) }
 
 .brand { font-family: var(--font-heading) }
 .logo { width: 1.4em; height: 1.4em; flex: none; border-radius: 3px; outline: 1px solid var(--border) }
@@ -49,7 +49,7 @@ h1, h2, h3 { overflow-wrap: anywhere }
   outline-offset: 2px;
   background: var(--ink);
   color: var(--on-ink);
-  box-shadow: 0 0 0 1px var(--border);
+  box-shadow: 0 0 0 1px var(--ink-edge, var(--border));
 }
 
 .rack button.plate:hover { box-shadow: 0 0 0 2px var(--foreground) }

@@ -122,7 +122,7 @@ test "the print builds up as the guesser reveals plates" with scenarios, test_ta
     tab.click("Guess")
     expect tab.is_visible("It was “a parrot”") and tab.texts(css(".points")) == ["2 points"]
     expect tab.is_visible("Bo got it from 3 plates.")
-    expect tab.texts(css(".turns p")) == ["banana", "Passed", "Parrot Right", "4 plates"]
+    expect tab.texts(css(".turns p")) == ["banana", "Passed", "Parrot Right", "from 4 plates"]
     expect tab.texts(css(".scoring .worth")) == ["2 points"]
     expect picture(tab, ".round .paper")[0] == "wbgrCMY."
     wait(1s)
@@ -158,6 +158,8 @@ test "a printer follows the guesses, and counts a near miss" with scenarios, tes
     tab.click("What Bo sees")
     expect picture(tab, ".round .paper")[0] == "pCC.C..K"
     tab.click("Count “macaw” for 3")
+    expect tab.is_visible("The round will score 3 points.")
+    tab.click("Yes, count it")
     expect tab.texts(css(".points")) == ["3 points"] and tab.is_visible("Close enough")
   })
 }

@@ -13,7 +13,7 @@
 .gallery li::before { content: ""; position: absolute; inset: 0.3rem -0.625rem auto; border-top: 2px solid var(--border) }
 .gallery li::after { content: ""; position: absolute; top: 0; left: calc(50% - 4px); width: 8px; height: 1.2rem; border-radius: 2px; background: #c49a62 }
 .gallery a { display: grid; color: inherit; text-align: center; text-decoration: none; overflow-wrap: anywhere }
-.gallery a > :global(.paper) { margin-bottom: 0.6rem; rotate: -1.5deg; transform-origin: top; transition: rotate 0.2s }
+.gallery a > :global(.paper) { margin-bottom: 0.6rem; rotate: -1.5deg; transform-origin: top; transition: rotate 0.2s; will-change: transform }
 .gallery li:nth-child(even) :global(.paper) { rotate: 1.2deg }
 .gallery li a:hover > :global(.paper) { rotate: 0deg }
 .gallery small { color: var(--muted-foreground) }

@@ -28,7 +28,10 @@ view HomeScreen(before: Text? = none) at "/" in Shell {
         if @page.next is some(next) { <a href="/?before={next}" class="end">"Older games"</a> }
       </nav>
     }
-    <div class="columns"><HostForm/><CodeForm/></div>
+    <section>
+      <h2>"Get a game going"</h2>
+      <div class="columns"><HostForm/><CodeForm/></div>
+    </section>
     <HowToPlay/>
   </main>
 }

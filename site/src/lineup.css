@@ -10,7 +10,7 @@
   border-radius: var(--radius);
   background: var(--ink);
   color: var(--on-ink);
-  box-shadow: 0 0 0 1px var(--border);
+  box-shadow: 0 0 0 1px var(--ink-edge, var(--border));
 }
 
 .eye { --ink: var(--paper); --on-ink: #2b282b }

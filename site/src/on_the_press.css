@@ -8,6 +8,7 @@
   gap: 0.2rem;
   aspect-ratio: 1;
   background: radial-gradient(#ffffff38 1.5px, transparent 2px) 0 0 / 8px 8px;
+  font-size: 0.8rem;
   font-weight: 700;
 }
 

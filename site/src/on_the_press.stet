@@ -19,13 +19,13 @@ pub view OnThePress(round: ShownRound) {
       } else {
         <RevealedPrint round={round}/>
       }
+    </div>
+    <div class="stack">
       <div class="rack">
         for ink in Ink.all {
           <RackedPlate round={round} ink={ink} may_reveal={@is_guesser and not round.awaits_guess}/>
         }
       </div>
-    </div>
-    <div class="stack">
       <p class="prompt" role="status">{prompt(round)}</p>
       if @is_guesser and round.awaits_guess { <GuessForm key={round.revealed.size} round={round}/> }
       <TurnList round={round}/>
@@ -107,7 +107,16 @@ view GuessForm(round: ShownRound) {
   live plates_seen = round.revealed.size
 
   <form on.submit={await Server.guessing.guess(round.game_id, round.number, @plates_seen, form)}>
-    <div><input name="text" aria-label="Your guess" autocomplete="off" required autofocus/></div>
+    <div>
+      <input
+        name="text"
+        aria-label="Your guess"
+        placeholder="Your guess"
+        autocomplete="off"
+        required
+        autofocus
+      />
+    </div>
     <div class="row">
       <button class="primary">"Guess"</button>
       <button

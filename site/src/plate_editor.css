@@ -37,5 +37,5 @@
 .level { display: flex; align-items: center; gap: 0.75rem }
 .level p { flex: none; min-width: 7em; margin: 0; font-weight: 600; text-align: end }
 .drops { display: flex; flex: 1; gap: 3px }
-.drops span { flex: 1; height: 0.8rem; border-radius: 2px; background: var(--ink); box-shadow: 0 0 0 1px var(--border) }
-.drops .spent { background: none }
+.drops span { flex: 1; height: 0.8rem; border-radius: 2px; background: var(--ink); box-shadow: 0 0 0 1px var(--ink-edge, var(--border)) }
+.drops .spent { background: none; box-shadow: 0 0 0 1px var(--border) }

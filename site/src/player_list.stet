@@ -37,8 +37,8 @@ pub view PlayerList(game: ShownGame) {
           <div>
             <span class="name">{player.name}</span>
             if player.is_me { <span class="muted">" (you)"</span> }
+            if player.is_sitting_out { <small>"Sitting out"</small> }
           </div>
-          if player.is_sitting_out { <span class="badge">"Sitting out"</span> }
           if player.is_host { <span class="badge primary">"Host"</span> }
           if player.is_me or game.am_host { <PlayerMenu game_id={game.id} player={player}/> }
         </li>

@@ -1,2 +1,3 @@
-.bench { display: grid; grid-template-columns: repeat(auto-fit, minmax(min(18rem, 100%), 1fr)); align-items: start; gap: 2rem; max-width: 58rem }
-.result h2 { line-height: 2.25rem }
+.bench { display: grid; grid-template-columns: repeat(auto-fit, minmax(min(18rem, 100%), 1fr)); align-items: start; gap: 2rem }
+.practice { max-width: 58rem }
+.result h2 { line-height: 2.375rem }

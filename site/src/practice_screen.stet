@@ -13,7 +13,7 @@ view PracticeScreen() at "/practice" in Shell {
   var ink = Ink.cyan
 
   <title>"Practice press"</title>
-  <main class="flow">
+  <main class="flow practice">
     <header>
       <hgroup>
         <h1>"Practice press"</h1>

@@ -10,7 +10,7 @@
   border-radius: var(--radius);
 }
 
-.turns p { flex: 1; min-width: 0; overflow-wrap: anywhere }
+.turns p { flex: 1; min-width: 0; margin: 0; overflow-wrap: anywhere }
 .turns .unplayed { border-style: dashed }
 .turns .scoring { border-color: var(--foreground); box-shadow: 0 0 0 1px var(--foreground) }
 
@@ -23,6 +23,6 @@
   border-radius: 50%;
   background: var(--ink, none);
   color: var(--on-ink, var(--muted-foreground));
-  box-shadow: 0 0 0 1px var(--border);
+  box-shadow: 0 0 0 1px var(--ink-edge, var(--border));
   font-weight: 700;
 }
