@@ -2,8 +2,17 @@ import server/access_test { Customer }
 import server/scenarios { anonymous }
 import server/two_worlds
 import ./account { joined, signed_in }
+import ./dealing
+import ./group { Group, five_friends }
+import ./guessing
 import ./main { play }
 import ./people { invited }
+import ./players
+import ./printing
+import ./subjects
+import ./wording { GuessText, Subject }
+import ./games
+import ./rounds
 
 // This fails if a user can see or change what's another's, or use what's only for staff. It finds
 // each export by itself.
@@ -18,8 +27,8 @@ test "each route keeps users apart" with scenarios {
 }
 
 // The test above lets a `:shared` route send anything. This one plays a scene twice, changing only
-// a secret, and fails if any route then sends an outsider something different. Copy it for each
-// thing that your app hides, such as a private title or a bid.
+// a secret, and fails if any route then sends an outsider something different. secrets.tests does
+// the same for plates and subjects.
 test "only staff can tell what a member's email address is" with scenarios {
   set_time_limit(5m)
   two_worlds.run(play, worlds => {
@@ -33,22 +42,57 @@ test "only staff can tell what a member's email address is" with scenarios {
   })
 }
 
+test "even an admin sees nothing of a game that they aren't in" with scenarios {
+  play(() => {
+    (group, admin) = (five_friends(), signed_in("admin"))
+    group.deal("parrot")
+    expect admin.send(Server.games.show(group.id)) fails e and e.kind is :not_found
+    expect admin.send(Server.rounds.show(group.id, 1)) fails e and e.kind is :not_found
+    expect admin.send(Server.rounds.gallery(group.id)) fails e and e.kind is :not_found
+    expect admin.send(Server.subjects.list(group.id)) fails e and e.kind is :not_found
+  })
+}
+
 // List what a lower role may use after `except`, so that a route that's added later is refused too.
 const only_for_admins = """
   /_calls/people/* except /_calls/people/list /_calls/people/invite /_calls/people/withdraw
   /_calls/people/set_disabled
   """
 
-// This is called for each of two users, on one server. If the test can't make an export work, it
-// prints a line to add here, and a release waits for that.
+// Makes every move once, so that the test has a working request for each route to copy.
+fn play_every_move(group: Group, name: Str) {
+  id = group.id
+  group.deal(Subject.of("parrot of {name}") else panic("that's short enough"))
+  group.cy.send(Server.printing.save(id, 1, Set.of([7])))
+  group.lock(:cyan)
+  group.cy.send(Server.printing.unlock(id, 1))
+  group.lock_all()
+  group.bo.send(Server.guessing.show_plate(id, 1, :cyan))
+  group.bo.send(Server.guessing.pass(id, 1, 1))
+  group.try_plate(:black, GuessText.of("macaw of {name}") else panic("that's short enough"))
+  group.cy.send(Server.guessing.count_guess(id, 1, 1))
+  group.bo.send(Server.guessing.show_the_rest(id, 1))
+
+  group.ann.send(Server.dealing.deal(id, 2))
+  group.ann.send(Server.dealing.scrap(id, 2))
+  group.ed.send(Server.players.leave(id))
+  _ = group.ed.send(Server.players.join(group.shown().code))
+  group.ann.send(Server.dealing.deal(id, 3))
+}
+
+// This is called for each of two groups of friends, on one server.
 fn set_up_users(name: Str) -> Customer {
-  (user, signed_out, admin) = (joined(name), joined("old-{name}"), signed_in("admin"))
+  group = five_friends(family: "-{name}")
+  (signed_out, admin) = (joined("old-{name}"), signed_in("admin"))
   expect signed_out.post("/_calls/sign_out", "").status() == 204
   ((clerk, _), (leaver, leaver_id)) =
     (invited("clerk-{name}", :staff), invited("left-{name}", :staff))
+  _ = leaver.send(Server.players.join(group.shown().code))
+  group.ann.send(Server.players.set_sitting_out(group.id, leaver_id, true))
+  play_every_move(group, name)
   Customer {
-    people: [user],
-    staff: [copy admin, copy clerk],  // They may see every user's data.
+    people: [copy group.ann, copy group.bo, copy group.cy, copy group.di, copy group.ed],
+    staff: [copy admin, copy clerk],  // They may see every user's account.
     staff_only: ["/_calls/people/*"],
     refused: [(signed_out, "/_calls/account/my_name"), (clerk, only_for_admins)],
     leavers: [(leaver, admin.new_call(Server.people.set_disabled(leaver_id, true)))],

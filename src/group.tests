@@ -24,17 +24,18 @@ pub data Group {
   ed: TestClient,
 }
 
-pub fn five_friends() -> Group {
-  ann = joined("Ann")
-  id = ann.send(Server.games.create("Friday"))
+// `family` goes after each name, for a scene that has two groups.
+pub fn five_friends(family: Str = "") -> Group {
+  ann = joined("Ann{family}")
+  id = ann.send(Server.games.create("Friday{family}"))
   code = ann.send(Server.games.show(id)).code
   Group {
     id,
     ann,
-    bo: guest("Bo", code),
-    cy: guest("Cy", code),
-    di: guest("Di", code),
-    ed: guest("Ed", code),
+    bo: guest("Bo{family}", code),
+    cy: guest("Cy{family}", code),
+    di: guest("Di{family}", code),
+    ed: guest("Ed{family}", code),
   }
 }
 

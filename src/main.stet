@@ -15,6 +15,7 @@ import server/saved_state
 import ./access
 import ./people
 import ./routes
+import ./secrets  // so that its claims are proved
 import ./state { database }
 
 // Only these functions can look inside a private row, and each claims whom it does that for.
