@@ -1,0 +1,159 @@
+// What happens between players: acting at once, screens that are out of date, lost replies and
+// restarts.
+import tasks
+import test_tabs { css }
+import server/scenarios { becomes_true, kill, power_loss, start, wait }
+import ../share/inks { Ink }
+import ./account { joined }
+import ./dealing
+import ./group { five_friends, guest, refusal }
+import ./guessing
+import ./main { play }
+import ./pictures { picture }
+import ./players
+import ./printing
+import ./subjects
+
+test "four printers lock at the same moment, and every plate is kept" with scenarios {
+  play(() => {
+    group = five_friends()
+    group.deal("parrot")
+    printers = Ink.all.map(ink => group.printer(ink))
+    simulate(only: [], () => {
+      _ = tasks.map_index(4, i => printers[i].send(Server.printing.lock(group.id, 1, Set.of([i]))))
+    })
+
+    shown = group.round_for(group.ann)
+    expect shown.stage == :guessing
+    expect shown.layers.map(layer => layer.plate.keys()) == [[0], [1], [2], [3]]
+  })
+}
+
+test "a printer who unlocks as the last one locks doesn't get a look" with scenarios {
+  play(() => {
+    group = five_friends()
+    group.deal("parrot")
+    for ink in [Ink.cyan, :magenta, :yellow] { group.lock(ink) }
+    simulate(only: [], () => {
+      (unlocking, _) = tasks.all(
+        () => refusal(() => group.cy.send(Server.printing.unlock(group.id, 1))),
+        () => group.ann.send(Server.printing.lock(group.id, 1, Set.of([0]))),
+      )
+      expect group.inks_seen_by(group.cy).size == if unlocking == "" { 1 } else { 4 }
+    })
+  })
+}
+
+test "a guesser who sends everything at once gets one plate and one guess" with scenarios {
+  play(() => {
+    group = five_friends()
+    group.deal("parrot")
+    group.lock_all()
+    simulate(only: [], () => {
+      _ = tasks.map_index(
+        4,
+        i => group.bo.post_call(Server.guessing.show_plate(group.id, 1, Ink.all[i])),
+      )
+      _ = tasks.map_index(4, _ => group.bo.post_call(Server.guessing.guess(group.id, 1, 1, "cat")))
+    })
+
+    shown = group.round_for(group.bo)
+    expect shown.layers.size == 1 and shown.turns.count(turn => turn.guess is not none) == 1
+  })
+}
+
+test "two deals at once use one subject, and two newcomers can't share the last place"
+    with scenarios {
+  play(() => {
+    group = five_friends()
+    code = group.shown().code
+    for number in 6..=11 { _ = guest("guest{number}", code) }
+    for subject in ["newt", "yak"] { group.ann.send(Server.subjects.add(group.id, subject)) }
+    newcomers = [joined("Flo"), joined("Gus")]
+    simulate(only: [], () => {
+      _ = tasks.map_index(2, i => {
+        _ = newcomers[i].post_call(Server.players.join(code))
+        group.ann.post_call(Server.dealing.deal(group.id, 1))
+      })
+    })
+
+    expect group.shown().players.size == 12
+    expect group.ann.send(Server.subjects.list(group.id)).map(it => it.text) == ["yak"]
+  })
+}
+
+test "a guess from an out-of-date screen doesn't use up the next turn" with scenarios, test_tabs {
+  play(() => {
+    group = five_friends()
+    group.deal("parrot")
+    group.lock_all()
+    group.bo.send(Server.guessing.show_plate(group.id, 1, :black))
+    tab = group.bo.open_tab(group.address())
+    tab.type("Your guess", "fence")
+    tab.set_network(:late_request(1s))
+    tab.click("Guess")
+
+    // Meanwhile, on the guesser's other device, the game moves on.
+    group.bo.send(Server.guessing.pass(group.id, 1, 1))
+    group.bo.send(Server.guessing.show_plate(group.id, 1, :cyan))
+    told = "Another plate has been revealed. Have a look, and then guess."
+    expect becomes_true(5s, () => tab.has_text(css("body"), told))
+    expect group.round_for(group.bo).awaits_guess
+  })
+}
+
+test "a stroke that arrives after the round was scrapped doesn't reach the next" with scenarios {
+  play(() => {
+    group = five_friends()
+    group.deal("parrot")
+    group.ann.send(Server.dealing.scrap(group.id, 1))
+    group.deal("snail")
+    expect refusal(() => group.cy.send(Server.printing.save(group.id, 1, Set.of([7]))))
+      == "The host has scrapped that round."
+    expect group.round_for(group.cy).layers[0].plate.is_empty()
+  })
+}
+
+test "a deal or a guess whose reply is lost is made once" with scenarios, test_tabs {
+  play(() => {
+    group = five_friends()
+    for subject in ["newt", "yak"] { group.ann.send(Server.subjects.add(group.id, subject)) }
+    host = group.ann.open_tab(group.address())
+    host.set_network(:lost_reply(1))
+    host.click("Deal round 1")
+    wait(15s)
+    expect host.is_visible("Print “newt”") and host.texts(css(".subjects span")) == ["yak"]
+    expect not host.has_text(css("body"), "dealt already")
+
+    group.lock_all()
+    guesser = group.bo.open_tab(group.address())
+    guesser.click("Reveal black")
+    guesser.type("Your guess", "fence")
+    guesser.set_network(:lost_reply(1))
+    guesser.click("Guess")
+    wait(15s)
+    expect guesser.texts(css(".turns p"))[..2] == ["fence", "from 2 plates"]
+  })
+}
+
+test "a round goes on after a restart, or a week later" with scenarios, test_tabs {
+  play(() => {
+    group = five_friends()
+    group.deal("parrot")
+    group.lock(:cyan)
+    kill()
+    start([])
+    for ink in [Ink.magenta, :yellow, :black] { group.lock(ink) }
+    group.try_plate(:cyan, "wave")
+    power_loss()
+    start([])
+    wait(168h, jumps: 10)
+
+    tab = group.bo.open_tab(group.address())
+    tab.click("Reveal yellow")
+    expect picture(tab, ".round .paper")[0] == "gCgYC.Y."
+    tab.type("Your guess", "parrot")
+    tab.click("Guess")
+    expect tab.texts(css(".points")) == ["3 points"]
+  })
+}
