@@ -7,7 +7,15 @@ test "overlapping inks mix as a printer's do" {
   expect color_at(overprint([:magenta, :yellow]), 0) == :red
   expect color_at(overprint([:magenta, :cyan]), 0) == :blue
   expect color_at(overprint([:yellow, :magenta, :cyan]), 0) == :brown
+}
+
+test "black darkens the color that's under it" {
+  expect color_at(overprint([:black, :cyan]), 0) == :petrol
+  expect color_at(overprint([:black, :magenta]), 0) == :plum
   expect color_at(overprint([:black, :yellow]), 0) == :olive
+  expect color_at(overprint([:cyan, :black, :magenta]), 0) == :navy
+  expect color_at(overprint([:cyan, :black, :yellow]), 0) == :forest
+  expect color_at(overprint([:magenta, :black, :yellow]), 0) == :maroon
   expect color_at(overprint([:black, :yellow, :cyan, :magenta]), 0) == :jet
 }
 

@@ -61,12 +61,14 @@ test "nobody walks out on a round that needs them" with scenarios {
   })
 }
 
-test "a game stops at fifty rounds" with scenarios {
+test "a game stops at fifty rounds, and the deck never repeats itself" with scenarios {
   play(() => {
     group = five_friends()
+    var dealt = Set<Text>()
     for number in 1..=50 {
       group.ann.send(Server.dealing.deal(group.id, number))
       group.ann.send(Server.dealing.scrap(group.id, number))
+      expect dealt.add(group.round_for(group.ann).subject else "")
     }
 
     expect refusal(() => group.ann.send(Server.dealing.deal(group.id, 51)))

@@ -123,6 +123,11 @@ test "the print builds up as the guesser reveals plates" with scenarios, test_ta
     expect tab.is_visible("It was “a parrot”") and tab.texts(css(".points")) == ["2 points"]
     expect tab.is_visible("Bo got it from 3 plates.")
     expect tab.texts(css(".turns p")) == ["banana", "Passed", "Parrot Right", "from 4 plates"]
+    for turn, ink in ["yellow", "magenta", "cyan", "none"] {
+      expect tab.count(css(".turns li:nth-child({turn + 1}) .ink-{ink}")) == 1
+    }
+
+    expect picture(tab, ".viewer .plate.ink-yellow")[0] == "Y.YY..Y."
     expect tab.texts(css(".scoring .worth")) == ["2 points"]
     expect picture(tab, ".round .paper")[0] == "wbgrCMY."
     wait(1s)
@@ -161,5 +166,6 @@ test "a printer follows the guesses, and counts a near miss" with scenarios, tes
     expect tab.is_visible("The round will score 3 points.")
     tab.click("Yes, count it")
     expect tab.texts(css(".points")) == ["3 points"] and tab.is_visible("Close enough")
+    expect not tab.is_visible("Reveal the rest")
   })
 }
