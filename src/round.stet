@@ -32,9 +32,19 @@ pub fn Round.stage(self) -> Stage {
   if @plates_used() is not none or @guesses.size == plate_count { :scored } else { :guessing }
 }
 
-pub fn Round.is_over(self) -> Bool { @stage() is :scored | :scrapped }
+// The subject stops being a secret when this is true, so it has a claim of its own.
+pub fn Round.is_over(self) -> Bool {
+  claim result
+    == (@is_scrapped or @guesses.size == 4 or any guess in @guesses { guess.verdict is not :wrong })
 
-pub fn Round.awaits_guess(self) -> Bool { @stage() is :guessing and @guesses.size < @revealed.size }
+  @stage() is :scored | :scrapped
+}
+
+pub fn Round.awaits_guess(self) -> Bool {
+  claim result == (not @is_over() and @guesses.size < @revealed.size)
+
+  @stage() is :guessing and @guesses.size < @revealed.size
+}
 
 // ## The score
 

@@ -62,7 +62,7 @@ pub const store_options: saved_state.Options = saved_state.Options {
     token_transport: :cookie,
     names: :confirmed_emails,
     // So that an admin who leaves can be removed by another. Any admin can then demote or disable
-    // the rest, so say that in your README.
+    // the rest.
     top_role: Role.admin.rank(),
   },
 }
@@ -73,9 +73,9 @@ pub State is saved_state.Stored {
   staff_role = Role.staff.rank()  // The lowest rank for an export that takes `Staff`.
 
   // This runs after every change, whichever mutation, job or sign-up made it. If a rule is broken,
-  // nothing is saved.
+  // nothing is saved. Each `proved require` has the prover show that no mutation ever breaks one.
   fn rules(before: State, after: State, edit tx: saved_state.Tx) {
-    // A new table won't compile until it's listed here. Give it a rule, or write `name: _`.
+    // A new table won't compile until it's listed here. game_rules and round_rules read the rest.
     State { names, games: _, subjects: _, rounds: _, answers: _, plates: _ } = after
 
     only_own_name = names.all_changes(before.names, (member_id, _, _) => member_id == tx.user_id)
