@@ -9,6 +9,8 @@
   afterwards, which doesn't change the score.
 - **Who says whether a guess is right?** The app does, and any of the four printers can count a
   near miss, such as "macaw" for "parrot".
+- **What if the host disappears?** A game keeps its host, so the others have to start a new one.
+  Its prints and score stay where they are.
 
 ## Rules that must always hold
 Who may see what:
@@ -47,3 +49,26 @@ What comes out:
   the whole group.
 - The guesser picks which plate to reveal, and may pass in place of a guess.
 - A printer can unlock their plate until the fourth is locked.
+- A plate is saved after every stroke. If a printer has it open on two devices, the last stroke or
+  lock saves the plate as that device showed it.
+- Black is a little sheer, so over other inks it makes a dark shade of their color.
+- A guess matches whatever its case, accents, spaces, punctuation, leading "a", "an" or "the", or
+  plain English plural. Subjects and guesses have up to 40 characters.
+- A near miss can be counted during the round or later, if that improves the score. It scores by the
+  plates that were showing when it was made, and ends the round.
+- The guesser is whoever has waited longest for a turn, and the host goes last. The next four in
+  the order of joining get cyan, magenta, yellow and black, and any others watch.
+- A player who is sitting out isn't dealt in. They or the host can change that at any time, and it
+  doesn't affect a round that's in play.
+- The host's subjects are dealt in the order they were entered. Up to 20 can wait, and no two may
+  match. When there are none, the deck deals one that the game hasn't had.
+- The host can scrap a round until it's scored. It then doesn't count, or use up the guesser's turn.
+  Its subject is shown to everyone, but plates that were hidden stay hidden.
+- Nobody with a part in the round that's in play can leave or be removed, and the host never can.
+  Removing a player changes the invitation code.
+- Any player can pass on the code. Someone who joins late sees the earlier rounds too.
+- A game has up to 12 players and 50 rounds. Rounds have no time limit.
+- The host can finish a game between rounds, and take it up again. Meanwhile it gets no new rounds or
+  players.
+- A finished game's rank goes by its average score: Printer's devils below 1, Apprentices below 2,
+  Press hands below 3, and otherwise Master printers.
