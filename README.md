@@ -27,7 +27,7 @@ The proofs take Stet's store and sign-in on trust. The limit of fifteen squares,
 - That each player can make the moves that they should be able to, also at the same moment, from an out-of-date screen, after a lost reply and after a restart.
 - The page. Tests read back its prints, scores and lists, and try it with a mouse, a finger and the keyboard.
 
-Nothing stops friends from showing each other their screens, or a printer from joining twice with two accounts. A print can't be read with a screen reader.
+Nothing stops friends from showing each other their screens, or one person from taking two parts with two accounts. A print can't be read with a screen reader.
 
 ## Parts of the page
 It uses Stet's look, dialog, toasts, menus, tabs, avatar and icons. It leaves out extra/data_table, since the players, subjects and guesses are short lists with nothing to sort or filter, and widgets/list_keys, which moves along one axis where the grid needs two.
