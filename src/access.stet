@@ -112,6 +112,16 @@ fn may_see_plate(found: Round, player_id: Str, ink: Ink) -> Bool {
   // The guesser sees just the plates that they've revealed.
   claim if player_id == found.seats.guesser { result == found.revealed.has(ink) }
 
+  // Once all four are locked, the printers see every plate.
+  spec is_printer = any own: Ink { player_id == found.seats.printer(own) }
+  claim if is_printer and every other: Ink { found.locked.has(other) } { result }
+
+  // Anyone else sees what the guesser has revealed, and the rest once the round has been scored,
+  // which a scrapped one never is.
+  claim if not is_printer and player_id != found.seats.guesser {
+    result == (found.revealed.has(ink) or (found.is_over() and not found.is_scrapped))
+  }
+
   match found.seats.part_of(player_id) {
     :printer(own) => ink == own or found.locked.is_full()
     :guesser => found.revealed.has(ink)

@@ -31,6 +31,22 @@ test "the guesser sees only the plates that they've revealed, even afterwards" w
   })
 }
 
+test "a round that's scrapped on the press shows nobody a new plate" with scenarios {
+  play(() => {
+    group = on_the_press()
+    flo = guest("Flo", group.shown().code)
+    expect group.inks_seen_by(flo).is_empty()
+    group.try_plate(:yellow, "banana")
+    group.ann.send(Server.dealing.scrap(group.id, 1))
+    expect refusal(() => group.bo.send(Server.guessing.show_the_rest(group.id, 1)))
+      == "The host has scrapped that round."
+
+    latecomer = guest("Gus", group.shown().code)
+    for player in [copy group.bo, flo, latecomer] { expect group.inks_seen_by(player) == [:yellow] }
+    expect group.inks_seen_by(group.cy) == Ink.all
+  })
+}
+
 test "the guesser can't get ahead of the game" with scenarios {
   play(() => {
     group = five_friends()

@@ -26,7 +26,13 @@ pub data Round {
 
 pub type Stage = inking | guessing | scored | scrapped
 
+// Who sees a plate depends on the stage, so this claims exactly when each one is.
 pub fn Round.stage(self) -> Stage {
+  spec is_settled = @guesses.size == 4 or any guess in @guesses { guess.verdict is not :wrong }
+  claim (result is :scrapped) == @is_scrapped
+  claim (result is :inking) == (not @is_scrapped and any ink: Ink { not @locked.has(ink) })
+  claim (result is :scored) == (not @is_scrapped and is_settled)
+
   if @is_scrapped { return :scrapped }
   if not @locked.is_full() { return :inking }
   if @plates_used() is not none or @guesses.size == plate_count { :scored } else { :guessing }

@@ -4,6 +4,7 @@ import server/backend { User }
 import server/private_rows { Private }
 import ../share/inks { Ink }
 import ../share/plates { Plate }
+import ./round { Round }
 import ./rounds
 import ./state { State }
 import ./wording { Subject }
@@ -18,8 +19,17 @@ fn reply_to<T, E>(query: fn() -> T fails E) -> Reply<T, E> {
   :shown(query() catch refusal { return :refused(refusal) })
 }
 
-// Another's plate is hidden from everyone until all four are locked, and from the guesser until
-// they've revealed it.
+// This doesn't ask access.stet, or a mistake there would change the rule along with the code.
+fn is_plate_hidden(round: Round, player_id: Str, ink: Ink) -> Bool {
+  if player_id == round.seats.printer(ink) { return false }
+  if not round.locked.is_full() { return true }
+  match round.seats.part_of(player_id) {
+    :printer(_) => false
+    :guesser => not round.revealed.has(ink)
+    :watcher => not round.revealed.has(ink) and (round.is_scrapped or not round.is_over())
+  }
+}
+
 pub fn keeps_plate_secret(
   user: User,
   edit db: State,
@@ -32,9 +42,7 @@ pub fn keeps_plate_secret(
 
   round = db.rounds.get(key) else return proof_only(true)
   printer_id = round.seats.printer(ink)
-  is_hidden = (user.id != printer_id and not round.locked.is_full())
-    or (user.id == round.seats.guesser and not round.revealed.has(ink))
-  if not is_hidden { return proof_only(true) }
+  if not is_plate_hidden(round, user.id, ink) { return proof_only(true) }
 
   before = reply_to(() => rounds.show(user, db, asked.0, asked.1))
   db.plates.put((key.0, key.1, printer_id), Private(printer_id, other))
