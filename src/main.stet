@@ -18,12 +18,14 @@ import ./routes
 import ./secrets  // so that its claims are proved
 import ./state { database }
 
-// Only these functions can look inside a private row, and each claims whom it does that for.
+// Only these functions can look inside a private row. Each of access.stet's claims whom it does
+// that for, and the rules send nothing to anyone.
 claim never uses private_rows.read_as except [
   access.is_the_subject,
   access.plate,
   access.subject,
   access.waiting_subjects,
+  state.State.rules,
 ]
 
 fn main() {

@@ -1,7 +1,9 @@
 // How a round and its secrets may change. `State.rules` holds every change to these.
+import server/private_rows
 import ../share/inks { Ink }
-import ./round { Guess, Round }
+import ./round { Guess, Round, Verdict }
 import ./state { State }
+import ./wording
 
 // ## Dealing
 
@@ -96,8 +98,25 @@ fn keeps_guesses(was: [Guess], now: [Guess], may_count: Bool = false) -> Bool {
   true
 }
 
+// A near miss is a word that was wrong, so neither a pass nor a right guess can be counted.
 fn is_kept(was: Guess, now: Guess, may_count: Bool) -> Bool {
-  now == was or (may_count and now.text == was.text and now.verdict is :close_enough)
+  is_near_miss = was.text is not none and was.verdict is :wrong
+  now == was or (may_count and is_near_miss and now == Guess { ..was, verdict: :close_enough })
+}
+
+// So a guess is never saved as a near miss, which leaves `keeps_history` as the only way to one.
+// This opens a private row, so only `State.rules` may call it.
+pub fn judges_fairly(before: State, after: State) -> Bool {
+  after.rounds.all_changes(before.rounds, (key, old_round, new_round) => {
+    (some(was), some(now)) = (old_round, new_round) else return true
+    made = now.guesses.get(was.guesses.size) else return true
+    is_match = made.text is some(text)
+      and before.answers.get(key) is some(stored)
+      and stored.read(private_rows.read_as(key.0)) is some(answer)
+      and wording.is_same_thing(answer, text)
+    now.guesses.size == was.guesses.size + 1
+      and made.verdict == if is_match { Verdict.right } else { :wrong }
+  })
 }
 
 // Tests each round that was dealt earlier and has now changed.

@@ -105,3 +105,25 @@ test "nothing is taken back, and only a printer counts a near miss" {
   expect may_change(user_id, round, it => { it.guesses[0].verdict = :close_enough })
     == (user_id == "cy")
 }
+
+test "neither a pass nor a right guess can be counted as a near miss" {
+  var round = guessed_round([:wrong])
+  round.guesses[0] =
+    each(Guess { text: none, verdict: :wrong }, Guess { text: "parrot", verdict: :right })
+  expect not may_change("cy", round, it => { it.guesses[0].verdict = :close_enough })
+}
+
+test "a new guess is right if it names the subject, or else wrong" {
+  (text, fair) = each((some("Parrots"), Verdict.right), (some("macaw"), :wrong), (none, :wrong))
+  made = Guess { text: text.map(it => Text(it)), verdict: each(Verdict.all) }
+  showing = Round { ..locked_round(), revealed: [:cyan] }
+  may_guess = is_allowed_after(
+    "bo",
+    current => {
+      current.rounds.put(("friday", 1), showing)
+      current.answers.put(("friday", 1), Private<Subject>("friday", "parrot"))
+    },
+    current => current.rounds.put(("friday", 1), Round { ..showing, guesses: [copy made] }),
+  )
+  expect may_guess == (made.verdict == fair)
+}

@@ -146,5 +146,10 @@ pub State is saved_state.Stored {
     kept_history =
       tx.keeps_rule("nothing is taken back, and only a printer counts a near miss", keeps_history)
     proved require kept_history
+
+    judges_fairly = round_rules.judges_fairly(before, after)
+    kept_verdicts =
+      tx.keeps_rule("a new guess is right if it names the subject, or else wrong", judges_fairly)
+    proved require kept_verdicts
   }
 }
