@@ -173,6 +173,11 @@ pub fn Round.count_guess(edit self, position: Int) {
 // Once the score is in, the guesser may see what they didn't need.
 // allow(slow-guard): the list has four inks.
 pub fn Round.show_the_rest(edit self) {
+  claim succeeds == (old @stage() is :scored)
+  claim if succeeds {
+    every ink: Ink { @revealed.has(ink) }
+  }
+
   claim @points() == old @points()
 
   if @stage() is :guessing { fail calls.invalid("Finish guessing first.") }

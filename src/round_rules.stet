@@ -49,6 +49,7 @@ pub fn inks_own_plate(before: State, after: State, user_id: Str) -> Bool {
       and before.rounds.get((key.0, key.1)) is some(round)
       and round.seats.part_of(user_id) is :printer(ink)
       and not round.locked.has(ink)
+      and not round.is_scrapped
   })
 }
 
@@ -116,6 +117,21 @@ pub fn judges_fairly(before: State, after: State) -> Bool {
       and wording.is_same_thing(answer, text)
     now.guesses.size == was.guesses.size + 1
       and made.verdict == if is_match { Verdict.right } else { :wrong }
+  })
+}
+
+// ## Once it's over
+
+// What a player may see depends on the round, so this keeps its hidden plates hidden for good.
+pub fn scrapped_stays_as_it_was(before: State, after: State) -> Bool {
+  all_moves(before, after, (was, now) => {
+    not (was.is_scrapped or now.is_scrapped) or now == Round { ..was, is_scrapped: true }
+  })
+}
+
+pub fn score_stands(before: State, after: State) -> Bool {
+  all_moves(before, after, (was, now) => {
+    was.stage() is not :scored or (now.stage() is :scored and now.points() >= was.points())
   })
 }
 

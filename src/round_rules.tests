@@ -127,3 +127,22 @@ test "a new guess is right if it names the subject, or else wrong" {
   )
   expect may_guess == (made.verdict == fair)
 }
+
+test "a scrapped round stays as it was" {
+  round = Round { ..guessed_round([:wrong]), is_scrapped: true }
+  expect not may_change("bo", round, it => it.revealed.extend([:magenta, :yellow, :black]))
+  expect not may_change("cy", round, it => { it.guesses[0].verdict = :close_enough })
+
+  unfinished = Round { ..new_round(), is_scrapped: true }
+  expect not may_change("cy", unfinished, it => { it.locked.cyan = true })
+  expect not is_allowed_after(
+    "cy",
+    current => current.rounds.put(("friday", 1), unfinished),
+    current => current.plates.put(("friday", 1, "cy"), Private<Plate>("cy", Set.of([3]))),
+  )
+}
+
+test "a scored round is never scrapped or marked down" {
+  round = each(guessed_round([:right]), guessed_round([:wrong, :wrong, :wrong, :wrong]))
+  expect not may_change("ann", round, it => { it.is_scrapped = true })
+}

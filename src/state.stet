@@ -151,5 +151,13 @@ pub State is saved_state.Stored {
     kept_verdicts =
       tx.keeps_rule("a new guess is right if it names the subject, or else wrong", judges_fairly)
     proved require kept_verdicts
+
+    stays_as_it_was = round_rules.scrapped_stays_as_it_was(before, after)
+    kept_scrapped = tx.keeps_rule("a scrapped round stays as it was", stays_as_it_was)
+    proved require kept_scrapped
+
+    score_stands = round_rules.score_stands(before, after)
+    kept_score = tx.keeps_rule("a scored round is never scrapped or marked down", score_stands)
+    proved require kept_score
   }
 }
