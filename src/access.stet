@@ -165,8 +165,6 @@ pub fn waiting_subjects(db: State, user: User, game_id: Str) -> List<(Text, Subj
 
   _ = hosted_game(db, user, game_id)
   reader = private_rows.read_as(user.id)
-  db.subjects.all()
-    .under(game_id)
-    .to_list()
+  db.subjects_of(game_id)
     .filter_map(((key, stored)) => { (copy key.1, copy try stored.read(reader)) })
 }

@@ -24,23 +24,34 @@ pub data GamePage { games: List<ListedGame>, next: Text? }
 
 export query my_games(user: User, db: State, before: Text?) -> GamePage {
   page = access.own_games(db, user, before else "")
-  GamePage { games: page.items.map(((id, game)) => listed(user, db, id, game)), next: page.next }
+  bare = page.items.map(((id, game)) => (listed(user, db, id, game), latest_scored(user, db, id)))
+
+  // The plates are fetched in a pass of their own, which the proof in secrets.stet can follow.
+  games = bare.map(((game, latest)) => ListedGame {
+    ..game,
+    cover: if latest is some(number) {
+      rounds.visible_layers(user, db, game.id, number)
+    } else {
+      []
+    },
+  })
+
+  GamePage { games, next: page.next }
 }
 
 fn listed(user: User, db: State, id: Str, game: Game) -> ListedGame {
-  scored = access.scored_rounds(db, user, id)
   ListedGame {
     id,
     title: game.title,
     players: game.players.map(player_id => account.name_of(db, player_id)),
     status: status(user, db, id, game),
     points: Tally.of_rounds(db.rounds_of(id)).points,
-    cover: if scored.first() is some((number, _)) {
-      rounds.visible_layers(user, db, id, number)
-    } else {
-      []
-    },
+    cover: [],
   }
+}
+
+fn latest_scored(user: User, db: State, id: Str) -> Int? {
+  access.scored_rounds(db, user, id).first()?.0
 }
 
 fn status(user: User, db: State, id: Str, game: Game) -> Status {

@@ -68,7 +68,8 @@ export query gallery(user: User, db: State, game_id: Text) -> List<HungPrint> {
 }
 
 pub fn visible_layers(user: User, db: State, game_id: Str, number: Int) -> List<Layer> {
-  Ink.all.filter_map(ink => Layer { ink, plate: try access.plate(db, user, game_id, number, ink) })
+  seen = Ink.all.map(ink => (ink, access.plate(db, user, game_id, number, ink)))
+  seen.filter_map(((ink, plate)) => Layer { ink, plate: try plate })
 }
 
 fn turn(user: User, round: Round, position: Int) -> Turn {

@@ -49,6 +49,10 @@ pub fn State.round_count(self, game_id: Str) -> Int { @rounds.count_under(game_i
 
 pub fn State.rounds_of(self, game_id: Str) -> List<Round> { @rounds.all().under(game_id).values() }
 
+pub fn State.subjects_of(self, game_id: Str) -> List<((Text, Text), Private<Subject>)> {
+  @subjects.all().under(game_id).to_list()
+}
+
 pub fn State.round_in_play(self, game_id: Str) -> Round? {
   latest = try @rounds.get((game_id, @round_count(game_id)))
   if latest.is_over() { none } else { latest }
