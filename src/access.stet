@@ -18,6 +18,8 @@ const page_size = 12
 
 // The games that the user plays in, with their ids, newest first.
 pub fn own_games(db: State, user: User, cursor: Str) -> store.Page<(Text, Game)> {
+  claim every (_, found) in result.items { found.players.has(user.id) }
+
   newest_first = db.games.all_with_key(it => it.player, user.id).reversed()
   newest_first.page(cursor, page_size, (id, found) => (copy id, copy found))
 }

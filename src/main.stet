@@ -13,6 +13,7 @@ import server/http
 import server/private_rows
 import server/saved_state
 import ./access
+import ./guessing
 import ./people
 import ./routes
 import ./secrets  // so that its claims are proved
@@ -27,6 +28,9 @@ claim never uses private_rows.read_as except [
   access.waiting_subjects,
   state.State.rules,
 ]
+
+// Asking whether a word is the subject has to cost the guesser their turn.
+claim never uses access.is_the_subject except [guessing.guess]
 
 fn main() {
   system.private_file_modes()  // so that this machine's other users can't read what it saves

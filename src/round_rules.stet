@@ -44,8 +44,9 @@ pub fn one_at_a_time(before: State, after: State) -> Bool {
 // ## Printing
 
 pub fn inks_own_plate(before: State, after: State, user_id: Str) -> Bool {
-  after.plates.all_changes(before.plates, (key, _, _) => {
+  after.plates.all_changes(before.plates, (key, _, now) => {
     key.2 == user_id
+      and now?.owner == user_id
       and before.rounds.get((key.0, key.1)) is some(round)
       and round.seats.part_of(user_id) is :printer(ink)
       and not round.locked.has(ink)

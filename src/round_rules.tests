@@ -70,6 +70,14 @@ test "only its printer changes a plate, and not while it's locked" {
   expect may_ink == (user_id == "cy" and owner == "cy" and not is_locked)
 }
 
+test "a plate belongs to its printer, or nobody could be shown it" {
+  expect not is_allowed_after(
+    "cy",
+    current => current.rounds.put(("friday", 1), new_round()),
+    current => current.plates.put(("friday", 1, "cy"), Private<Plate>("bo", Set.of([3]))),
+  )
+}
+
 test "only its printer locks or unlocks a plate, until all four are locked" {
   user_id = each("cy", "ann", "bo")
   expect may_change(user_id, new_round(), it => { it.locked.cyan = true }) == (user_id == "cy")

@@ -68,6 +68,14 @@ export query gallery(user: User, db: State, game_id: Text) -> List<HungPrint> {
 }
 
 pub fn visible_layers(user: User, db: State, game_id: Str, number: Int) -> List<Layer> {
+  claim if succeeds {
+    every ink: Ink {
+      if access.plate(db, user, game_id, number, ink) returns some(plate) {
+        any layer in result { layer.ink == ink and identical(layer.plate, plate) }
+      }
+    }
+  }
+
   seen = Ink.all.map(ink => (ink, access.plate(db, user, game_id, number, ink)))
   seen.filter_map(((ink, plate)) => Layer { ink, plate: try plate })
 }

@@ -165,6 +165,51 @@ pub proof fn subject_list_keeps_secrets(user: User, a: State, b: State, game_id:
   }
 }
 
+// ## Strangers
+
+// Someone who isn't in a game gets the refusal that they would on a server with no games at all.
+pub proof fn strangers_learn_nothing(user: User, db: State, game_id: Text, number: Int) {
+  require is_stranger(db, user.id, game_id)
+
+  spec no_games = State {}
+  claim games.show(user, no_games, game_id) fails expected
+    and games.show(user, db, game_id) fails refusal
+    and identical(refusal, expected)
+  claim rounds.show(user, no_games, game_id, number) fails expected
+    and rounds.show(user, db, game_id, number) fails refusal
+    and identical(refusal, expected)
+  claim rounds.gallery(user, no_games, game_id) fails expected
+    and rounds.gallery(user, db, game_id) fails refusal
+    and identical(refusal, expected)
+  claim subjects.list(user, no_games, game_id) fails expected
+    and subjects.list(user, db, game_id) fails refusal
+    and identical(refusal, expected)
+}
+
+// ## What isn't hidden is shown
+// A server that showed nothing would pass all of the proofs above.
+
+pub proof fn round_shows_the_subject(user: User, db: State, game_id: Text, number: Int) {
+  require not is_subject_hidden(db, user.id, (game_id, number))
+  claim rounds.show(user, db, game_id, number) returns shown
+    and shown.subject == db.answers.row((game_id, number))?.read(private_rows.read_as(game_id))
+}
+
+pub proof fn round_shows_the_plate(user: User, db: State, game_id: Text, number: Int, ink: Ink) {
+  require not is_plate_hidden(db, user.id, (game_id, number), ink)
+  claim if saved_plate(db, (game_id, number), ink) is some(plate) {
+    rounds.show(user, db, game_id, number) returns shown
+      and any layer in shown.layers { layer.ink == ink and identical(layer.plate, plate) }
+  }
+}
+
+// This is only none for a row with the wrong owner, which `State.rules` keeps out.
+spec fn saved_plate(db: State, key: RoundKey, ink: Ink) -> Plate? {
+  printer_id = (try db.rounds.row(key)).seats.printer(ink)
+  stored = db.plates.row((key.0, key.1, printer_id)) else return Set()
+  stored.read(private_rows.read_as(printer_id))
+}
+
 // ## Lemmas
 
 proof fn same_layers(user: User, a: State, b: State) {

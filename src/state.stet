@@ -20,6 +20,10 @@ pub data GameIndexes { code: store.Index<Text>, player: store.Index<Text> }
 
 pub GameIndexes is store.Indexes<Text, Game> {
   fn add_keys(edit self, _id: Text, game: Game) {
+    claim every id: Text {
+      @player.has(id) == ((old @player).has(id) or game.players.has(id))
+    }
+
     @code.add_unique(game.code)
     for player_id in game.players { @player.add(player_id) }
   }
