@@ -42,6 +42,10 @@ pub fn Game.set_sitting_out(edit self, player_id: Str, is_sitting_out: Bool) {
 // This is none if fewer than five are ready. The host guesses last, so that the game opens with
 // their own subjects, and a scrapped round doesn't use up a turn.
 pub fn Game.next_seats(self, past_rounds: [Round]) -> Seats? {
+  claim if result is some(dealt) {
+    dealt.all(id => @players.has(id) and not @sitting_out.has(id))
+  }
+
   ready = @players.filter(id => not @sitting_out.has(id)).sorted_by(id => id == @host_id)
   played = past_rounds.filter(round => not round.is_scrapped)
   seats.next_seats(ready, played.map(round => round.seats.guesser))

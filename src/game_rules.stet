@@ -8,6 +8,15 @@ pub fn keeps_host(before: State, after: State, user_id: Str) -> Bool {
   })
 }
 
+// A proof starts from any rows at all, so this skips a game that had lost its host already.
+pub fn host_plays(before: State, after: State) -> Bool {
+  after.games.all_changes(before.games, (_, was, now) => {
+    was.map(has_its_host) == false or now.map(has_its_host) != false
+  })
+}
+
+fn has_its_host(game: Game) -> Bool { game.players.has(game.host_id) }
+
 pub fn joins_alone(before: State, after: State, user_id: Str) -> Bool {
   after.games.all_changes(before.games, (_, old_game, new_game) => {
     players = new_game?.players else []

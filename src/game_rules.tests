@@ -9,11 +9,17 @@ fn may_change(user_id: Str, change: fn(edit Game)) -> Bool {
 }
 
 test "whoever starts a game is its host for good" {
-  anns_game = Game { title: "Sunday", code: "NEW", host_id: "ann", players: [] }
+  anns_game = Game { title: "Sunday", code: "NEW", host_id: "ann", players: ["ann"] }
   expect is_allowed("ann", current => current.games.put("sunday", anns_game))
   expect not is_allowed("bo", current => current.games.put("sunday", anns_game))
   expect not may_change(each("ann", "bo"), game => { game.host_id = "bo" })
   expect not is_allowed(each("ann", "bo"), current => current.games.remove("friday"))
+}
+
+test "a game's host is one of its players" {
+  expect not may_change("ann", game => game.players.retain(id => id != "ann"))
+  empty = Game { title: "Sunday", code: "NEW", host_id: "ann", players: [] }
+  expect not is_allowed("ann", current => current.games.put("sunday", empty))
 }
 
 test "nobody is put in a game by someone else" {

@@ -41,6 +41,22 @@ pub fn one_at_a_time(before: State, after: State) -> Bool {
   })
 }
 
+pub fn deals_to_players(before: State, after: State) -> Bool {
+  after.rounds.all_changes(before.rounds, (key, was, now) => {
+    (none, some(dealt)) = (was, now) else return true
+    after.games.get(key.0) is some(game)
+      and dealt.seats.all(id => game.players.has(id) and not game.sitting_out.has(id))
+  })
+}
+
+pub fn keeps_its_players(before: State, after: State) -> Bool {
+  after.games.all_changes(before.games, (game_id, old_game, new_game) => {
+    (some(was), some(now)) = (old_game, new_game) else return true
+    round = after.round_in_play(game_id) else return true
+    round.seats.all(id => now.players.has(id) or not was.players.has(id))
+  })
+}
+
 // ## Printing
 
 pub fn inks_own_plate(before: State, after: State, user_id: Str) -> Bool {

@@ -1,7 +1,7 @@
 import server/private_rows { Private }
 import ../share/plates { Plate }
 import ./round { guessed_round, locked_round, new_round }
-import ./state { is_allowed_after }
+import ./state { is_allowed_after, sample_game }
 import ./wording { Subject }
 
 // Whether the user may change the first round from `was` to `now`.
@@ -56,6 +56,36 @@ test "a game has one round going at a time" {
   )
   expect may_deal == (first.is_over() and number == 2)
   expect not may_save("ann", Round { ..new_round(), is_scrapped: true }, new_round())
+}
+
+test "parts go to players who aren't sitting out" {
+  player_id = each("bo", "cy", "di", "ed", "flo")
+  var game = sample_game()
+  if each(false, true) {
+    game.sitting_out.add(player_id)
+  } else {
+    game.players.retain(id => id != player_id)
+  }
+
+  may_deal = is_allowed_after(
+    "ann",
+    current => current.games.put("friday", game),
+    current => current.rounds.put(("friday", 1), new_round()),
+  )
+  expect may_deal == (player_id == "flo")
+}
+
+test "nobody leaves a round that needs them" {
+  (player_id, round) =
+    (each("bo", "cy", "di", "ed", "flo"), each(new_round(), guessed_round([:right])))
+  var game = sample_game()
+  game.players.retain(id => id != player_id)
+  may_leave = is_allowed_after(
+    each("ann", player_id),
+    current => current.rounds.put(("friday", 1), round),
+    current => current.games.put("friday", game),
+  )
+  expect may_leave == (player_id == "flo" or round.is_over())
 }
 
 test "only its printer changes a plate, and not while it's locked" {

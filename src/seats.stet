@@ -28,6 +28,10 @@ pub fn Seats.printer(self, ink: Ink) -> Str {
   }
 }
 
+pub fn Seats.all(self, holds: pure fn(Str) -> Bool) -> Bool {
+  holds(@cyan) and holds(@magenta) and holds(@yellow) and holds(@black) and holds(@guesser)
+}
+
 pub fn Seats.part_of(self, player_id: Str) -> Part {
   claim (result is :guesser) == (player_id == @guesser)
   claim every ink: Ink { (result == :printer(ink)) == (player_id == @printer(ink)) }
@@ -40,6 +44,9 @@ pub fn Seats.part_of(self, player_id: Str) -> Part {
 // The guesser is whoever has waited longest for a turn, and the next four round the circle print.
 // So over five rounds, five friends each get every part once. `past_guessers` is oldest first.
 pub fn next_seats(circle: [Text], past_guessers: [Text]) -> Seats? {
+  claim (result is none) == (circle.size < 5)
+  claim if result is some(seats) { seats.all(id => circle.has(id)) }
+
   if circle.size < 5 { return none }
   guesser = try circle.min_by(id => past_guessers.find_last_where(it => it == id) else -1)
   at = try circle.find(guesser)

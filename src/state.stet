@@ -62,6 +62,20 @@ pub fn State.round_in_play(self, game_id: Str) -> Round? {
   if latest.is_over() { none } else { latest }
 }
 
+// A round that isn't over is its game's latest, so there's only one, and its five parts belong to
+// players in that game.
+spec fn State.is_valid(self) -> Bool {
+  every game_id: Text, number: Int {
+    if @rounds.row((game_id, number)) is some(round) and not round.is_over() {
+      number == @rounds.count_in(:under(game_id))
+        and @games.row(game_id) is some(game)
+        and round.seats.all(id => game.players.has(id))
+    }
+  }
+}
+
+pub proof fn new_state_is_valid() { claim State {}.is_valid() }
+
 pub const database = saved_state.Database<State>.new()
 
 // Users sign in with an email address that they've shown is theirs. Their session is in a cookie.
@@ -130,6 +144,14 @@ pub State is saved_state.Stored {
     kept_one_round = tx.keeps_rule("a game has one round going at a time", one_at_a_time)
     proved require kept_one_round
 
+    deals_to_players = round_rules.deals_to_players(before, after)
+    kept_parts = tx.keeps_rule("parts go to players who aren't sitting out", deals_to_players)
+    proved require kept_parts
+
+    keeps_its_players = round_rules.keeps_its_players(before, after)
+    kept_players = tx.keeps_rule("nobody leaves a round that needs them", keeps_its_players)
+    proved require kept_players
+
     inks_own_plate = round_rules.inks_own_plate(before, after, tx.user_id)
     kept_plates =
       tx.keeps_rule("only its printer changes a plate, and not while it's locked", inks_own_plate)
@@ -167,5 +189,17 @@ pub State is saved_state.Stored {
     score_stands = round_rules.score_stands(before, after)
     kept_score = tx.keeps_rule("a scored round is never scrapped or marked down", score_stands)
     proved require kept_score
+
+    // Only the tests that break a rule on purpose skip proofs.
+    if not tx.skips_proof {
+      proved require if before.is_valid() { after.is_valid() }
+    }
+  }
+
+  // A release also tests these on the rows that it starts with.
+  fn invariants(before: State, after: State, edit checks: saved_state.Checks) {
+    host_plays = game_rules.host_plays(before, after)
+    kept_host = checks.keeps_rule("a game's host is one of its players", host_plays)
+    proved require kept_host
   }
 }
