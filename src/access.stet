@@ -165,6 +165,21 @@ pub fn is_the_subject(db: State, user: User, game_id: Str, number: Int, guess: S
 pub fn waiting_subjects(db: State, user: User, game_id: Str) -> List<(Text, Subject)> {
   claim if succeeds { db.games.row(game_id)?.host_id == user.id }
 
+  // They're this game's subjects, and none is left out.
+  claim if succeeds {
+    every (id, text) in result {
+      db.subjects.row((game_id, id))?.read(private_rows.read_as(user.id)) == text
+    }
+  }
+
+  claim if succeeds {
+    every (_, row) in db.subjects_of(game_id) {
+      if row.read(private_rows.read_as(user.id)) is some(own) {
+        any (_, text) in result { text == own }
+      }
+    }
+  }
+
   _ = hosted_game(db, user, game_id)
   reader = private_rows.read_as(user.id)
   db.subjects_of(game_id)

@@ -15,8 +15,13 @@ const subjects: List<Subject> = [
   "umbrella", "volcano", "watermelon", "whale", "windmill", "zebra",
 ]
 
+pub fn has(subject: Subject) -> Bool { subjects.has(subject) }
+
 // `luck` is a random number. A game's limits keep `taken` shorter than the deck.
 pub fn draw(luck: u32, taken: [Subject]) -> Subject {
+  claim has(result)
+  claim every other in taken { not wording.is_same_thing(other, result) }
+
   left = subjects.filter(subject => not taken.any(it => wording.is_same_thing(it, subject)))
   copy left[Int(luck) % left.size]
 }

@@ -1,6 +1,7 @@
 // How a round and its secrets may change. `State.rules` holds every change to these.
 import server/private_rows
 import ../share/inks { Ink }
+import ./deck
 import ./round { Guess, Round, Verdict }
 import ./state { State }
 import ./wording
@@ -32,6 +33,24 @@ pub fn host_guesses_surprises(before: State, after: State) -> Bool {
     (none, some(dealt)) = (was, now) else return true
     dealt.is_from_deck or before.games.get(key.0)?.host_id != dealt.seats.guesser
   })
+}
+
+// A round gets its subject as it's dealt, either from the deck or off the host's list.
+// This opens private rows, so only `State.rules` may call it.
+pub fn deals_a_fair_subject(before: State, after: State) -> Bool {
+  after.answers.all_changes(before.answers, (key, _, _) => {
+    after.rounds.has(key) and not before.rounds.has(key)
+  })
+    and after.rounds.all_changes(before.rounds, (key, was, now) => {
+      (none, some(dealt)) = (was, now) else return true
+      stored = after.answers.get(key) else return false
+      answer = stored.read(private_rows.read_as(key.0)) else return false
+      if dealt.is_from_deck { return deck.has(answer) }
+      not after.subjects.all_changes(before.subjects, (id, old_row, new_row) => {
+        (some(taken), none) = (old_row, new_row) else return true
+        id.0 != key.0 or taken.read(private_rows.read_as(taken.owner)) != answer
+      })
+    })
 }
 
 pub fn one_at_a_time(before: State, after: State) -> Bool {

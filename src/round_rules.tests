@@ -1,16 +1,23 @@
 import server/private_rows { Private }
 import ../share/plates { Plate }
 import ./round { guessed_round, locked_round, new_round }
-import ./state { is_allowed_after, sample_game }
+import ./state { is_allowed, is_allowed_after, sample_game }
 import ./wording { Subject }
+
+// Adds a round as a deal does, with a subject from the deck or off the sample game's list.
+fn deal(edit state: State, number: Int, round: Round) {
+  subject: Subject = if round.is_from_deck { "owl" } else { "parrot" }
+  if not round.is_from_deck { state.subjects.remove(("friday", "first")) }
+  state.rounds.put(("friday", number), round)
+  state.answers.put(("friday", number), Private("friday", subject))
+}
 
 // Whether the user may change the first round from `was` to `now`.
 fn may_save(user_id: Str, was: Round?, now: Round) -> Bool {
+  earlier = was else return is_allowed(user_id, current => deal(edit current, 1, now))
   is_allowed_after(
     user_id,
-    current => {
-      if was is some(round) { current.rounds.put(("friday", 1), round) }
-    },
+    current => current.rounds.put(("friday", 1), earlier),
     current => current.rounds.put(("friday", 1), now),
   )
 }
@@ -23,7 +30,8 @@ fn may_change(user_id: Str, was: Round, change: fn(edit Round)) -> Bool {
 
 test "only the host deals or scraps a round" {
   user_id = each("ann", "bo", "cy", "stranger")
-  expect may_save(user_id, none, new_round()) == (user_id == "ann")
+  round = Round { ..new_round(), is_from_deck: each(false, true) }
+  expect may_save(user_id, none, round) == (user_id == "ann")
   expect may_change(user_id, new_round(), it => { it.is_scrapped = true }) == (user_id == "ann")
 }
 
@@ -47,12 +55,32 @@ test "the host never guesses a subject of their own" {
   expect may_save("ann", none, round) == round.is_from_deck
 }
 
+test "a round's subject is from the host's list or the deck" {
+  (is_from_deck, answer) = (each(false, true), each("parrot", "owl", "okapi"))
+  may_deal = is_allowed("ann", current => {
+    deal(edit current, 1, Round { ..new_round(), is_from_deck })
+    current.answers.put(("friday", 1), Private<Subject>("friday", answer))
+  })
+
+  expect may_deal == (answer == if is_from_deck { "owl" } else { "parrot" })
+}
+
+test "a round and its subject are dealt together, and the subject leaves the list" {
+  parrot = Private<Subject>("friday", "parrot")
+  expect not is_allowed("ann", current => current.rounds.put(("friday", 1), new_round()))
+  expect not is_allowed("ann", current => current.answers.put(("friday", 1), parrot))
+  expect not is_allowed("ann", current => {
+    current.rounds.put(("friday", 1), new_round())
+    current.answers.put(("friday", 1), parrot)
+  })
+}
+
 test "a game has one round going at a time" {
   (first, number) = (each(new_round(), guessed_round([:right])), each(0, 2, 3))
   may_deal = is_allowed_after(
     "ann",
     current => current.rounds.put(("friday", 1), first),
-    current => current.rounds.put(("friday", number), new_round()),
+    current => deal(edit current, number, new_round()),
   )
   expect may_deal == (first.is_over() and number == 2)
   expect not may_save("ann", Round { ..new_round(), is_scrapped: true }, new_round())
@@ -70,7 +98,7 @@ test "parts go to players who aren't sitting out" {
   may_deal = is_allowed_after(
     "ann",
     current => current.games.put("friday", game),
-    current => current.rounds.put(("friday", 1), new_round()),
+    current => deal(edit current, 1, new_round()),
   )
   expect may_deal == (player_id == "flo")
 }

@@ -140,6 +140,10 @@ pub State is saved_state.Stored {
       tx.keeps_rule("the host never guesses a subject of their own", host_guesses_surprises)
     proved require kept_surprise
 
+    is_fair = round_rules.deals_a_fair_subject(before, after)
+    kept_fair = tx.keeps_rule("a round's subject is from the host's list or the deck", is_fair)
+    proved require kept_fair
+
     one_at_a_time = round_rules.one_at_a_time(before, after)
     kept_one_round = tx.keeps_rule("a game has one round going at a time", one_at_a_time)
     proved require kept_one_round

@@ -6,7 +6,8 @@ pub fn sample_game() -> Game {
   Game { title: "Friday", code: "CODE", host_id: "ann", players }
 }
 
-// Returns whether the rules let `user_id` make this edit, in a State that has the sample game.
+// Returns whether the rules let `user_id` make this edit, in a State that has the sample game and
+// one subject waiting.
 pub fn is_allowed(user_id: Str, role: Int = 0, make_edit: fn(edit State)) -> Bool {
   is_allowed_after(user_id, role: role, _ => {}, make_edit)
 }
@@ -19,6 +20,7 @@ pub fn is_allowed_after(
 ) -> Bool {
   var before = State {}
   before.games.insert("friday", sample_game())
+  before.subjects.insert(("friday", "first"), Private<Subject>("ann", "parrot"))
   set_up(edit before)
   var after = copy before, tx = saved_state.fake_tx(user_id, Moment.epoch(), role)
   make_edit(edit after)
