@@ -14,9 +14,9 @@ export mutation deal(_: User, game_id: Text, number: Int) -> After<Deal, ()> {
   After(Deal { game_id, number, luck: u32(Random.below(1 << 32)) })
 }
 
-data Deal { game_id: Text, number: Int, luck: u32 }
+pub data Deal { game_id: Text, number: Int, luck: u32 }
 
-Deal is backend.Change {
+pub Deal is backend.Change {
   fn save(self, user: User, edit db: State, edit _tx: Tx) {
     game = access.hosted_game(db, user, @game_id)
     if game.is_finished { fail calls.invalid("This game has finished.") }
@@ -51,6 +51,9 @@ fn check_is_next(db: State, game_id: Str, number: Int) {
 }
 
 fn played_subjects(db: State, user: User, game_id: Str) -> List<Subject> {
+  // So a deal is never refused because of an earlier round's subject.
+  claim if access.game(db, user, game_id) succeeds { succeeds }
+
   db.rounds.all().under(game_id).keys().filter_map(key => access.subject(db, user, game_id, key.1))
 }
 

@@ -16,7 +16,8 @@ import ./access
 import ./guessing
 import ./people
 import ./routes
-import ./secrets  // so that its claims are proved
+import ./secret_moves  // so that its claims are proved
+import ./secrets       // so that its claims are proved
 import ./state { database }
 
 // Only these functions can look inside a private row. Each of access.stet's claims whom it does

@@ -52,9 +52,9 @@ export mutation remove(_: User, game_id: Text, player_id: Text) -> After<Removal
   After(Removal { game_id, player_id, new_code: codes.random_code() })
 }
 
-data Removal { game_id: Text, player_id: Text, new_code: Text }
+pub data Removal { game_id: Text, player_id: Text, new_code: Text }
 
-Removal is backend.Change {
+pub Removal is backend.Change {
   fn save(self, user: User, edit db: State, edit _tx: Tx) {
     var game = access.hosted_game(db, user, @game_id)
     game.remove_player(@player_id)
