@@ -55,6 +55,15 @@ pub fn invited_game(db: State, typed_code: Str) -> (Text, Game) {
 
 // ## Rounds
 
+// For claims. This is none unless the user is in the game.
+pub spec fn players_round(db: State, user: User, game_id: Str, number: Int) -> Round? {
+  if db.games.row(game_id)?.players.has(user.id) == true {
+    db.rounds.row((game_id, number))
+  } else {
+    none
+  }
+}
+
 pub fn round(db: State, user: User, game_id: Str, number: Int) -> Round {
   _ = game(db, user, game_id)
   db.rounds.get((game_id, number)) else fail calls.not_found("There's no such round.")

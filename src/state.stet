@@ -63,13 +63,15 @@ pub fn State.round_in_play(self, game_id: Str) -> Round? {
 }
 
 // A round that isn't over is its game's latest, so there's only one, and its five parts belong to
-// players in that game.
+// players in that game. It's never more than one plate ahead of its guesses, so a guess's position
+// says how many plates were showing.
 spec fn State.is_valid(self) -> Bool {
   every game_id: Text, number: Int {
     if @rounds.row((game_id, number)) is some(round) and not round.is_over() {
       number == @rounds.count_in(:under(game_id))
         and @games.row(game_id) is some(game)
         and round.seats.all(id => game.players.has(id))
+        and round.revealed.size <= round.guesses.size + 1
     }
   }
 }
