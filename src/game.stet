@@ -19,6 +19,12 @@ pub data Game {
 }
 
 pub fn Game.add_player(edit self, player_id: Str) {
+  spec is_in = (old @players).has(player_id)
+  claim succeeds == (is_in or (not old @is_finished and old @players.size < 12))
+  claim if succeeds {
+    @players == if is_in { old @players } else { old @players + [player_id] }
+  }
+
   if @players.has(player_id) { return }
   if @is_finished { fail calls.invalid("That game has finished.") }
   if @players.size >= max_players {
@@ -29,6 +35,13 @@ pub fn Game.add_player(edit self, player_id: Str) {
 }
 
 pub fn Game.remove_player(edit self, player_id: Str) {
+  claim succeeds == (player_id != old @host_id)
+  claim if succeeds {
+    every id: Text {
+      @players.has(id) == ((old @players).has(id) and id != player_id)
+    }
+  }
+
   if player_id == @host_id { fail calls.invalid("The host can't leave their own game.") }
   @players.retain(id => id != player_id)
   @sitting_out.swap_remove(player_id)

@@ -1,5 +1,5 @@
 // How a game, and its list of subjects, may change. `State.rules` holds every change to these.
-import ./game { Game }
+import ./game { Game, max_players }
 import ./state { State }
 
 pub fn keeps_host(before: State, after: State, user_id: Str) -> Bool {
@@ -39,6 +39,20 @@ fn changes_only_player(was: Game, now: Game, player_id: Str) -> Bool {
       id == player_id
         or (now.players.has(id) and now.sitting_out.has(id) == was.sitting_out.has(id))
     })
+}
+
+pub fn joins_only_open_games(before: State, after: State) -> Bool {
+  after.games.all_changes(before.games, (_, old_game, new_game) => {
+    (some(was), some(now)) = (old_game, new_game) else return true
+    now.players.all(id => was.players.has(id))
+      or (not was.is_finished and now.players.size <= max_players)
+  })
+}
+
+pub fn finishes_between_rounds(before: State, after: State) -> Bool {
+  after.games.all_changes(before.games, (game_id, was, now) => {
+    was?.is_finished == true or now?.is_finished != true or after.round_in_play(game_id) is none
+  })
 }
 
 pub fn host_enters_subjects(before: State, after: State, user_id: Str) -> Bool {

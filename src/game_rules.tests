@@ -1,6 +1,7 @@
 import server/private_rows { Private }
 import ./wording { Subject }
-import ./state { is_allowed, sample_game }
+import ./round { guessed_round, new_round }
+import ./state { is_allowed, is_allowed_after, sample_game }
 
 fn may_change(user_id: Str, change: fn(edit Game)) -> Bool {
   var game = sample_game()
@@ -25,6 +26,29 @@ test "a game's host is one of its players" {
 test "nobody is put in a game by someone else" {
   expect may_change("gus", game => game.players.push("gus"))
   expect not may_change(each("ann", "bo"), game => game.players.push("gus"))
+}
+
+test "nobody joins a game that's full or finished" {
+  size = each(11, 12)
+  var game = sample_game()
+  while game.players.size < size { game.players.push("guest {game.players.size}") }
+  game.is_finished = each(false, true)
+  may_join = is_allowed_after(
+    "gus",
+    current => current.games.put("friday", game),
+    current => current.games.put("friday", Game { ..game, players: game.players + ["gus"] }),
+  )
+  expect may_join == (game.players.size == 11 and not game.is_finished)
+}
+
+test "a game is only finished between rounds" {
+  round = each(new_round(), guessed_round([:right]))
+  may_finish = is_allowed_after(
+    "ann",
+    current => current.rounds.put(("friday", 1), round),
+    current => current.games.put("friday", Game { ..sample_game(), is_finished: true }),
+  )
+  expect may_finish == round.is_over()
 }
 
 test "all that a guest can change is their own place" {

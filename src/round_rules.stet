@@ -2,6 +2,7 @@
 import server/private_rows
 import ../share/inks { Ink }
 import ./deck
+import ./game { max_rounds }
 import ./round { Guess, Round, Verdict }
 import ./state { State }
 import ./wording
@@ -65,6 +66,12 @@ pub fn deals_to_players(before: State, after: State) -> Bool {
     (none, some(dealt)) = (was, now) else return true
     after.games.get(key.0) is some(game)
       and dealt.seats.all(id => game.players.has(id) and not game.sitting_out.has(id))
+  })
+}
+
+pub fn deals_only_in_open_games(before: State, after: State) -> Bool {
+  after.rounds.all_changes(before.rounds, (key, was, _) => {
+    was is not none or (key.1 <= max_rounds and after.games.get(key.0)?.is_finished == false)
   })
 }
 

@@ -1,5 +1,6 @@
 import server/private_rows { Private }
 import ../share/plates { Plate }
+import ./game { Game }
 import ./round { guessed_round, locked_round, new_round }
 import ./state { is_allowed, is_allowed_after, sample_game }
 import ./wording { Subject }
@@ -101,6 +102,21 @@ test "parts go to players who aren't sitting out" {
     current => deal(edit current, 1, new_round()),
   )
   expect may_deal == (player_id == "flo")
+}
+
+test "no round is dealt after a game's finish, or its last" {
+  (is_finished, number) = (each(false, true), each(50, 51))
+  may_deal = is_allowed_after(
+    "ann",
+    current => {
+      current.games.put("friday", Game { ..sample_game(), is_finished })
+      for earlier in 1..number {
+        current.rounds.put(("friday", earlier), guessed_round([:right]))
+      }
+    },
+    current => deal(edit current, number, new_round()),
+  )
+  expect may_deal == (number == 50 and not is_finished)
 }
 
 test "nobody leaves a round that needs them" {

@@ -116,6 +116,14 @@ pub State is saved_state.Stored {
     kept_joining = tx.keeps_rule("nobody is put in a game by someone else", joins_alone)
     proved require kept_joining
 
+    may_join = game_rules.joins_only_open_games(before, after)
+    kept_room = tx.keeps_rule("nobody joins a game that's full or finished", may_join)
+    proved require kept_room
+
+    may_finish = game_rules.finishes_between_rounds(before, after)
+    kept_finish = tx.keeps_rule("a game is only finished between rounds", may_finish)
+    proved require kept_finish
+
     guest_changes_own_place = game_rules.guest_changes_own_place(before, after, tx.user_id)
     kept_places =
       tx.keeps_rule("all that a guest can change is their own place", guest_changes_own_place)
@@ -153,6 +161,10 @@ pub State is saved_state.Stored {
     deals_to_players = round_rules.deals_to_players(before, after)
     kept_parts = tx.keeps_rule("parts go to players who aren't sitting out", deals_to_players)
     proved require kept_parts
+
+    may_deal = round_rules.deals_only_in_open_games(before, after)
+    kept_end = tx.keeps_rule("no round is dealt after a game's finish, or its last", may_deal)
+    proved require kept_end
 
     keeps_its_players = round_rules.keeps_its_players(before, after)
     kept_players = tx.keeps_rule("nobody leaves a round that needs them", keeps_its_players)
