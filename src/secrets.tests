@@ -8,11 +8,12 @@ import ./group { five_friends, guest }
 import ./guessing
 import ./main { play }
 import ./printing
+import ./reset
 import ./subjects
 
 // Each outsider tries moves that are out of turn or not theirs. No refusal may tell them anything,
 // such as whether a guess would have been right.
-fn try_to_cheat(id: Text, outsiders: [TestClient]) {
+fn try_to_cheat(id: Text, outsiders: [TestClient], subject_id: Str = "unknown") {
   for cheat in outsiders {
     _ = cheat.post_call(Server.printing.save(id, 1, Set.of([1, 2, 3])))
     _ = cheat.post_call(Server.printing.unlock(id, 1))
@@ -23,6 +24,8 @@ fn try_to_cheat(id: Text, outsiders: [TestClient]) {
     _ = cheat.post_call(Server.guessing.show_the_rest(id, 1))
     _ = cheat.post_call(Server.dealing.deal(id, 2))
     _ = cheat.post_call(Server.subjects.add(id, "parrot"))
+    _ = cheat.post_call(Server.subjects.remove(id, subject_id))
+    _ = cheat.post_call(Server.reset.set_password("parrot", "a-new-password"))
   }
 }
 
@@ -66,6 +69,28 @@ test "the guesser can't tell what's on a plate that they never revealed" with sc
   )
 }
 
+test "a watcher can't tell what's on an unrevealed plate, nor can the guesser after a scrap"
+    with scenarios {
+  set_time_limit(5m)
+  is_scrapped = each(false, true)
+  two_worlds.run(play, worlds => {
+    group = five_friends()
+    group.deal("parrot")
+    for ink in [Ink.magenta, :yellow, :black] { group.lock(ink) }
+    watcher = guest("Flo", group.shown().code)
+    outsiders: List<TestClient> = if is_scrapped { [watcher, copy group.bo] } else { [watcher] }
+    _ = worlds.secretly_either(
+      owner: group.cy,
+      outsiders: outsiders,
+      () => group.cy.post_call(Server.printing.lock(group.id, 1, Set.of([1, 2, 3]))),
+      () => group.cy.post_call(Server.printing.lock(group.id, 1, Set.of([60]))),
+    )
+    group.try_plate(:black, "fence")
+    if is_scrapped { group.ann.send(Server.dealing.scrap(group.id, 1)) }
+    try_to_cheat(group.id, outsiders)
+  })
+}
+
 test "the guesser can't tell what the subject is" with scenarios {
   set_time_limit(5m)
   two_worlds.run(play, worlds => {
@@ -89,11 +114,12 @@ test "no guest can tell what the host has waiting" with scenarios {
   two_worlds.run(play, worlds => {
     group = five_friends()
     outsiders = [copy group.bo, guest("Flo", group.shown().code)]
-    _ = worlds.secretly(
-      owner: group.ann,
-      outsiders: outsiders,
-      () => group.ann.post_call(Server.subjects.add(group.id, "parrot")),
-    )
-    try_to_cheat(group.id, outsiders)
+    listed = worlds.secretly(owner: group.ann, outsiders: outsiders, () => {
+      group.ann.send(Server.subjects.add(group.id, "parrot"))
+      group.ann.post_call(Server.subjects.list(group.id))
+    })
+
+    // They even have its id, which is only a subject's in one of the two worlds.
+    try_to_cheat(group.id, outsiders, subject_id: listed.text_at("0.id"))
   })
 }
