@@ -33,6 +33,7 @@ test "only staff can tell what a member's email address is" with scenarios {
   set_time_limit(5m)
   two_worlds.run(play, worlds => {
     (admin, (bo, _)) = (signed_in("admin"), invited("bo"))
+    five_friends(family: "-x").deal("parrot")  // so that it has seen a deal work
     _ = worlds.secretly_either(
       owner: admin,
       outsiders: [bo, anonymous()],

@@ -1,12 +1,14 @@
 // Each test plays a scene twice, changing only a secret, and fails if any route then sends an
 // outsider something different.
-import server/scenarios { TestClient, anonymous }
+import server/scenarios { TestClient, anonymous, checkpoint }
 import server/two_worlds
-import ./account { signed_in }
+import ./account { joined, mailed_code, signed_in }
 import ./dealing
-import ./group { five_friends, guest }
+import ./group { Group, five_friends, guest }
+import ./games
 import ./guessing
 import ./main { play }
+import ./players
 import ./printing
 import ./reset
 import ./subjects
@@ -29,10 +31,38 @@ fn try_to_cheat(id: Text, outsiders: [TestClient], subject_id: Str = "unknown") 
   }
 }
 
+// two_worlds can only try a route that it has seen work. So the friends first play two rounds of
+// another game, and someone resets their password.
+fn warmed_up_friends() -> Group {
+  earlier = five_friends()
+  earlier.deal("kite")
+  earlier.lock_all()
+  earlier.bo.send(Server.guessing.show_plate(earlier.id, 1, :cyan))
+  earlier.bo.send(Server.guessing.pass(earlier.id, 1, 1))
+  earlier.try_plate(:black, "flag")
+  earlier.cy.send(Server.guessing.count_guess(earlier.id, 1, 1))
+  earlier.bo.send(Server.guessing.show_the_rest(earlier.id, 1))
+  earlier.deal("newt")
+  earlier.ann.send(Server.dealing.scrap(earlier.id, 2))
+
+  _ = joined("zed")
+  since = checkpoint()
+  anonymous().send(Server.reset.send_link("zed@example.com"))
+  anonymous().send(Server.reset.set_password(mailed_code("zed", since), "a-new-password"))
+
+  id = earlier.ann.send(Server.games.create("Saturday"))
+  code = earlier.ann.send(Server.games.show(id)).code
+  for friend in [copy earlier.bo, copy earlier.cy, copy earlier.di, copy earlier.ed] {
+    _ = friend.send(Server.players.join(code))
+  }
+
+  Group { ..earlier, id }
+}
+
 test "nobody else can tell what's on a plate while one is still being inked" with scenarios {
   set_time_limit(5m)
   two_worlds.run(play, worlds => {
-    group = five_friends()
+    group = warmed_up_friends()
     group.deal("parrot")
     for ink in [Ink.magenta, :black] { group.lock(ink) }
     outsiders = [copy group.ann, copy group.bo, signed_in("admin")]
@@ -51,7 +81,7 @@ test "the guesser can't tell what's on a plate that they never revealed" with sc
   two_worlds.run(
     play,
     worlds => {
-      group = five_friends()
+      group = warmed_up_friends()
       group.deal("parrot")
       for ink in [Ink.magenta, :yellow, :black] { group.lock(ink) }
       outsiders = [copy group.bo]
@@ -74,7 +104,7 @@ test "a watcher can't tell what's on an unrevealed plate, nor can the guesser af
   set_time_limit(5m)
   is_scrapped = each(false, true)
   two_worlds.run(play, worlds => {
-    group = five_friends()
+    group = warmed_up_friends()
     group.deal("parrot")
     for ink in [Ink.magenta, :yellow, :black] { group.lock(ink) }
     watcher = guest("Flo", group.shown().code)
@@ -94,7 +124,7 @@ test "a watcher can't tell what's on an unrevealed plate, nor can the guesser af
 test "the guesser can't tell what the subject is" with scenarios {
   set_time_limit(5m)
   two_worlds.run(play, worlds => {
-    group = five_friends()
+    group = warmed_up_friends()
     outsiders = [copy group.bo, signed_in("admin"), anonymous()]
     _ = worlds.secretly_either(
       owner: group.ann,
@@ -112,7 +142,7 @@ test "the guesser can't tell what the subject is" with scenarios {
 test "no guest can tell what the host has waiting" with scenarios {
   set_time_limit(5m)
   two_worlds.run(play, worlds => {
-    group = five_friends()
+    group = warmed_up_friends()
     outsiders = [copy group.bo, guest("Flo", group.shown().code)]
     listed = worlds.secretly(owner: group.ann, outsiders: outsiders, () => {
       group.ann.send(Server.subjects.add(group.id, "parrot"))
