@@ -58,6 +58,12 @@ fn played_subjects(db: State, user: User, game_id: Str) -> List<Subject> {
 }
 
 export mutation scrap(user: User, edit db: State, game_id: Text, number: Int) {
+  claim succeeds
+    == (old db.games.row(game_id)?.host_id == user.id
+      and access.players_round(old db, user, game_id, number) is some(was)
+      and was.stage() is not :scored)
+  claim if succeeds { db.rounds.row((game_id, number))?.is_scrapped == true }
+
   _ = access.hosted_game(db, user, game_id)
   var round = access.round(db, user, game_id, number)
   round.scrap()

@@ -71,8 +71,31 @@ test "a game stops at fifty rounds, and the deck never repeats itself" with scen
       expect dealt.add(group.round_for(group.ann).subject else "")
     }
 
+    expect group.shown().next is none
     expect refusal(() => group.ann.send(Server.dealing.deal(group.id, 51)))
       == "A game has at most 50 rounds. Host a new one to go on."
+  })
+}
+
+test "the deck never deals the host a subject that they have waiting" with scenarios {
+  play(() => {
+    group = five_friends()
+    for subject in ["newt", "yak", "emu", "gnu"] {
+      group.deal(subject)
+      group.lock_all()
+      group.try_plate(:black, subject)
+    }
+
+    var waiting = List<Subject>()
+    for _ in 0..subjects.max_waiting { waiting.push(deck.draw(0, waiting)) }
+    for subject in waiting { group.ann.send(Server.subjects.add(group.id, subject)) }
+
+    // A scrapped round doesn't use up the host's turn, so all of these come from the deck.
+    for number in 5..=50 {
+      group.ann.send(Server.dealing.deal(group.id, number))
+      expect group.round_for(group.bo).subject is some(dealt) and not waiting.any(it => it == dealt)
+      group.ann.send(Server.dealing.scrap(group.id, number))
+    }
   })
 }
 

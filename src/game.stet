@@ -42,6 +42,8 @@ pub fn Game.remove_player(edit self, player_id: Str) {
     }
   }
 
+  claim if succeeds { not @sitting_out.has(player_id) }
+
   if player_id == @host_id { fail calls.invalid("The host can't leave their own game.") }
   @players.retain(id => id != player_id)
   @sitting_out.swap_remove(player_id)

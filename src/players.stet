@@ -10,6 +10,8 @@ import ./state { State }
 pub data Invitation { title: Text, host: Text, player_count: Int, game_id: Text? }
 
 export query invitation(user: User, db: State, code: Text) -> Invitation {
+  claim if succeeds and result.game_id is some(id) { db.games.row(id)?.players.has(user.id) == true }
+
   (id, game) = access.invited_game(db, code)
   Invitation {
     title: game.title,
