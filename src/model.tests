@@ -1,0 +1,273 @@
+// Plays generated evenings on the real queries and mutations, and on a plain model that's written
+// from NOTES.md. After each step, every friend has to be shown the same by both.
+import server/backend { Tx, User }
+import server/saved_state
+import ../share/inks { Ink }
+import ../share/plates { Layer }
+import ./access
+import ./dealing { Deal }
+import ./game { Game }
+import ./games
+import ./guessing
+import ./home { Status }
+import ./players { Removal }
+import ./printing
+import ./round { Stage }
+import ./rounds { Lineup }
+import ./state { State }
+import ./subjects
+import ./wording { Subject }
+
+// Ann is the host, and the first six have joined when the evening begins.
+type Friend = ann | bo | cy | di | ed | flo | gus
+
+// How many plates it takes, where a fifth means that all four guesses miss.
+type Plates = Int where 1 <= it <= 5
+
+type Step =
+  | join(Friend)
+  | leave(Friend)
+  | remove(Friend)
+  | sit_out(Friend, Bool)
+  | add_subject
+  | deal
+  | lock_all
+  | guess(Plates)
+  | scrap
+  | finish(Bool)
+
+// Single steps would seldom get far into a game.
+type Stretch = one(Step) | whole_round(Plates)
+
+// ## The model
+
+data PlainRound {
+  // The guesser, and then the printers of cyan, magenta, yellow and black.
+  parts: List<Text>,
+  subject: Text?,  // This is none if it's from the deck.
+  stage: Stage = :inking,
+  points: Int = 0,
+}
+
+data Model {
+  players: List<Text>,
+  sitting_out: List<Text> = [],
+  waiting: List<Text> = [],
+  rounds: List<PlainRound> = [],
+  is_finished: Bool = false,
+}
+
+fn Model.in_play(self) -> PlainRound? {
+  latest = try @rounds.last()
+  if latest.stage is :inking | :guessing { copy latest } else { none }
+}
+
+fn Model.next_parts(self) -> List<Text>? {
+  circle = (@players[1..] + ["ann"]).filter(id => not @sitting_out.has(id))
+  if circle.size < 5 { return none }
+
+  // Whoever guesses goes to the back of the queue.
+  var queue = copy circle
+  for round in @rounds {
+    if round.stage is :scrapped { continue }
+    if queue.find(round.parts[0]) is some(place) { queue.push(queue.remove(place)) }
+  }
+
+  first = try circle.find(queue[0])
+  List.filled_by(5, i => copy circle[(first + i) % circle.size])
+}
+
+// Returns whether the step is allowed. `subject` is one that hasn't been entered before.
+fn Model.apply(edit self, step: Step, subject: Str) -> Bool {
+  stage = @rounds.last()?.stage
+  match step {
+    :join(friend) => if not @players.has(friend.name) {
+      if @is_finished { return false }
+      @players.push(friend.name)
+    }
+    :leave(friend) | :remove(friend) => {
+      if friend is :ann or @in_play()?.parts.has(friend.name) == true { return false }
+      if step is :leave(_) and not @players.has(friend.name) { return false }
+      @players.retain(id => id != friend.name)
+      @sitting_out.retain(id => id != friend.name)
+    }
+    :sit_out(friend, is_out) => {
+      if not @players.has(friend.name) { return false }
+      @sitting_out.retain(id => id != friend.name)
+      if is_out { @sitting_out.push(friend.name) }
+    }
+    :add_subject => {
+      if @waiting.size == 20 { return false }
+      @waiting.push(subject)
+    }
+    :deal => {
+      parts = @next_parts() else return false
+      if @is_finished or @in_play() is not none or @rounds.size == 50 { return false }
+      is_surprise = parts[0] == "ann" or @waiting.is_empty()
+      @rounds.push(PlainRound {
+        parts,
+        subject: if is_surprise { none } else { @waiting.remove(0) },
+      })
+    }
+    :lock_all => {
+      if stage != :inking { return false }
+      @rounds[@rounds.size - 1].stage = :guessing
+    }
+    :guess(plates) => {
+      if stage != :guessing { return false }
+      @rounds[@rounds.size - 1].stage = :scored
+      @rounds[@rounds.size - 1].points = [4, 3, 2, 1, 0][plates - 1]
+    }
+    :scrap => {
+      if stage is none | some(:scored) { return false }
+      @rounds[@rounds.size - 1].stage = :scrapped
+    }
+    :finish(is_finished) => {
+      if is_finished and @in_play() is not none { return false }
+      @is_finished = is_finished
+    }
+  }
+
+  true
+}
+
+fn Model.status(self, player_id: Str) -> Status {
+  if @is_finished { return :finished }
+  round = @in_play() else return :between_rounds
+  movers = if round.stage is :inking { round.parts[1..] } else { round.parts[..1] }
+  if movers.has(player_id) { :my_move } else { :playing }
+}
+
+// ## The real thing
+
+const friday = "friday"  // the game's id
+
+fn user(player_id: Str) -> User { backend.fake_user(player_id) }
+
+// Each friend's name is their id.
+fn parts_of(lineup: Lineup) -> List<Text> {
+  [copy lineup.guesser] + lineup.printers.map(printer => copy printer.name)
+}
+
+// Each plate has one square, which is its round's number.
+fn round_printed(layers: [Layer]) -> Int? { (try layers.first()).plate.keys().first() }
+
+fn make(edit db: State, edit tx: Tx, step: Step, subject: Subject) {
+  (host, number) = (user("ann"), db.round_count(friday))
+  match step {
+    :join(friend) => { _ = players.join(user(friend.name), edit db, "CODE") }
+    :leave(friend) => players.leave(user(friend.name), edit db, friday)
+    :remove(friend) => Removal { game_id: friday, player_id: friend.name, new_code: "CODE" }.save(
+      host,
+      edit db,
+      edit tx,
+    )
+    :sit_out(friend, is_out) =>
+      players.set_sitting_out(user(friend.name), edit db, friday, friend.name, is_out)
+    :add_subject => subjects.add(host, edit db, edit tx, friday, subject)
+    :deal => Deal { game_id: friday, number: number + 1, luck: 7 }.save(host, edit db, edit tx)
+    :lock_all => for printer in rounds.show(host, db, friday, number).lineup.printers {
+      printing.lock(user(printer.name), edit db, friday, number, Set.of([number]))
+    }
+    :guess(plates) => {
+      lineup = rounds.show(host, db, friday, number).lineup
+      guesser = user(lineup.guesser)
+      answer = access.subject(db, user(lineup.printers[0].name), friday, number)
+        else panic("a printer knows it")
+      for seen in 1..=min(plates, 4) {
+        guessing.show_plate(guesser, edit db, friday, number, Ink.all[seen - 1])
+        guessing.guess(
+          guesser,
+          edit db,
+          friday,
+          number,
+          seen,
+          if seen == plates { answer } else { "smudge" },
+        )
+      }
+    }
+    :scrap => dealing.scrap(host, edit db, friday, number)
+    :finish(is_finished) => games.set_finished(host, edit db, friday, is_finished)
+  }
+}
+
+fn expect_same(db: State, model: Model, player_id: Str) {
+  listed = home.my_games(user(player_id), db, none).games
+  if not model.players.has(player_id) {
+    expect listed.is_empty() and games.show(user(player_id), db, friday) fails _
+    return
+  }
+
+  shown = games.show(user(player_id), db, friday)
+  expect shown.players.map(it => copy it.id) == model.players
+  expect shown.players.all(it => it.is_sitting_out == model.sitting_out.has(it.id))
+  expect shown.is_finished == model.is_finished
+
+  may_deal = not model.is_finished and model.in_play() is none and model.rounds.size < 50
+  expect (shown.next is not none) == may_deal
+  if shown.next is some(next) { expect next.lineup.map(parts_of) == model.next_parts() }
+
+  expect shown.latest?.stage == model.rounds.last()?.stage
+  if (shown.latest, model.rounds.last()) is (some(latest), some(round)) {
+    expect parts_of(latest.lineup) == round.parts
+    is_known = model.in_play() is none or round.parts[1..].has(player_id)
+    expect (latest.subject is not none) == is_known
+    if is_known and round.subject is not none { expect latest.subject == round.subject }
+  }
+
+  scored = List
+    .filled_by(model.rounds.size, i => i + 1)
+    .filter(number => model.rounds[number - 1].stage is :scored)
+    .reversed()
+  points = model.rounds.sum(round => round.points)
+  expect shown.score.points == points and shown.score.most_possible == 4 * scored.size
+  prints = rounds.gallery(user(player_id), db, friday)
+  expect prints.map(it => (it.number, round_printed(it.layers), it.points))
+    == scored.map(number => (number, some(number), model.rounds[number - 1].points))
+
+  expect listed.size == 1 and listed[0].points == points
+  expect listed[0].status == model.status(player_id)
+  expect round_printed(listed[0].cover) == scored.first()
+}
+
+fn expect_agreement(steps: [Step]) {
+  var db = State {}, model = Model { players: ["ann", "bo", "cy", "di", "ed", "flo"] }
+  var tx = saved_state.fake_tx("ann", Clock.now())  // Each new one would repeat the last one's ids.
+  for friend in Friend.all { db.names.put(friend.name, friend.name) }
+  db.games.put(friday, Game {
+    title: "Friday",
+    code: "CODE",
+    host_id: "ann",
+    players: model.players,
+  })
+
+  for count, step in steps {
+    subject = Subject.of("thing {count}") else panic("that's short enough")
+    var changed = copy db
+    is_taken = make(edit changed, edit tx, step, subject) succeeds
+    expect is_taken == model.apply(step, subject)
+    if is_taken { db = changed }
+    for friend in Friend.all { expect_same(db, model, friend.name) }
+    expect subjects.list(user("ann"), db, friday).map(it => copy it.text) == model.waiting
+  }
+}
+
+fn steps_of(stretch: Stretch) -> List<Step> {
+  match stretch {
+    :one(step) => [step]
+    :whole_round(plates) => [:deal, :lock_all, :guess(plates)]
+  }
+}
+
+test "an evening goes as the plain model says" (evening: List<Stretch>) {
+  expect_agreement(evening.flat_map(steps_of))
+}
+
+test "so does one where people come and go in the middle of a round" {
+  expect_agreement([
+    :add_subject, :add_subject, :add_subject, :deal, :sit_out(:cy, true), :sit_out(:ann, true),
+    :join(:gus), :sit_out(:gus, true), :leave(:gus), :join(:gus), :leave(:cy), :remove(:bo),
+    :lock_all, :remove(:gus), :finish(true), :guess(2), :sit_out(:ann, false), :deal, :lock_all,
+    :scrap, :deal, :lock_all, :guess(5), :finish(true), :join(:gus), :deal, :finish(false), :deal,
+  ])
+}
