@@ -49,6 +49,10 @@ pub fn game_to_change_for(db: State, user: User, game_id: Str, player_id: Str) -
 
 // The code is all that it takes. This returns the game's id too.
 pub fn invited_game(db: State, typed_code: Str) -> (Text, Game) {
+  claim if succeeds {
+    result.1.code == codes.tidy(typed_code) and identical(db.games.row(result.0), result.1)
+  }
+
   db.games.find(it => it.code, codes.tidy(typed_code))
     else fail calls.not_found("No game has that code. Check it with the host.")
 }

@@ -10,7 +10,9 @@ import ./state { State }
 pub data Invitation { title: Text, host: Text, player_count: Int, game_id: Text? }
 
 export query invitation(user: User, db: State, code: Text) -> Invitation {
-  claim if succeeds and result.game_id is some(id) { db.games.row(id)?.players.has(user.id) == true }
+  claim if succeeds and result.game_id is some(id) {
+    db.games.row(id)?.players.has(user.id) == true
+  }
 
   (id, game) = access.invited_game(db, code)
   Invitation {
@@ -23,6 +25,12 @@ export query invitation(user: User, db: State, code: Text) -> Invitation {
 
 // Returns the game's id.
 export mutation join(user: User, edit db: State, code: Text) -> Text {
+  claim if succeeds {
+    db.games.row(result) is some(game)
+      and game.code == codes.tidy(code)
+      and game.players.has(user.id)
+  }
+
   (id, found) = access.invited_game(db, code)
   var game = found
   game.add_player(user.id)

@@ -20,6 +20,10 @@ pub data GameIndexes { code: store.Index<Text>, player: store.Index<Text> }
 
 pub GameIndexes is store.Indexes<Text, Game> {
   fn add_keys(edit self, _id: Text, game: Game) {
+    claim every code: Text {
+      @code.has(code) == ((old @code).has(code) or code == game.code)
+    }
+
     claim every id: Text {
       @player.has(id) == ((old @player).has(id) or game.players.has(id))
     }
