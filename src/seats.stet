@@ -29,6 +29,9 @@ pub fn Seats.printer(self, ink: Ink) -> Str {
 }
 
 pub fn Seats.all(self, holds: pure fn(Str) -> Bool) -> Bool {
+  // Only rules and claims call this, so nothing else would notice if it skipped a part.
+  claim result == (holds(@guesser) and every ink: Ink { holds(@printer(ink)) })
+
   holds(@cyan) and holds(@magenta) and holds(@yellow) and holds(@black) and holds(@guesser)
 }
 
