@@ -20,7 +20,7 @@ Who may see what:
 - A printer sees their own plate, and nobody else's until all four are locked.
 - The guesser sees only the plates that they've revealed.
 - A player who has no part in a round sees the plates that the guesser has revealed, and all four
-  once the round has been scored.
+  once the round has been scored. A scrapped round is never scored.
 - All four printers are given the same subject. Nobody else is shown it until the round is over.
 - Only the host sees the subjects that are waiting to be dealt.
 
@@ -28,8 +28,9 @@ Who may do what:
 - Anyone with an account can host a game, or join one with its code.
 - Only the host enters subjects, deals or scraps a round, removes a player or finishes the game.
 - Nobody is put in a game by someone else.
-- A round has five different players: one for each ink, and a guesser. Their parts never change,
-  and nor does the subject.
+- The host is always one of the game's players.
+- A round has five different players from its game: one for each ink, and a guesser. Their parts
+  never change, and nor does the subject.
 - Nobody guesses a subject that they entered.
 - A game has one round going at a time.
 - Only its printer inks, locks or unlocks a plate.
@@ -37,7 +38,9 @@ Who may do what:
 - A locked plate doesn't change, and once all four are locked they stay locked.
 - Only the guesser reveals and guesses, and only once all four plates are locked.
 - Plates are revealed one at a time, with one guess after each. Neither can be taken back.
-- Only one of the round's printers can count a near miss.
+- A guess is saved as right or wrong. Only one of the round's printers can then count it as a near
+  miss, and nobody can count a pass.
+- A scrapped round never changes again, and a round's score never goes down.
 
 What comes out:
 - A square's color depends only on which inks cover it, whatever order the plates were shown in.

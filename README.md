@@ -11,20 +11,43 @@ It needs Node 22.15 or later, and no settings. Create an account, host a game, a
 NOTES.md has the rules in full. Start reading at src/round.stet, which is how a round goes, and src/access.stet, which says who may see and do what. src/state.stet has the saved data and its rules, share/ mixes the inks, and site/ is the page.
 
 ## What's proved
-- **Hidden plates.** The query that shows a round gives a player the same reply whatever is on a plate that's hidden from them. That's anyone else's until all four are locked, and for the guesser any that they haven't revealed.
-- **The hidden subject.** The same goes for the subject, for everyone but the four printers, until the round is over.
-- **No other way in.** Only four functions in src/access.stet can open a saved plate or subject, and they give a plate or a subject only to a player in that game who may see it.
-- **Color.** A square's color depends only on which inks cover it, in any order of the plates, and each of the sixteen mixes has a different color.
-- **The score.** The first guess that counts scores 4, 3, 2 or 1 by the plates that were showing, so fewer plates always score better. Whether a guess matches the subject is only tested.
-- **Who moves, for every mutation.** Only the host changes the subjects, deals, scraps, removes a player or finishes the game, and nobody is put in a game by someone else. Only its printer changes or locks a plate. A locked plate doesn't change, and once all four are locked they stay so. Only the guesser reveals and guesses, one plate and then one guess, and neither is taken back. Only a printer counts a near miss. A round's parts and subject never change, and a game has one round going at a time.
-- **The host's turn.** The host only guesses in a round that's marked as dealt from the deck. That its subject really came from there is only tested.
+Secrets, in src/secrets.stet and src/secret_moves.stet:
+- **What's hidden.** A plate is hidden from all but its printer until all four are locked. After that, the guesser sees only the plates that they've revealed, and so does a watcher until the round is scored, which a scrapped one never is. A round's subject is hidden from all but its printers until it's over, and the waiting subjects from all but the host.
+- **No screen shows it.** The queries for a game, a round, the gallery, the first screen, an invitation and the host's list each give the same reply or refusal, whatever is hidden from the asker.
+- **No move gives it away.** Every move in a game is taken or refused alike whatever is hidden from the player who makes it, and copies no secret into the game or its rounds. A guess that's taken tells only whether it was right, and nothing but a guess can ask that.
+- **The rest is shown.** The query for a round gives a player each plate that isn't hidden from them, as it was saved, and gives all four printers the one saved subject.
+- **Strangers.** Someone who isn't in a game is refused its screen, rounds, gallery and subjects just as if it didn't exist. The list that their first screen is made from has only games that they're in.
+- **No other way in.** Only four functions in src/access.stet, and `State.rules`, can open a saved plate or subject. The four give one only to a player in that game who may see it.
 
-The proofs take Stet's store and sign-in on trust. The limit of fifteen squares, and that a round has five different players, are part of the types, and are checked on every call.
+Rules for every mutation, including any that's added later, in src/state.stet:
+- **The game.** Only the host changes the subjects, deals, scraps, removes a player or finishes the game, and the host stays among its players. Nobody is put in a game by someone else. A full or finished game gets no new players, and a finished one no new rounds.
+- **The deal.** A game has one round going at a time. Its five parts go to players in that game who aren't sitting out, and none of them leaves until it's over. Its subject comes off the host's list or from the deck, and always from the deck if the host is guessing. Its parts and subject never change.
+- **The plates.** Only its printer changes or locks a plate. A locked plate doesn't change, and once all four are locked they stay so.
+- **The guesses.** Only the guesser reveals and guesses, one plate and then one guess, and neither is taken back. A new guess is saved as right if it matches the subject, and otherwise as wrong. Only a printer can then count a wrong word as a near miss. Which words match is only tested.
+- **Afterwards.** A scrapped round never changes again, so nobody can reveal the rest of it. A scored round is never scrapped, and its score never goes down.
+
+And also:
+- **Fair moves are taken.** Saving, locking, unlocking, revealing, guessing, passing, counting a near miss and scrapping each succeed exactly when NOTES.md allows them. The plate or the word that's saved is the one that was sent.
+- **Joining.** The mutation that joins a game takes that game's code. How a typed code is read is only tested.
+- **Color.** A square's color depends only on which inks cover it, in any order of the plates, and each of the sixteen mixes has a different color.
+- **The score.** The first guess that counts scores 4, 3, 2 or 1 by the plates that were showing, so fewer plates always score better.
+
+## Where the proofs stop
+- They take Stet's store and sign-in on trust, and say nothing of a call that panics, or of how long a reply takes.
+- The proofs about screens and moves name each query and mutation, so a new one needs its own. Until then it can't open a secret, but it could tell whether a plate or a subject has been saved, or test an exact guess at one.
+- The rules are about this build's changes, and not about rows that another release saved. Only that each host is among their players is tested again when a release starts.
+- The deck passes over the subjects that the host has waiting, so what it deals is known not to be one of those.
+
+## What's checked on every call
+The limit of fifteen squares, and that a round has five different players, are part of the types. That only staff can set someone else's name is checked at each change, as the proved rules also are.
 
 ## What's only tested
-- That the other queries, which use that one or the same four functions, and the refusals of mutations give no secret away, and that strangers and admins can't reach a game.
-- Which color each mix makes, the rotation of parts, which subject is dealt, the game's total and its rank.
-- That each player can make the moves that they should be able to, also at the same moment, from an out-of-date screen, after a lost reply and after a restart.
+- Who gets which part, and which subject is next. That the deck doesn't repeat itself, or deal a subject that the host has waiting.
+- That a fair deal, a change to the subjects, joining, leaving, sitting out and finishing are taken, and that removing a player changes the code.
+- The scores, names, statuses and prints that the queries list, the game's total and its rank. src/model.tests plays generated evenings against a plain model of these.
+- Which color each mix makes, and the name, host and number of players that an invitation shows.
+- That the running server keeps the secrets on every route, the ones for accounts too, and keeps strangers and admins out of a game.
+- Moves made at the same moment, from an out-of-date screen, after a lost reply and after a restart. Each race is only tried in a few orders.
 - The page. Tests read back its prints, scores and lists, and try it with a mouse, a finger and the keyboard.
 
 Nothing stops friends from showing each other their screens, or one person from taking two parts with two accounts. A print can't be read with a screen reader.
