@@ -21,3 +21,49 @@ test "any text matches itself, and matching goes both ways" (first: Text, second
   expect is_same_thing(first, first)
   expect is_same_thing(first, second) == is_same_thing(second, first)
 }
+
+// Every punctuation mark and space in Unicode, and a few characters that can't be seen.
+fn all_fillers() -> List<Char> {
+  ranges = (unicode.category_ranges("P") else []) + (unicode.category_ranges("Z") else [])
+  var fillers: List<Char> = ['\t', '\u{ad}', '\u{200b}', '\u{200e}', '\u{fe0f}']
+  for range in ranges.chunks(2) {
+    for code in range[0]..=range[1] { fillers.push(Char(code)) }
+  }
+
+  fillers
+}
+
+test "every mark and space is overlooked, wherever it's put" {
+  fillers = all_fillers()
+  expect fillers.size > 800
+  for mark in fillers {
+    expect is_same_thing("acorn", "{mark}acorn{mark}") and is_same_thing("acorn", "a{mark}corn")
+    expect is_same_thing("acorn", "{mark} {mark}an{mark} {mark} acorn")
+    expect not is_same_thing("acorn", "{mark}corn")
+  }
+}
+
+// None of these makes an article or a plural.
+table Sign | shown: Str {
+  latin    | "b"
+  cyrillic | "ж"
+  chinese  | "猫"
+  digit    | "7"
+  symbol   | "+"
+  emoji    | "🦜"
+}
+
+// Each sign is followed by the filler that its number picks.
+type Typing = List<(Sign, u16)>
+
+fn bare(typing: Typing) -> Text { "k" + typing.map(it => it.0.shown).join("") }
+
+fn padded(typing: Typing) -> Text {
+  fillers = all_fillers()
+  "k" + typing.map(((sign, pick)) => "{sign.shown}{fillers[Int(pick) % fillers.size]}").join("")
+}
+
+test "only the letters, digits and symbols decide" (first: Typing, second: Typing) {
+  expect is_same_thing(padded(first), bare(first))
+  expect is_same_thing(padded(first), padded(second)) == (bare(first) == bare(second))
+}
