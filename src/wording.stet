@@ -11,26 +11,31 @@ pub type GuessText = Text
 // This overlooks case, accents, spaces, punctuation, a leading article and a plain English plural.
 // Anything looser is left to the printers, who can count a near miss.
 pub fn is_same_thing(first: Str, second: Str) -> Bool {
-  (a, b) = (letters_of(first), letters_of(second))
-  a == b or a == plural_of(b) or b == plural_of(a)
+  others = readings(second)
+  readings(first).any(a => others.any(b => a == b or a == plural_of(b) or b == plural_of(a)))
 }
 
-fn letters_of(text: Str) -> Text {
+// Its letters, both with and without a leading article, which may be the start of "A frame".
+fn readings(text: Str) -> List<Text> {
   folded = text_search.fold(unicode.trim(text))
-  words = folded.words().list()
-  has_article = words.size > 1 and words[0] is "a" | "an" | "the"
-  var letters = ""
-  for word in words[if has_article { 1 } else { 0 }..] {
-    for letter in word.chars {
-      if not punctuation.chars.has(letter) { letters.push_char(letter) }
-    }
-  }
+  words = unicode.words(folded).map(letters_of).filter(word => not word.is_empty())
 
   // A subject such as "?" is nothing but punctuation.
-  if letters.is_empty() { folded } else { letters }
+  if words.is_empty() { return [folded] }
+  has_article = words.size > 1 and words[0] is "a" | "an" | "the"
+  if has_article { [words.join(""), words[1..].join("")] } else { [words.join("")] }
 }
 
-const punctuation = ".,!?-_'\"’“”"
+// This keeps digits and symbols too, since a subject can be an emoji.
+fn letters_of(word: Str) -> Text {
+  var letters = ""
+  for letter in word.chars {
+    is_punctuation = unicode.category(letter).label.starts_with("P")
+    if not is_punctuation and not unicode.is_default_ignorable(letter) { letters.push_char(letter) }
+  }
+
+  letters
+}
 
 fn plural_of(word: Str) -> Text {
   if ["s", "x", "ch", "sh"].any(ending => word.ends_with(ending)) { return "{word}es" }
