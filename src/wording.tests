@@ -2,7 +2,7 @@ test "a guess needn't be typed just as the subject was" {
   expect is_same_thing("a parrot", each("parrot", " Parrot ", "the PARROT!", "parrots", "párrot"))
   expect is_same_thing("ice cream", each("icecream", "an ice-cream"))
   expect is_same_thing("fox", "foxes") and is_same_thing("cherries", "cherry")
-  expect is_same_thing("key", "keys")
+  expect is_same_thing("key", "keys") and is_same_thing("volcano", "volcanoes")
 }
 
 test "no punctuation or space keeps a guess from matching" {
