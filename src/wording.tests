@@ -22,6 +22,33 @@ test "any text matches itself, and matching goes both ways" (first: Text, second
   expect is_same_thing(first, second) == is_same_thing(second, first)
 }
 
+// A noun for each way that English spells a regular plural.
+const nouns: [(Str, Str)] = [
+  ("cat", "cats"), ("horse", "horses"), ("ski", "skis"), ("emu", "emus"), ("sofa", "sofas"),
+  ("bus", "buses"), ("glass", "glasses"), ("fox", "foxes"), ("dish", "dishes"),
+  ("witch", "witches"), ("monarch", "monarchs"), ("waltz", "waltzes"), ("quiz", "quizzes"),
+  ("cherry", "cherries"), ("key", "keys"), ("toy", "toys"), ("tray", "trays"), ("guy", "guys"),
+  ("tomato", "tomatoes"), ("piano", "pianos"), ("igloo", "igloos"), ("roof", "roofs"),
+  ("giraffe", "giraffes"), ("wolf", "wolves"), ("shelf", "shelves"), ("leaf", "leaves"),
+  ("loaf", "loaves"), ("scarf", "scarves"), ("thief", "thieves"), ("hoof", "hooves"),
+  ("knife", "knives"), ("wife", "wives"), ("life", "lives"),
+]
+
+test "a noun matches its own plural, and no other noun's" {
+  lead = each("", "the ", "big red ")
+  for (noun, _) in nouns {
+    for (other, plural) in nouns {
+      expect is_same_thing("{lead}{noun}", "{lead}{plural}") == (noun == other)
+    }
+  }
+}
+
+test "a word that only looks like the subject's plural isn't right" {
+  (subject, guess) =
+    each(("cafe", "caves"), ("fife", "fives"), ("princes", "princess"), ("car", "cares"))
+  expect not is_same_thing(subject, guess)
+}
+
 // Every punctuation mark and space in Unicode, and a few characters that can't be seen.
 fn all_fillers() -> List<Char> {
   ranges = (unicode.category_ranges("P") else []) + (unicode.category_ranges("Z") else [])
