@@ -56,7 +56,8 @@ What comes out:
   lock saves the plate as that device showed it.
 - Black is a little sheer, so over other inks it makes a dark shade of their color.
 - A guess matches whatever its case, accents, spaces, punctuation, leading "a", "an" or "the", or
-  plain English plural. Subjects and guesses have up to 40 characters.
+  plain English plural. An irregular one, such as "mice", is left to the printers. Subjects and
+  guesses have up to 40 characters.
 - A near miss can be counted during the round or later, if that improves the score. It scores by the
   plates that were showing when it was made, and ends the round.
 - The guesser is whoever has waited longest for a turn, and the host goes last. The next four in

@@ -12,7 +12,7 @@ pub type GuessText = Text
 // Anything looser is left to the printers, who can count a near miss.
 pub fn is_same_thing(first: Str, second: Str) -> Bool {
   others = readings(second)
-  readings(first).any(a => others.any(b => a == b or a == plural_of(b) or b == plural_of(a)))
+  readings(first).any(a => others.any(b => a == b or is_plural_of(a, b) or is_plural_of(b, a)))
 }
 
 // Its letters, both with and without a leading article, which may be the start of "A frame".
@@ -37,12 +37,18 @@ fn letters_of(word: Str) -> Text {
   letters
 }
 
-fn plural_of(word: Str) -> Text {
-  if ["s", "x", "ch", "sh"].any(ending => word.ends_with(ending)) { return "{word}es" }
-  if word.strip_suffix("y") is some(stem)
-      and not ["a", "e", "o", "u"].any(it => stem.ends_with(it)) {
-    return "{stem}ies"
-  }
+// How a noun and its plural may end, besides by adding an s. Spelling alone can't say which applies,
+// as with "pianos" and "tomatoes", so either will do.
+const endings: [(Str, Str)] = [
+  ("s", "ses"), ("x", "xes"), ("z", "zes"), ("z", "zzes"), ("ch", "ches"), ("sh", "shes"),
+  ("o", "oes"), ("y", "ies"), ("lf", "lves"), ("af", "aves"), ("arf", "arves"),
+  ("thief", "thieves"), ("hoof", "hooves"), ("knife", "knives"), ("wife", "wives"),
+  ("life", "lives"),
+]
 
-  "{word}s"
+fn is_plural_of(plural: Str, noun: Str) -> Bool {
+  if plural.strip_suffix("s") == noun { return not noun.ends_with("s") }
+  endings.any(((one, many)) => {
+    noun.strip_suffix(one) is some(stem) and plural.strip_suffix(many) == stem
+  })
 }
