@@ -114,6 +114,25 @@ test "a stroke that arrives after the round was scrapped doesn't reach the next"
   })
 }
 
+test "a stroke that's still on its way isn't inked onto the next round's plate"
+    with scenarios, test_tabs {
+  play(() => {
+    group = five_friends()
+    group.deal("parrot")
+    tab = group.cy.open_tab(group.address())
+    tab.set_network(:late_request(1s))
+    for name in ["A1", "B1"] { tab.click(name) }
+    group.ann.send(Server.dealing.scrap(group.id, 1))
+    group.deal("snail")
+    tab.set_network(:lost_request(4))
+    expect becomes_true(5s, () => tab.is_visible("Print “snail”"))
+    wait(1s)
+    tab.click("H8")
+    wait(30s)
+    expect group.round_for(group.cy).layers[0].plate.keys() == [63]
+  })
+}
+
 test "a deal or a guess whose reply is lost is made once" with scenarios, test_tabs {
   play(() => {
     group = five_friends()
