@@ -133,6 +133,27 @@ test "a stroke that's still on its way isn't inked onto the next round's plate"
   })
 }
 
+test "a new plate is blank and can be inked, whatever is still on its way for another"
+    with scenarios, test_tabs {
+  set_time_limit(120s)
+  play(() => {
+    group = five_friends()
+    group.deal("parrot")
+    tab = group.cy.open_tab(group.address())
+    tab.set_network(:late_request(1s))
+    for press in ["A1", each("B1", "Clear", "Lock my plate")] { tab.click(press) }
+    group.ann.send(Server.dealing.scrap(group.id, 1))
+    group.deal("snail")
+    tab.set_network(each(:ok, :lost_request(4), :lost_reply(4), :late_reply(3s)))
+    expect becomes_true(20s, () => tab.is_visible("Print “snail”"))
+    for _ in 0..10 {
+      expect tab.is_visible("15 squares left")
+      expect not tab.is_disabled("A1")
+      wait(1s)
+    }
+  })
+}
+
 test "a deal or a guess whose reply is lost is made once" with scenarios, test_tabs {
   play(() => {
     group = five_friends()
