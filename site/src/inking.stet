@@ -33,8 +33,15 @@ pub view Inking(round: ShownRound) {
 view Workbench(round: ShownRound, ink: Ink) {
   live saved: Plate = round.layers.first_where(layer => layer.ink == ink)?.plate else Set()
 
+  // A call for an earlier round may still be on its way, so each is checked for being this one's.
+  live this_round = (round.game_id, round.number)
+  live stroke =
+    Server.printing.save.pending.last_where(it => (it.args.game_id, it.args.number) == @this_round)
+  live is_locking =
+    Server.printing.lock.pending.any(it => (it.args.game_id, it.args.number) == @this_round)
+
   // A stroke shows at once, and goes back if the server refuses it.
-  live plate = Server.printing.save.pending_for(round.game_id)?.plate else @saved
+  live plate = @stroke?.args.plate else @saved
   live is_locked = round.locked.has(ink)
 
   fn lock() {
@@ -49,7 +56,7 @@ view Workbench(round: ShownRound, ink: Ink) {
     <PlateEditor
       ink={ink}
       plate={@plate}
-      is_locked={@is_locked or not Server.printing.lock.pending.is_empty()}
+      is_locked={@is_locked or @is_locking}
       on.change={Server.printing.save(round.game_id, round.number, value)}
     />
     <div class="stack">
