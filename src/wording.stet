@@ -37,8 +37,8 @@ fn letters_of(word: Str) -> Text {
   letters
 }
 
-// How a noun and its plural may end, besides by adding an s. Spelling alone can't say which applies,
-// as with "pianos" and "tomatoes", so either will do.
+// How a noun and its plural may end, besides by adding an s. Spelling alone can't say which
+// applies, as with "pianos" and "tomatoes", so either will do.
 const endings: [(Str, Str)] = [
   ("s", "ses"), ("x", "xes"), ("z", "zes"), ("z", "zzes"), ("ch", "ches"), ("sh", "shes"),
   ("o", "oes"), ("y", "ies"), ("lf", "lves"), ("af", "aves"), ("arf", "arves"),
