@@ -39,3 +39,19 @@ test "a finger inks a plate by tapping and by dragging" with scenarios, test_tab
     expect group.round_for(group.cy).layers[0].plate.keys().sorted() == [0, 1, 7, 9]
   })
 }
+
+test "a second finger on the grid doesn't undo the first one's drag" with scenarios, test_tabs {
+  set_time_limit(120s)
+  play(() => {
+    group = five_friends()
+    group.deal("parrot")
+    tab = group.cy.open_tab(group.address())
+    tab.resize(390, 800)
+    tab.finger_down("A1", 10.0, 10.0)
+    for name in ["B1", "C1"] { tab.finger_move(name, 10.0, 10.0) }
+    tab.finger_down("H4", 10.0, 10.0, finger: 2)
+    tab.finger_up(finger: 2)
+    tab.finger_up()
+    expect group.round_for(group.cy).layers[0].plate.keys().sorted() == [0, 1, 2]
+  })
+}
