@@ -55,3 +55,28 @@ test "a second finger on the grid doesn't undo the first one's drag" with scenar
     expect group.round_for(group.cy).layers[0].plate.keys().sorted() == [0, 1, 2]
   })
 }
+
+test "whenever a second finger rests on the grid, what was shown is saved, and it inks nothing"
+    with scenarios, test_tabs {
+  set_time_limit(120s)
+  play(() => {
+    group = five_friends()
+    group.deal("parrot")
+    tab = group.cy.open_tab(group.address())
+    tab.resize(390, 800)
+    (lands_at, lifts_first) = (each(0, 2, 3), each(1, 2))
+    row = ["A1", "B1", "C1"]
+    for step in 0..=3 {
+      if step == lands_at { tab.finger_down("H4", 10.0, 10.0, finger: 2) }
+      if step == 0 { tab.finger_down("A1", 10.0, 10.0) }
+      if step is 1 | 2 { tab.finger_move(row[step], 10.0, 10.0) }
+    }
+
+    tab.finger_move("H4", 14.0, 14.0, finger: 2)
+    shown = [0, 1, 2].filter(square => tab.is_checked(row[square]))
+    tab.finger_up(finger: lifts_first)
+    tab.finger_up(finger: 3 - lifts_first)
+    expect shown.size >= 2
+    expect group.round_for(group.cy).layers[0].plate.keys().sorted() == shown
+  })
+}
