@@ -5,7 +5,7 @@ import ./print { Sheet }
 import ./strokes
 
 // A drag inks or clears every square that it crosses, whichever it did to the first.
-data Drag { start: Square, is_inking: Bool, plate: Plate? = none }
+data Drag { pointer: Int, start: Square, is_inking: Bool, plate: Plate? = none }
 
 pub view PlateEditor(ink: Ink, plate: Plate, is_locked: Bool = false, on.change: Plate) {
   var drag: Drag? = none
@@ -13,11 +13,12 @@ pub view PlateEditor(ink: Ink, plate: Plate, is_locked: Bool = false, on.change:
   var focused: Square = 0
   live shown = @drag?.plate else plate
 
-  fn press(square: Square) {
+  // The latest finger to land takes over, and what the one before it had drawn is kept.
+  fn press(pointer: Int, square: Square) {
+    is_inking = not @shown.has(square)
+    if @drag is some(earlier) { release(earlier.pointer) }
     @has_just_dragged = false
-    if not is_locked {
-      @drag = Drag { start: square, is_inking: not plate.has(square) }
-    }
+    if not is_locked { @drag = Drag { pointer, start: square, is_inking } }
   }
 
   // A press only becomes a drag once it leaves its first square. Until then it's a click.
@@ -28,7 +29,8 @@ pub view PlateEditor(ink: Ink, plate: Plate, is_locked: Bool = false, on.change:
     @drag = Drag { ..held, plate: strokes.with_square(so_far, reached, held.is_inking) }
   }
 
-  fn release() {
+  fn release(pointer: Int) {
+    if @drag?.pointer != pointer { return }
     dragged = @drag.take()?.plate else return
     @has_just_dragged = true
     if dragged != plate { on.change(dragged) }
@@ -47,12 +49,12 @@ pub view PlateEditor(ink: Ink, plate: Plate, is_locked: Bool = false, on.change:
         role="group"
         aria-label="{ink.label} plate"
         on.pointermove={
-          if @drag is none { return }
+          if @drag?.pointer != event.id { return }
           move_to(strokes.square_at(event.x / event.width, event.y / event.height))
         }
-        on.pointerup={release()}
-        on.pointerleave={release()}
-        on.pointercancel={release()}
+        on.pointerup={release(event.id)}
+        on.pointerleave={release(event.id)}
+        on.pointercancel={release(event.id)}
         on.keydown={
           if strokes.square_beside(@focused, event.key) is some(next) {
             event.prevent_default()
@@ -71,7 +73,7 @@ pub view PlateEditor(ink: Ink, plate: Plate, is_locked: Bool = false, on.change:
             tabindex={if square == @focused { 0 } else { -1 }}
             disabled={is_locked}
             on.focus={@focused = square}
-            on.pointerdown={if event.button == 0 { press(square) }}
+            on.pointerdown={if event.button == 0 { press(event.id, square) }}
             on.click={toggle(square, event.click_count > 0)}
           ></button>
         }
