@@ -155,6 +155,15 @@ test "a drag inks every square that it crosses, or clears them" with scenarios, 
   })
 }
 
+test "a quick drag leaves no gaps" with scenarios, test_tabs {
+  set_time_limit(120s)
+  play(() => {
+    group = five_friends()
+    drag_through(cyan_tab(group), ["A1", "E1"])
+    expect saved_squares(group) == [0, 1, 2, 3, 4]
+  })
+}
+
 test "ticks show at once on a slow network, and none is lost" with scenarios, test_tabs {
   play(() => {
     group = five_friends()
