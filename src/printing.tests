@@ -164,6 +164,51 @@ test "a quick drag leaves no gaps" with scenarios, test_tabs {
   })
 }
 
+// Each step is across and down, from D4.
+const directions: [(Int, Int)] = [
+  (1, 0), (1, 1), (0, 1), (-1, 1), (-1, 0), (-1, -1), (0, -1), (1, -1),
+]
+
+test "one sweep in any direction inks or clears its whole line, even if it ends off the grid"
+    with scenarios, test_tabs {
+  set_time_limit(120s)
+  play(() => {
+    group = five_friends()
+    tab = cyan_tab(group)
+    side = tab.bounding_box("D4").width
+    for (across, down) in directions {
+      for length in [3, 5] {
+        line = List
+          .filled_by(length + 1, step => (3 + step * across, 3 + step * down))
+          .filter(((column, row)) => 0 <= column < 8 and 0 <= row < 8)
+          .map(((column, row)) => 8 * row + column)
+        for expected in [line.sorted(), List<Int>()] {
+          tab.point_at("D4", side / 2.0, side / 2.0)
+          tab.pointer_down()
+          tab.point_at("D4", side * (F64(length * across) + 0.5), side * (F64(length * down) + 0.5))
+          tab.pointer_up()
+          expect saved_squares(group) == expected
+        }
+      }
+    }
+  })
+}
+
+test "a drag that goes round the outside of the grid inks nothing on the way"
+    with scenarios, test_tabs {
+  set_time_limit(120s)
+  play(() => {
+    group = five_friends()
+    tab = cyan_tab(group)
+    tab.finger_down("B1", 10.0, 10.0)
+    tab.finger_move("A1", 10.0, 10.0)
+    for name in ["A1", "A5"] { tab.finger_move(name, -15.0, 10.0) }
+    tab.finger_move("A5", 10.0, 10.0)
+    tab.finger_up()
+    expect saved_squares(group) == [0, 1, 32]
+  })
+}
+
 test "ticks show at once on a slow network, and none is lost" with scenarios, test_tabs {
   play(() => {
     group = five_friends()
