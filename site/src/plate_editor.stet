@@ -2,10 +2,10 @@
 import ../../share/inks { Ink }
 import ../../share/plates { Plate, Square, max_inked, square_count }
 import ./print { Sheet }
-import ./strokes
+import ./strokes { Spot }
 
 // A drag inks or clears every square that it crosses, whichever it did to the first.
-data Drag { pointer: Int, start: Square, is_inking: Bool, plate: Plate? = none }
+data Drag { pointer: Int, at: Spot, is_inking: Bool, plate: Plate? = none }
 
 pub view PlateEditor(ink: Ink, plate: Plate, is_locked: Bool = false, on.change: Plate) {
   var drag: Drag? = none
@@ -18,15 +18,21 @@ pub view PlateEditor(ink: Ink, plate: Plate, is_locked: Bool = false, on.change:
     is_inking = not @shown.has(square)
     if @drag is some(earlier) { release(earlier.pointer) }
     @has_just_dragged = false
-    if not is_locked { @drag = Drag { pointer, start: square, is_inking } }
+    if not is_locked {
+      @drag = Drag { pointer, at: Spot.of_square(square), is_inking }
+    }
   }
 
   // A press only becomes a drag once it leaves its first square. Until then it's a click.
-  fn move_to(square: Square?) {
-    (some(held), some(reached)) = (@drag, square) else return
-    if held.plate is none and reached == held.start { return }
-    so_far = held.plate else strokes.with_square(plate, held.start, held.is_inking)
-    @drag = Drag { ..held, plate: strokes.with_square(so_far, reached, held.is_inking) }
+  fn move_to(pointer: Int, reached: Spot) {
+    held = @drag else return
+    if held.pointer != pointer or reached == held.at { return }
+    var drawn = copy @shown
+    for square in strokes.squares_along(held.at, reached) {
+      drawn = strokes.with_square(drawn, square, held.is_inking)
+    }
+
+    @drag = Drag { ..held, at: reached, plate: drawn }
   }
 
   fn release(pointer: Int) {
@@ -48,12 +54,12 @@ pub view PlateEditor(ink: Ink, plate: Plate, is_locked: Bool = false, on.change:
         class="squares"
         role="group"
         aria-label="{ink.label} plate"
-        on.pointermove={
-          if @drag?.pointer != event.id { return }
-          move_to(strokes.square_at(event.x / event.width, event.y / event.height))
-        }
+        on.pointermove={move_to(event.id, Spot.at(event.x / event.width, event.y / event.height))}
         on.pointerup={release(event.id)}
-        on.pointerleave={release(event.id)}
+        on.pointerleave={
+          move_to(event.id, Spot.at(event.x / event.width, event.y / event.height))
+          release(event.id)
+        }
         on.pointercancel={release(event.id)}
         on.keydown={
           if strokes.square_beside(@focused, event.key) is some(next) {

@@ -11,12 +11,34 @@ pub fn with_square(plate: Plate, square: Square, is_inked: Bool) -> Plate {
   Plate.of(squares) else plate
 }
 
+// Where a pointer is, in squares from the top left. It may be off the grid.
+pub data Spot { column: Int, row: Int }
+
+pub fn Spot.of_square(square: Square) -> Spot {
+  Spot { column: square % grid_side, row: square / grid_side }
+}
+
 // `x` and `y` go from 0 to 1 across the grid.
-pub fn square_at(x: F64, y: F64) -> Square? {
-  if not (0.0 <= x < 1.0 and 0.0 <= y < 1.0) { return none }
-  column = (x * F64(grid_side)).floor().to_int_clamped(0, grid_side - 1)
-  row = (y * F64(grid_side)).floor().to_int_clamped(0, grid_side - 1)
-  row * grid_side + column
+pub fn Spot.at(x: F64, y: F64) -> Spot { Spot { column: squares_in(x), row: squares_in(y) } }
+
+// The limit is wider than any screen.
+fn squares_in(fraction: F64) -> Int {
+  (fraction * F64(grid_side)).floor().to_int_clamped(-1000, 1000)
+}
+
+// The squares on the straight line between two spots, in order. A browser only reports a moving
+// pointer once a frame, and it may have crossed several by then.
+pub fn squares_along(start: Spot, end: Spot) -> List<Square> {
+  (across, down) = (end.column - start.column, end.row - start.row)
+  steps = max(max(across.abs(), down.abs()), 1)
+  var squares = List<Square>()
+  for step in 0..=steps {
+    column = start.column + (across * step + steps / 2).floor_div(steps)
+    row = start.row + (down * step + steps / 2).floor_div(steps)
+    if 0 <= column < grid_side and 0 <= row < grid_side { squares.push(row * grid_side + column) }
+  }
+
+  squares
 }
 
 // This is none at an edge, or if the key isn't an arrow.
@@ -36,7 +58,10 @@ pub fn square_name(square: Square) -> Text {
   "{Char('A' + u8(square % grid_side))}{square / grid_side + 1}"
 }
 
-expect square_at(0.99, 0.13) == 15 and square_at(1.0, 0.5) is none
+expect Spot.at(0.99, 0.13) == Spot.of_square(15)
+  and Spot.at(1.0, -0.01) == Spot { column: 8, row: -1 }
+
+expect squares_along(Spot.of_square(11), Spot.of_square(0)) == [11, 10, 1, 0]
 expect square_beside(8, "ArrowUp") == 0 and square_beside(8, "ArrowLeft") is none
 expect square_beside(7, each("ArrowRight", "ArrowUp", "a")) is none
 expect square_name(0) == "A1" and square_name(23) == "H3"
