@@ -6,3 +6,18 @@ test "a code is too long for a stranger to come across by trying" {
   letters = random_code().replace("-", "")
   expect alphabet.size.pow(letters.size) > 100 * tries_in_a_year * games_on_a_busy_server
 }
+
+// This goes by the codes that come out, so it also notices a poor source of luck.
+test "codes vary enough, in every place, that trying them is hopeless" {
+  drawn = List.filled_by(2000, _ => random_code())
+  var possible = 1
+  for place in 0..drawn[0].size { possible *= Set.of(drawn.map(code => code[place])).size }
+  expect possible > 100 * tries_in_a_year * games_on_a_busy_server
+  expect Set.of(drawn).size == drawn.size
+}
+
+test "a code is read back however it's typed" {
+  code = random_code()
+  expect tidy(each(copy code, code.lower_ascii(), code.replace("-", ""), code.replace("-", " ")))
+    == code
+}
