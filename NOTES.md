@@ -70,6 +70,8 @@ What comes out:
   Its subject is shown to everyone, but plates that were hidden stay hidden.
 - Nobody with a part in the round that's in play can leave or be removed, and the host never can.
   Removing a player changes the invitation code.
+- An invitation code has twelve letters and digits. A game that was saved with a code of eight keeps
+  it until a player is removed.
 - Any player can pass on the code. Someone who joins late sees the earlier rounds too.
 - A game has up to 12 players and 50 rounds. Rounds have no time limit.
 - The host can finish a game between rounds, and take it up again. Meanwhile it gets no new rounds or

@@ -54,7 +54,7 @@ view CodeForm() {
     <Field
       label="Invitation code"
       name="code"
-      placeholder="ABCD-2345"
+      placeholder="ABCD-2345-WXYZ"
       autocomplete="off"
       autocapitalize="characters"
       required
