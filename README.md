@@ -17,7 +17,7 @@ Secrets, in src/secrets.stet and src/secret_moves.stet:
 - **No move gives it away.** Every move in a game is taken or refused alike whatever is hidden from the player who makes it, and copies no secret into the game or its rounds. A guess that's taken tells only whether it was right, and nothing but a guess can ask that.
 - **The rest is shown.** The query for a round gives a player each plate that isn't hidden from them, as it was saved, and gives all four printers the one saved subject.
 - **Strangers.** Someone who isn't in a game is refused its screen, rounds, gallery and subjects just as if it didn't exist. The list that their first screen is made from has only games that they're in.
-- **No other way in.** Only four functions in src/access.stet, and `State.rules`, can open a saved plate or subject. The four give one only to a player in that game who may see it.
+- **No other way in.** Only four functions in src/access.stet, and `State.rules`, can open a saved plate or subject. Given the saved data, the four give one only to a player in that game who may see it. No code can make up a plate or a subject to compare with a saved one, apart from the moves that save them, and no export outside src/guessing.stet can make a guess.
 
 Rules for every mutation, including any that's added later, in src/state.stet:
 - **The game.** Only the host changes the subjects, deals, scraps, removes a player or finishes the game, and the host stays among its players. Nobody is put in a game by someone else. A full or finished game gets no new players, and a finished one no new rounds.
@@ -34,7 +34,7 @@ And also:
 
 ## Where the proofs stop
 - They take Stet's store and sign-in on trust, and say nothing of a call that panics, or of how long a reply takes.
-- The proofs about screens and moves name each query and mutation, so a new one needs its own. Until then it can't open a secret, but it could tell whether a plate or a subject has been saved, or test an exact guess at one.
+- The proofs about screens and moves name each query and mutation, so a new one needs its own. Nothing forces that. Without one it could tell whether a plate or a subject has been saved, or equals another. It could also get at a secret by way of an altered copy of the data, such as one in which a plate is revealed. src/secrets.tests tries each new query by itself, but only tries a mutation that it has seen work.
 - The rules are about this build's changes, and not about rows that another release saved. Only that each host is among their players is tested again when a release starts.
 - The deck passes over the subjects that the host has waiting, so what it deals is known not to be one of those.
 

@@ -13,12 +13,15 @@ import server/http
 import server/private_rows
 import server/saved_state
 import ./access
+import ./dealing
 import ./guessing
 import ./people
+import ./printing
 import ./routes
 import ./secret_moves  // so that its claims are proved
 import ./secrets       // so that its claims are proved
 import ./state { database }
+import ./subjects
 
 // Only these functions can look inside a private row. Each of access.stet's claims whom it does
 // that for, and the rules send nothing to anyone.
@@ -32,6 +35,12 @@ claim never uses private_rows.read_as except [
 
 // Asking whether a word is the subject has to cost the guesser their turn.
 claim never uses access.is_the_subject except [guessing.guess]
+
+// A guess that's made on a copy of the data costs nothing. Only guessing.stet may make one.
+claim never uses guessing.guess except [guessing.add_routes, secret_moves.guess]
+
+// Private rows can be compared without being opened, so only the moves that save one may make one.
+claim never uses private_rows.Private.new except [dealing.Deal.save, printing.save, subjects.add]
 
 fn main() {
   system.private_file_modes()  // so that this machine's other users can't read what it saves
