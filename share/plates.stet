@@ -28,6 +28,12 @@ pub proof fn color_depends_only_on_inks(first: [Layer], a: Square, second: [Laye
   claim color_at(first, a) == color_at(second, b)
 }
 
+// So no ink is lost from a print, which the proof above would allow.
+pub proof fn color_shows_every_ink(first: [Layer], a: Square, second: [Layer], b: Square) {
+  require any ink: Ink { covers(first, ink, a) != covers(second, ink, b) }
+  claim color_at(first, a).hex != color_at(second, b).hex
+}
+
 // Showing the same plates in another order gives the same print.
 pub proof fn order_makes_no_difference(layers: [Layer], reordered: [Layer], square: Square) {
   require is_permutation(layers, reordered)
