@@ -1,9 +1,10 @@
 import test_tabs { css }
 import server/scenarios { becomes_true }
-import ./group { five_friends, guest, refusal }
+import ./group { Group, five_friends, guest, refusal }
 import ./main { play }
 import ./players
 import ./subjects
+import ./games
 
 test "the four printers get the host's first subject, and nobody else does" with scenarios {
   play(() => {
@@ -96,6 +97,25 @@ test "the deck never deals the host a subject that they have waiting" with scena
       expect group.round_for(group.bo).subject is some(dealt) and not waiting.any(it => it == dealt)
       group.ann.send(Server.dealing.scrap(group.id, number))
     }
+  })
+}
+
+test "the deck's surprise can't be told from the last game's" with scenarios {
+  play(() => {
+    friends = five_friends()
+    var dealt = Set<Text>()
+    for _ in 0..20 {
+      group = Group { ..friends, id: friends.ann.send(Server.games.create("Again")) }
+      for friend in [copy group.bo, copy group.cy, copy group.di, copy group.ed] {
+        _ = friend.send(Server.players.join(group.shown().code))
+      }
+
+      group.ann.send(Server.dealing.deal(group.id, 1))
+      dealt.add(group.round_for(group.cy).subject else panic("a printer knows it"))
+    }
+
+    // Twenty fair draws from ninety give about eighteen different subjects.
+    expect dealt.size >= 10
   })
 }
 
