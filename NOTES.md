@@ -11,6 +11,25 @@
   near miss, such as "macaw" for "parrot".
 - **What if the host disappears?** A game keeps its host, so the others have to start a new one.
   Its prints and score stay where they are.
+- **Should one account's games be limited?** They aren't, and no game is ever deleted. A script made
+  75,000 in 16 seconds, which took most of a 128 MB server. It was then refused and others played
+  on, but several accounts could fill the server for good. The alternative is a quota, with a way
+  to delete a game.
+- **May the host scrap a round that's going badly?** They may, even after three wrong guesses, which
+  keeps a likely 0 out of the rank. The alternative is to score a round as a miss if it's scrapped
+  after a guess, even if someone has had to go.
+- **Is a finished game's score final?** No. Any one printer can still count any wrong word from
+  their round, which can change the rank. The alternative is to refuse that while it's finished.
+- **May the host narrow down their own surprise?** The deck skips the subjects that they have
+  waiting, so they can rule out up to 20 of its 90, besides those already played. Otherwise they
+  could be dealt one that they'd entered.
+- **Should strokes outlast a bad connection?** After 30 seconds offline the unsaved ones are undone,
+  with a notice. And a stroke from an out-of-date second device replaces the whole plate. The
+  alternative is to keep strokes on the device, and merge them.
+- **Can the host shut out someone who has left?** Only a removal changes the code, so they can come
+  back until the host catches them in the game. The alternative is a button for a new code.
+- **Does a player have to see, and be one person?** A screen reader can't read a print, so its user
+  can print but not guess. And someone with two accounts can both print and guess.
 
 ## Rules that must always hold
 Who may see what:
@@ -50,6 +69,8 @@ What comes out:
 - The grid is 8 by 8. A plate may be left blank.
 - A right guess scores 4 points after one plate, then 3, 2 and 1. A miss scores 0. Points belong to
   the whole group.
+- A drag inks or clears every square that it crosses. If a second finger lands, it takes over, and
+  what the first had drawn is kept.
 - The guesser picks which plate to reveal, and may pass in place of a guess.
 - A printer can unlock their plate until the fourth is locked.
 - A plate is saved after every stroke. If a printer has it open on two devices, the last stroke or

@@ -28,13 +28,14 @@ Rules for every mutation, including any that's added later, in src/state.stet:
 
 And also:
 - **Fair moves are taken.** Saving, locking, unlocking, revealing, guessing, passing, counting a near miss and scrapping each succeed exactly when NOTES.md allows them. The plate or the word that's saved is the one that was sent.
-- **Joining.** The mutation that joins a game takes that game's code. How a typed code is read is only tested.
+- **Joining.** The mutation that joins a game takes that game's code. How a typed code is read, and that one is too long to find by trying, are only tested.
 - **Color.** A square's color depends only on which inks cover it, in any order of the plates, and each of the sixteen mixes has a different color.
 - **The score.** The first guess that counts scores 4, 3, 2 or 1 by the plates that were showing, so fewer plates always score better.
 
 ## Where the proofs stop
 - They take Stet's store and sign-in on trust, and say nothing of a call that panics, or of how long a reply takes.
 - The proofs about screens and moves name each query and mutation, so a new one needs its own. Nothing forces that. Without one it could tell whether a plate or a subject has been saved, or equals another. It could also get at a secret by way of an altered copy of the data, such as one in which a plate is revealed. src/secrets.tests tries each new query by itself, but only tries a mutation that it has seen work.
+- The rules don't see a code, so they'd let a new mutation add its caller to a game without one.
 - The rules are about this build's changes, and not about rows that another release saved. Only that each host is among their players is tested again when a release starts.
 - The deck passes over the subjects that the host has waiting, so what it deals is known not to be one of those.
 
@@ -42,13 +43,13 @@ And also:
 The limit of fifteen squares, and that a round has five different players, are part of the types. That only staff can set someone else's name is checked at each change, as the proved rules also are.
 
 ## What's only tested
-- Who gets which part, and which subject is next. That the deck doesn't repeat itself, or deal a subject that the host has waiting.
+- Who gets which part, and which subject is next. That the deck's order varies, and that it doesn't repeat itself, or deal a subject that the host has waiting.
 - That a fair deal, a change to the subjects, joining, leaving, sitting out and finishing are taken, and that removing a player changes the code.
 - The scores, names, statuses and prints that the queries list, the game's total and its rank. src/model.tests plays generated evenings against a plain model of these.
 - Which color each mix makes, and the name, host and number of players that an invitation shows.
 - That the running server keeps the secrets on every route, the ones for accounts too, and keeps strangers and admins out of a game.
 - Moves made at the same moment, from an out-of-date screen, after a lost reply and after a restart. Each race is only tried in a few orders.
-- The page. Tests read back its prints, scores and lists, and try it with a mouse, a finger and the keyboard.
+- The page. Tests read back its prints, scores and lists, and try it with a mouse, one or two fingers and the keyboard.
 
 Nothing stops friends from showing each other their screens, or one person from taking two parts with two accounts. A print can't be read with a screen reader.
 
