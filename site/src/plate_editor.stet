@@ -24,9 +24,10 @@ pub view PlateEditor(ink: Ink, plate: Plate, is_locked: Bool = false, on.change:
   }
 
   // A press only becomes a drag once it leaves its first square. Until then it's a click.
-  fn move_to(pointer: Int, reached: Spot) {
+  fn follow(moved: PointerEvent) {
     held = @drag else return
-    if held.pointer != pointer or reached == held.at { return }
+    reached = Spot.at(moved.x / moved.width, moved.y / moved.height)
+    if held.pointer != moved.id or reached == held.at { return }
     var drawn = copy @shown
     for square in strokes.squares_along(held.at, reached) {
       drawn = strokes.with_square(drawn, square, held.is_inking)
@@ -54,10 +55,10 @@ pub view PlateEditor(ink: Ink, plate: Plate, is_locked: Bool = false, on.change:
         class="squares"
         role="group"
         aria-label="{ink.label} plate"
-        on.pointermove={move_to(event.id, Spot.at(event.x / event.width, event.y / event.height))}
+        on.pointermove={follow(event)}
         on.pointerup={release(event.id)}
         on.pointerleave={
-          move_to(event.id, Spot.at(event.x / event.width, event.y / event.height))
+          follow(event)
           release(event.id)
         }
         on.pointercancel={release(event.id)}
