@@ -1,15 +1,16 @@
 // Each test plays a scene twice, changing only a secret, and fails if any route then sends an
 // outsider something different.
-import server/scenarios { TestClient, anonymous, checkpoint }
+import server/scenarios { TestClient, anonymous }
 import server/two_worlds
-import ./account { joined, mailed_code, signed_in }
+import ./account { signed_in }
 import ./dealing
-import ./group { Group, five_friends, guest }
+import ./group { Group, guest }
 import ./games
 import ./guessing
 import ./main { play }
 import ./players
 import ./printing
+import ./rehearsal { rehearse }
 import ./reset
 import ./subjects
 
@@ -31,25 +32,9 @@ fn try_to_cheat(id: Text, outsiders: [TestClient], subject_id: Str = "unknown") 
   }
 }
 
-// two_worlds can only try a route that it has seen work. So the friends first play two rounds of
-// another game, and someone resets their password.
+// The friends start a new game, once two_worlds has seen every route work in an earlier one.
 fn warmed_up_friends() -> Group {
-  earlier = five_friends()
-  earlier.deal("kite")
-  earlier.lock_all()
-  earlier.bo.send(Server.guessing.show_plate(earlier.id, 1, :cyan))
-  earlier.bo.send(Server.guessing.pass(earlier.id, 1, 1))
-  earlier.try_plate(:black, "flag")
-  earlier.cy.send(Server.guessing.count_guess(earlier.id, 1, 1))
-  earlier.bo.send(Server.guessing.show_the_rest(earlier.id, 1))
-  earlier.deal("newt")
-  earlier.ann.send(Server.dealing.scrap(earlier.id, 2))
-
-  _ = joined("zed")
-  since = checkpoint()
-  anonymous().send(Server.reset.send_link("zed@example.com"))
-  anonymous().send(Server.reset.set_password(mailed_code("zed", since), "a-new-password"))
-
+  earlier = rehearse().friends
   id = earlier.ann.send(Server.games.create("Saturday"))
   code = earlier.ann.send(Server.games.show(id)).code
   for friend in [copy earlier.bo, copy earlier.cy, copy earlier.di, copy earlier.ed] {
