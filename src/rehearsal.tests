@@ -35,8 +35,9 @@ pub fn rehearse() -> Rehearsal {
   rehearsal
 }
 
-// This has the same number, parts and subject as the round in the scenes, so that two_worlds only
-// has to change the game's id to aim a call at that one.
+// two_worlds changes one input at a time. So this has the same number and parts as the round in the
+// scenes, which leaves only the game's id to change. For the same reason, a call that takes a word
+// has to be given "parrot" or "fence", which are the subjects that a scene keeps apart.
 fn Rehearsal.play_a_round(edit self) {
   Group { id, ann, bo, cy, .. } = copy @friends
   @send(ann, Server.subjects.add(id, "parrot"))
@@ -48,7 +49,7 @@ fn Rehearsal.play_a_round(edit self) {
   @send(bo, Server.guessing.show_plate(id, 1, :cyan))
   @send(bo, Server.guessing.pass(id, 1, 1))
   @send(bo, Server.guessing.show_plate(id, 1, :black))
-  @send(bo, Server.guessing.guess(id, 1, 2, "flag"))
+  @send(bo, Server.guessing.guess(id, 1, 2, "fence"))
   @send(cy, Server.guessing.count_guess(id, 1, 1))
   @send(bo, Server.guessing.show_the_rest(id, 1))
   _ = @send(bo, Server.rounds.show(id, 1))

@@ -1,7 +1,8 @@
 // Each test plays a scene twice, changing only a secret, and fails if any route then sends an
 // outsider something different.
-import server/scenarios { TestClient, anonymous }
+import server/scenarios { Reply, TestClient, anonymous }
 import server/two_worlds
+import ../share/plates { Plate }
 import ./account { signed_in }
 import ./dealing
 import ./group { Group, guest }
@@ -59,6 +60,32 @@ test "nobody else can tell what's on a plate while one is still being inked" wit
     )
     try_to_cheat(group.id, outsiders)
   })
+}
+
+// Returns the reply to the last printer.
+fn lock_every_plate(group: Group, plate: Plate) -> Reply {
+  locking = Server.printing.lock(group.id, 1, plate)
+  for printer in [copy group.cy, copy group.di, copy group.ed] { printer.send(locking) }
+  group.ann.post_call(locking)
+}
+
+// This stops where it's the guesser's move, so that any other way of making it would work.
+test "nothing but revealing a plate shows it to the guesser" with scenarios {
+  set_time_limit(5m)
+  two_worlds.run(
+    play,
+    worlds => {
+      group = warmed_up_friends()
+      group.deal("parrot")
+      _ = worlds.secretly_either(
+        owner: group.cy,
+        outsiders: [copy group.bo],
+        () => lock_every_plate(group, Set.of([1, 2, 3])),
+        () => lock_every_plate(group, Set.of([60])),
+      )
+    },
+    except: ["POST /_calls/guessing/show_plate"],
+  )
 }
 
 test "the guesser can't tell what's on a plate that they never revealed" with scenarios {
@@ -122,6 +149,27 @@ test "the guesser can't tell what the subject is" with scenarios {
     group.try_plate(:black, "fence")
     try_to_cheat(group.id, outsiders)
   })
+}
+
+// This also stops where it's the guesser's move. Its two subjects are the rehearsal's two words.
+test "nothing but a guess tells the guesser whether a word is right" with scenarios {
+  set_time_limit(5m)
+  two_worlds.run(
+    play,
+    worlds => {
+      group = warmed_up_friends()
+      _ = worlds.secretly_either(
+        owner: group.ann,
+        outsiders: [copy group.bo],
+        () => group.ann.post_call(Server.subjects.add(group.id, "parrot")),
+        () => group.ann.post_call(Server.subjects.add(group.id, "fence")),
+      )
+      group.ann.send(Server.dealing.deal(group.id, 1))
+      group.lock_all()
+      group.bo.send(Server.guessing.show_plate(group.id, 1, :cyan))
+    },
+    except: ["POST /_calls/guessing/guess"],
+  )
 }
 
 test "no guest can tell what the host has waiting" with scenarios {
