@@ -5,6 +5,7 @@ import ./seats { Seats }
 
 pub const max_players = 12
 pub const max_rounds = 50
+pub const max_hosted = 100  // for each account
 
 pub type Title = Text
   where not it.is_blank() and it.char_count() <= 60, "Give the game a name of up to 60 characters."

@@ -1,10 +1,18 @@
 // How a game, and its list of subjects, may change. `State.rules` holds every change to these.
-import ./game { Game, max_players }
+import ./game { Game, max_hosted, max_players }
 import ./state { State }
 
 pub fn keeps_host(before: State, after: State, user_id: Str) -> Bool {
   after.games.all_changes(before.games, (_, old_game, new_game) => {
     new_game?.host_id == (old_game?.host_id else user_id)
+  })
+}
+
+// An earlier release had no limit, so this only tests the host of a game that's new.
+pub fn starts_within_limit(before: State, after: State) -> Bool {
+  after.games.all_changes(before.games, (_, was, now) => {
+    (none, some(started)) = (was, now) else return true
+    after.hosted_count(started.host_id) <= max_hosted
   })
 }
 

@@ -17,6 +17,27 @@ test "whoever starts a game is its host for good" {
   expect not is_allowed(each("ann", "bo"), current => current.games.remove("friday"))
 }
 
+fn game_of(host_id: Str, code: Str) -> Game {
+  Game { title: "Sunday", code, host_id, players: [host_id] }
+}
+
+test "nobody starts a game while they host 100" {
+  (hosted, started) = (each(98, 99, 100, 102), each(0, 1, 2))
+  may_start = is_allowed_after(
+    "bo",
+    current => for number in 0..hosted {
+      current.games.put("old {number}", game_of("bo", "OLD{number}"))
+    },
+    current => {
+      _ = current.games.update("old 0", game => { game.is_finished = true })
+      for number in 0..started {
+        current.games.put("new {number}", game_of("bo", "NEW{number}"))
+      }
+    },
+  )
+  expect may_start == (started == 0 or hosted + started <= 100)
+}
+
 test "a game's host is one of its players" {
   expect not may_change("ann", game => game.players.retain(id => id != "ann"))
   empty = Game { title: "Sunday", code: "NEW", host_id: "ann", players: [] }

@@ -16,7 +16,7 @@ import ./wording { Subject }
 pub type UserName = Text
   where not it.is_blank() and it.char_count() <= 100, "Enter a name of up to 100 characters."
 
-pub data GameIndexes { code: store.Index<Text>, player: store.Index<Text> }
+pub data GameIndexes { code: store.Index<Text>, host: store.Index<Text>, player: store.Index<Text> }
 
 pub GameIndexes is store.Indexes<Text, Game> {
   fn add_keys(edit self, _id: Text, game: Game) {
@@ -25,10 +25,15 @@ pub GameIndexes is store.Indexes<Text, Game> {
     }
 
     claim every id: Text {
+      @host.has(id) == ((old @host).has(id) or id == game.host_id)
+    }
+
+    claim every id: Text {
       @player.has(id) == ((old @player).has(id) or game.players.has(id))
     }
 
     @code.add_unique(game.code)
+    @host.add(game.host_id)
     for player_id in game.players { @player.add(player_id) }
   }
 }
@@ -52,6 +57,8 @@ pub type State {
 }
 
 pub State is store.Tables
+
+pub fn State.hosted_count(self, user_id: Str) -> Int { @games.count_by(it => it.host, user_id) }
 
 pub fn State.round_count(self, game_id: Str) -> Int { @rounds.count_under(game_id) }
 
@@ -115,6 +122,10 @@ pub State is saved_state.Stored {
     keeps_host = game_rules.keeps_host(before, after, tx.user_id)
     kept_host = tx.keeps_rule("whoever starts a game is its host for good", keeps_host)
     proved require kept_host
+
+    has_room = game_rules.starts_within_limit(before, after)
+    kept_limit = tx.keeps_rule("nobody starts a game while they host 100", has_room)
+    proved require kept_limit
 
     joins_alone = game_rules.joins_alone(before, after, tx.user_id)
     kept_joining = tx.keeps_rule("nobody is put in a game by someone else", joins_alone)
