@@ -11,10 +11,6 @@
   near miss, such as "macaw" for "parrot".
 - **What if the host disappears?** A game keeps its host, so the others have to start a new one.
   Its prints and score stay where they are.
-- **Should one account's games be limited?** They aren't, and no game is ever deleted. A script made
-  75,000 in 16 seconds, which took most of a 128 MB server. It was then refused and others played
-  on, but several accounts could fill the server for good. The alternative is a quota, with a way
-  to delete a game.
 - **May the host scrap a round that's going badly?** They may, even after three wrong guesses, which
   keeps a likely 0 out of the rank. The alternative is to score a round as a miss if it's scrapped
   after a guess, even if someone has had to go.
@@ -45,6 +41,7 @@ Who may see what:
 
 Who may do what:
 - Anyone with an account can host a game, or join one with its code.
+- Nobody starts a game while they host 100.
 - Only the host enters subjects, deals or scraps a round, removes a player or finishes the game.
 - Nobody is put in a game by someone else.
 - The host is always one of the game's players.
@@ -94,6 +91,8 @@ What comes out:
 - An invitation code has twelve letters and digits. A game that was saved with a code of eight keeps
   it until a player is removed.
 - Any player can pass on the code. Someone who joins late sees the earlier rounds too.
+- Finished games count toward a host's 100, and games that they only joined don't. An account that
+  had more before there was a limit keeps them.
 - A game has up to 12 players and 50 rounds. Rounds have no time limit.
 - The host can finish a game between rounds, and take it up again. Meanwhile it gets no new rounds or
   players.

@@ -4,7 +4,7 @@ import server/backend { After, Tx, User }
 import ./access
 import ./account
 import ./codes
-import ./game { Game, Title, max_rounds }
+import ./game { Game, Title, max_hosted, max_rounds }
 import ./rounds { Lineup, ShownRound }
 import ./state { State }
 import ./tally { Tally }
@@ -79,6 +79,15 @@ data NewGame { title: Title, code: Text }
 
 NewGame is backend.Change {
   fn save(self, user: User, edit db: State, edit tx: Tx) -> Text {
+    claim succeeds == (old db.hosted_count(user.id) < 100)
+
+    hosted = db.hosted_count(user.id)
+    if hosted >= max_hosted {
+      fail calls.invalid(
+        "You host {hosted} games, and the limit is {max_hosted}. To make room, finish and delete one.",
+      )
+    }
+
     id = tx.new_id()
     db.games.insert(id, Game { title: @title, code: @code, host_id: user.id, players: [user.id] })
     id
