@@ -43,6 +43,8 @@ Who may do what:
 - Anyone with an account can host a game, or join one with its code.
 - Nobody starts a game while they host 100.
 - Only the host enters subjects, deals or scraps a round, removes a player or finishes the game.
+- Only its host deletes a game, and only a finished one. All of it goes, and nothing of any other
+  game. That's the only way that a round ever goes.
 - Nobody is put in a game by someone else.
 - The host is always one of the game's players.
 - A round has five different players from its game: one for each ink, and a guesser. Their parts
@@ -96,5 +98,6 @@ What comes out:
 - A game has up to 12 players and 50 rounds. Rounds have no time limit.
 - The host can finish a game between rounds, and take it up again. Meanwhile it gets no new rounds or
   players.
+- A game that's been deleted, and its code, are answered as ones that never existed.
 - A finished game's rank goes by its average score: Printer's devils below 1, Apprentices below 2,
   Press hands below 3, and otherwise Master printers.

@@ -79,6 +79,12 @@ fn play_every_move(group: Group, name: Str) {
   group.ed.send(Server.players.leave(id))
   _ = group.ed.send(Server.players.join(group.shown().code))
   group.ann.send(Server.dealing.deal(id, 3))
+
+  for is_deleted in [true, false] {
+    other_id = group.ann.send(Server.games.create("Sunday"))
+    group.ann.send(Server.games.set_finished(other_id, true))
+    if is_deleted { group.ann.send(Server.games.delete(other_id)) }
+  }
 }
 
 // This is called for each of two groups of friends, on one server.

@@ -4,7 +4,7 @@ import ./state { State }
 
 pub fn keeps_host(before: State, after: State, user_id: Str) -> Bool {
   after.games.all_changes(before.games, (_, old_game, new_game) => {
-    new_game?.host_id == (old_game?.host_id else user_id)
+    new_game is none or new_game?.host_id == (old_game?.host_id else user_id)
   })
 }
 
@@ -66,5 +66,32 @@ pub fn finishes_between_rounds(before: State, after: State) -> Bool {
 pub fn host_enters_subjects(before: State, after: State, user_id: Str) -> Bool {
   after.subjects.all_changes(before.subjects, (key, _, _) => {
     before.games.get(key.0)?.host_id == user_id
+  })
+}
+
+// ## Deleting
+
+pub fn is_deleted(before: State, after: State, game_id: Str) -> Bool {
+  before.games.has(game_id) and not after.games.has(game_id)
+}
+
+pub fn host_deletes_finished_games(before: State, after: State, user_id: Str) -> Bool {
+  after.games.all_changes(before.games, (_, was, now) => {
+    (some(deleted), none) = (was, now) else return true
+    deleted.host_id == user_id and deleted.is_finished
+  })
+}
+
+// The rules about rounds let a deleted game off, which is safe because none of it is left.
+pub fn deletes_whole_games(before: State, after: State) -> Bool {
+  // A new table won't compile until it's listed here.
+  State { names: _, games, subjects, rounds, answers, plates } = after
+
+  games.all_changes(before.games, (game_id, _, now) => {
+    now is not none
+      or (subjects.count_under(game_id) == 0
+        and rounds.count_under(game_id) == 0
+        and answers.count_under(game_id) == 0
+        and plates.count_under(game_id) == 0)
   })
 }

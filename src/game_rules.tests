@@ -1,5 +1,7 @@
 import server/private_rows { Private }
+import ../share/plates { Plate }
 import ./wording { Subject }
+import ./roles { Role }
 import ./round { guessed_round, new_round }
 import ./state { is_allowed, is_allowed_after, sample_game }
 
@@ -86,4 +88,59 @@ test "only the host changes the subjects" {
   subject = Private<Subject>(user_id, "parrot")
   expect is_allowed(user_id, current => current.subjects.put(("friday", "1"), subject))
     == (user_id == "ann")
+}
+
+// ## Deleting
+
+type Rows = game | subjects | rounds | answers | plates
+
+// A finished game of Ann's, with a row in every table.
+fn add_played_game(edit state: State, id: Str) {
+  state.games.put(id, Game { ..sample_game(), code: id, is_finished: true })
+  state.subjects.put((id, "first"), Private<Subject>("ann", "kite"))
+  state.rounds.put((id, 1), guessed_round([:right]))
+  state.answers.put((id, 1), Private<Subject>(id, "parrot"))
+  state.plates.put((id, 1, "cy"), Private<Plate>("cy", Set.of([3])))
+}
+
+fn remove_rows(edit state: State, id: Str, removed: [Rows]) {
+  for rows in removed {
+    match rows {
+      :game => state.games.remove(id)
+      :subjects => state.subjects.remove((id, "first"))
+      :rounds => state.rounds.remove((id, 1))
+      :answers => state.answers.remove((id, 1))
+      :plates => state.plates.remove((id, 1, "cy"))
+    }
+  }
+}
+
+test "only its host deletes a game, and only a finished one" {
+  (user_id, is_finished) = (each("ann", "cy", "stranger"), each(false, true))
+  may_delete = is_allowed_after(
+    user_id,
+    role: each(0, Role.admin.rank()),
+    current => {
+      current.games.put("friday", Game { ..sample_game(), is_finished })
+      remove_rows(edit current, "friday", [:subjects])
+    },
+    current => current.games.remove("friday"),
+  )
+  expect may_delete == (user_id == "ann" and is_finished)
+}
+
+test "a game goes whole, and its rounds, subjects and plates go in no other way" {
+  removed = Rows.all.filter(_ => each(false, true))
+  deletes_another = each(false, true)
+  may_remove = is_allowed_after(
+    "ann",
+    current => for id in ["friday", "saturday"] { add_played_game(edit current, id) },
+    current => {
+      remove_rows(edit current, "friday", removed)
+      if deletes_another { remove_rows(edit current, "saturday", Rows.all) }
+    },
+  )
+
+  // The host can always take a waiting subject off their list.
+  expect may_remove == (removed == Rows.all or removed.all(rows => rows is :subjects))
 }

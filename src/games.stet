@@ -1,4 +1,4 @@
-// Starting and finishing a game, and what its players see of it.
+// Starting, finishing and deleting a game, and what its players see of it.
 import calls
 import server/backend { After, Tx, User }
 import ./access
@@ -84,7 +84,7 @@ NewGame is backend.Change {
     hosted = db.hosted_count(user.id)
     if hosted >= max_hosted {
       fail calls.invalid(
-        "You host {hosted} games, and the limit is {max_hosted}. To make room, finish and delete one.",
+        "You host {hosted} games, and the limit is {max_hosted}. To make room, finish and delete one."
       )
     }
 
@@ -102,4 +102,43 @@ export mutation set_finished(user: User, edit db: State, game_id: Text, is_finis
 
   game.is_finished = is_finished
   db.games.put(game_id, game)
+}
+
+export mutation delete(user: User, edit db: State, game_id: Text) {
+  claim succeeds
+    == (old db.games.row(game_id) is some(was)
+      and was.players.has(user.id)
+      and was.host_id == user.id
+      and was.is_finished)
+  claim if succeeds { lacks_just_that_game(db, old db, game_id) }
+
+  if not access.hosted_game(db, user, game_id).is_finished {
+    fail calls.invalid("Finish the game before you delete it.")
+  }
+
+  db.games.remove(game_id)
+  _ = db.subjects.remove_range(:under(game_id))
+  _ = db.rounds.remove_range(:under(game_id))
+  _ = db.answers.remove_range(:under(game_id))
+  _ = db.plates.remove_range(:under(game_id))
+}
+
+// Every row of that game has gone, and every other row is as it was.
+spec fn lacks_just_that_game(now: State, was: State, game_id: Str) -> Bool {
+  identical(now.names, was.names)
+    and every id: Text {
+      identical(now.games.row(id), if id == game_id { none } else { was.games.row(id) })
+    }
+    and every key: (Text, Text) {
+      identical(now.subjects.row(key), if key.0 == game_id { none } else { was.subjects.row(key) })
+    }
+    and every key: (Text, Int) {
+      identical(now.rounds.row(key), if key.0 == game_id { none } else { was.rounds.row(key) })
+    }
+    and every key: (Text, Int) {
+      identical(now.answers.row(key), if key.0 == game_id { none } else { was.answers.row(key) })
+    }
+    and every key: (Text, Int, Text) {
+      identical(now.plates.row(key), if key.0 == game_id { none } else { was.plates.row(key) })
+    }
 }

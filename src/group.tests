@@ -39,6 +39,18 @@ pub fn five_friends(family: Str = "") -> Group {
   }
 }
 
+// The same friends, in a second game of Ann's.
+pub fn Group.on_saturday(self) -> Group {
+  id = @ann.send(Server.games.create("Saturday"))
+  code = @ann.send(Server.games.show(id)).code
+  for friend in @everyone() { _ = friend.send(Server.players.join(code)) }
+  Group { ..self, id }
+}
+
+pub fn Group.everyone(self) -> List<TestClient> {
+  [copy @ann, copy @bo, copy @cy, copy @di, copy @ed]
+}
+
 pub fn guest(name: Str, code: Str) -> TestClient {
   client = joined(name)
   _ = client.send(Server.players.join(code))
@@ -70,7 +82,7 @@ pub fn Group.inks_seen_by(self, player: TestClient) -> List<Ink> {
 
 // Whoever has this part in the latest round.
 fn Group.player(self, part: Part) -> TestClient {
-  friends = [copy @ann, copy @bo, copy @cy, copy @di, copy @ed]
+  friends = @everyone()
   found = friends.first_where(it => @round_for(it).lineup.my_part == part)
   copy (found else panic("that part went to someone else"))
 }

@@ -31,5 +31,8 @@ test "an account hosts at most 100 games, finished or not, and may join any numb
     join_new_game(bo, ann)
     ann.send(Server.games.set_finished(ids[0], true))
     expect start_game(ann) == no_room
+    ann.send(Server.games.delete(ids[0]))
+    expect start_game(ann) == ""
+    expect start_game(ann) == no_room
   })
 }

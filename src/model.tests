@@ -35,6 +35,7 @@ type Step =
   | guess(Plates)
   | scrap
   | finish(Bool)
+  | delete
 
 // Single steps would seldom get far into a game.
 type Stretch = one(Step) | whole_round(Plates)
@@ -55,6 +56,7 @@ data Model {
   waiting: List<Text> = [],
   rounds: List<PlainRound> = [],
   is_finished: Bool = false,
+  is_deleted: Bool = false,
 }
 
 fn Model.in_play(self) -> PlainRound? {
@@ -79,6 +81,7 @@ fn Model.next_parts(self) -> List<Text>? {
 
 // Returns whether the step is allowed. `subject` is one that hasn't been entered before.
 fn Model.apply(edit self, step: Step, subject: Str) -> Bool {
+  if @is_deleted { return false }
   stage = @rounds.last()?.stage
   match step {
     :join(friend) => if not @players.has(friend.name) {
@@ -125,6 +128,10 @@ fn Model.apply(edit self, step: Step, subject: Str) -> Bool {
     :finish(is_finished) => {
       if is_finished and @in_play() is not none { return false }
       @is_finished = is_finished
+    }
+    :delete => {
+      if not @is_finished { return false }
+      @is_deleted = true
     }
   }
 
@@ -188,12 +195,13 @@ fn make(edit db: State, edit tx: Tx, step: Step, subject: Subject) {
     }
     :scrap => dealing.scrap(host, edit db, friday, number)
     :finish(is_finished) => games.set_finished(host, edit db, friday, is_finished)
+    :delete => games.delete(host, edit db, friday)
   }
 }
 
 fn expect_same(db: State, model: Model, player_id: Str) {
   listed = home.my_games(user(player_id), db, none).games
-  if not model.players.has(player_id) {
+  if model.is_deleted or not model.players.has(player_id) {
     expect listed.is_empty() and games.show(user(player_id), db, friday) fails _
     return
   }
@@ -248,7 +256,9 @@ fn expect_agreement(steps: [Step]) {
     expect is_taken == model.apply(step, subject)
     if is_taken { db = changed }
     for friend in Friend.all { expect_same(db, model, friend.name) }
-    expect subjects.list(user("ann"), db, friday).map(it => copy it.text) == model.waiting
+    if not model.is_deleted {
+      expect subjects.list(user("ann"), db, friday).map(it => copy it.text) == model.waiting
+    }
   }
 }
 
@@ -269,5 +279,12 @@ test "so does one where people come and go in the middle of a round" {
     :join(:gus), :sit_out(:gus, true), :leave(:gus), :join(:gus), :leave(:cy), :remove(:bo),
     :lock_all, :remove(:gus), :finish(true), :guess(2), :sit_out(:ann, false), :deal, :lock_all,
     :scrap, :deal, :lock_all, :guess(5), :finish(true), :join(:gus), :deal, :finish(false), :deal,
+  ])
+}
+
+test "and so does one that ends with the game's deletion" {
+  expect_agreement([
+    :add_subject, :deal, :delete, :lock_all, :guess(2), :delete, :finish(true), :finish(false),
+    :delete, :finish(true), :delete, :delete, :finish(false), :join(:gus), :add_subject,
   ])
 }

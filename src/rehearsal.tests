@@ -3,7 +3,6 @@
 // server has a route that's left out.
 import calls { ExportCall }
 import server/scenarios { TestClient, anonymous, checkpoint, served_routes }
-import ../share/inks { Ink }
 import ./account { mailed_code, signed_in }
 import ./dealing
 import ./games
@@ -74,6 +73,7 @@ fn Rehearsal.run_the_game(edit self) {
 
   other_id = @send(ann, Server.games.create("Sunday"))
   @send(ann, Server.games.set_finished(other_id, true))
+  @send(ann, Server.games.delete(other_id))
   _ = @send(bo, Server.home.my_games(none))
 }
 

@@ -1,8 +1,10 @@
-// How a round and its secrets may change. `State.rules` holds every change to these.
+// How a round and its secrets may change. `State.rules` holds every change to these. The only way
+// that a round, its subject or a plate ever goes is with the whole of its game.
 import server/private_rows
 import ../share/inks { Ink }
 import ./deck
 import ./game { max_rounds }
+import ./game_rules { is_deleted }
 import ./round { Guess, Round, Verdict }
 import ./state { State }
 import ./wording
@@ -23,8 +25,11 @@ pub fn starts_fresh(before: State, after: State) -> Bool {
 }
 
 pub fn keeps_the_deal(before: State, after: State) -> Bool {
-  after.answers.all_old_rows(before.answers, _ => false)
-    and after.rounds.all_changes(before.rounds, (_, was, now) => {
+  after.answers.all_changes(before.answers, (key, was, _) => {
+    was is none or is_deleted(before, after, key.0)
+  })
+    and after.rounds.all_changes(before.rounds, (key, was, now) => {
+      if is_deleted(before, after, key.0) { return true }
       was is none or (now?.seats == was?.seats and now?.is_from_deck == was?.is_from_deck)
     })
 }
@@ -40,6 +45,7 @@ pub fn host_guesses_surprises(before: State, after: State) -> Bool {
 // This opens private rows, so only `State.rules` may call it.
 pub fn deals_a_fair_subject(before: State, after: State) -> Bool {
   after.answers.all_changes(before.answers, (key, _, _) => {
+    if is_deleted(before, after, key.0) { return true }
     after.rounds.has(key) and not before.rounds.has(key)
   })
     and after.rounds.all_changes(before.rounds, (key, was, now) => {
@@ -56,6 +62,7 @@ pub fn deals_a_fair_subject(before: State, after: State) -> Bool {
 
 pub fn one_at_a_time(before: State, after: State) -> Bool {
   after.rounds.all_changes(before.rounds, (key, was, now) => {
+    if is_deleted(before, after, key.0) { return true }
     if was is some(round) { return not round.is_over() or now?.is_over() == true }
     key.1 == 1 or (key.1 > 1 and before.rounds.get((key.0, key.1 - 1))?.is_over() == true)
   })
@@ -87,6 +94,7 @@ pub fn keeps_its_players(before: State, after: State) -> Bool {
 
 pub fn inks_own_plate(before: State, after: State, user_id: Str) -> Bool {
   after.plates.all_changes(before.plates, (key, _, now) => {
+    if is_deleted(before, after, key.0) { return true }
     key.2 == user_id
       and now?.owner == user_id
       and before.rounds.get((key.0, key.1)) is some(round)

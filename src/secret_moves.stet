@@ -166,6 +166,12 @@ pub fn finish(user: User, edit twins: Twins, game_id: Text, is_finished: Bool) -
   twins.agree((edit db) => games.set_finished(user, edit db, game_id, is_finished))
 }
 
+pub fn delete(user: User, edit twins: Twins, game_id: Text) -> Proof fails nothing {
+  claim result
+
+  twins.agree((edit db) => games.delete(user, edit db, game_id))
+}
+
 // A guess that's taken tells whether it was right, and no more. One that's refused doesn't even
 // tell that.
 pub fn guess(

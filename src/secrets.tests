@@ -9,7 +9,6 @@ import ./group { Group, guest }
 import ./games
 import ./guessing
 import ./main { play }
-import ./players
 import ./printing
 import ./rehearsal { rehearse }
 import ./reset
@@ -29,21 +28,13 @@ fn try_to_cheat(id: Text, outsiders: [TestClient], subject_id: Str = "unknown") 
     _ = cheat.post_call(Server.dealing.deal(id, 2))
     _ = cheat.post_call(Server.subjects.add(id, "parrot"))
     _ = cheat.post_call(Server.subjects.remove(id, subject_id))
+    _ = cheat.post_call(Server.games.delete(id))
     _ = cheat.post_call(Server.reset.set_password("parrot", "a-new-password"))
   }
 }
 
 // The friends start a new game, once two_worlds has seen every route work in an earlier one.
-fn warmed_up_friends() -> Group {
-  earlier = rehearse().friends
-  id = earlier.ann.send(Server.games.create("Saturday"))
-  code = earlier.ann.send(Server.games.show(id)).code
-  for friend in [copy earlier.bo, copy earlier.cy, copy earlier.di, copy earlier.ed] {
-    _ = friend.send(Server.players.join(code))
-  }
-
-  Group { ..earlier, id }
-}
+fn warmed_up_friends() -> Group { rehearse().friends.on_saturday() }
 
 test "nobody else can tell what's on a plate while one is still being inked" with scenarios {
   set_time_limit(5m)

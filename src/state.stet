@@ -24,9 +24,7 @@ pub GameIndexes is store.Indexes<Text, Game> {
       @code.has(code) == ((old @code).has(code) or code == game.code)
     }
 
-    claim every id: Text {
-      @host.has(id) == ((old @host).has(id) or id == game.host_id)
-    }
+    claim every id: Text { @host.has(id) == ((old @host).has(id) or id == game.host_id) }
 
     claim every id: Text {
       @player.has(id) == ((old @player).has(id) or game.players.has(id))
@@ -147,6 +145,14 @@ pub State is saved_state.Stored {
     host_enters_subjects = game_rules.host_enters_subjects(before, after, tx.user_id)
     kept_subjects = tx.keeps_rule("only the host changes the subjects", host_enters_subjects)
     proved require kept_subjects
+
+    may_delete = game_rules.host_deletes_finished_games(before, after, tx.user_id)
+    kept_games = tx.keeps_rule("only its host deletes a game, and only a finished one", may_delete)
+    proved require kept_games
+
+    deletes_whole_games = game_rules.deletes_whole_games(before, after)
+    kept_whole = tx.keeps_rule("nothing is left of a game that's deleted", deletes_whole_games)
+    proved require kept_whole
 
     host_deals_and_scraps = round_rules.host_deals_and_scraps(before, after, tx.user_id)
     kept_dealer = tx.keeps_rule("only the host deals or scraps a round", host_deals_and_scraps)
