@@ -1,6 +1,7 @@
 // Deleting a game.
 import tasks
-import server/scenarios { StoredRow, TestClient, kill, start, stored_rows }
+import test_tabs { css }
+import server/scenarios { StoredRow, TestClient, becomes_true, kill, start, stored_rows, wait }
 import ./account { signed_in, joined }
 import ./dealing
 import ./games
@@ -116,5 +117,51 @@ test "a game that's deleted as others act on it goes whole, or stays whole" with
         expect statuses[1..] == [200, 200, 200] and rows_left == 12
       }
     })
+  })
+}
+
+// ## Through the page
+
+test "only the host of a finished game is offered its deletion, and can back out"
+    with scenarios, test_tabs {
+  play(() => {
+    friday = five_friends()
+    play_a_while(friday)
+    tab = friday.ann.open_tab(friday.address())
+    expect not tab.is_visible("Delete the game")
+    tab.click("Finish the game")
+    expect not friday.bo.open_tab(friday.address()).is_visible("Delete the game")
+
+    wait(1s)
+    tab.click("Delete the game")
+    expect tab.is_visible("Delete “Friday”?")
+    expect tab.has_text(css("dialog"), "It goes for all of its players")
+    tab.click("Cancel")
+    expect tab.is_visible("Master printers") and friday.shown().score.points == 4
+  })
+}
+
+test "every screen that has a game open sees it go" with scenarios, test_tabs {
+  play(() => {
+    friday = five_friends()
+    _ = friday.on_saturday()
+    play_a_while(friday)
+    friday.ann.send(Server.games.set_finished(friday.id, true))
+    game = friday.bo.open_tab(friday.address())
+    round = friday.cy.open_tab("{friday.address()}/rounds/1")
+    invitation = friday.di.open_tab("/join/{friday.shown().code}")
+    first_screen = friday.ed.open_tab("/")
+    expect first_screen.texts(css(".games h3")) == ["Saturday", "Friday"]
+
+    host = friday.ann.open_tab(friday.address())
+    host.click("Delete the game")
+    host.set_network(each(:ok, :lost_reply(1)))
+    host.click("Delete")
+    no_game = "You aren't in that game. Ask its host for an invitation."
+    expect becomes_true(1s, () => game.is_visible(no_game) and round.is_visible(no_game))
+    expect invitation.is_visible("No game has that code. Check it with the host.")
+    expect first_screen.texts(css(".games h3")) == ["Saturday"]
+    expect becomes_true(15s, () => host.address() == "/")
+    expect host.texts(css(".games h3")) == ["Saturday"] and not host.is_visible(no_game)
   })
 }

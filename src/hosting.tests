@@ -1,5 +1,6 @@
 // How many games an account may host.
 import tasks
+import test_tabs
 import server/scenarios { TestClient }
 import ./account { joined }
 import ./games
@@ -18,7 +19,8 @@ fn join_new_game(host: TestClient, player: TestClient) {
 
 const no_room = "You host 100 games, and the limit is 100. To make room, finish and delete one."
 
-test "an account hosts at most 100 games, finished or not, and may join any number" with scenarios {
+test "an account hosts at most 100 games, finished or not, and may join any number"
+    with scenarios, test_tabs {
   set_time_limit(120s)
   play(() => {
     (ann, bo) = (joined("Ann"), joined("Bo"))
@@ -33,6 +35,10 @@ test "an account hosts at most 100 games, finished or not, and may join any numb
     expect start_game(ann) == no_room
     ann.send(Server.games.delete(ids[0]))
     expect start_game(ann) == ""
-    expect start_game(ann) == no_room
+
+    tab = ann.open_tab("/")
+    tab.type("Name your game", "One too many")
+    tab.click("Host a game")
+    expect tab.is_visible(no_room) and tab.address() == "/"
   })
 }

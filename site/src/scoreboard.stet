@@ -1,4 +1,6 @@
 // The group's score, while they play and when they've finished.
+import router
+import widgets/dialog
 import ../../src/games { Score, ShownGame }
 
 pub view RunningScore(score: Score) {
@@ -18,7 +20,19 @@ pub view FinalScore(game: ShownGame) {
       <h2>"Nothing was printed"</h2>
     }
     if game.am_host {
-      <button on.click={await Server.games.set_finished(game.id, false)}>"Keep playing"</button>
+      <div class="row">
+        <button on.click={await Server.games.set_finished(game.id, false)}>"Keep playing"</button>
+        <button class="ghost" on.click={await delete(game)}>"Delete the game"</button>
+      </div>
     }
   </div>
+}
+
+fn delete(game: ShownGame) {
+  detail = "It goes for all of its players, with its prints and its score. This can't be undone."
+  question = "Delete “{game.title}”?"
+  if await dialog.confirm(question, detail: detail, accept: "Delete", is_destructive: true) {
+    await Server.games.delete(game.id)
+    router.replace("/")
+  }
 }
