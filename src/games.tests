@@ -1,9 +1,10 @@
 import test_tabs { css }
-import server/scenarios { wait }
+import server/scenarios { becomes_true, wait }
 import ../share/inks { Ink }
 import ./account { joined }
 import ./dealing
 import ./group { Group, five_friends, refusal }
+import ./guessing
 import ./main { play }
 import ./pictures { picture }
 import ./players
@@ -73,5 +74,40 @@ test "the host finishes the game, and can take it up again" with scenarios, test
     expect not tab.is_visible("Finish the game")
     expect refusal(() => group.ann.send(Server.games.set_finished(group.id, true)))
       == "A round is still being played. Finish or scrap it first."
+  })
+}
+
+test "a near miss can't be counted while the game is finished" with scenarios, test_tabs {
+  play(() => {
+    group = five_friends()
+    group.deal("parrot")
+    group.lock_all()
+    group.try_plate(:cyan, "fence")
+    group.try_plate(:magenta, "flag")
+    group.try_plate(:yellow, "parrot")
+    printer = group.cy.open_tab("{group.address()}/rounds/1")
+    expect printer.is_visible("Count “fence” for 4")
+
+    host = group.ann.open_tab(group.address())
+    host.click("Finish the game")
+    told = refusal(() => group.cy.send(Server.guessing.count_guess(group.id, 1, 0)))
+    expect group.shown().score.rank == "Press hands"
+    expect told == "This game has finished, so its score stands."
+    expect becomes_true(1s, () => printer.count(css(".turns button")) == 0)
+
+    guesser = group.bo.open_tab("{group.address()}/rounds/1")
+    guesser.click("Reveal the rest")
+    expect picture(guesser, ".round .paper")[0] == "jbgrCMYK"
+    expect host.texts(css(".running-score")) == ["2 of 4 points in 1 round"]
+
+    wait(1s)
+    host.click("Keep playing")
+    wait(1s)
+    printer.click("Count “fence” for 4")
+    printer.click("Yes, count it")
+    wait(1s)
+    host.click("Finish the game")
+    expect host.texts(css(".running-score")) == ["4 of 4 points in 1 round"]
+    expect host.is_visible("Master printers")
   })
 }
