@@ -33,6 +33,7 @@ type Step =
   | deal
   | lock_all
   | guess(Plates)
+  | count_first_guess
   | scrap
   | finish(Bool)
   | delete
@@ -79,6 +80,16 @@ fn Model.next_parts(self) -> List<Text>? {
   List.filled_by(5, i => copy circle[(first + i) % circle.size])
 }
 
+// Whether they may count the latest round's first guess as a near miss.
+fn Model.may_count(self, player_id: Str) -> Bool {
+  round = @rounds.last() else return false
+  round.stage is :scored
+    and round.points < 4
+    and round.parts[1..].has(player_id)
+    and @players.has(player_id)
+    and not @is_finished
+}
+
 // Returns whether the step is allowed. `subject` is one that hasn't been entered before.
 fn Model.apply(edit self, step: Step, subject: Str) -> Bool {
   if @is_deleted { return false }
@@ -120,6 +131,11 @@ fn Model.apply(edit self, step: Step, subject: Str) -> Bool {
       if stage != :guessing { return false }
       @rounds[@rounds.size - 1].stage = :scored
       @rounds[@rounds.size - 1].points = [4, 3, 2, 1, 0][plates - 1]
+    }
+    :count_first_guess => {
+      printer = @rounds.last()?.parts[1] else return false
+      if not @may_count(printer) { return false }
+      @rounds[@rounds.size - 1].points = 4
     }
     :scrap => {
       if stage is none | some(:scored) { return false }
@@ -193,6 +209,10 @@ fn make(edit db: State, edit tx: Tx, step: Step, subject: Subject) {
         )
       }
     }
+    :count_first_guess => {
+      printer = user(rounds.show(host, db, friday, number).lineup.printers[0].name)
+      guessing.count_guess(printer, edit db, friday, number, 0)
+    }
     :scrap => dealing.scrap(host, edit db, friday, number)
     :finish(is_finished) => games.set_finished(host, edit db, friday, is_finished)
     :delete => games.delete(host, edit db, friday)
@@ -218,6 +238,10 @@ fn expect_same(db: State, model: Model, player_id: Str) {
   expect shown.latest?.stage == model.rounds.last()?.stage
   if (shown.latest, model.rounds.last()) is (some(latest), some(round)) {
     expect parts_of(latest.lineup) == round.parts
+    if round.stage is :scored {
+      expect latest.turns[0].may_count == model.may_count(player_id)
+    }
+
     is_known = model.in_play() is none or round.parts[1..].has(player_id)
     expect (latest.subject is not none) == is_known
     if is_known and round.subject is not none { expect latest.subject == round.subject }
@@ -279,6 +303,13 @@ test "so does one where people come and go in the middle of a round" {
     :join(:gus), :sit_out(:gus, true), :leave(:gus), :join(:gus), :leave(:cy), :remove(:bo),
     :lock_all, :remove(:gus), :finish(true), :guess(2), :sit_out(:ann, false), :deal, :lock_all,
     :scrap, :deal, :lock_all, :guess(5), :finish(true), :join(:gus), :deal, :finish(false), :deal,
+  ])
+}
+
+test "so does one where a near miss is counted late" {
+  expect_agreement([
+    :deal, :lock_all, :count_first_guess, :guess(5), :finish(true), :count_first_guess,
+    :finish(false), :count_first_guess, :count_first_guess, :finish(true),
   ])
 }
 

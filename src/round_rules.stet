@@ -186,6 +186,15 @@ pub fn score_stands(before: State, after: State) -> Bool {
   })
 }
 
+// A game's score is the points of its rounds that are scored, and how many of those there are.
+pub fn final_score_stands(before: State, after: State) -> Bool {
+  after.rounds.all_changes(before.rounds, (key, was, now) => {
+    if is_deleted(before, after, key.0) { return true }
+    before.games.get(key.0)?.is_finished != true
+      or (now?.stage() == was?.stage() and now?.points() == was?.points())
+  })
+}
+
 // Tests each round that was dealt earlier and has now changed.
 fn all_moves(before: State, after: State, is_allowed: fn(Round, Round) -> Bool) -> Bool {
   after.rounds.all_changes(before.rounds, (_, old_round, new_round) => {

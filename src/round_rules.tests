@@ -228,3 +228,21 @@ test "a scored round is never scrapped or marked down" {
   round = each(guessed_round([:right]), guessed_round([:wrong, :wrong, :wrong, :wrong]))
   expect not may_change("ann", round, it => { it.is_scrapped = true })
 }
+
+test "a game's score doesn't change while it's finished" {
+  is_finished = each(false, true)
+  was = each(guessed_round([:wrong, :right]), guessed_round([:wrong, :wrong, :wrong, :wrong]))
+  var counted = copy was, shown = copy was
+  counted.count_guess(0)
+  shown.show_the_rest()
+  (user_id, now) = each(("cy", counted), ("bo", shown))
+  may_move = is_allowed_after(
+    user_id,
+    current => {
+      current.games.put("friday", Game { ..sample_game(), is_finished })
+      current.rounds.put(("friday", 1), was)
+    },
+    current => current.rounds.put(("friday", 1), now),
+  )
+  expect may_move == (not is_finished or user_id == "bo")
+}

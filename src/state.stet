@@ -71,14 +71,15 @@ pub fn State.round_in_play(self, game_id: Str) -> Round? {
   if latest.is_over() { none } else { latest }
 }
 
-// A round that isn't over is its game's latest, so there's only one, and its five parts belong to
-// players in that game. It's never more than one plate ahead of its guesses, so a guess's position
-// says how many plates were showing.
+// A round that isn't over is its game's latest, so there's only one. That game isn't finished, and
+// the round's five parts belong to its players. It's never more than one plate ahead of its
+// guesses, so a guess's position says how many plates were showing.
 spec fn State.is_valid(self) -> Bool {
   every game_id: Text, number: Int {
     if @rounds.row((game_id, number)) is some(round) and not round.is_over() {
       number == @rounds.count_in(:under(game_id))
         and @games.row(game_id) is some(game)
+        and not game.is_finished
         and round.seats.all(id => game.players.has(id))
         and round.revealed.size <= round.guesses.size + 1
     }
@@ -229,9 +230,14 @@ pub State is saved_state.Stored {
     kept_score = tx.keeps_rule("a scored round is never scrapped or marked down", score_stands)
     proved require kept_score
 
+    // Its proof, below, rests on a finished game having no round in play.
+    final_score_stands = round_rules.final_score_stands(before, after)
+    tx.guard_rule("a game's score doesn't change while it's finished", final_score_stands)
+
     // Only the tests that break a rule on purpose skip proofs.
     if not tx.skips_proof {
       proved require if before.is_valid() { after.is_valid() }
+      proved require if before.is_valid() { final_score_stands }
     }
   }
 
