@@ -14,8 +14,6 @@
 - **May the host scrap a round that's going badly?** They may, even after three wrong guesses, which
   keeps a likely 0 out of the rank. The alternative is to score a round as a miss if it's scrapped
   after a guess, even if someone has had to go.
-- **Is a finished game's score final?** No. Any one printer can still count any wrong word from
-  their round, which can change the rank. The alternative is to refuse that while it's finished.
 - **May the host narrow down their own surprise?** The deck skips the subjects that they have
   waiting, so they can rule out up to 20 of its 90, besides those already played. Otherwise they
   could be dealt one that they'd entered.
@@ -59,6 +57,7 @@ Who may do what:
 - A guess is saved as right or wrong. Only one of the round's printers can then count it as a near
   miss, and nobody can count a pass.
 - A scrapped round never changes again, and a round's score never goes down.
+- A game's score doesn't change while it's finished.
 
 What comes out:
 - A square's color depends only on which inks cover it, whatever order the plates were shown in.
@@ -78,8 +77,8 @@ What comes out:
 - A guess matches whatever its case, accents, spaces, punctuation, leading "a", "an" or "the", or
   plain English plural. An irregular one, such as "mice", is left to the printers. Subjects and
   guesses have up to 40 characters.
-- A near miss can be counted during the round or later, if that improves the score. It scores by the
-  plates that were showing when it was made, and ends the round.
+- A near miss can be counted during the round or later, if that improves the score and the game
+  isn't finished. It scores by the plates that were showing when it was made, and ends the round.
 - The guesser is whoever has waited longest for a turn, and the host goes last. The next four in
   the order of joining get cyan, magenta, yellow and black, and any others watch.
 - A player who is sitting out isn't dealt in. They or the host can change that at any time, and it

@@ -97,8 +97,10 @@ pub fn round_to_guess(db: State, user: User, game_id: Str, number: Int) -> Round
   found
 }
 
-pub fn may_count(user: User, found: Round, position: Int) -> Bool {
-  found.seats.part_of(user.id) is :printer(_) and found.can_count(position)
+pub fn may_count(user: User, its_game: Game, found: Round, position: Int) -> Bool {
+  not its_game.is_finished
+    and found.seats.part_of(user.id) is :printer(_)
+    and found.can_count(position)
 }
 
 // ## Plates

@@ -6,6 +6,7 @@ import server/scenarios { becomes_true, kill, power_loss, start, wait }
 import ../share/inks { Ink }
 import ./account { joined }
 import ./dealing
+import ./games
 import ./group { five_friends, guest, refusal }
 import ./guessing
 import ./main { play }
@@ -79,6 +80,28 @@ test "two deals at once use one subject, and two newcomers can't share the last 
 
     expect group.shown().players.size == 12
     expect group.ann.send(Server.subjects.list(group.id)).map(it => it.text) == ["yak"]
+  })
+}
+
+test "a near miss that's counted as the host finishes is in the final score, or is refused"
+    with scenarios {
+  play(() => {
+    group = five_friends()
+    group.deal("parrot")
+    group.lock_all()
+    group.try_plate(:cyan, "fence")
+    group.try_plate(:black, "parrot")
+    simulate(only: [], () => {
+      (counting, final_points) = tasks.all(
+        () => refusal(() => group.cy.send(Server.guessing.count_guess(group.id, 1, 0))),
+        () => {
+          group.ann.send(Server.games.set_finished(group.id, true))
+          group.shown().score.points
+        },
+      )
+      expect final_points == if counting == "" { 4 } else { 3 }
+      expect group.shown().score.points == final_points
+    })
   })
 }
 

@@ -4,6 +4,7 @@ import ../share/inks { Ink, Inks }
 import ../share/plates { Layer }
 import ./access
 import ./account
+import ./game { Game }
 import ./round { Guess, Round, Stage, points_for }
 import ./seats { Part, Seats }
 import ./state { State }
@@ -31,6 +32,7 @@ pub data ShownRound {
 }
 
 export query show(user: User, db: State, game_id: Text, number: Int) -> ShownRound {
+  game = access.game(db, user, game_id)
   round = access.round(db, user, game_id, number)
   ShownRound {
     game_id,
@@ -41,7 +43,7 @@ export query show(user: User, db: State, game_id: Text, number: Int) -> ShownRou
     locked: round.locked,
     layers: visible_layers(user, db, game_id, number),
     revealed: round.revealed,
-    turns: List.filled_by(4, position => turn(user, round, position)),
+    turns: List.filled_by(4, position => turn(user, game, round, position)),
     awaits_guess: round.awaits_guess(),
     plates_used: round.plates_used(),
     points: round.points(),
@@ -80,13 +82,13 @@ pub fn visible_layers(user: User, db: State, game_id: Str, number: Int) -> List<
   seen.filter_map(((ink, plate)) => Layer { ink, plate: try plate })
 }
 
-fn turn(user: User, round: Round, position: Int) -> Turn {
+fn turn(user: User, game: Game, round: Round, position: Int) -> Turn {
   Turn {
     position,
     worth: points_for(position + 1),
     ink: round.revealed.get(position),
     guess: round.guesses.get(position),
-    may_count: access.may_count(user, round, position),
+    may_count: access.may_count(user, game, round, position),
   }
 }
 
