@@ -90,3 +90,23 @@ test "only the host decides for others, and the host stays" with scenarios {
       == "The host can't leave their own game."
   })
 }
+
+test "the host shuts out someone who has left, with a new code" with scenarios, test_tabs {
+  play(() => {
+    group = five_friends()
+    old_code = group.shown().code
+    flo = guest("Flo", old_code)
+    flo.send(Server.players.leave(group.id))
+    group.deal("parrot")
+    group.lock(:cyan)
+    tabs = group.everyone().map(friend => friend.open_tab(group.address()))
+    expect tabs.map(tab => tab.is_visible("New code")) == [true, false, false, false, false]
+
+    tabs[0].click("New code")
+    expect flo.send(Server.players.invitation(old_code)) fails e and e.kind is :not_found
+    expect flo.send(Server.players.join(old_code)) fails e and e.kind is :not_found
+    code = group.shown().code
+    expect becomes_true(1s, () => tabs.all(tab => tab.texts(css(".code")) == [copy code]))
+    expect joined("Gus").send(Server.players.join(code)) == group.id
+  })
+}
