@@ -1,11 +1,11 @@
 // Deleting a game.
 import tasks
 import test_tabs { css }
-import server/scenarios { StoredRow, TestClient, becomes_true, kill, start, stored_rows, wait }
+import server/scenarios { TestClient, becomes_true, kill, start, wait }
 import ./account { signed_in, joined }
 import ./dealing
 import ./games
-import ./group { Group, five_friends, refusal }
+import ./group { Group, five_friends, our_rows, refusal }
 import ./home
 import ./main { play }
 import ./players
@@ -38,11 +38,6 @@ fn replies_about(client: TestClient, id: Text, code: Text) -> List<(Int, Text)> 
   ]
 
   replies.map(reply => (reply.status(), copy reply.body))
-}
-
-// Stet's own rows are for accounts, and for answering a call that's sent again.
-fn our_rows() -> List<StoredRow> {
-  stored_rows().filter(row => not row.table.starts_with("kit_"))
 }
 
 test "only its host can delete a game, once it's finished" with scenarios {

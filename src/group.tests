@@ -1,6 +1,6 @@
 // Sets up a group of friends for a scene.
 import calls { CallError }
-import server/scenarios { TestClient }
+import server/scenarios { StoredRow, TestClient, stored_rows }
 import ../share/inks { Ink }
 import ../share/plates { Plate, Square }
 import ./account { joined }
@@ -118,3 +118,6 @@ pub fn refusal(call: fn() fails CallError) -> Text {
   call() catch error { return copy error.message }
   ""
 }
+
+// What's on the disk, apart from Stet's rows for accounts and for answering a call that's resent.
+pub fn our_rows() -> List<StoredRow> { stored_rows().filter(row => not row.table.starts_with("kit_")) }

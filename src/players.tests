@@ -1,7 +1,9 @@
 import test_tabs { css, open_tab }
-import server/scenarios { becomes_true, wait }
+import server/scenarios { StoredRow, becomes_true, wait }
 import ./account { join_by_form, joined }
-import ./group { five_friends, guest, refusal }
+import ./dealing
+import ./games
+import ./group { Group, five_friends, guest, our_rows, refusal }
 import ./main { play }
 
 test "friends join by the link or the code, and the host sees them come" with scenarios, test_tabs {
@@ -108,5 +110,37 @@ test "the host shuts out someone who has left, with a new code" with scenarios, 
     code = group.shown().code
     expect becomes_true(1s, () => tabs.all(tab => tab.texts(css(".code")) == [copy code]))
     expect joined("Gus").send(Server.players.join(code)) == group.id
+  })
+}
+
+type Phase = gathering | inking | guessing | scored | scrapped | finished
+
+fn play_until(group: Group, phase: Phase) {
+  if phase is :gathering { return }
+  group.deal("parrot")
+  if phase is :inking { return group.lock(:cyan) }
+  group.lock_all()
+  if phase is :scrapped { return group.ann.send(Server.dealing.scrap(group.id, 1)) }
+  group.try_plate(:cyan, if phase is :guessing { "fence" } else { "parrot" })
+  if phase is :finished { group.ann.send(Server.games.set_finished(group.id, true)) }
+}
+
+test "at any point in a game, the host can replace its code and change nothing else"
+    with scenarios, test_tabs {
+  play(() => {
+    group = five_friends()
+    play_until(group, each(Phase.all))
+    (old_code, rows) = (group.shown().code, our_rows())
+    tab = group.ann.open_tab(group.address())
+    tab.click("New code")
+
+    code = group.shown().code
+    expect code != old_code and code.replace("-", "").size == 12
+    expect tab.texts(css(".code")) == [copy code]
+    expect our_rows()
+      == rows.map(row => StoredRow { ..row, value: row.value.replace(old_code, code) })
+    flo = joined("Flo")
+    expect flo.send(Server.players.invitation(old_code)) fails e and e.kind is :not_found
+    expect flo.send(Server.players.invitation(code)).title == "Friday"
   })
 }
