@@ -20,8 +20,6 @@
 - **Should strokes outlast a bad connection?** After 30 seconds offline the unsaved ones are undone,
   with a notice. And a stroke from an out-of-date second device replaces the whole plate. The
   alternative is to keep strokes on the device, and merge them.
-- **Can the host shut out someone who has left?** Only a removal changes the code, so they can come
-  back until the host catches them in the game. The alternative is a button for a new code.
 - **Does a player have to see, and be one person?** A screen reader can't read a print, so its user
   can print but not guess. And someone with two accounts can both print and guess.
 
@@ -40,7 +38,8 @@ Who may see what:
 Who may do what:
 - Anyone with an account can host a game, or join one with its code.
 - Nobody starts a game while they host 100.
-- Only the host enters subjects, deals or scraps a round, removes a player or finishes the game.
+- Only the host enters subjects, deals or scraps a round, removes a player, changes the code or
+  finishes the game.
 - Only its host deletes a game, and only a finished one. All of it goes, and nothing of any other
   game. That's the only way that a round ever goes.
 - Nobody is put in a game by someone else.
@@ -90,7 +89,9 @@ What comes out:
 - Nobody with a part in the round that's in play can leave or be removed, and the host never can.
   Removing a player changes the invitation code.
 - An invitation code has twelve letters and digits. A game that was saved with a code of eight keeps
-  it until a player is removed.
+  it until it's given a new one.
+- The host can give the game a new code at any time, even while it's finished. The old one stops
+  working at once, and nothing else changes.
 - Any player can pass on the code. Someone who joins late sees the earlier rounds too.
 - Finished games count toward a host's 100, and games that they only joined don't. An account that
   had more before there was a limit keeps them.

@@ -77,6 +77,7 @@ fn play_every_move(group: Group, name: Str) {
   group.ann.send(Server.dealing.deal(id, 2))
   group.ann.send(Server.dealing.scrap(id, 2))
   group.ed.send(Server.players.leave(id))
+  group.ann.send(Server.players.replace_code(id))
   _ = group.ed.send(Server.players.join(group.shown().code))
   group.ann.send(Server.dealing.deal(id, 3))
 

@@ -120,4 +120,6 @@ pub fn refusal(call: fn() fails CallError) -> Text {
 }
 
 // What's on the disk, apart from Stet's rows for accounts and for answering a call that's resent.
-pub fn our_rows() -> List<StoredRow> { stored_rows().filter(row => not row.table.starts_with("kit_")) }
+pub fn our_rows() -> List<StoredRow> {
+  stored_rows().filter(row => not row.table.starts_with("kit_"))
+}

@@ -5,12 +5,13 @@ import server/saved_state
 import ../share/inks { Ink }
 import ../share/plates { Layer }
 import ./access
+import ./codes
 import ./dealing { Deal }
 import ./game { Game }
 import ./games
 import ./guessing
 import ./home { Status }
-import ./players { Removal }
+import ./players { NewCode, Removal }
 import ./printing
 import ./round { Stage }
 import ./rounds { Lineup }
@@ -29,6 +30,7 @@ type Step =
   | leave(Friend)
   | remove(Friend)
   | sit_out(Friend, Bool)
+  | replace_code
   | add_subject
   | deal
   | lock_all
@@ -53,6 +55,7 @@ data PlainRound {
 
 data Model {
   players: List<Text>,
+  code: Text = "CODE",
   sitting_out: List<Text> = [],
   waiting: List<Text> = [],
   rounds: List<PlainRound> = [],
@@ -90,8 +93,8 @@ fn Model.may_count(self, player_id: Str) -> Bool {
     and not @is_finished
 }
 
-// Returns whether the step is allowed. `subject` is one that hasn't been entered before.
-fn Model.apply(edit self, step: Step, subject: Str) -> Bool {
+// Returns whether the step is allowed. `subject` and `new_code` haven't been used before.
+fn Model.apply(edit self, step: Step, subject: Str, new_code: Str) -> Bool {
   if @is_deleted { return false }
   stage = @rounds.last()?.stage
   match step {
@@ -104,12 +107,14 @@ fn Model.apply(edit self, step: Step, subject: Str) -> Bool {
       if step is :leave(_) and not @players.has(friend.name) { return false }
       @players.retain(id => id != friend.name)
       @sitting_out.retain(id => id != friend.name)
+      if step is :remove(_) { @code = new_code }
     }
     :sit_out(friend, is_out) => {
       if not @players.has(friend.name) { return false }
       @sitting_out.retain(id => id != friend.name)
       if is_out { @sitting_out.push(friend.name) }
     }
+    :replace_code => @code = new_code
     :add_subject => {
       if @waiting.size == 20 { return false }
       @waiting.push(subject)
@@ -175,18 +180,18 @@ fn parts_of(lineup: Lineup) -> List<Text> {
 // Each plate has one square, which is its round's number.
 fn round_printed(layers: [Layer]) -> Int? { (try layers.first()).plate.keys().first() }
 
-fn make(edit db: State, edit tx: Tx, step: Step, subject: Subject) {
+fn make(edit db: State, edit tx: Tx, step: Step, subject: Subject, new_code: Text) {
   (host, number) = (user("ann"), db.round_count(friday))
   match step {
-    :join(friend) => { _ = players.join(user(friend.name), edit db, "CODE") }
+    :join(friend) => {
+      _ = players.join(user(friend.name), edit db, games.show(host, db, friday).code)
+    }
     :leave(friend) => players.leave(user(friend.name), edit db, friday)
-    :remove(friend) => Removal { game_id: friday, player_id: friend.name, new_code: "CODE" }.save(
-      host,
-      edit db,
-      edit tx,
-    )
+    :remove(friend) =>
+      Removal { game_id: friday, player_id: friend.name, new_code }.save(host, edit db, edit tx)
     :sit_out(friend, is_out) =>
       players.set_sitting_out(user(friend.name), edit db, friday, friend.name, is_out)
+    :replace_code => NewCode { game_id: friday, code: new_code }.save(host, edit db, edit tx)
     :add_subject => subjects.add(host, edit db, edit tx, friday, subject)
     :deal => Deal { game_id: friday, number: number + 1, luck: 7 }.save(host, edit db, edit tx)
     :lock_all => for printer in rounds.show(host, db, friday, number).lineup.printers {
@@ -229,7 +234,7 @@ fn expect_same(db: State, model: Model, player_id: Str) {
   shown = games.show(user(player_id), db, friday)
   expect shown.players.map(it => copy it.id) == model.players
   expect shown.players.all(it => it.is_sitting_out == model.sitting_out.has(it.id))
-  expect shown.is_finished == model.is_finished
+  expect shown.is_finished == model.is_finished and shown.code == model.code
 
   may_deal = not model.is_finished and model.in_play() is none and model.rounds.size < 50
   expect (shown.next is not none) == may_deal
@@ -275,9 +280,10 @@ fn expect_agreement(steps: [Step]) {
 
   for count, step in steps {
     subject = Subject.of("thing {count}") else panic("that's short enough")
+    new_code = codes.random_code()
     var changed = copy db
-    is_taken = make(edit changed, edit tx, step, subject) succeeds
-    expect is_taken == model.apply(step, subject)
+    is_taken = make(edit changed, edit tx, step, subject, new_code) succeeds
+    expect is_taken == model.apply(step, subject, new_code)
     if is_taken { db = changed }
     for friend in Friend.all { expect_same(db, model, friend.name) }
     if not model.is_deleted {

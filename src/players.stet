@@ -1,9 +1,10 @@
-// Joining a game, sitting out, and leaving.
+// Joining a game, sitting out, leaving, and being kept out.
 import calls
 import server/backend { After, Tx, User }
 import ./access
 import ./account
 import ./codes
+import ./game { Game }
 import ./state { State }
 
 // `game_id` is only there for someone who has joined already.
@@ -70,6 +71,32 @@ pub Removal is backend.Change {
     game.remove_player(@player_id)
     check_is_free(db, @game_id, @player_id)
     game.code = @new_code
+    db.games.put(@game_id, game)
+  }
+}
+
+// This shuts out everyone who has the old code, and isn't in the game.
+export mutation replace_code(_: User, game_id: Text) -> After<NewCode, ()> {
+  After(NewCode { game_id, code: codes.random_code() })
+}
+
+pub data NewCode { game_id: Text, code: Text }
+
+pub NewCode is backend.Change {
+  fn save(self, user: User, edit db: State, edit _tx: Tx) {
+    claim succeeds
+      == (old db.games.row(@game_id) is some(was)
+        and was.players.has(user.id)
+        and was.host_id == user.id)
+    claim if succeeds {
+      old db.games.row(@game_id) is some(was)
+        and identical(db.games.row(@game_id), Game { ..was, code: @code })
+        and db.games.differs_only_at(old db.games, @game_id)
+        and identical(db, State { ..old db, games: db.games })
+    }
+
+    var game = access.hosted_game(db, user, @game_id)
+    game.code = @code
     db.games.put(@game_id, game)
   }
 }

@@ -104,6 +104,11 @@ test "the host shuts out someone who has left, with a new code" with scenarios, 
     tabs = group.everyone().map(friend => friend.open_tab(group.address()))
     expect tabs.map(tab => tab.is_visible("New code")) == [true, false, false, false, false]
 
+    expect refusal(() => group.bo.send(Server.players.replace_code(group.id)))
+      == "Only the host can do that."
+    expect flo.send(Server.players.replace_code(group.id)) fails e and e.kind is :not_found
+    expect group.shown().code == old_code
+
     tabs[0].click("New code")
     expect flo.send(Server.players.invitation(old_code)) fails e and e.kind is :not_found
     expect flo.send(Server.players.join(old_code)) fails e and e.kind is :not_found

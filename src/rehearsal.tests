@@ -63,6 +63,7 @@ fn Rehearsal.run_the_game(edit self) {
   waiting = @send(ann, Server.subjects.list(id))
   @send(ann, Server.subjects.remove(id, waiting[0].id))
 
+  @send(ann, Server.players.replace_code(id))
   code = @send(bo, Server.games.show(id)).code
   @send(ed, Server.players.leave(id))
   _ = @send(ed, Server.players.invitation(code))

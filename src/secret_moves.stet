@@ -9,7 +9,7 @@ import ../share/plates { Plate }
 import ./dealing { Deal }
 import ./games
 import ./guessing
-import ./players { Removal }
+import ./players { NewCode, Removal }
 import ./printing
 import ./secrets { RoundKey }
 import ./state { State }
@@ -153,6 +153,13 @@ pub fn sit_out(user: User, edit twins: Twins, game_id: Text, id: Text, is_out: B
 }
 
 pub fn remove_player(user: User, edit twins: Twins, edit tx: Tx, change: Removal) -> Proof
+    fails nothing {
+  claim result
+
+  twins.agree((edit db) => change.save(user, edit db, edit tx))
+}
+
+pub fn replace_code(user: User, edit twins: Twins, edit tx: Tx, change: NewCode) -> Proof
     fails nothing {
   claim result
 

@@ -9,6 +9,7 @@ import ./group { Group, guest }
 import ./games
 import ./guessing
 import ./main { play }
+import ./players
 import ./printing
 import ./rehearsal { rehearse }
 import ./reset
@@ -28,6 +29,7 @@ fn try_to_cheat(id: Text, outsiders: [TestClient], subject_id: Str = "unknown") 
     _ = cheat.post_call(Server.dealing.deal(id, 2))
     _ = cheat.post_call(Server.subjects.add(id, "parrot"))
     _ = cheat.post_call(Server.subjects.remove(id, subject_id))
+    _ = cheat.post_call(Server.players.replace_code(id))
     _ = cheat.post_call(Server.games.delete(id))
     _ = cheat.post_call(Server.reset.set_password("parrot", "a-new-password"))
   }

@@ -34,7 +34,7 @@ view CenterStage(game: ShownGame) {
   } else if game.latest is some(round) {
     <RoundCard key={round.number} round={round} may_scrap={game.am_host}/>
   } else {
-    <InviteCard code={game.code}/>
+    <InviteCard game={game}/>
     if game.next is some(next) { <NextRoundCard game={game} next={next}/> }
     <HowToPlay/>
   }
@@ -48,7 +48,8 @@ view Sidebar(game: ShownGame) {
     if @is_under_way and game.next is some(next) { <NextRoundCard game={game} next={next}/> }
     if @is_running_it { <SubjectList game_id={game.id}/> }
     <PlayerList game={game}/>
-    if @is_under_way { <InviteCard code={game.code}/> }
+    // Nobody can join a finished game, but its host may still want to replace the code.
+    if @is_under_way or (game.is_finished and game.am_host) { <InviteCard game={game}/> }
     if @is_running_it and game.latest?.stage is not some(:inking | :guessing) {
       <button on.click={await Server.games.set_finished(game.id, true)}>"Finish the game"</button>
     }

@@ -9,21 +9,31 @@ import widgets/toasts
 import ../../src/games { Player, ShownGame }
 import ../../src/players
 
-pub view InviteCard(code: Text) {
+pub view InviteCard(game: ShownGame) {
   fn copy_link() {
-    if await Clipboard.write("{window.origin}/join/{code}") {
+    if await Clipboard.write("{window.origin}/join/{game.code}") {
       toasts.show("The link is copied. Send it to your friends.", kind: :success)
     } else {
       toasts.show("Your browser wouldn't copy it. Give them the code instead.", kind: :warning)
     }
   }
 
+  fn replace_code() {
+    await Server.players.replace_code(game.id)
+    toasts.show("The game has a new code. The old one no longer works.", kind: :success)
+  }
+
   <div class="card invite">
     <div>
       <p class="eyebrow">"Invitation code"</p>
-      <p class="code">{code}</p>
+      <p class="code">{game.code}</p>
     </div>
-    <button on.click={await copy_link()}><Icon name={icons.link}/>"Copy the link"</button>
+    <div class="row">
+      <button on.click={await copy_link()}><Icon name={icons.link}/>"Copy the link"</button>
+      if game.am_host {
+        <button class="ghost" on.click={await replace_code()}>"New code"</button>
+      }
+    </div>
   </div>
 }
 
