@@ -1,4 +1,6 @@
+import calls { CallError }
 import test_tabs { css }
+import server/saved_state
 import server/scenarios { becomes_true, wait }
 import ../share/inks { Ink }
 import ./account { joined }
@@ -7,7 +9,7 @@ import ./group { Group, five_friends, refusal }
 import ./guessing
 import ./main { play }
 import ./pictures { picture }
-import ./players
+import ./players { NewCode }
 
 test "a game needs a name" with scenarios, test_tabs {
   play(() => {
@@ -110,4 +112,40 @@ test "a near miss can't be counted while the game is finished" with scenarios, t
     expect host.texts(css(".running-score")) == ["4 of 4 points in 1 round"]
     expect host.is_visible("Master printers")
   })
+}
+
+// ## What an earlier release saved
+// No call could save these rows today, so this works on a State, and holds it to the rules.
+
+fn is_taken<E>(edit db: State, change: fn(edit State) fails E) -> Bool {
+  var after = copy db, tx = saved_state.fake_tx("ann", Clock.now())
+  change(edit after) catch _ { return false }
+  saved_state.run_rules(db, after, edit tx)
+  expect tx.broken_rule is none
+  db = after
+  true
+}
+
+test "an account that had 102 games keeps them, and a code of eight works until it's replaced" {
+  ann = backend.fake_user("ann")
+  var db = State {}, tx = saved_state.fake_tx("ann", Clock.now())
+  for number in 0..102 {
+    code = codes.tidy("KW7M {number.zero_pad(4)}")
+    db.games.put("{number}", Game { title: "Old", code, host_id: "ann", players: ["ann"] })
+  }
+
+  for number in 0..102 { expect show(ann, db, "{number}").title == "Old" }
+
+  (old_code, code) = ("KW7M-0000", codes.random_code())
+  expect players.invitation(ann, db, old_code).game_id == "0"
+  expect is_taken(edit db, it => NewCode { game_id: "0", code }.save(ann, edit it, edit tx))
+  expect players.invitation(ann, db, old_code) fails CallError(e) and e.kind is :not_found
+  expect players.invitation(ann, db, code).game_id == "0"
+
+  for deleted in 1..=3 {
+    expect is_taken(edit db, it => set_finished(ann, edit it, "{deleted}", true))
+    expect is_taken(edit db, it => delete(ann, edit it, "{deleted}"))
+    starting = NewGame { title: "New", code: codes.random_code() }
+    expect is_taken(edit db, it => { _ = starting.save(ann, edit it, edit tx) }) == (deleted == 3)
+  }
 }
