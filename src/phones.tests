@@ -20,6 +20,8 @@ test "every stage fits a small phone, even with long words in it" with scenarios
     expect becomes_true(2s, () => tab.count(css(".turns s")) == 1) and fits(tab)
     group.try_plate(:black, "WWWWWWWWWWWWWWWWWWWWWWWWWWWWWWWWWWWWWWWW")
     expect becomes_true(2s, () => tab.is_visible("3 points")) and fits(tab)
+    tab.click("Finish the game")
+    expect becomes_true(2s, () => tab.is_visible("Delete the game")) and fits(tab)
     tab.visit("/")
     expect fits(tab)
   })

@@ -18,20 +18,15 @@ pub view InviteCard(game: ShownGame) {
     }
   }
 
-  fn replace_code() {
-    await Server.players.replace_code(game.id)
-    toasts.show("The game has a new code. The old one no longer works.", kind: :success)
-  }
-
   <div class="card invite">
     <div>
       <p class="eyebrow">"Invitation code"</p>
-      <p class="code">{game.code}</p>
+      <p class="code" aria-live="polite">{game.code}</p>
     </div>
     <div class="row">
       <button on.click={await copy_link()}><Icon name={icons.link}/>"Copy the link"</button>
       if game.am_host {
-        <button class="ghost" on.click={await replace_code()}>"New code"</button>
+        <button class="ghost" on.click={await Server.players.replace_code(game.id)}>"New code"</button>
       }
     </div>
   </div>

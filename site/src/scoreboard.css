@@ -12,3 +12,4 @@
 
 .final-score > * { margin: 0 }
 .final-score h2 { font: 700 clamp(1.8rem, 6vw, 2.8rem) / 1.1 var(--font-heading) }
+.final-score .row { justify-content: center }
