@@ -1,27 +1,7 @@
 # Notes
 
 ## Open questions about the spec
-- **May the host guess?** The host enters the subjects, so they can't fairly guess one. With just
-  five friends they'd never get a turn, so on the host's turn the subject is a surprise from a deck
-  that the server keeps.
-- **Does the guesser see the whole print once the round is over?** The brief says that they see
-  only the plates they've revealed, so that stays true for good. They can reveal the rest
-  afterwards, which doesn't change the score.
-- **Who says whether a guess is right?** The app does, and any of the four printers can count a
-  near miss, such as "macaw" for "parrot".
-- **What if the host disappears?** A game keeps its host, so the others have to start a new one.
-  Its prints and score stay where they are.
-- **May the host scrap a round that's going badly?** They may, even after three wrong guesses, which
-  keeps a likely 0 out of the rank. The alternative is to score a round as a miss if it's scrapped
-  after a guess, even if someone has had to go.
-- **May the host narrow down their own surprise?** The deck skips the subjects that they have
-  waiting, so they can rule out up to 20 of its 90, besides those already played. Otherwise they
-  could be dealt one that they'd entered.
-- **Should strokes outlast a bad connection?** After 30 seconds offline the unsaved ones are undone,
-  with a notice. And a stroke from an out-of-date second device replaces the whole plate. The
-  alternative is to keep strokes on the device, and merge them.
-- **Does a player have to see, and be one person?** A screen reader can't read a print, so its user
-  can print but not guess. And someone with two accounts can both print and guess.
+There are none.
 
 ## Rules that must always hold
 Who may see what:
@@ -29,7 +9,8 @@ Who may see what:
   host and how many players it has. Staff and admins look after accounts, and see no more of a game
   than anyone else.
 - A printer sees their own plate, and nobody else's until all four are locked.
-- The guesser sees only the plates that they've revealed.
+- The guesser sees only the plates that they've revealed, even once the round is over. They see the
+  whole print only by revealing the rest.
 - A player who has no part in a round sees the plates that the guesser has revealed, and all four
   once the round has been scored. A scrapped round is never scored.
 - All four printers are given the same subject. Nobody else is shown it until the round is over.
@@ -43,18 +24,19 @@ Who may do what:
 - Only its host deletes a game, and only a finished one. All of it goes, and nothing of any other
   game. That's the only way that a round ever goes.
 - Nobody is put in a game by someone else.
-- The host is always one of the game's players.
+- A game keeps its host, who is always one of its players.
 - A round has five different players from its game: one for each ink, and a guesser. Their parts
   never change, and nor does the subject.
-- Nobody guesses a subject that they entered.
+- Nobody guesses a subject that they entered, so the host guesses only from the deck.
 - A game has one round going at a time.
 - Only its printer inks, locks or unlocks a plate.
 - A plate has at most fifteen squares.
 - A locked plate doesn't change, and once all four are locked they stay locked.
 - Only the guesser reveals and guesses, and only once all four plates are locked.
 - Plates are revealed one at a time, with one guess after each. Neither can be taken back.
-- A guess is saved as right or wrong. Only one of the round's printers can then count it as a near
-  miss, and nobody can count a pass.
+- A guess costs the guesser their turn, and there's no other way to try a word.
+- A guess is saved as right or wrong. Any one of the round's printers can then count it as a near
+  miss, such as "macaw" for "parrot". Nobody else can, and nobody can count a pass.
 - A scrapped round never changes again, and a round's score never goes down.
 - A game's score doesn't change while it's finished.
 
@@ -68,10 +50,12 @@ What comes out:
   the whole group.
 - A drag inks or clears every square that it crosses. If a second finger lands, it takes over, and
   what the first had drawn is kept.
-- The guesser picks which plate to reveal, and may pass in place of a guess.
+- The guesser picks which plate to reveal, and may pass in place of a guess. Once the round is
+  scored they can reveal the rest, even in a finished game, and that doesn't change the score.
 - A printer can unlock their plate until the fourth is locked.
 - A plate is saved after every stroke. If a printer has it open on two devices, the last stroke or
   lock saves the plate as that device showed it.
+- After 30 seconds offline, the strokes that haven't been saved are undone, with a notice.
 - Black is a little sheer, so over other inks it makes a dark shade of their color.
 - A guess matches whatever its case, accents, spaces, punctuation, leading "a", "an" or "the", or
   plain English plural. An irregular one, such as "mice", is left to the printers. Subjects and
@@ -83,9 +67,11 @@ What comes out:
 - A player who is sitting out isn't dealt in. They or the host can change that at any time, and it
   doesn't affect a round that's in play.
 - The host's subjects are dealt in the order they were entered. Up to 20 can wait, and no two may
-  match. When there are none, the deck deals one that the game hasn't had.
-- The host can scrap a round until it's scored. It then doesn't count, or use up the guesser's turn.
-  Its subject is shown to everyone, but plates that were hidden stay hidden.
+  match. When there are none, or the host is guessing, the deck deals one. It skips the subjects
+  that the game has had, and those that the host has waiting.
+- The host can scrap any round that isn't scored, even after three wrong guesses. It then doesn't
+  count, or use up the guesser's turn. Its subject is shown to everyone, but plates that were hidden
+  stay hidden.
 - Nobody with a part in the round that's in play can leave or be removed, and the host never can.
   Removing a player changes the invitation code.
 - An invitation code has twelve letters and digits. A game that was saved with a code of eight keeps

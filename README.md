@@ -20,23 +20,25 @@ Secrets, in src/secrets.stet and src/secret_moves.stet:
 - **No other way in.** Only four functions in src/access.stet, and `State.rules`, can open a saved plate or subject. Given the saved data, the four give one only to a player in that game who may see it. No code can make up a plate or a subject to compare with a saved one, apart from the moves that save them, and no export outside src/guessing.stet can make a guess.
 
 Rules for every mutation, including any that's added later, in src/state.stet:
-- **The game.** Only the host changes the subjects, deals, scraps, removes a player or finishes the game, and the host stays among its players. Nobody is put in a game by someone else. A full or finished game gets no new players, and a finished one no new rounds.
+- **The game.** Nobody starts a game while they host 100. Only the host changes the subjects or the code, deals, scraps, removes a player or finishes the game, and the host stays among its players. Nobody is put in a game by someone else. A full or finished game gets no new players, and a finished one no new rounds.
 - **The deal.** A game has one round going at a time. Its five parts go to players in that game who aren't sitting out, and none of them leaves until it's over. Its subject comes off the host's list or from the deck, and always from the deck if the host is guessing. Its parts and subject never change.
 - **The plates.** Only its printer changes or locks a plate. A locked plate doesn't change, and once all four are locked they stay so.
 - **The guesses.** Only the guesser reveals and guesses, one plate and then one guess, and neither is taken back. A new guess is saved as right if it matches the subject, and otherwise as wrong. Only a printer can then count a wrong word as a near miss. Which words match is only tested.
-- **Afterwards.** A scrapped round never changes again, so nobody can reveal the rest of it. A scored round is never scrapped, and its score never goes down.
+- **Afterwards.** A scrapped round never changes again, so nobody can reveal the rest of it. A scored round is never scrapped, and its score never goes down. No round's points or stage change while its game is finished. Adding those up is only tested.
+- **Deleting.** Only its host deletes a game, and only a finished one. None of its rounds, plates or subjects is left. That's the only way that a round, its subject or a plate ever goes, and the rules above hold for every game that remains.
 
 And also:
-- **Fair moves are taken.** Saving, locking, unlocking, revealing, guessing, passing, counting a near miss and scrapping each succeed exactly when NOTES.md allows them. The plate or the word that's saved is the one that was sent.
-- **Joining.** The mutation that joins a game takes that game's code. How a typed code is read, and that one is too long to find by trying, are only tested.
+- **Fair moves are taken.** Saving, locking, unlocking, revealing, guessing, passing, counting a near miss, scrapping, starting a game, deleting one and giving one a new code each succeed exactly when NOTES.md allows them. The plate or the word that's saved is the one that was sent.
+- **Nothing else changes.** The mutation that deletes a game leaves every row of every other game as it was, and the one for a new code changes only that game's code.
+- **Joining.** The mutation that joins a game takes that game's code. How a typed code is read, and that a new one is fresh and too long to find by trying, are only tested.
 - **Color.** A square's color depends only on which inks cover it, in any order of the plates, and each of the sixteen mixes has a different color.
 - **The score.** The first guess that counts scores 4, 3, 2 or 1 by the plates that were showing, so fewer plates always score better.
 
 ## Where the proofs stop
 - They take Stet's store and sign-in on trust, and say nothing of a call that panics, or of how long a reply takes.
-- The proofs about screens and moves name each query and mutation, so a new one needs its own. Nothing forces that. Without one it could tell whether a plate or a subject has been saved, or equals another. It could also get at a secret by way of an altered copy of the data, such as one in which a plate is revealed. src/secrets.tests tries each new query by itself, but only tries a mutation that it has seen work.
+- The proofs about screens and moves name each query and mutation, so a new one needs its own. Without one it could tell whether a plate or a subject has been saved, or equals another. It could also get at a secret by way of an altered copy of the data, such as one in which a plate is revealed. Nothing forces that proof, but a test fails until the new route has been added to src/rehearsal.tests. src/secrets.tests then tries it on hidden plates and subjects, also while it's the guesser's move. That covers the moments and arguments in those scenes, and no others.
 - The rules don't see a code, so they'd let a new mutation add its caller to a game without one.
-- The rules are about this build's changes, and not about rows that another release saved. Only that each host is among their players is tested again when a release starts.
+- The rules are about this build's changes, and not about rows that another release saved. Only that each host is among their players is tested again when a release starts. The proof about a finished game's score takes it that no such game was saved with a round in play.
 - The deck passes over the subjects that the host has waiting, so what it deals is known not to be one of those.
 
 ## What's checked on every call
@@ -45,13 +47,14 @@ The limit of fifteen squares, and that a round has five different players, are p
 ## What's only tested
 - Who gets which part, and which subject is next. That the deck's order varies, and that it doesn't repeat itself, or deal a subject that the host has waiting.
 - That a fair deal, a change to the subjects, joining, leaving, sitting out and finishing are taken, and that removing a player changes the code.
+- That a near miss isn't offered in a finished game, and that a deleted game and its code are answered as ones that never existed.
 - The scores, names, statuses and prints that the queries list, the game's total and its rank. src/model.tests plays generated evenings against a plain model of these.
 - Which color each mix makes, and the name, host and number of players that an invitation shows.
 - That the running server keeps the secrets on every route, the ones for accounts too, and keeps strangers and admins out of a game.
 - Moves made at the same moment, from an out-of-date screen, after a lost reply and after a restart. Each race is only tried in a few orders.
 - The page. Tests read back its prints, scores and lists, and try it with a mouse, one or two fingers and the keyboard.
 
-Nothing stops friends from showing each other their screens, or one person from taking two parts with two accounts. A print can't be read with a screen reader.
+Nothing stops friends from showing each other their screens, or one person from taking two parts with two accounts. A print can't be read with a screen reader. A deleted game can stay in the store's files for up to a day, and in any backup.
 
 ## Parts of the page
 It uses Stet's look, dialog, toasts, menus, tabs, avatar and icons. It leaves out extra/data_table, since the players, subjects and guesses are short lists with nothing to sort or filter, and widgets/list_keys, which moves along one axis where the grid needs two.

@@ -36,7 +36,8 @@ claim never uses private_rows.read_as except [
 // Asking whether a word is the subject has to cost the guesser their turn.
 claim never uses access.is_the_subject except [guessing.guess]
 
-// A guess that's made on a copy of the data costs nothing. Only guessing.stet may make one.
+// A guess that's made on a copy of the data costs nothing. Only guessing.stet may make one, and
+// secrets.tests tries each of its routes for that.
 claim never uses guessing.guess except [guessing.add_routes, secret_moves.guess]
 
 // Private rows can be compared without being opened, so only the moves that save one may make one.
