@@ -26,7 +26,9 @@ pub view InviteCard(game: ShownGame) {
     <div class="row">
       <button on.click={await copy_link()}><Icon name={icons.link}/>"Copy the link"</button>
       if game.am_host {
-        <button class="ghost" on.click={await Server.players.replace_code(game.id)}>"New code"</button>
+        <button class="ghost" on.click={await Server.players.replace_code(game.id)}>
+          "New code"
+        </button>
       }
     </div>
   </div>
