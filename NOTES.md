@@ -1,19 +1,24 @@
 # Notes
 
 ## Open questions about the spec
-There are none.
+- May a host who is sitting out take a part themselves? For now they can't, like anyone else who is
+  sitting out. They can come back in first.
+- A part goes from Di to Cy and back to Di. Is a screen that still shows Di's first go out of date?
+  For now it is, so its hand-over is refused, and Di's new squares stay.
 
 ## Rules that must always hold
 Who may see what:
 - Someone who isn't in a game sees nothing of it. With its invitation code they see its name, its
   host and how many players it has. Staff and admins look after accounts, and see no more of a game
   than anyone else.
-- A printer sees their own plate, and nobody else's until all four are locked.
+- A printer sees their own plates, and nobody else's until all four are locked.
+- A plate that's handed over starts blank, and nobody is shown what was on it again.
 - The guesser sees only the plates that they've revealed, even once the round is over. They see the
   whole print only by revealing the rest.
 - A player who has no part in a round sees the plates that the guesser has revealed, and all four
-  once the round has been scored. A scrapped round is never scored.
-- All four printers are given the same subject. Nobody else is shown it until the round is over.
+  once the round has been scored. A scrapped round is never scored. That goes for someone whose last
+  part was handed over too.
+- A round's printers are all given the same subject. Nobody else is shown it until the round is over.
 - Only the host sees the subjects that are waiting to be dealt.
 
 Who may do what:
@@ -25,11 +30,15 @@ Who may do what:
   game. That's the only way that a round ever goes.
 - Nobody is put in a game by someone else.
 - A game keeps its host, who is always one of its players.
-- A round has five different players from its game: one for each ink, and a guesser. Their parts
-  never change, and nor does the subject.
-- Nobody guesses a subject that they entered, so the host guesses only from the deck.
+- A round has five parts: a plate for each ink, and the guessing. Each goes to a player in its game
+  who isn't sitting out. Nobody has more than two plates.
+- Nobody is a round's guesser who has had a plate in it, or who entered its subject. So the host
+  guesses only from the deck.
+- Only the host hands over a part, and never a locked plate, or a part in a round that's over.
+- A round's subject never changes.
 - A game has one round going at a time.
-- Only its printer inks, locks or unlocks a plate.
+- Only its printer inks, locks or unlocks a plate. A hand-over is the one way that anyone else clears
+  one.
 - A plate has at most fifteen squares.
 - A locked plate doesn't change, and once all four are locked they stay locked.
 - Only the guesser reveals and guesses, and only once all four plates are locked.
@@ -62,10 +71,21 @@ What comes out:
   guesses have up to 40 characters.
 - A near miss can be counted during the round or later, if that improves the score and the game
   isn't finished. It scores by the plates that were showing when it was made, and ends the round.
-- The guesser is whoever has waited longest for a turn, and the host goes last. The next four in
-  the order of joining get cyan, magenta, yellow and black, and any others watch.
-- A player who is sitting out isn't dealt in. They or the host can change that at any time, and it
-  doesn't affect a round that's in play.
+- A round takes three players who aren't sitting out.
+- The guesser is whoever has waited longest for a turn, and the host goes last. Cyan, magenta, yellow
+  and black go round the others in the order of joining, from the one after the guesser, and start
+  again if those run out. Anyone who's left watches.
+- A printer with two plates inks, locks and unlocks each by itself. They see both, and how they mix.
+- A player who is sitting out isn't dealt in, or handed a part. They or the host can change that at
+  any time, and they keep any part that they have.
+- The host can hand a part to another player, even one who joined after the deal, or take it
+  themselves. The page offers only those who may take it, and asks first. It sits nobody out.
+- A stand-in for the guesser goes on from what's been revealed and guessed. Someone who has handed
+  on the guessing may be given a plate.
+- A round names whoever has each part now, and uses up the turn of its last guesser only. Someone
+  whose part was handed over is told so while the round is in play.
+- A hand-over, a stroke or a lock is refused if that part has changed hands since the screen that it
+  came from was drawn, even if the part has come back.
 - The host's subjects are dealt in the order they were entered. Up to 20 can wait, and no two may
   match. When there are none, or the host is guessing, the deck deals one. It skips the subjects
   that the game has had, and those that the host has waiting.
