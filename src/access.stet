@@ -80,12 +80,19 @@ pub fn scored_rounds(db: State, user: User, game_id: Str) -> List<(Int, Round)> 
   newest_first.filter(it => it.1.stage() is :scored).map(((key, found)) => (key.1, copy found))
 }
 
-// Returns the user's ink too.
-pub fn round_to_print(db: State, user: User, game_id: Str, number: Int) -> (Round, Ink) {
+pub fn round_to_print(db: State, user: User, game_id: Str, number: Int) -> Round {
   found = round(db, user, game_id, number)
-  :printer(ink) = found.seats.part_of(user.id)
-    else fail calls.forbidden("Only this round's printers can do that.")
-  (found, ink)
+  if not found.seats.is_printer(user.id) {
+    fail calls.forbidden("Only this round's printers can do that.")
+  }
+
+  found
+}
+
+pub fn round_to_ink(db: State, user: User, game_id: Str, number: Int, ink: Ink) -> Round {
+  found = round_to_print(db, user, game_id, number)
+  if found.seats.printer(ink) != user.id { fail calls.forbidden("That plate isn't yours.") }
+  found
 }
 
 pub fn round_to_guess(db: State, user: User, game_id: Str, number: Int) -> Round {
@@ -98,9 +105,7 @@ pub fn round_to_guess(db: State, user: User, game_id: Str, number: Int) -> Round
 }
 
 pub fn may_count(user: User, its_game: Game, found: Round, position: Int) -> Bool {
-  not its_game.is_finished
-    and found.seats.part_of(user.id) is :printer(_)
-    and found.can_count(position)
+  not its_game.is_finished and found.seats.is_printer(user.id) and found.can_count(position)
 }
 
 // ## Plates
@@ -115,9 +120,8 @@ pub fn plate(db: State, user: User, game_id: Str, number: Int, ink: Ink) -> Plat
 
   found = round(db, user, game_id, number)
   if not may_see_plate(found, user.id, ink) { return none }
-  printer_id = found.seats.printer(ink)
-  stored = db.plates.get((game_id, number, printer_id)) else return Set()
-  copy try stored.read(private_rows.read_as(printer_id))
+  stored = db.plates.get(found.seats.plate_key(game_id, number, ink)) else return Set()
+  copy try stored.read(private_rows.read_as(found.seats.printer(ink)))
 }
 
 fn may_see_plate(found: Round, player_id: Str, ink: Ink) -> Bool {
@@ -139,11 +143,11 @@ fn may_see_plate(found: Round, player_id: Str, ink: Ink) -> Bool {
     result == (found.revealed.has(ink) or (found.is_over() and not found.is_scrapped))
   }
 
-  match found.seats.part_of(player_id) {
-    :printer(own) => ink == own or found.locked.is_full()
-    :guesser => found.revealed.has(ink)
-    :watcher => found.revealed.has(ink) or found.stage() is :scored
+  if found.seats.is_printer(player_id) {
+    return player_id == found.seats.printer(ink) or found.locked.is_full()
   }
+
+  found.revealed.has(ink) or (player_id != found.seats.guesser and found.stage() is :scored)
 }
 
 // ## Subjects
@@ -157,7 +161,7 @@ pub fn subject(db: State, user: User, game_id: Str, number: Int) -> Subject? {
   }
 
   found = round(db, user, game_id, number)
-  if not found.is_over() and found.seats.part_of(user.id) is not :printer(_) { return none }
+  if not found.is_over() and not found.seats.is_printer(user.id) { return none }
   stored = try db.answers.get((game_id, number))
   copy try stored.read(private_rows.read_as(game_id))
 }

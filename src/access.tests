@@ -64,9 +64,9 @@ const only_for_admins = """
 fn play_every_move(group: Group, name: Str) {
   id = group.id
   group.deal(Subject.of("parrot of {name}") else panic("that's short enough"))
-  group.cy.send(Server.printing.save(id, 1, Set.of([7])))
+  group.cy.send(Server.printing.save(id, 1, :cyan, Set.of([7])))
   group.lock(:cyan)
-  group.cy.send(Server.printing.unlock(id, 1))
+  group.cy.send(Server.printing.unlock(id, 1, :cyan))
   group.lock_all()
   group.bo.send(Server.guessing.show_plate(id, 1, :cyan))
   group.bo.send(Server.guessing.pass(id, 1, 1))

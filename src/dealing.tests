@@ -3,6 +3,7 @@ import server/scenarios { becomes_true }
 import ./group { Group, five_friends, guest, refusal }
 import ./main { play }
 import ./players
+import ./rounds { Lineup }
 import ./subjects
 import ./games
 
@@ -11,7 +12,7 @@ test "the four printers get the host's first subject, and nobody else does" with
     group = five_friends()
     flo = guest("Flo", group.shown().code)
     group.deal("parrot")
-    expect group.round_for(group.ann).lineup.my_part == :watcher
+    expect group.round_for(group.ann).lineup is Lineup { my_inks: [], am_guesser: false, .. }
     for printer in [copy group.cy, copy group.di, copy group.ed, flo] {
       expect group.round_for(printer).subject == "parrot"
     }
@@ -45,7 +46,7 @@ test "only the host deals and scraps, one round at a time" with scenarios {
     // A scrapped round doesn't use up the guesser's turn.
     group.ann.send(Server.dealing.scrap(id, 1))
     group.ann.send(Server.dealing.deal(id, 2))
-    expect group.round_for(group.bo).lineup.my_part == :guesser
+    expect group.round_for(group.bo).lineup.am_guesser
   })
 }
 

@@ -100,7 +100,7 @@ fn add_played_game(edit state: State, id: Str) {
   state.subjects.put((id, "first"), Private<Subject>("ann", "kite"))
   state.rounds.put((id, 1), guessed_round([:right]))
   state.answers.put((id, 1), Private<Subject>(id, "parrot"))
-  state.plates.put((id, 1, "cy"), Private<Plate>("cy", Set.of([3])))
+  state.plates.put((id, 1, "cy", false), Private<Plate>("cy", Set.of([3])))
 }
 
 fn remove_rows(edit state: State, id: Str, removed: [Rows]) {
@@ -110,7 +110,7 @@ fn remove_rows(edit state: State, id: Str, removed: [Rows]) {
       :subjects => state.subjects.remove((id, "first"))
       :rounds => state.rounds.remove((id, 1))
       :answers => state.answers.remove((id, 1))
-      :plates => state.plates.remove((id, 1, "cy"))
+      :plates => state.plates.remove((id, 1, "cy", false))
     }
   }
 }

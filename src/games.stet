@@ -6,6 +6,7 @@ import ./account
 import ./codes
 import ./game { Game, Title, max_hosted, max_rounds }
 import ./rounds { Lineup, ShownRound }
+import ./seats { PlateKey }
 import ./state { State }
 import ./tally { Tally }
 
@@ -138,7 +139,7 @@ spec fn lacks_just_that_game(now: State, was: State, game_id: Str) -> Bool {
     and every key: (Text, Int) {
       identical(now.answers.row(key), if key.0 == game_id { none } else { was.answers.row(key) })
     }
-    and every key: (Text, Int, Text) {
+    and every key: PlateKey {
       identical(now.plates.row(key), if key.0 == game_id { none } else { was.plates.row(key) })
     }
 }

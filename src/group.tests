@@ -9,8 +9,7 @@ import ./guessing
 import ./players
 import ./dealing
 import ./printing
-import ./rounds { ShownRound }
-import ./seats { Part }
+import ./rounds { Lineup, ShownRound }
 import ./subjects
 import ./wording { GuessText, Subject }
 
@@ -80,14 +79,14 @@ pub fn Group.inks_seen_by(self, player: TestClient) -> List<Ink> {
   @round_for(player).layers.map(layer => layer.ink)
 }
 
-// Whoever has this part in the latest round.
-fn Group.player(self, part: Part) -> TestClient {
+// Whoever has such a part in the latest round.
+fn Group.player(self, has_part: fn(Lineup) -> Bool) -> TestClient {
   friends = @everyone()
-  found = friends.first_where(it => @round_for(it).lineup.my_part == part)
+  found = friends.first_where(it => has_part(@round_for(it).lineup))
   copy (found else panic("that part went to someone else"))
 }
 
-pub fn Group.printer(self, ink: Ink) -> TestClient { @player(:printer(ink)) }
+pub fn Group.printer(self, ink: Ink) -> TestClient { @player(it => it.my_inks.has(ink)) }
 
 // Together these print a top row of jet, blue, green, red, and then each ink alone.
 table test_plate(ink: Ink) -> List<Square> {
@@ -99,7 +98,7 @@ table test_plate(ink: Ink) -> List<Square> {
 
 pub fn Group.lock(self, ink: Ink) {
   plate: Plate = Set.of(test_plate(ink))
-  @printer(ink).send(Server.printing.lock(@id, @round_for(@ann).number, plate))
+  @printer(ink).send(Server.printing.lock(@id, @round_for(@ann).number, ink, plate))
 }
 
 pub fn Group.lock_all(self) {
@@ -108,7 +107,7 @@ pub fn Group.lock_all(self) {
 
 // The guesser reveals this plate, and makes this guess.
 pub fn Group.try_plate(self, ink: Ink, guess: GuessText) {
-  (guesser, round) = (@player(:guesser), @round_for(@ann))
+  (guesser, round) = (@player(it => it.am_guesser), @round_for(@ann))
   guesser.send(Server.guessing.show_plate(@id, round.number, ink))
   guesser.send(Server.guessing.guess(@id, round.number, round.revealed.size + 1, guess))
 }

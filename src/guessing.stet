@@ -52,14 +52,14 @@ export mutation pass(user: User, edit db: State, game_id: Text, number: Int, pla
 export mutation count_guess(user: User, edit db: State, game_id: Text, number: Int, position: Int) {
   claim succeeds
     == (access.players_round(old db, user, game_id, number) is some(was)
-      and was.seats.part_of(user.id) is :printer(_)
+      and was.seats.is_printer(user.id)
       and old db.games.row(game_id)?.is_finished == false
       and not was.is_scrapped
       and was.guesses.get(position)?.text is not none
       and every earlier in 0..=position { was.guesses[earlier].verdict is :wrong })
   claim if succeeds { db.rounds.row((game_id, number))?.points() == 4 - position }
 
-  var round = access.round_to_print(db, user, game_id, number).0
+  var round = access.round_to_print(db, user, game_id, number)
   if access.game(db, user, game_id).is_finished {
     fail calls.invalid("This game has finished, so its score stands.")
   }

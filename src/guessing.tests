@@ -107,7 +107,7 @@ test "on the host's turn to guess, the subject is a surprise and theirs wait" wi
 
     group.deal("okapi")
     hosts_view = group.round_for(group.ann)
-    expect hosts_view.lineup.my_part == :guesser and hosts_view.subject is none
+    expect hosts_view.lineup.am_guesser and hosts_view.subject is none
     expect group.round_for(group.bo).subject is some(surprise) and surprise != "okapi"
     expect group.ann.send(Server.subjects.list(group.id)).map(it => it.text) == ["okapi"]
   })

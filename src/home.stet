@@ -57,11 +57,10 @@ fn latest_scored(user: User, db: State, id: Str) -> Int? {
 fn status(user: User, db: State, id: Str, game: Game) -> Status {
   if game.is_finished { return :finished }
   round = db.round_in_play(id) else return :between_rounds
-  is_my_move = match round.seats.part_of(user.id) {
+  is_my_move = round.seats.parts_of(user.id).any(part => match part {
     :printer(ink) => not round.locked.has(ink)
     :guesser => round.stage() is :guessing
-    :watcher => false
-  }
+  })
 
   if is_my_move { :my_move } else { :playing }
 }

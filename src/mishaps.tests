@@ -21,7 +21,10 @@ test "four printers lock at the same moment, and every plate is kept" with scena
     group.deal("parrot")
     printers = Ink.all.map(ink => group.printer(ink))
     simulate(only: [], () => {
-      _ = tasks.map_index(4, i => printers[i].send(Server.printing.lock(group.id, 1, Set.of([i]))))
+      _ = tasks.map_index(
+        4,
+        i => printers[i].send(Server.printing.lock(group.id, 1, Ink.all[i], Set.of([i]))),
+      )
     })
 
     shown = group.round_for(group.ann)
@@ -37,8 +40,8 @@ test "a printer who unlocks as the last one locks doesn't get a look" with scena
     for ink in [Ink.cyan, :magenta, :yellow] { group.lock(ink) }
     simulate(only: [], () => {
       (unlocking, _) = tasks.all(
-        () => refusal(() => group.cy.send(Server.printing.unlock(group.id, 1))),
-        () => group.ann.send(Server.printing.lock(group.id, 1, Set.of([0]))),
+        () => refusal(() => group.cy.send(Server.printing.unlock(group.id, 1, :cyan))),
+        () => group.ann.send(Server.printing.lock(group.id, 1, :black, Set.of([0]))),
       )
       expect group.inks_seen_by(group.cy).size == if unlocking == "" { 1 } else { 4 }
     })
@@ -131,7 +134,7 @@ test "a stroke that arrives after the round was scrapped doesn't reach the next"
     group.deal("parrot")
     group.ann.send(Server.dealing.scrap(group.id, 1))
     group.deal("snail")
-    expect refusal(() => group.cy.send(Server.printing.save(group.id, 1, Set.of([7]))))
+    expect refusal(() => group.cy.send(Server.printing.save(group.id, 1, :cyan, Set.of([7]))))
       == "The host has scrapped that round."
     expect group.round_for(group.cy).layers[0].plate.is_empty()
   })

@@ -195,7 +195,7 @@ fn make(edit db: State, edit tx: Tx, step: Step, subject: Subject, new_code: Tex
     :add_subject => subjects.add(host, edit db, edit tx, friday, subject)
     :deal => Deal { game_id: friday, number: number + 1, luck: 7 }.save(host, edit db, edit tx)
     :lock_all => for printer in rounds.show(host, db, friday, number).lineup.printers {
-      printing.lock(user(printer.name), edit db, friday, number, Set.of([number]))
+      printing.lock(user(printer.name), edit db, friday, number, printer.ink, Set.of([number]))
     }
     :guess(plates) => {
       lineup = rounds.show(host, db, friday, number).lineup

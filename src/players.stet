@@ -103,7 +103,7 @@ pub NewCode is backend.Change {
 
 fn check_is_free(db: State, game_id: Str, player_id: Str) {
   round = db.round_in_play(game_id) else return
-  if round.seats.part_of(player_id) is :watcher { return }
+  if round.seats.parts_of(player_id).is_empty() { return }
   name = account.name_of(db, player_id)
   fail calls.invalid("{name} has a part in this round. Finish or scrap it first.")
 }

@@ -11,7 +11,7 @@ test "a printer sees only their own plate until the fourth is locked" with scena
     group = five_friends()
     group.deal("parrot")
     for ink in [Ink.cyan, :magenta, :black] { group.lock(ink) }
-    group.ed.send(Server.printing.save(group.id, 1, Set.of([7])))
+    group.ed.send(Server.printing.save(group.id, 1, :yellow, Set.of([7])))
     for ink in Ink.all { expect group.inks_seen_by(group.printer(ink)) == [ink] }
     expect group.inks_seen_by(group.bo).is_empty()
 
@@ -36,8 +36,10 @@ test "a locked plate doesn't change, and can be unlocked until the fourth is" wi
   play(() => {
     group = five_friends()
     group.deal("parrot")
-    (save, unlock) =
-      (Server.printing.save(group.id, 1, Set.of([7])), Server.printing.unlock(group.id, 1))
+    (save, unlock) = (
+      Server.printing.save(group.id, 1, :cyan, Set.of([7])),
+      Server.printing.unlock(group.id, 1, :cyan),
+    )
     group.lock(:cyan)
     expect refusal(() => group.cy.send(save)) == "Your plate is locked. Unlock it to change it."
     group.cy.send(unlock)
@@ -54,14 +56,14 @@ test "the guesser has no plate" with scenarios {
   play(() => {
     group = five_friends()
     group.deal("parrot")
-    expect refusal(() => group.bo.send(Server.printing.lock(group.id, 1, Set.of([7]))))
+    expect refusal(() => group.bo.send(Server.printing.lock(group.id, 1, :cyan, Set.of([7]))))
       == "Only this round's printers can do that."
   })
 }
 
 // A typed call couldn't hold a bad plate, so this writes the JSON as a cheat would.
 fn save_status(group: Group, squares: List<Int>) -> Int {
-  body = json.fill(`{"game_id": ?, "number": 1, "plate": ?}`, group.id, squares)
+  body = json.fill(`{"game_id": ?, "number": 1, "ink": "cyan", "plate": ?}`, group.id, squares)
   group.cy.with_header("idempotency-key", "k{squares.size}")
     .post("/_calls/printing/save", body)
     .status()

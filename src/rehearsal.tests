@@ -41,9 +41,9 @@ fn Rehearsal.play_a_round(edit self) {
   Group { id, ann, bo, cy, .. } = copy @friends
   @send(ann, Server.subjects.add(id, "parrot"))
   @send(ann, Server.dealing.deal(id, 1))
-  @send(cy, Server.printing.save(id, 1, Set.of([7])))
-  @send(cy, Server.printing.lock(id, 1, Set.of([7])))
-  @send(cy, Server.printing.unlock(id, 1))
+  @send(cy, Server.printing.save(id, 1, :cyan, Set.of([7])))
+  @send(cy, Server.printing.lock(id, 1, :cyan, Set.of([7])))
+  @send(cy, Server.printing.unlock(id, 1, :cyan))
   @friends.lock_all()
   @send(bo, Server.guessing.show_plate(id, 1, :cyan))
   @send(bo, Server.guessing.pass(id, 1, 1))

@@ -98,8 +98,9 @@ pub fn inks_own_plate(before: State, after: State, user_id: Str) -> Bool {
     key.2 == user_id
       and now?.owner == user_id
       and before.rounds.get((key.0, key.1)) is some(round)
-      and round.seats.part_of(user_id) is :printer(ink)
-      and not round.locked.has(ink)
+      and Ink.all.any(ink => {
+        round.seats.plate_key(key.0, key.1, ink) == key and not round.locked.has(ink)
+      })
       and not round.is_scrapped
   })
 }
@@ -131,7 +132,7 @@ pub fn takes_turns(before: State, after: State) -> Bool {
 
 pub fn keeps_history(before: State, after: State, user_id: Str) -> Bool {
   all_moves(before, after, (was, now) => {
-    is_printer = was.seats.part_of(user_id) is :printer(_)
+    is_printer = was.seats.is_printer(user_id)
     now.revealed.size >= was.revealed.size
       and now.revealed[..was.revealed.size] == was.revealed
       and keeps_guesses(was.guesses, now.guesses, may_count: is_printer)

@@ -1,7 +1,9 @@
 import server/private_rows { Private }
+import ../share/inks { Inks }
 import ../share/plates { Plate }
 import ./game { Game }
 import ./round { guessed_round, locked_round, new_round }
+import ./seats { Seats }
 import ./state { is_allowed, is_allowed_after, sample_game }
 import ./wording { Subject }
 
@@ -139,16 +141,30 @@ test "only its printer changes a plate, and not while it's locked" {
   may_ink = is_allowed_after(
     user_id,
     current => current.rounds.put(("friday", 1), round),
-    current => current.plates.put(("friday", 1, owner), Private<Plate>(owner, Set.of([3]))),
+    current => current.plates.put(("friday", 1, owner, false), Private<Plate>(owner, Set.of([3]))),
   )
   expect may_ink == (user_id == "cy" and owner == "cy" and not is_locked)
+}
+
+test "a printer with two plates can't change the one that's locked" {
+  var round = new_round()
+  round.seats = Seats { ..round.seats, black: "cy", second: Inks { black: true } }
+  (locked, inked) = (each(Ink.cyan, :black), each(Ink.cyan, :black))
+  round.locked.set(locked, true)
+  key = round.seats.plate_key("friday", 1, inked)
+  may_ink = is_allowed_after(
+    "cy",
+    current => current.rounds.put(("friday", 1), round),
+    current => current.plates.put(key, Private<Plate>("cy", Set.of([3]))),
+  )
+  expect may_ink == (inked != locked)
 }
 
 test "a plate belongs to its printer, or nobody could be shown it" {
   expect not is_allowed_after(
     "cy",
     current => current.rounds.put(("friday", 1), new_round()),
-    current => current.plates.put(("friday", 1, "cy"), Private<Plate>("bo", Set.of([3]))),
+    current => current.plates.put(("friday", 1, "cy", false), Private<Plate>("bo", Set.of([3]))),
   )
 }
 
@@ -220,7 +236,7 @@ test "a scrapped round stays as it was" {
   expect not is_allowed_after(
     "cy",
     current => current.rounds.put(("friday", 1), unfinished),
-    current => current.plates.put(("friday", 1, "cy"), Private<Plate>("cy", Set.of([3]))),
+    current => current.plates.put(("friday", 1, "cy", false), Private<Plate>("cy", Set.of([3]))),
   )
 }
 

@@ -6,12 +6,12 @@ import ./access
 import ./account
 import ./game { Game }
 import ./round { Guess, Round, Stage, points_for }
-import ./seats { Part, Seats }
+import ./seats { Seats }
 import ./state { State }
 
 pub data Printer { key ink: Ink, name: Text }
 
-pub data Lineup { printers: List<Printer>, guesser: Text, my_part: Part }
+pub data Lineup { printers: List<Printer>, guesser: Text, my_inks: List<Ink>, am_guesser: Bool }
 
 // A round has four turns. `ink` is none until its plate is revealed.
 pub data Turn { key position: Int, worth: Int, ink: Ink?, guess: Guess?, may_count: Bool }
@@ -96,6 +96,7 @@ pub fn lineup(user: User, db: State, seats: Seats) -> Lineup {
   Lineup {
     printers: Ink.all.map(ink => Printer { ink, name: account.name_of(db, seats.printer(ink)) }),
     guesser: account.name_of(db, seats.guesser),
-    my_part: seats.part_of(user.id),
+    my_inks: Ink.all.filter(ink => seats.printer(ink) == user.id),
+    am_guesser: seats.guesser == user.id,
   }
 }

@@ -1,11 +1,33 @@
 // Who has which part in a round.
-import ../share/inks { Ink }
+import ../share/inks { Ink, Inks }
 
-pub type Part = printer(Ink) | guesser | watcher
+// A player who has no part is a watcher.
+pub type Part = printer(Ink) | guesser
 
-// Each field is an account id.
-pub data Seats { cyan: Text, magenta: Text, yellow: Text, black: Text, guesser: Text }
-  where are_different([cyan, magenta, yellow, black, guesser])
+pub const all_parts: List<Part> = [
+  :printer(:cyan), :printer(:magenta), :printer(:yellow), :printer(:black), :guesser,
+]
+
+// Each text is an account id. A printer has room for a first plate and a second, and no two plates
+// share a place.
+pub data Seats {
+  cyan: Text,
+  magenta: Text,
+  yellow: Text,
+  black: Text,
+  guesser: Text,
+  second: Inks = Inks {},  // the plates that are in their printer's second place
+}
+  where guesser != cyan and guesser != magenta and guesser != yellow and guesser != black,
+    are_different([
+      (cyan, second.cyan),
+      (magenta, second.magenta),
+      (yellow, second.yellow),
+      (black, second.black),
+    ])
+
+// A game's id, a round's number, a printer's id, and whether it's their second plate.
+pub type PlateKey = (Text, Int, Text, Bool)
 
 pub fn are_different<T: Equal>(items: [T]) -> Bool {
   claim result == every later in 0..items.size {
@@ -28,6 +50,17 @@ pub fn Seats.printer(self, ink: Ink) -> Str {
   }
 }
 
+pub fn Seats.holder(self, part: Part) -> Str {
+  match part {
+    :printer(ink) => @printer(ink)
+    :guesser => @guesser
+  }
+}
+
+pub fn Seats.plate_key(self, game_id: Str, number: Int, ink: Ink) -> PlateKey {
+  (game_id, number, @printer(ink), @second.has(ink))
+}
+
 pub fn Seats.all(self, holds: pure fn(Str) -> Bool) -> Bool {
   // Only rules and claims call this, so nothing else would notice if it skipped a part.
   claim result == (holds(@guesser) and every ink: Ink { holds(@printer(ink)) })
@@ -35,13 +68,16 @@ pub fn Seats.all(self, holds: pure fn(Str) -> Bool) -> Bool {
   holds(@cyan) and holds(@magenta) and holds(@yellow) and holds(@black) and holds(@guesser)
 }
 
-pub fn Seats.part_of(self, player_id: Str) -> Part {
-  claim (result is :guesser) == (player_id == @guesser)
-  claim every ink: Ink { (result == :printer(ink)) == (player_id == @printer(ink)) }
+pub fn Seats.is_printer(self, player_id: Str) -> Bool {
+  claim result == any ink: Ink { player_id == @printer(ink) }
 
-  if player_id == @guesser { return :guesser }
-  ink = Ink.all.first_where(ink => @printer(ink) == player_id) else return :watcher
-  :printer(ink)
+  player_id == @cyan or player_id == @magenta or player_id == @yellow or player_id == @black
+}
+
+pub fn Seats.parts_of(self, player_id: Str) -> List<Part> {
+  claim every part: Part { result.has(part) == (player_id == @holder(part)) }
+
+  all_parts.filter(part => @holder(part) == player_id)
 }
 
 // The guesser is whoever has waited longest for a turn, and the next four round the circle print.

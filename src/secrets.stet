@@ -26,17 +26,14 @@ fn is_plate_hidden(db: State, user_id: Str, key: RoundKey, ink: Ink) -> Bool {
   round = db.rounds.get(key) else return true
   if is_stranger(db, user_id, key.0) { return true }
   if not round.locked.is_full() { return user_id != round.seats.printer(ink) }
-  match round.seats.part_of(user_id) {
-    :printer(_) => false
-    :guesser => not round.revealed.has(ink)
-    :watcher => not round.revealed.has(ink) and (round.is_scrapped or not round.is_over())
-  }
+  if round.seats.is_printer(user_id) { return false }
+  if user_id == round.seats.guesser { return not round.revealed.has(ink) }
+  not round.revealed.has(ink) and (round.is_scrapped or not round.is_over())
 }
 
 fn is_subject_hidden(db: State, user_id: Str, key: RoundKey) -> Bool {
   round = db.rounds.get(key) else return true
-  is_stranger(db, user_id, key.0)
-    or (not round.is_over() and round.seats.part_of(user_id) is not :printer(_))
+  is_stranger(db, user_id, key.0) or (not round.is_over() and not round.seats.is_printer(user_id))
 }
 
 // Two servers that differ only in plates and subjects that are hidden from this user.
@@ -46,7 +43,7 @@ spec fn look_alike(user_id: Str, a: State, b: State) -> Bool {
     and identical(a.rounds, b.rounds)
     and every game_id: Text, number: Int, ink: Ink {
       if a.rounds.row((game_id, number)) is some(round) {
-        key = (game_id, number, round.seats.printer(ink))
+        key = round.seats.plate_key(game_id, number, ink)
         is_plate_hidden(a, user_id, (game_id, number), ink)
           or identical(a.plates.row(key), b.plates.row(key))
       }
@@ -75,8 +72,7 @@ pub proof fn may_swap_subject(user: User, db: State, key: RoundKey, other: Subje
 
 fn with_plate(take db: State, key: RoundKey, ink: Ink, plate: Plate) -> State {
   round = db.rounds.get(key) else return db
-  printer_id = round.seats.printer(ink)
-  db.plates.put((key.0, key.1, printer_id), Private(printer_id, plate))
+  db.plates.put(round.seats.plate_key(key.0, key.1, ink), Private(round.seats.printer(ink), plate))
   db
 }
 
@@ -205,9 +201,9 @@ pub proof fn round_shows_the_plate(user: User, db: State, game_id: Text, number:
 
 // This is only none for a row with the wrong owner, which `State.rules` keeps out.
 spec fn saved_plate(db: State, key: RoundKey, ink: Ink) -> Plate? {
-  printer_id = (try db.rounds.row(key)).seats.printer(ink)
-  stored = db.plates.row((key.0, key.1, printer_id)) else return Set()
-  stored.read(private_rows.read_as(printer_id))
+  seats = (try db.rounds.row(key)).seats
+  stored = db.plates.row(seats.plate_key(key.0, key.1, ink)) else return Set()
+  stored.read(private_rows.read_as(seats.printer(ink)))
 }
 
 // ## Lemmas

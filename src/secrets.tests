@@ -19,8 +19,11 @@ import ./subjects
 // such as whether a guess would have been right.
 fn try_to_cheat(id: Text, outsiders: [TestClient], subject_id: Str = "unknown") {
   for cheat in outsiders {
-    _ = cheat.post_call(Server.printing.save(id, 1, Set.of([1, 2, 3])))
-    _ = cheat.post_call(Server.printing.unlock(id, 1))
+    for ink in [Ink.cyan, :black] {
+      _ = cheat.post_call(Server.printing.save(id, 1, ink, Set.of([1, 2, 3])))
+      _ = cheat.post_call(Server.printing.unlock(id, 1, ink))
+    }
+
     _ = cheat.post_call(Server.guessing.show_plate(id, 1, :black))
     _ = cheat.post_call(Server.guessing.guess(id, 1, 1, "parrot"))
     _ = cheat.post_call(Server.guessing.pass(id, 1, 1))
@@ -48,8 +51,8 @@ test "nobody else can tell what's on a plate while one is still being inked" wit
     _ = worlds.secretly_either(
       owner: group.cy,
       outsiders: outsiders,
-      () => group.cy.post_call(Server.printing.lock(group.id, 1, Set.of([1, 2, 3]))),
-      () => group.cy.post_call(Server.printing.lock(group.id, 1, Set.of([60]))),
+      () => group.cy.post_call(Server.printing.lock(group.id, 1, :cyan, Set.of([1, 2, 3]))),
+      () => group.cy.post_call(Server.printing.lock(group.id, 1, :cyan, Set.of([60]))),
     )
     try_to_cheat(group.id, outsiders)
   })
@@ -57,9 +60,11 @@ test "nobody else can tell what's on a plate while one is still being inked" wit
 
 // Returns the reply to the last printer.
 fn lock_every_plate(group: Group, plate: Plate) -> Reply {
-  locking = Server.printing.lock(group.id, 1, plate)
-  for printer in [copy group.cy, copy group.di, copy group.ed] { printer.send(locking) }
-  group.ann.post_call(locking)
+  for ink in [Ink.cyan, :magenta, :yellow] {
+    group.printer(ink).send(Server.printing.lock(group.id, 1, ink, plate))
+  }
+
+  group.ann.post_call(Server.printing.lock(group.id, 1, :black, plate))
 }
 
 // This stops where it's the guesser's move, so that any other way of making it would work.
@@ -93,8 +98,8 @@ test "the guesser can't tell what's on a plate that they never revealed" with sc
       _ = worlds.secretly_either(
         owner: group.cy,
         outsiders: outsiders,
-        () => group.cy.post_call(Server.printing.lock(group.id, 1, Set.of([1, 2, 3]))),
-        () => group.cy.post_call(Server.printing.lock(group.id, 1, Set.of([60]))),
+        () => group.cy.post_call(Server.printing.lock(group.id, 1, :cyan, Set.of([1, 2, 3]))),
+        () => group.cy.post_call(Server.printing.lock(group.id, 1, :cyan, Set.of([60]))),
       )
       group.try_plate(:black, "fence")
       try_to_cheat(group.id, outsiders)
@@ -117,8 +122,8 @@ test "a watcher can't tell what's on an unrevealed plate, nor can the guesser af
     _ = worlds.secretly_either(
       owner: group.cy,
       outsiders: outsiders,
-      () => group.cy.post_call(Server.printing.lock(group.id, 1, Set.of([1, 2, 3]))),
-      () => group.cy.post_call(Server.printing.lock(group.id, 1, Set.of([60]))),
+      () => group.cy.post_call(Server.printing.lock(group.id, 1, :cyan, Set.of([1, 2, 3]))),
+      () => group.cy.post_call(Server.printing.lock(group.id, 1, :cyan, Set.of([60]))),
     )
     group.try_plate(:black, "fence")
     if is_scrapped { group.ann.send(Server.dealing.scrap(group.id, 1)) }

@@ -10,6 +10,7 @@ import ./game_rules
 import ./roles { Role }
 import ./round { Round }
 import ./round_rules
+import ./seats { PlateKey }
 import ./wording { Subject }
 
 // A form shows the message that follows each `where`.
@@ -50,11 +51,14 @@ pub type State {
   // Each round's subject, under the same key. The game owns them.
   pub answers: store.Table<(Text, Int), Private<Subject>> = store.Table(),
 
-  // By game, round and printer, who is the owner. A plate that has no row is blank.
-  pub plates: store.Table<(Text, Int, Text), Private<Plate>> = store.Table(),
+  // Each is owned by its printer. A plate that has no row is blank.
+  pub plates: store.Table<PlateKey, Private<Plate>> = store.Table(),
 }
 
-pub State is store.Tables
+pub State is store.Tables { plates as store.key_version(2, by: as_first_plate) }
+
+// In earlier releases, a printer had just one plate.
+fn as_first_plate(key: (Text, Int, Text)) -> PlateKey? { (copy key.0, key.1, copy key.2, false) }
 
 pub fn State.hosted_count(self, user_id: Str) -> Int { @games.count_by(it => it.host, user_id) }
 

@@ -10,7 +10,7 @@ import ./plate_editor { PlateEditor }
 import ./print { Sheet }
 
 pub view Inking(round: ShownRound) {
-  if round.lineup.my_part is :printer(ink) {
+  if round.lineup.my_inks.first() is some(ink) {
     <Workbench round={round} ink={ink}/>
   } else {
     <div class="press">
@@ -49,7 +49,7 @@ view Workbench(round: ShownRound, ink: Ink) {
       return
     }
 
-    await Server.printing.lock(round.game_id, round.number, @plate)
+    await Server.printing.lock(round.game_id, round.number, ink, @plate)
   }
 
   <div class="press">
@@ -57,12 +57,12 @@ view Workbench(round: ShownRound, ink: Ink) {
       ink={ink}
       plate={@plate}
       is_locked={@is_locked or @is_locking}
-      on.change={Server.printing.save(round.game_id, round.number, value)}
+      on.change={Server.printing.save(round.game_id, round.number, ink, value)}
     />
     <div class="stack">
       <div class="row">
         if @is_locked {
-          <button on.click={await Server.printing.unlock(round.game_id, round.number)}>
+          <button on.click={await Server.printing.unlock(round.game_id, round.number, ink)}>
             <Icon name={icons.lock_open}/>"Unlock"
           </button>
         } else {
@@ -72,7 +72,7 @@ view Workbench(round: ShownRound, ink: Ink) {
           <button
             class="ghost"
             disabled={@plate.is_empty()}
-            on.click={Server.printing.save(round.game_id, round.number, Set())}
+            on.click={Server.printing.save(round.game_id, round.number, ink, Set())}
           >
             "Clear"
           </button>

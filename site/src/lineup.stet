@@ -8,17 +8,13 @@ pub view LineupList(lineup: Lineup, status: view(Printer) = view(_printer) {}) {
     for printer in lineup.printers {
       <li class="ink-{printer.ink.name}">
         <span class="swatch"><Icon name={icons.droplet}/></span>
-        <Seat
-          part={printer.ink.label}
-          name={printer.name}
-          is_me={lineup.my_part == :printer(printer.ink)}
-        />
+        <Seat part={printer.ink.label} name={printer.name} is_me={lineup.my_inks.has(printer.ink)}/>
         status(printer)
       </li>
     }
     <li>
       <span class="swatch eye"><Icon name={icons.eye}/></span>
-      <Seat part="Guesser" name={lineup.guesser} is_me={lineup.my_part is :guesser}/>
+      <Seat part="Guesser" name={lineup.guesser} is_me={lineup.am_guesser}/>
     </li>
   </ul>
 }

@@ -10,11 +10,11 @@ import ./turn_list { TurnList }
 type Side = revealed | whole
 
 pub view OnThePress(round: ShownRound) {
-  live is_guesser = round.lineup.my_part is :guesser
+  live is_guesser = round.lineup.am_guesser
 
   <div class="press">
     <div class="stack">
-      if round.lineup.my_part is :printer(_) {
+      if not round.lineup.my_inks.is_empty() {
         <PrintersView round={round}/>
       } else {
         <RevealedPrint round={round}/>
@@ -34,7 +34,7 @@ pub view OnThePress(round: ShownRound) {
 }
 
 fn prompt(round: ShownRound) -> Text {
-  match (round.lineup.my_part is :guesser, round.awaits_guess) {
+  match (round.lineup.am_guesser, round.awaits_guess) {
     (true, true) => "What do you see?"
     (true, false) if round.revealed.is_empty() => "Pick a plate to reveal."
     (true, false) => "Not yet. Pick another plate."

@@ -13,7 +13,7 @@ pub view Outcome(round: ShownRound) {
       if round.stage is :scored {
         <Score round={round}/>
         <TurnList round={round}/>
-        if round.lineup.my_part is :guesser and round.revealed.size < 4 {
+        if round.lineup.am_guesser and round.revealed.size < 4 {
           <button on.click={await Server.guessing.show_the_rest(round.game_id, round.number)}>
             <Icon name={icons.eye}/>"Reveal the rest"
           </button>

@@ -26,10 +26,10 @@ pub view RoundCard(round: ShownRound, may_scrap: Bool) {
 }
 
 fn part_name(round: ShownRound) -> Text {
-  match round.lineup.my_part {
-    :printer(ink) => "{ink.label} printer"
-    :guesser => "Guesser"
-    :watcher => "Watching"
+  match round.lineup.my_inks {
+    [ink] => "{ink.label} printer"
+    [first, second] => "{first.label} and {second.name} printer"
+    else => if round.lineup.am_guesser { "Guesser" } else { "Watching" }
   }
 }
 

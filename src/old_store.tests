@@ -1,0 +1,82 @@
+// The files in old_store/ were saved in a scene by the last release that took five players. In
+// round 1, Bo revealed yellow and then cyan, and got "parrot". Round 2 is "snail", and Cy is to
+// guess. Di has locked cyan and Ed magenta, Ann hasn't begun yellow, and Bo has half inked black.
+import server/scenarios { TestClient, kill, start, wait }
+import ../share/inks { Ink }
+import ../share/plates { Layer, Square }
+import ./account { signed_in }
+import ./group { Group, guest }
+import ./home
+import ./main { play_on }
+import ./printing
+import ./rounds
+
+const first_file: [u8] = embed "old_store/state.0"
+const second_file: [u8] = embed "old_store/state.1"
+const end_file: [u8] = embed "old_store/state.end"
+
+fn play_old_game(scene: fn(Group)) {
+  files: [(Str, [u8])] = [
+    ("data/state.0", first_file),
+    ("data/state.1", second_file),
+    ("data/state.end", end_file),
+  ]
+  play_on(files, () => {
+    // Every scene numbers its calls alike, so wait until the server has forgotten that one's.
+    wait(168h, jumps: 10)
+    ann = signed_in("Ann")
+    id = copy ann.send(Server.home.my_games(none)).games[0].id
+    (bo, cy, di, ed) = (signed_in("Bo"), signed_in("Cy"), signed_in("Di"), signed_in("Ed"))
+    scene(Group { id, ann, bo, cy, di, ed })
+  })
+}
+
+type Squares = List<(Ink, List<Square>)>
+
+fn squares(layers: [Layer]) -> Squares { layers.map(it => (it.ink, it.plate.keys())) }
+
+fn seen_by(group: Group, player: TestClient) -> Squares { squares(group.round_for(player).layers) }
+
+test "an old game has the same score, gallery and squares, hidden from the same people"
+    with scenarios {
+  play_old_game(group => {
+    if each(false, true) {
+      kill()
+      start([])
+    }
+
+    expect group.shown().score.points == 3 and group.shown().score.rounds == 1
+    parrot: Squares = [
+      (:cyan, [0, 1, 2, 4]),
+      (:magenta, [0, 1, 3, 5]),
+      (:yellow, [0, 2, 3, 6]),
+      (:black, [0, 7]),
+    ]
+    for friend in group.everyone() {
+      [hung] = friend.send(Server.rounds.gallery(group.id)) else panic("one round was scored")
+      expect hung.subject == "parrot" and hung.guesser == "Bo" and hung.points == 3
+      is_bo = friend.send(Server.rounds.show(group.id, 1)).lineup.am_guesser
+      expect squares(hung.layers) == parrot.filter(it => not is_bo or it.0 is :cyan | :yellow)
+    }
+
+    expect seen_by(group, group.di) == [(:cyan, [8, 9])]
+    expect seen_by(group, group.ed) == [(:magenta, [16, 17])]
+    expect seen_by(group, group.ann) == [(:yellow, [])]
+    expect seen_by(group, group.bo) == [(:black, [32, 33, 34])]
+    expect group.round_for(group.bo).subject == "snail"
+    for outsider in [copy group.cy, guest("Flo", group.shown().code)] {
+      expect seen_by(group, outsider).is_empty() and group.round_for(outsider).subject is none
+    }
+  })
+}
+
+test "a plate that was half inked can be finished" with scenarios {
+  play_old_game(group => {
+    group.bo.send(Server.printing.lock(group.id, 2, :black, Set.of([32, 33, 34, 35])))
+    group.ann.send(Server.printing.lock(group.id, 2, :yellow, Set.of([24])))
+    expect seen_by(group, group.ann)
+      == [(:cyan, [8, 9]), (:magenta, [16, 17]), (:yellow, [24]), (:black, [32, 33, 34, 35])]
+    group.try_plate(:black, "snail")
+    expect group.shown().score.points == 7
+  })
+}
