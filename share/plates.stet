@@ -4,6 +4,7 @@ import ./inks { Color, Ink, Inks }
 pub const grid_side = 8
 pub const square_count = grid_side * grid_side
 pub const max_inked = 15
+pub const min_players = 3  // a guesser, and two printers with two plates each
 
 // Squares are numbered along the rows, from the top left.
 pub type Square = Int where 0 <= it < square_count, "That square isn't on the grid."

@@ -22,7 +22,7 @@ pub Deal is backend.Change {
     if game.is_finished { fail calls.invalid("This game has finished.") }
     check_is_next(db, @game_id, @number)
     seats = game.next_seats(db.rounds_of(@game_id))
-      else fail calls.invalid("A round takes five players who aren't sitting out.")
+      else fail calls.invalid("A round takes three players who aren't sitting out.")
 
     waiting = access.waiting_subjects(db, user, @game_id)
     is_from_deck = waiting.is_empty() or seats.guesser == game.host_id

@@ -1,6 +1,6 @@
 import test_tabs { css }
 import server/scenarios { becomes_true }
-import ./group { Group, five_friends, guest, refusal }
+import ./group { Group, five_friends, guest, refusal, some_friends }
 import ./main { play }
 import ./players
 import ./rounds { Lineup }
@@ -25,9 +25,12 @@ test "the four printers get the host's first subject, and nobody else does" with
 test "those who are sitting out aren't dealt in" with scenarios {
   play(() => {
     group = five_friends()
-    group.cy.send(Server.players.set_sitting_out(group.id, group.id_of("Cy"), true))
+    for name in ["Cy", "Di", "Ed"] { group.sit_out(name, true) }
     expect refusal(() => group.ann.send(Server.dealing.deal(group.id, 1)))
-      == "A round takes five players who aren't sitting out."
+      == "A round takes three players who aren't sitting out."
+    group.sit_out("Ed", false)
+    group.deal("parrot")
+    expect group.holders() == ["Ed", "Ann", "Ed", "Ann", "Bo"]
   })
 }
 
@@ -146,9 +149,9 @@ test "the host deals, and each player is told their part" with scenarios, test_t
 
 test "the lobby counts the players that are still needed" with scenarios, test_tabs {
   play(() => {
-    group = five_friends()
-    group.di.send(Server.players.leave(group.id))
-    group.ann.send(Server.players.set_sitting_out(group.id, group.id_of("Ed"), true))
+    group = some_friends(3)
+    group.cy.send(Server.players.leave(group.id))
+    group.sit_out("Bo", true)
     host = group.ann.open_tab(group.address())
     expect host.is_visible("Waiting for 2 more players") and not host.is_visible("Deal round 1")
   })

@@ -55,7 +55,7 @@ pub fn Game.set_sitting_out(edit self, player_id: Str, is_sitting_out: Bool) {
   if is_sitting_out { @sitting_out.add(player_id) } else { @sitting_out.swap_remove(player_id) }
 }
 
-// This is none if fewer than five are ready. The host guesses last, so that the game opens with
+// This is none if fewer than three are ready. The host guesses last, so that the game opens with
 // their own subjects, and a scrapped round doesn't use up a turn.
 pub fn Game.next_seats(self, past_rounds: [Round]) -> Seats? {
   claim if result is some(dealt) {

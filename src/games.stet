@@ -12,7 +12,7 @@ import ./tally { Tally }
 
 pub data Player { key id: Text, name: Text, is_me: Bool, is_host: Bool, is_sitting_out: Bool }
 
-// `lineup` is none while fewer than five are ready.
+// `lineup` is none while fewer than three are ready.
 pub data NextRound { number: Int, lineup: Lineup? }
 
 pub data Score { points: Int, most_possible: Int, rounds: Int, rank: Text }

@@ -24,19 +24,25 @@ pub data Group {
 }
 
 // `family` goes after each name, for a scene that has two groups.
-pub fn five_friends(family: Str = "") -> Group {
+pub fn five_friends(family: Str = "") -> Group { some_friends(5, family: family) }
+
+// All five have accounts, and the first `count` are in the game.
+pub fn some_friends(count: Int, family: Str = "") -> Group {
   ann = joined("Ann{family}")
-  id = ann.send(Server.games.create("Friday{family}"))
-  code = ann.send(Server.games.show(id)).code
-  Group {
-    id,
+  group = Group {
+    id: ann.send(Server.games.create("Friday{family}")),
     ann,
-    bo: guest("Bo{family}", code),
-    cy: guest("Cy{family}", code),
-    di: guest("Di{family}", code),
-    ed: guest("Ed{family}", code),
+    bo: joined("Bo{family}"),
+    cy: joined("Cy{family}"),
+    di: joined("Di{family}"),
+    ed: joined("Ed{family}"),
   }
+
+  for friend in group.everyone()[1..count] { group.add(friend) }
+  group
 }
+
+pub fn Group.add(self, friend: TestClient) { _ = friend.send(Server.players.join(@shown().code)) }
 
 // The same friends, in a second game of Ann's.
 pub fn Group.on_saturday(self) -> Group {
@@ -64,6 +70,10 @@ pub fn Group.id_of(self, name: Str) -> Text {
   @shown().players.first_where(it => it.name == name)?.id else panic("they aren't in the game")
 }
 
+pub fn Group.sit_out(self, name: Str, is_out: Bool) {
+  @ann.send(Server.players.set_sitting_out(@id, @id_of(name), is_out))
+}
+
 // Among five friends, Bo guesses first. Cy has cyan, Di magenta, Ed yellow and Ann black.
 pub fn Group.deal(self, subject: Subject) {
   @ann.send(Server.subjects.add(@id, subject))
@@ -73,6 +83,12 @@ pub fn Group.deal(self, subject: Subject) {
 // The latest round, as this player is shown it.
 pub fn Group.round_for(self, player: TestClient) -> ShownRound {
   player.send(Server.games.show(@id)).latest else panic("nothing has been dealt")
+}
+
+// Who has cyan, magenta, yellow, black and the guessing in the latest round.
+pub fn Group.holders(self) -> List<Text> {
+  lineup = @round_for(@ann).lineup
+  lineup.printers.map(printer => copy printer.name) + [copy lineup.guesser]
 }
 
 pub fn Group.inks_seen_by(self, player: TestClient) -> List<Ink> {

@@ -70,7 +70,7 @@ fn Model.in_play(self) -> PlainRound? {
 
 fn Model.next_parts(self) -> List<Text>? {
   circle = (@players[1..] + ["ann"]).filter(id => not @sitting_out.has(id))
-  if circle.size < 5 { return none }
+  if circle.size < 3 { return none }
 
   // Whoever guesses goes to the back of the queue.
   var queue = copy circle
@@ -80,7 +80,9 @@ fn Model.next_parts(self) -> List<Text>? {
   }
 
   first = try circle.find(queue[0])
-  List.filled_by(5, i => copy circle[(first + i) % circle.size])
+  var others = List.filled_by(circle.size - 1, i => copy circle[(first + 1 + i) % circle.size])
+  while others.size < 4 { others = others + others }
+  [copy queue[0]] + others[..4]
 }
 
 // Whether they may count the latest round's first guess as a near miss.
@@ -309,6 +311,13 @@ test "so does one where people come and go in the middle of a round" {
     :join(:gus), :sit_out(:gus, true), :leave(:gus), :join(:gus), :leave(:cy), :remove(:bo),
     :lock_all, :remove(:gus), :finish(true), :guess(2), :sit_out(:ann, false), :deal, :lock_all,
     :scrap, :deal, :lock_all, :guess(5), :finish(true), :join(:gus), :deal, :finish(false), :deal,
+  ])
+}
+
+test "so does one that dwindles to four players, and to three, and to two" {
+  expect_agreement([
+    :leave(:flo), :leave(:ed), :deal, :lock_all, :guess(2), :sit_out(:bo, true), :deal, :lock_all,
+    :guess(3), :count_first_guess, :deal, :scrap, :remove(:di), :deal, :join(:gus), :deal,
   ])
 }
 

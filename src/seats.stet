@@ -1,5 +1,6 @@
 // Who has which part in a round.
 import ../share/inks { Ink, Inks }
+import ../share/plates { min_players }
 
 // A player who has no part is a watcher.
 pub type Part = printer(Ink) | guesser
@@ -80,15 +81,23 @@ pub fn Seats.parts_of(self, player_id: Str) -> List<Part> {
   all_parts.filter(part => @holder(part) == player_id)
 }
 
-// The guesser is whoever has waited longest for a turn, and the next four round the circle print.
-// So over five rounds, five friends each get every part once. `past_guessers` is oldest first.
+// The guesser is whoever has waited longest for a turn. The inks go round the rest of the circle,
+// and start again if that runs out. So over five rounds, five friends each get every part once.
+// `past_guessers` is oldest first.
 pub fn next_seats(circle: [Text], past_guessers: [Text]) -> Seats? {
-  claim (result is none) == (circle.size < 5)
+  claim (result is none) == (circle.size < 3)
   claim if result is some(seats) { seats.all(id => circle.has(id)) }
 
-  if circle.size < 5 { return none }
+  if circle.size < min_players { return none }
   guesser = try circle.min_by(id => past_guessers.find_last_where(it => it == id) else -1)
   at = try circle.find(guesser)
   others = circle[at + 1..] + circle[..at]
-  Seats { cyan: others[0], magenta: others[1], yellow: others[2], black: others[3], guesser }
+  Seats {
+    cyan: others[0],
+    magenta: others[1],
+    yellow: others[2 % others.size],
+    black: others[3 % others.size],
+    guesser,
+    second: Inks.where_true(ink => Int(ink) >= others.size),
+  }
 }

@@ -17,3 +17,31 @@
 .overlap { display: flex; overflow: hidden; border-radius: 3px; box-shadow: 0 0 0 1px var(--border) }
 .overlap span { width: 0.6rem; height: 1.1rem; background: var(--ink) }
 .overlap span:nth-child(2) { width: 1.1rem }
+
+.two-plates { --gap: 0.5rem }
+.two-plates :global([role=tab]) { flex: 1; justify-content: center }
+.two-plates :global([role=tabpanel]) { padding: 0 }
+.plate-tab { display: flex; align-items: center; gap: 0.4rem; font-weight: 600 }
+
+.plate-tab :global(svg) {
+  box-sizing: content-box;
+  padding: 0.25rem;
+  border-radius: var(--radius);
+  background: var(--ink);
+  color: var(--on-ink);
+  box-shadow: 0 0 0 1px var(--ink-edge, var(--border));
+}
+
+.inking-now {
+  margin: 0;
+  padding: 0.35rem 0.75rem;
+  border-radius: var(--radius) var(--radius) 0 0;
+  background: var(--ink);
+  color: var(--on-ink);
+  box-shadow: 0 0 0 1px var(--ink-edge, var(--border));
+  font-weight: 700;
+  text-align: center;
+}
+
+.both-plates { grid-template-columns: repeat(3, minmax(0, 6rem)) }
+.together { --ink: var(--paper-line); --on-ink: #2b282b }

@@ -1,17 +1,18 @@
 // The first half of a round, while the printers ink their plates.
 import icons { Icon }
 import widgets/dialog
+import widgets/tabs
 import ../../share/inks { Ink, Inks }
-import ../../share/plates { Plate }
+import ../../share/plates { Layer, Plate }
 import ../../src/printing
 import ../../src/rounds { ShownRound }
 import ./lineup { LineupList }
 import ./plate_editor { PlateEditor }
-import ./print { Sheet }
+import ./print { Print, Sheet }
 
 pub view Inking(round: ShownRound) {
-  if round.lineup.my_inks.first() is some(ink) {
-    <Workbench round={round} ink={ink}/>
+  if not round.lineup.my_inks.is_empty() {
+    <Workbench round={round}/>
   } else {
     <div class="press">
       <Sheet>
@@ -30,56 +31,119 @@ pub view Inking(round: ShownRound) {
   }
 }
 
-view Workbench(round: ShownRound, ink: Ink) {
-  live saved: Plate = round.layers.first_where(layer => layer.ink == ink)?.plate else Set()
+// A printer has one plate or two, and inks one at a time.
+view Workbench(round: ShownRound) {
+  var chosen = round.lineup.my_inks.first_where(ink => not round.locked.has(ink))
+  live inks = round.lineup.my_inks
+  live ink = @inks.first_where(it => it == @chosen) else @inks[0]
 
-  // A call for an earlier round may still be on its way, so each is checked for being this one's.
+  // A stroke shows at once, and goes back if the server refuses it. A call for an earlier round may
+  // still be on its way, so each is checked for being this one's.
   live this_round = (round.game_id, round.number)
-  live stroke =
-    Server.printing.save.pending.last_where(it => (it.args.game_id, it.args.number) == @this_round)
-  live is_locking =
-    Server.printing.lock.pending.any(it => (it.args.game_id, it.args.number) == @this_round)
+  live strokes =
+    Server.printing.save.pending.filter(it => (it.args.game_id, it.args.number) == @this_round)
+  live layers = round.layers.map(saved => Layer {
+    ink: saved.ink,
+    plate: @strokes.last_where(it => it.args.ink == saved.ink)?.args.plate else saved.plate,
+  })
 
-  // A stroke shows at once, and goes back if the server refuses it.
-  live plate = @stroke?.args.plate else @saved
-  live is_locked = round.locked.has(ink)
+  live plate: Plate = @layers.first_where(layer => layer.ink == @ink)?.plate else Set()
+  live is_locked = round.locked.has(@ink)
+  live is_locking = Server.printing.lock.pending.any(it => {
+    (it.args.game_id, it.args.number) == @this_round and it.args.ink == @ink
+  })
 
-  fn lock() {
-    if @plate.is_empty() and not await dialog.confirm("Lock a blank plate?", accept: "Lock it") {
-      return
-    }
-
-    await Server.printing.lock(round.game_id, round.number, ink, @plate)
+  fn save(inked: Plate) {
+    Server.printing.save(round.game_id, round.number, @ink, inked)
   }
 
   <div class="press">
-    <PlateEditor
-      ink={ink}
-      plate={@plate}
-      is_locked={@is_locked or @is_locking}
-      on.change={Server.printing.save(round.game_id, round.number, ink, value)}
-    />
+    <PlateTabs round={round} ink={@ink} on.select={@chosen = value}>
+      <PlateEditor
+        key={@ink}
+        ink={@ink}
+        plate={@plate}
+        under={@layers.first_where(layer => layer.ink != @ink)}
+        is_locked={@is_locked or @is_locking}
+        on.change={save(value)}
+      />
+    </PlateTabs>
     <div class="stack">
-      <div class="row">
+      <div class="row" key={@ink}>
         if @is_locked {
-          <button on.click={await Server.printing.unlock(round.game_id, round.number, ink)}>
-            <Icon name={icons.lock_open}/>"Unlock"
+          <button on.click={await Server.printing.unlock(round.game_id, round.number, @ink)}>
+            <Icon name={icons.lock_open}/>
+            if @inks.size == 1 { "Unlock" } else { "Unlock {@ink.name}" }
           </button>
         } else {
-          <button class="primary" on.click={await lock()}>
-            <Icon name={icons.lock}/>"Lock my plate"
+          <button class="primary" on.click={await lock(round, @ink, @plate)}>
+            <Icon name={icons.lock}/>
+            if @inks.size == 1 { "Lock my plate" } else { "Lock {@ink.name}" }
           </button>
-          <button
-            class="ghost"
-            disabled={@plate.is_empty()}
-            on.click={Server.printing.save(round.game_id, round.number, ink, Set())}
-          >
-            "Clear"
-          </button>
+          <button class="ghost" disabled={@plate.is_empty()} on.click={save(Set())}>"Clear"</button>
         }
       </div>
+      if @inks.size > 1 { <BothPlates layers={@layers}/> }
       <Progress round={round}/>
-      <Mixes ink={ink}/>
+      <Mixes ink={@ink}/>
+    </div>
+  </div>
+}
+
+fn lock(round: ShownRound, ink: Ink, plate: Plate) {
+  if plate.is_empty() and not await dialog.confirm("Lock a blank plate?", accept: "Lock it") {
+    return
+  }
+
+  await Server.printing.lock(round.game_id, round.number, ink, plate)
+}
+
+// With just one plate, there's nothing to choose.
+view PlateTabs(round: ShownRound, ink: Ink, on.select: Ink, children: view()) {
+  if round.lineup.my_inks.size == 1 {
+    children()
+  } else {
+    <div class="stack two-plates ink-{ink.name}">
+      <tabs.Tabs
+        id="my-plates"
+        aria-label="Your plates"
+        items={round.lineup.my_inks}
+        selected={ink}
+        on.select={on.select(value)}
+      >
+        view label(choice) {
+          <span class="plate-tab ink-{choice.name}">
+            <Icon name={if round.locked.has(choice) { icons.lock } else { icons.droplet }}/>
+            {choice.label}
+          </span>
+        }
+      </tabs.Tabs>
+      <tabs.Panel id="my-plates">
+        <p class="inking-now" role="status">{progress_of(round, ink)}</p>
+        children()
+      </tabs.Panel>
+    </div>
+  }
+}
+
+fn progress_of(round: ShownRound, ink: Ink) -> Text {
+  if not round.locked.has(ink) { return "You're inking {ink.name}" }
+  other = round.lineup.my_inks.first_where(it => not round.locked.has(it))
+    else return "Both of your plates are locked"
+  "{ink.label} is locked. You still have {other.name}."
+}
+
+view BothPlates(layers: List<Layer>) {
+  <div class="rack both-plates">
+    for layer in layers key layer.ink {
+      <div class="plate ink-{layer.ink.name}">
+        <Print layers={[layer]} label="{layer.ink.label} alone"/>
+        <span class="caption">{layer.ink.label}</span>
+      </div>
+    }
+    <div class="plate together">
+      <Print layers={layers} label="Your two plates together"/>
+      <span class="caption">"Together"</span>
     </div>
   </div>
 }

@@ -1,10 +1,11 @@
 // Who will play the next round, and the host's button to deal it.
+import ../../share/plates { min_players }
 import ../../src/dealing
 import ../../src/games { NextRound, ShownGame }
 import ./lineup { LineupList }
 
 pub view NextRoundCard(game: ShownGame, next: NextRound) {
-  live missing = 5 - game.players.count(player => not player.is_sitting_out)
+  live missing = min_players - game.players.count(player => not player.is_sitting_out)
 
   <div class="card stack next-round">
     if next.lineup is some(lineup) {
@@ -19,7 +20,7 @@ pub view NextRoundCard(game: ShownGame, next: NextRound) {
       }
     } else {
       <h2>"Waiting for {@missing.with_noun("more player", "more players")}"</h2>
-      <p class="muted">"A round takes five: four printers and a guesser."</p>
+      <p class="muted">"A round takes three: a guesser and at least two printers."</p>
     }
   </div>
 }

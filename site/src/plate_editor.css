@@ -10,6 +10,7 @@
 }
 
 .squares button {
+  position: relative;
   width: 100%;
   min-width: 0;
   height: 100%;
@@ -27,6 +28,10 @@
 .full button[aria-checked=false] { cursor: not-allowed }
 .locked .squares { touch-action: auto }
 .locked button { box-shadow: none }
+
+/* The other plate's squares are dots, and fill the square with the mix once this ink is there too. */
+.under { position: absolute; inset: 28%; border-radius: 50%; pointer-events: none }
+[aria-checked=true] .under { inset: 0; border-radius: 0 }
 
 @media (hover: hover) {
   .editor:not(.full, .locked) button[aria-checked=false]:hover {

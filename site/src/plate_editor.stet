@@ -1,13 +1,20 @@
 // The grid that a printer inks, by tapping, by dragging or with the keyboard.
 import ../../share/inks { Ink }
-import ../../share/plates { Plate, Square, max_inked, square_count }
+import ../../share/plates { Layer, Plate, Square, color_at, max_inked, square_count }
 import ./print { Sheet }
 import ./strokes { Spot }
 
 // A drag inks or clears every square that it crosses, whichever it did to the first.
 data Drag { pointer: Int, at: Spot, is_inking: Bool, plate: Plate? = none }
 
-pub view PlateEditor(ink: Ink, plate: Plate, is_locked: Bool = false, on.change: Plate) {
+// `under` is the printer's other plate, if they have two.
+pub view PlateEditor(
+  ink: Ink,
+  plate: Plate,
+  under: Layer? = none,
+  is_locked: Bool = false,
+  on.change: Plate,
+) {
   var drag: Drag? = none
   var has_just_dragged = false
   var focused: Square = 0
@@ -82,7 +89,12 @@ pub view PlateEditor(ink: Ink, plate: Plate, is_locked: Bool = false, on.change:
             on.focus={@focused = square}
             on.pointerdown={if event.button == 0 { press(event.id, square) }}
             on.click={toggle(square, event.click_count > 0)}
-          ></button>
+          >
+            if under is some(other) and other.plate.has(square) {
+              mixed = color_at([copy other, Layer { ink, plate: @shown }], square)
+              <span class="under" style.background-color={mixed.hex}></span>
+            }
+          </button>
         }
       </div>
     </Sheet>
