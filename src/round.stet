@@ -2,7 +2,7 @@
 // secrets, the subject and the plates, are in private tables.
 import calls
 import ../share/inks { Ink, Inks }
-import ./seats { Seats, are_different }
+import ./seats { Part, Seats, are_different }
 
 const plate_count = 4
 
@@ -19,6 +19,8 @@ pub data Round {
   revealed: List<Ink> = [],   // in the order that they were revealed
   guesses: List<Guess> = [],  // The first follows the first plate, and so on.
   is_scrapped: Bool = false,
+  hand_overs: Map<Part, Int> = Map(),   // how often each part has changed hands
+  relieved: Set<(Text, Part)> = Set(),  // everyone who has had a part handed over, and that part
 }
   where revealed.is_empty() or locked.is_full(),
     revealed.size <= plate_count and are_different(revealed),
@@ -50,6 +52,22 @@ pub fn Round.awaits_guess(self) -> Bool {
   claim result == (not @is_over() and @guesses.size < @revealed.size)
 
   @stage() is :guessing and @guesses.size < @revealed.size
+}
+
+// ## Parts
+
+pub fn Round.times_handed_over(self, part: Part) -> Int { @hand_overs.get(part) else 0 }
+
+pub fn Round.is_locked(self, part: Part) -> Bool { part is :printer(ink) and @locked.has(ink) }
+
+// Anyone who has ever had a plate knows the subject.
+pub fn Round.has_had_plate(self, player_id: Str) -> Bool {
+  claim result == any ink: Ink {
+    @seats.printer(ink) == player_id or @relieved.has((Text(player_id), :printer(ink)))
+  }
+
+  @seats.is_printer(player_id)
+    or Ink.all.any(ink => @relieved.has((Text(player_id), :printer(ink))))
 }
 
 // ## The score
@@ -183,6 +201,13 @@ pub fn Round.show_the_rest(edit self) {
   if @stage() is :guessing { fail calls.invalid("Finish guessing first.") }
   @check_stage(:scored)
   @revealed = @revealed + Ink.all.filter(ink => not @revealed.has(ink))
+}
+
+// The caller has checked that they may take it.
+pub fn Round.hand_over(edit self, part: Part, player_id: Str) {
+  @relieved.add((Text(@seats.holder(part)), part))
+  @hand_overs[part] = @times_handed_over(part) + 1
+  @seats = @seats.with_stand_in(part, player_id)
 }
 
 pub fn Round.scrap(edit self) {

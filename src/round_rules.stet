@@ -1,11 +1,12 @@
 // How a round and its secrets may change. `State.rules` holds every change to these. The only way
-// that a round, its subject or a plate ever goes is with the whole of its game.
+// that a round or its subject ever goes is with the whole of its game.
 import server/private_rows
 import ../share/inks { Ink }
 import ./deck
 import ./game { max_rounds }
 import ./game_rules { is_deleted }
 import ./round { Guess, Round, Verdict }
+import ./seats { Part, PlateKey, all_parts }
 import ./state { State }
 import ./wording
 
@@ -24,20 +25,22 @@ pub fn starts_fresh(before: State, after: State) -> Bool {
   })
 }
 
-pub fn keeps_the_deal(before: State, after: State) -> Bool {
+pub fn keeps_the_subject(before: State, after: State) -> Bool {
   after.answers.all_changes(before.answers, (key, was, _) => {
     was is none or is_deleted(before, after, key.0)
   })
     and after.rounds.all_changes(before.rounds, (key, was, now) => {
       if is_deleted(before, after, key.0) { return true }
-      was is none or (now?.seats == was?.seats and now?.is_from_deck == was?.is_from_deck)
+      was is none or now?.is_from_deck == was?.is_from_deck
     })
 }
 
 pub fn host_guesses_surprises(before: State, after: State) -> Bool {
   after.rounds.all_changes(before.rounds, (key, was, now) => {
-    (none, some(dealt)) = (was, now) else return true
-    dealt.is_from_deck or before.games.get(key.0)?.host_id != dealt.seats.guesser
+    round = now else return true
+    was?.seats.guesser == round.seats.guesser
+      or round.is_from_deck
+      or before.games.get(key.0)?.host_id != round.seats.guesser
   })
 }
 
@@ -68,11 +71,17 @@ pub fn one_at_a_time(before: State, after: State) -> Bool {
   })
 }
 
-pub fn deals_to_players(before: State, after: State) -> Bool {
+// This covers both a deal and a hand-over.
+pub fn parts_go_to_players(before: State, after: State) -> Bool {
   after.rounds.all_changes(before.rounds, (key, was, now) => {
-    (none, some(dealt)) = (was, now) else return true
-    after.games.get(key.0) is some(game)
-      and dealt.seats.all(id => game.players.has(id) and not game.sitting_out.has(id))
+    round = now else return true
+    all_parts.all(part => {
+      id = round.seats.holder(part)
+      (was is some(earlier) and earlier.seats.holder(part) == id)
+        or (after.games.get(key.0) is some(game)
+          and game.players.has(id)
+          and not game.sitting_out.has(id))
+    })
   })
 }
 
@@ -90,11 +99,76 @@ pub fn keeps_its_players(before: State, after: State) -> Bool {
   })
 }
 
+// ## Stand-ins
+
+fn changes_hands(was: Round, now: Round, part: Part) -> Bool {
+  now.seats.holder(part) != was.seats.holder(part)
+}
+
+pub fn host_hands_over(before: State, after: State, user_id: Str) -> Bool {
+  after.rounds.all_changes(before.rounds, (key, old_round, new_round) => {
+    (some(was), some(now)) = (old_round, new_round) else return true
+    now.seats == was.seats or before.games.get(key.0)?.host_id == user_id
+  })
+}
+
+pub fn hands_over_open_parts(before: State, after: State) -> Bool {
+  all_moves(before, after, (was, now) => all_parts.all(part => {
+    not changes_hands(was, now, part)
+      or not (was.is_over() or was.is_locked(part) or now.is_locked(part))
+  }))
+}
+
+// The next rule rests on this record, and so does telling that a screen is out of date.
+pub fn records_hand_overs(before: State, after: State) -> Bool {
+  all_moves(before, after, (was, now) => {
+    was.relieved.all(it => now.relieved.has(it))
+      and all_parts.all(part => if changes_hands(was, now, part) {
+        now.times_handed_over(part) > was.times_handed_over(part)
+          and now.relieved.has((Text(was.seats.holder(part)), part))
+      } else {
+        now.times_handed_over(part) == was.times_handed_over(part)
+      })
+  })
+}
+
+// Seats' own `where` keeps a plate from going to the guesser.
+pub fn guesser_has_had_no_plate(before: State, after: State) -> Bool {
+  all_moves(before, after, (was, now) => {
+    not changes_hands(was, now, :guesser) or not now.has_had_plate(now.seats.guesser)
+  })
+}
+
+// A plate that keeps its printer keeps its place too, or it could be swapped for their other one.
+pub fn stand_in_starts_blank(before: State, after: State) -> Bool {
+  after.rounds.all_changes(before.rounds, (key, old_round, new_round) => {
+    (some(was), some(now)) = (old_round, new_round) else return true
+    Ink.all.all(ink => if changes_hands(was, now, :printer(ink)) {
+      not after.plates.has(was.seats.plate_key(key.0, key.1, ink))
+        and not after.plates.has(now.seats.plate_key(key.0, key.1, ink))
+    } else {
+      now.seats.second.has(ink) == was.seats.second.has(ink)
+    })
+  })
+}
+
+// Whether a plate was handed over from this place, or to it.
+fn is_handed_over(before: State, after: State, key: PlateKey) -> Bool {
+  was = before.rounds.get((key.0, key.1)) else return false
+  now = after.rounds.get((key.0, key.1)) else return false
+  Ink.all.any(ink => {
+    changes_hands(was, now, :printer(ink))
+      and (key == was.seats.plate_key(key.0, key.1, ink)
+        or key == now.seats.plate_key(key.0, key.1, ink))
+  })
+}
+
 // ## Printing
 
 pub fn inks_own_plate(before: State, after: State, user_id: Str) -> Bool {
   after.plates.all_changes(before.plates, (key, _, now) => {
     if is_deleted(before, after, key.0) { return true }
+    if now is none { return is_handed_over(before, after, key) }
     key.2 == user_id
       and now?.owner == user_id
       and before.rounds.get((key.0, key.1)) is some(round)

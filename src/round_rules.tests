@@ -40,8 +40,7 @@ test "only the host deals or scraps a round" {
 
 test "a round starts with nothing locked" { expect not may_save("ann", none, locked_round()) }
 
-test "a round's parts and subject never change" {
-  expect not may_change("ann", new_round(), it => { it.seats.guesser = "flo" })
+test "a round's subject never changes" {
   expect not may_change("ann", new_round(), it => { it.is_from_deck = true })
   expect not is_allowed_after(
     "ann",
@@ -134,7 +133,7 @@ test "nobody leaves a round that needs them" {
   expect may_leave == (player_id == "flo" or round.is_over())
 }
 
-test "only its printer changes a plate, and not while it's locked" {
+test "only its printer inks a plate, and not while it's locked" {
   (user_id, owner, is_locked) = (each("cy", "ann", "bo"), each("cy", "bo"), each(false, true))
   var round = new_round()
   round.locked.cyan = is_locked
@@ -261,4 +260,101 @@ test "a game's score doesn't change while it's finished" {
     current => current.rounds.put(("friday", 1), now),
   )
   expect may_move == (not is_finished or user_id == "bo")
+}
+
+// ## Stand-ins
+// In `new_round`, Cy, Di, Ed and Ann print and Bo guesses. Flo watches.
+
+fn may_hand_over(user_id: Str, was: Round, part: Part, player_id: Str) -> Bool {
+  may_change(user_id, was, it => it.hand_over(part, player_id))
+}
+
+test "only the host hands over a part" {
+  user_id = each("ann", "bo", "cy", "flo")
+  expect may_hand_over(user_id, new_round(), each(all_parts), "flo") == (user_id == "ann")
+}
+
+test "no plate that's locked, or part in a round that's over, changes hands" {
+  var round = new_round()
+  round.locked.cyan = true
+  expect not may_hand_over("ann", round, :printer(:cyan), "flo")
+  expect may_hand_over("ann", round, :printer(:magenta), "flo")
+  expect may_hand_over("ann", guessed_round([:wrong]), :guesser, "flo")
+  expect not may_hand_over("ann", guessed_round([:right]), :guesser, "flo")
+  expect not may_hand_over("ann", Round { ..round, is_scrapped: true }, each(all_parts), "flo")
+  expect not may_change("ann", round, it => {
+    it.hand_over(:printer(:black), "flo")
+    it.locked.black = true
+  })
+}
+
+test "a stand-in is a player who isn't sitting out" {
+  (part, player_id) = (each(all_parts), each("flo", "stranger"))
+  var game = sample_game(), handed = new_round()
+  game.sitting_out.add("flo")
+  handed.hand_over(part, player_id)
+  expect not is_allowed_after(
+    "ann",
+    current => {
+      current.games.put("friday", game)
+      current.rounds.put(("friday", 1), new_round())
+    },
+    current => current.rounds.put(("friday", 1), handed),
+  )
+}
+
+test "a round remembers each hand-over" {
+  var handed = new_round()
+  handed.hand_over(each(all_parts), "flo")
+  expect not may_save("ann", new_round(), Round { ..handed, relieved: Set() })
+  expect not may_save("ann", new_round(), Round { ..handed, hand_overs: Map() })
+  expect not may_change("ann", handed, it => it.relieved.clear())
+  expect not may_change("ann", handed, it => it.hand_overs.clear())
+}
+
+test "nobody guesses who has had a plate in that round" {
+  var round = new_round()
+  round.hand_over(:printer(:magenta), "cy")
+  expect not may_hand_over("ann", round, :guesser, "di")
+  expect may_hand_over("ann", round, :guesser, "flo")
+}
+
+test "the host only takes over the guessing of a subject from the deck" {
+  round = Round {
+    seats: Seats { ..new_round().seats, black: "flo" },
+    is_from_deck: each(false, true),
+  }
+
+  expect may_hand_over("ann", round, :guesser, "ann") == round.is_from_deck
+}
+
+test "a plate that's handed over starts blank, and no other is cleared" {
+  var handed = new_round()
+  handed.hand_over(:printer(:magenta), "cy")
+  cyan: PlateKey = ("friday", 1, "cy", false)
+  old_place: PlateKey = ("friday", 1, "di", false)
+  new_place: PlateKey = ("friday", 1, "cy", true)
+  keys = [cyan, old_place, new_place]
+  left = keys.filter(_ => each(false, true))
+  is_handed = each(false, true)
+  may_clear = is_allowed_after(
+    "ann",
+    current => {
+      current.rounds.put(("friday", 1), new_round())
+      for key in keys { current.plates.put(key, Private<Plate>(key.2, Set.of([3]))) }
+    },
+    current => {
+      if is_handed { current.rounds.put(("friday", 1), handed) }
+      for key in keys {
+        if not left.has(key) { current.plates.remove(key) }
+      }
+    },
+  )
+  expect may_clear == if is_handed { left == keys[..1] } else { left == keys }
+}
+
+test "a printer's two plates aren't swapped" {
+  var round = new_round()
+  round.hand_over(:printer(:magenta), "cy")
+  expect not may_change("ann", round, it => { it.seats.second = Inks { cyan: true } })
 }

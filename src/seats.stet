@@ -81,6 +81,27 @@ pub fn Seats.parts_of(self, player_id: Str) -> List<Part> {
   all_parts.filter(part => @holder(part) == player_id)
 }
 
+pub fn Seats.plate_count(self, player_id: Str) -> Int {
+  Ink.all.count(ink => @printer(ink) == player_id)
+}
+
+pub proof fn nobody_has_three_plates(seats: Seats, player_id: Str) {
+  claim seats.plate_count(player_id) <= 2
+}
+
+// A plate goes in the stand-in's first place, unless that's taken.
+pub fn Seats.with_stand_in(self, part: Part, player_id: Str) -> Seats {
+  :printer(ink) = part else return Seats { ..self, guesser: player_id }
+  var second = @second
+  second.set(ink, Ink.all.any(it => @printer(it) == player_id and not @second.has(it)))
+  match ink {
+    :cyan => Seats { ..self, cyan: player_id, second }
+    :magenta => Seats { ..self, magenta: player_id, second }
+    :yellow => Seats { ..self, yellow: player_id, second }
+    :black => Seats { ..self, black: player_id, second }
+  }
+}
+
 // The guesser is whoever has waited longest for a turn. The inks go round the rest of the circle,
 // and start again if that runs out. So over five rounds, five friends each get every part once.
 // `past_guessers` is oldest first.

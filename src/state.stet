@@ -167,9 +167,9 @@ pub State is saved_state.Stored {
     kept_fresh = tx.keeps_rule("a round starts with nothing locked", starts_fresh)
     proved require kept_fresh
 
-    keeps_the_deal = round_rules.keeps_the_deal(before, after)
-    kept_deal = tx.keeps_rule("a round's parts and subject never change", keeps_the_deal)
-    proved require kept_deal
+    keeps_the_subject = round_rules.keeps_the_subject(before, after)
+    kept_answer = tx.keeps_rule("a round's subject never changes", keeps_the_subject)
+    proved require kept_answer
 
     host_guesses_surprises = round_rules.host_guesses_surprises(before, after)
     kept_surprise =
@@ -184,8 +184,8 @@ pub State is saved_state.Stored {
     kept_one_round = tx.keeps_rule("a game has one round going at a time", one_at_a_time)
     proved require kept_one_round
 
-    deals_to_players = round_rules.deals_to_players(before, after)
-    kept_parts = tx.keeps_rule("parts go to players who aren't sitting out", deals_to_players)
+    go_to_players = round_rules.parts_go_to_players(before, after)
+    kept_parts = tx.keeps_rule("parts go to players who aren't sitting out", go_to_players)
     proved require kept_parts
 
     may_deal = round_rules.deals_only_in_open_games(before, after)
@@ -196,9 +196,32 @@ pub State is saved_state.Stored {
     kept_players = tx.keeps_rule("nobody leaves a round that needs them", keeps_its_players)
     proved require kept_players
 
+    host_hands_over = round_rules.host_hands_over(before, after, tx.user_id)
+    kept_seats = tx.keeps_rule("only the host hands over a part", host_hands_over)
+    proved require kept_seats
+
+    is_open = round_rules.hands_over_open_parts(before, after)
+    kept_open = tx.keeps_rule(
+      "no plate that's locked, or part in a round that's over, changes hands",
+      is_open,
+    )
+    proved require kept_open
+
+    is_recorded = round_rules.records_hand_overs(before, after)
+    kept_record = tx.keeps_rule("a round remembers each hand-over", is_recorded)
+    proved require kept_record
+
+    had_no_plate = round_rules.guesser_has_had_no_plate(before, after)
+    kept_apart = tx.keeps_rule("nobody guesses who has had a plate in that round", had_no_plate)
+    proved require kept_apart
+
+    starts_blank = round_rules.stand_in_starts_blank(before, after)
+    kept_blank = tx.keeps_rule("a plate that's handed over starts blank", starts_blank)
+    proved require kept_blank
+
     inks_own_plate = round_rules.inks_own_plate(before, after, tx.user_id)
     kept_plates =
-      tx.keeps_rule("only its printer changes a plate, and not while it's locked", inks_own_plate)
+      tx.keeps_rule("only its printer inks a plate, and not while it's locked", inks_own_plate)
     proved require kept_plates
 
     locks_own_plate = round_rules.locks_own_plate(before, after, tx.user_id)
