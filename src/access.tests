@@ -75,6 +75,7 @@ fn play_every_move(group: Group, name: Str) {
   group.bo.send(Server.guessing.show_the_rest(id, 1))
 
   group.ann.send(Server.dealing.deal(id, 2))
+  group.hand_over(:printer(:cyan), "Ann-{name}")
   group.ann.send(Server.dealing.scrap(id, 2))
   group.ed.send(Server.players.leave(id))
   group.ann.send(Server.players.replace_code(id))

@@ -10,6 +10,8 @@ import ./players
 import ./dealing
 import ./printing
 import ./rounds { Lineup, ShownRound }
+import ./seats { Part }
+import ./stand_ins
 import ./subjects
 import ./wording { GuessText, Subject }
 
@@ -119,6 +121,13 @@ pub fn Group.lock(self, ink: Ink) {
 
 pub fn Group.lock_all(self) {
   for ink in Ink.all { @lock(ink) }
+}
+
+// Ann hands over this part of the latest round, from a screen that's up to date.
+pub fn Group.hand_over(self, part: Part, name: Str) {
+  round = @round_for(@ann)
+  seen = round.hand_overs.get(part) else 0
+  @ann.send(Server.stand_ins.hand_over(@id, round.number, part, seen, @id_of(name)))
 }
 
 // The guesser reveals this plate, and makes this guess.

@@ -5,7 +5,7 @@ import server/scenarios { TestClient, kill, start, wait }
 import ../share/inks { Ink }
 import ../share/plates { Layer, Square }
 import ./account { signed_in }
-import ./group { Group, guest }
+import ./group { Group, guest, refusal }
 import ./home
 import ./main { play_on }
 import ./printing
@@ -67,6 +67,18 @@ test "an old game has the same score, gallery and squares, hidden from the same 
     for outsider in [copy group.cy, guest("Flo", group.shown().code)] {
       expect seen_by(group, outsider).is_empty() and group.round_for(outsider).subject is none
     }
+  })
+}
+
+test "a plate that was half inked can be handed over" with scenarios {
+  play_old_game(group => {
+    group.hand_over(:printer(:black), "Di")
+    expect seen_by(group, group.di) == [(:cyan, [8, 9]), (:black, [])]
+    expect seen_by(group, group.bo).is_empty()
+    expect refusal(() => group.hand_over(:guesser, "Bo"))
+      == "Bo has had a plate, and knows the subject."
+    group.hand_over(:printer(:black), "Bo")
+    expect seen_by(group, group.bo) == [(:black, [])]
   })
 }
 

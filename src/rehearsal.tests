@@ -15,6 +15,7 @@ import ./players
 import ./printing
 import ./reset
 import ./rounds
+import ./stand_ins
 import ./subjects
 
 pub data Rehearsal { friends: Group, routes_that_worked: Set<Text> = Set() }
@@ -44,6 +45,10 @@ fn Rehearsal.play_a_round(edit self) {
   @send(cy, Server.printing.save(id, 1, :cyan, Set.of([7])))
   @send(cy, Server.printing.lock(id, 1, :cyan, Set.of([7])))
   @send(cy, Server.printing.unlock(id, 1, :cyan))
+  for seen, name in ["Ed", "Di"] {
+    @send(ann, Server.stand_ins.hand_over(id, 1, :printer(:magenta), seen, @friends.id_of(name)))
+  }
+
   @friends.lock_all()
   @send(bo, Server.guessing.show_plate(id, 1, :cyan))
   @send(bo, Server.guessing.pass(id, 1, 1))

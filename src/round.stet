@@ -203,6 +203,15 @@ pub fn Round.show_the_rest(edit self) {
   @revealed = @revealed + Ink.all.filter(ink => not @revealed.has(ink))
 }
 
+pub fn Round.check_can_hand_over(self, part: Part, hand_overs_seen: Int) {
+  if @is_over() { @check_stage(:inking) }
+  if hand_overs_seen != @times_handed_over(part) {
+    fail calls.invalid("That part has changed hands since. Have another look.")
+  }
+
+  if @is_locked(part) { fail calls.invalid("That plate is locked, so it stands.") }
+}
+
 // The caller has checked that they may take it.
 pub fn Round.hand_over(edit self, part: Part, player_id: Str) {
   @relieved.add((Text(@seats.holder(part)), part))

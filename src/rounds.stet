@@ -6,7 +6,7 @@ import ./access
 import ./account
 import ./game { Game }
 import ./round { Guess, Round, Stage, points_for }
-import ./seats { Seats }
+import ./seats { Part, Seats }
 import ./state { State }
 
 pub data Printer { key ink: Ink, name: Text }
@@ -23,7 +23,8 @@ pub data ShownRound {
   lineup: Lineup,
   subject: Text?,
   locked: Inks,
-  layers: List<Layer>,  // Just the plates that this player may see.
+  hand_overs: Map<Part, Int>,  // how often each part has changed hands, if it has
+  layers: List<Layer>,         // Just the plates that this player may see.
   revealed: List<Ink>,
   turns: List<Turn>,
   awaits_guess: Bool,
@@ -41,6 +42,7 @@ export query show(user: User, db: State, game_id: Text, number: Int) -> ShownRou
     lineup: lineup(user, db, round.seats),
     subject: access.subject(db, user, game_id, number),
     locked: round.locked,
+    hand_overs: round.hand_overs,
     layers: visible_layers(user, db, game_id, number),
     revealed: round.revealed,
     turns: List.filled_by(4, position => turn(user, game, round, position)),

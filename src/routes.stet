@@ -12,6 +12,7 @@ import ./players
 import ./printing
 import ./reset
 import ./rounds
+import ./stand_ins
 import ./state { database }
 import ./subjects
 
@@ -34,6 +35,7 @@ pub fn add(edit router: backend.Router) {
   printing.add_routes(edit router)
   reset.add_routes(edit router)
   rounds.add_routes(edit router)
+  stand_ins.add_routes(edit router)
   subjects.add_routes(edit router)
   backend.add_sign_out(edit router, database)
   router.background(() => account_mail.send_codes(database))

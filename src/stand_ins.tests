@@ -1,0 +1,184 @@
+import server/scenarios { TestClient, kill, start }
+import ../share/inks { Ink }
+import ../share/plates { Square }
+import ./dealing
+import ./group { Group, five_friends, guest, our_rows, refusal }
+import ./guessing
+import ./main { play }
+import ./players
+import ./printing
+import ./rounds
+
+pub const magenta: Part = :printer(:magenta)
+
+// Returns Flo and Gus too. Flo will have black, and Gus and Ann will watch.
+pub fn seven_friends() -> (Group, TestClient, TestClient) {
+  group = five_friends()
+  (copy group, guest("Flo", group.shown().code), guest("Gus", group.shown().code))
+}
+
+pub fn lock_all_of_seven(group: Group, flo: TestClient) {
+  for ink in [Ink.cyan, :magenta, :yellow] { group.lock(ink) }
+  flo.send(Server.printing.lock(group.id, 1, :black, Set.of([7])))
+}
+
+// Returns what the host is told, once it has checked that nothing changed.
+fn refused(group: Group, part: Part, name: Str) -> Text {
+  rows = our_rows()
+  told = refusal(() => group.hand_over(part, name))
+  expect our_rows() == rows
+  told
+}
+
+fn squares_seen(group: Group, player: TestClient) -> List<(Ink, List<Square>)> {
+  group.round_for(player).layers.map(it => (it.ink, it.plate.keys()))
+}
+
+test "a printer goes, and another finishes the round with two plates" with scenarios {
+  play(() => {
+    group = five_friends()
+    Group { id, ann, bo, cy, di, .. } = copy group
+    group.deal("parrot")
+    stroke = Server.printing.save(id, 1, :magenta, Set.of([8, 9, 10, 11, 12, 13]))
+    di.send(stroke)
+    for ink in [Ink.cyan, :yellow, :black] { group.lock(ink) }
+    expect refused(group, magenta, "Bo") == "Bo is the guesser."
+    for name in ["Ann", "Bo", "Cy", "Di", "Ed"] {
+      expect refused(group, :printer(:yellow), name) == "That plate is locked, so it stands."
+    }
+
+    expect refusal(() => cy.send(Server.stand_ins.hand_over(id, 1, magenta, 0, group.id_of("Cy"))))
+      == "Only the host can do that."
+
+    group.hand_over(magenta, "Cy")
+    expect squares_seen(group, cy) == [(:cyan, [0, 1, 2, 4]), (:magenta, [])]
+    expect group.round_for(cy).locked.cyan and not group.round_for(cy).locked.magenta
+    expect our_rows().count(row => row.table == "plates") == 3
+    expect refusal(() => di.send(stroke)) == "Only this round's printers can do that."
+    expect group.inks_seen_by(di).is_empty() and group.round_for(di).subject is none
+    expect group.shown().players.all(it => not it.is_sitting_out)
+    di_id = group.id_of("Di")
+    ann.send(Server.players.remove(id, di_id))
+    expect refusal(() => ann.send(Server.stand_ins.hand_over(id, 1, magenta, 1, di_id)))
+      == "They've left the game."
+
+    cy.send(Server.printing.lock(id, 1, :magenta, Set.of([62, 63])))
+    bo.send(Server.guessing.show_plate(id, 1, :magenta))
+    expect squares_seen(group, bo) == [(:magenta, [62, 63])]
+    expect group.holders() == ["Cy", "Cy", "Ed", "Ann", "Bo"]
+  })
+}
+
+test "a plate that's handed back is blank, and nobody gets a third" with scenarios {
+  play(() => {
+    group = five_friends()
+    group.deal("parrot")
+    group.di.send(Server.printing.save(group.id, 1, :magenta, Set.of([8])))
+    expect refused(group, magenta, "Di") == "Di has that part already."
+    group.hand_over(magenta, "Cy")
+    group.cy.send(Server.printing.save(group.id, 1, :magenta, Set.of([9])))
+    expect refused(group, :printer(:yellow), "Cy") == "Cy has two plates already."
+    group.sit_out("Di", true)
+    expect refused(group, magenta, "Di") == "Di is sitting out."
+    group.sit_out("Di", false)
+    group.hand_over(magenta, "Di")
+    expect squares_seen(group, group.di) == [(:magenta, [])]
+    expect squares_seen(group, group.cy) == [(:cyan, [])]
+  })
+}
+
+test "a printer who loses their first plate keeps their second, and has room for another"
+    with scenarios {
+  play(() => {
+    group = five_friends()
+    group.deal("parrot")
+    group.hand_over(magenta, "Cy")
+    group.cy.send(Server.printing.save(group.id, 1, :cyan, Set.of([1])))
+    group.cy.send(Server.printing.save(group.id, 1, :magenta, Set.of([2])))
+    group.hand_over(:printer(:cyan), "Ann")
+    group.hand_over(:printer(:yellow), "Cy")
+    expect squares_seen(group, group.cy) == [(:magenta, [2]), (:yellow, [])]
+    expect squares_seen(group, group.ann) == [(:cyan, []), (:black, [])]
+  })
+}
+
+test "a stand-in goes on guessing from where the guesser left off" with scenarios {
+  play(() => {
+    (group, flo, gus) = seven_friends()
+    id = group.id
+    group.deal("parrot")
+    lock_all_of_seven(group, flo)
+    group.try_plate(:cyan, "fence")
+    group.bo.send(Server.guessing.show_plate(id, 1, :yellow))
+    expect refused(group, :guesser, "Cy") == "Cy has had a plate, and knows the subject."
+    expect refused(group, :guesser, "Ann") == "Ann entered the subject."
+
+    group.hand_over(:guesser, "Gus")
+    expect group.inks_seen_by(gus) == [:cyan, :yellow] and group.round_for(gus).subject is none
+    expect group.round_for(gus).turns[0].guess?.text == "fence"
+    expect refusal(() => gus.send(Server.guessing.show_plate(id, 1, :black)))
+      == "Guess or pass before you reveal another plate."
+    guess = Server.guessing.guess(id, 1, 2, "parrot")
+    expect refusal(() => group.bo.send(guess)) == "Only this round's guesser can do that."
+    gus.send(guess)
+    expect group.bo.send(Server.rounds.gallery(id)).map(it => (copy it.guesser, it.points))
+      == [("Gus", 3)]
+    expect group.inks_seen_by(gus) == [:cyan, :yellow] and group.inks_seen_by(group.bo) == Ink.all
+
+    for part in seats.all_parts { expect refused(group, part, "Bo") == "That round is over." }
+    group.deal("snail")
+    expect group.holders()[4] == "Bo"
+  })
+}
+
+test "someone who has had a plate never guesses, even after leaving or a restart" with scenarios {
+  play(() => {
+    (group, flo, gus) = seven_friends()
+    id = group.id
+    group.deal("parrot")
+    group.hand_over(magenta, "Gus")
+    expect group.round_for(gus).subject == "parrot"
+    group.di.send(Server.players.leave(id))
+    group.add(group.di)
+    expect refused(group, :guesser, "Di") == "Di has had a plate, and knows the subject."
+    kill()
+    start([])
+    expect refused(group, :guesser, "Di") == "Di has had a plate, and knows the subject."
+
+    for ink in [Ink.cyan, :yellow] { group.lock(ink) }
+    flo.send(Server.printing.lock(id, 1, :black, Set.of([7])))
+    gus.send(Server.printing.lock(id, 1, :magenta, Set.of([8])))
+    group.try_plate(:cyan, "macaw")
+    expect group.inks_seen_by(group.di) == [:cyan]
+    counting = Server.guessing.count_guess(id, 1, 0)
+    expect refusal(() => group.di.send(counting)) == "Only this round's printers can do that."
+    gus.send(counting)
+    expect group.shown().score.points == 4
+  })
+}
+
+test "the host can take over the guessing of a subject from the deck, until she has seen it"
+    with scenarios {
+  play(() => {
+    (group, _, _) = seven_friends()
+    group.ann.send(Server.dealing.deal(group.id, 1))
+    group.hand_over(:guesser, "Ann")
+    expect group.holders()[4] == "Ann" and group.round_for(group.ann).subject is none
+
+    group.hand_over(:guesser, "Bo")
+    group.hand_over(magenta, "Ann")
+    group.hand_over(magenta, "Di")
+    expect refused(group, :guesser, "Ann") == "Ann has had a plate, and knows the subject."
+  })
+}
+
+test "no part is handed over in a scrapped round, or to a host who is sitting out" with scenarios {
+  play(() => {
+    group = five_friends()
+    group.deal("parrot")
+    group.sit_out("Ann", true)
+    expect refused(group, magenta, "Ann") == "Ann is sitting out."
+    group.ann.send(Server.dealing.scrap(group.id, 1))
+    expect refused(group, magenta, "Cy") == "The host has scrapped that round."
+  })
+}
