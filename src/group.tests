@@ -116,7 +116,9 @@ table test_plate(ink: Ink) -> List<Square> {
 
 pub fn Group.lock(self, ink: Ink) {
   plate: Plate = Set.of(test_plate(ink))
-  @printer(ink).send(Server.printing.lock(@id, @round_for(@ann).number, ink, plate))
+  round = @round_for(@ann)
+  seen = round.hand_overs.get(:printer(ink)) else 0
+  @printer(ink).send(Server.printing.lock(@id, round.number, ink, plate, seen))
 }
 
 pub fn Group.lock_all(self) {

@@ -7,12 +7,13 @@ import ../share/inks { Ink }
 import ./account { joined }
 import ./dealing
 import ./games
-import ./group { five_friends, guest, refusal }
+import ./group { five_friends, guest, our_rows, refusal }
 import ./guessing
 import ./main { play }
 import ./pictures { picture }
 import ./players
 import ./printing
+import ./stand_ins { magenta }
 import ./subjects
 
 test "four printers lock at the same moment, and every plate is kept" with scenarios {
@@ -221,5 +222,89 @@ test "a round goes on after a restart, or a week later" with scenarios, test_tab
     tab.type("Your guess", "parrot")
     tab.click("Guess")
     expect tab.texts(css(".points")) == ["3 points"]
+  })
+}
+
+// ## Stand-ins
+
+test "a plate that's locked as it's handed over either stands, or starts blank" with scenarios {
+  play(() => {
+    group = five_friends()
+    group.deal("parrot")
+    handing = Server.stand_ins.hand_over(group.id, 1, magenta, 0, group.id_of("Cy"))
+    simulate(only: [], () => {
+      (told_di, told_ann) = tasks.all(
+        () => refusal(() => group.di.send(Server.printing.lock(group.id, 1, :magenta, Set.of([
+          5,
+        ])))),
+        () => refusal(() => group.ann.send(handing)),
+      )
+      (di, cy) = (group.round_for(group.di), group.round_for(group.cy))
+      if told_di == "" {
+        expect told_ann == "That plate is locked, so it stands." and di.locked.magenta
+        expect di.layers.map(it => it.plate.keys()) == [[5]] and cy.layers.size == 1
+      } else {
+        expect told_ann == "" and not cy.locked.magenta and di.layers.is_empty()
+        expect cy.layers.map(it => it.plate.size) == [0, 0]
+      }
+    })
+  })
+}
+
+test "two hand-overs at once can't give anyone a third plate" with scenarios {
+  play(() => {
+    group = five_friends()
+    group.deal("parrot")
+    requests = [Ink.magenta, :yellow].map(ink => {
+      group.ann.new_call(
+        Server.stand_ins.hand_over(group.id, 1, :printer(ink), 0, group.id_of("Cy"))
+      )
+    })
+
+    simulate(only: [], () => {
+      expect tasks.map_index(2, i => requests[i].send().status()).sorted() == [200, 400]
+      expect group.round_for(group.cy).layers.size == 2
+    })
+  })
+}
+
+test "a hand-over from an out-of-date screen is refused, but only for the part that has moved"
+    with scenarios {
+  play(() => {
+    group = five_friends()
+    group.deal("parrot")
+    (ed_id, is_back) = (group.id_of("Ed"), each(false, true))
+    group.hand_over(magenta, "Cy")
+    if is_back { group.hand_over(magenta, "Di") }
+    printer = group.printer(:magenta)
+    printer.send(
+      Server.printing.save(group.id, 1, :magenta, Set.of([5]), if is_back { 2 } else { 1 })
+    )
+
+    rows = our_rows()
+    expect refusal(() => group.ann.send(Server.stand_ins.hand_over(group.id, 1, magenta, 0, ed_id)))
+      == "That part has changed hands since. Have another look."
+    expect our_rows() == rows and group.round_for(printer).layers.last()?.plate.keys() == [5]
+    group.ann.send(Server.stand_ins.hand_over(group.id, 1, :printer(:black), 0, ed_id))
+  })
+}
+
+test "a late stroke or lock doesn't bring back the squares of a plate that was handed back"
+    with scenarios, test_tabs {
+  set_time_limit(120s)
+  play(() => {
+    group = five_friends()
+    group.deal("parrot")
+    tab = group.di.open_tab(group.address())
+    tab.click("A1")
+    tab.set_network(:late_request(5s), only: "/_calls/printing")
+    tab.click(each("B1", "Lock my plate"))
+    for name in ["Cy", "Di"] { group.hand_over(magenta, name) }
+    expect becomes_true(2s, () => tab.is_visible("15 squares left") and tab.is_enabled("H8"))
+
+    tab.click("H8")
+    wait(30s)
+    shown = group.round_for(group.di)
+    expect shown.layers[0].plate.keys() == [63] and not shown.locked.magenta
   })
 }

@@ -7,6 +7,7 @@ import ./access
 import ./state { State }
 
 // The page saves after every stroke, so a plate outlasts a reload or a change of device.
+// `hand_overs_seen` keeps a late stroke from putting old squares on a plate that was handed back.
 export mutation save(
   user: User,
   edit db: State,
@@ -14,14 +15,17 @@ export mutation save(
   number: Int,
   ink: Ink,
   plate: Plate,
+  hand_overs_seen: Int = 0,
 ) {
-  claim succeeds == may_ink(old db, user, game_id, number, ink)
+  claim succeeds
+    == (may_ink(old db, user, game_id, number, ink)
+      and is_up_to_date(old db, game_id, number, ink, hand_overs_seen))
   claim if succeeds {
     identical(saved_row(db, game_id, number, ink), Private(user.id, plate))
   }
 
   round = access.round_to_ink(db, user, game_id, number, ink)
-  round.check_can_ink(ink)
+  round.check_can_ink(ink, hand_overs_seen)
   db.plates.put(round.seats.plate_key(game_id, number, ink), Private(user.id, plate))
 }
 
@@ -33,15 +37,18 @@ export mutation lock(
   number: Int,
   ink: Ink,
   plate: Plate,
+  hand_overs_seen: Int = 0,
 ) {
-  claim succeeds == may_ink(old db, user, game_id, number, ink)
+  claim succeeds
+    == (may_ink(old db, user, game_id, number, ink)
+      and is_up_to_date(old db, game_id, number, ink, hand_overs_seen))
   claim if succeeds {
     identical(saved_row(db, game_id, number, ink), Private(user.id, plate))
   }
 
   claim if succeeds { has_locked(db, game_id, number, ink) }
 
-  save(user, edit db, game_id, number, ink, plate)
+  save(user, edit db, game_id, number, ink, plate, hand_overs_seen)
   set_locked(user, edit db, game_id, number, ink, true)
 }
 
@@ -72,6 +79,10 @@ spec fn has_locked(db: State, game_id: Str, number: Int, ink: Ink) -> Bool {
 
 spec fn may_ink(db: State, user: User, game_id: Str, number: Int, ink: Ink) -> Bool {
   is_printing(db, user, game_id, number, ink) and not has_locked(db, game_id, number, ink)
+}
+
+spec fn is_up_to_date(db: State, game_id: Str, number: Int, ink: Ink, seen: Int) -> Bool {
+  db.rounds.row((game_id, number))?.times_handed_over(:printer(ink)) == seen
 }
 
 spec fn saved_row(db: State, game_id: Str, number: Int, ink: Ink) -> Private<Plate>? {

@@ -122,10 +122,17 @@ fn Round.check_stage(self, wanted: Stage) {
   })
 }
 
-pub fn Round.check_can_ink(self, ink: Ink) {
-  claim succeeds == (not @is_scrapped and not @locked.has(ink))
+pub fn Round.check_can_ink(self, ink: Ink, hand_overs_seen: Int) {
+  claim succeeds
+    == (not @is_scrapped
+      and not @locked.has(ink)
+      and hand_overs_seen == @times_handed_over(:printer(ink)))
 
   @check_stage(:inking)
+  if hand_overs_seen != @times_handed_over(:printer(ink)) {
+    fail calls.invalid("That plate has been handed over since, and started again.")
+  }
+
   if @locked.has(ink) {
     fail calls.invalid("Your plate is locked. Unlock it to change it.")
   }

@@ -55,18 +55,30 @@ fn Twins.agree(edit self, move: fn(edit State) fails CallError | error.Error) ->
 // ## Moves
 // Each mutation that's made in a game has a proof here, so add one for a new mutation.
 
-pub fn save(user: User, edit twins: Twins, key: RoundKey, ink: Ink, plate: Plate) -> Proof
-    fails nothing {
+pub fn save(
+  user: User,
+  edit twins: Twins,
+  key: RoundKey,
+  ink: Ink,
+  plate: Plate,
+  seen: Int,
+) -> Proof fails nothing {
   claim result
 
-  twins.agree((edit db) => printing.save(user, edit db, key.0, key.1, ink, plate))
+  twins.agree((edit db) => printing.save(user, edit db, key.0, key.1, ink, plate, seen))
 }
 
-pub fn lock(user: User, edit twins: Twins, key: RoundKey, ink: Ink, plate: Plate) -> Proof
-    fails nothing {
+pub fn lock(
+  user: User,
+  edit twins: Twins,
+  key: RoundKey,
+  ink: Ink,
+  plate: Plate,
+  seen: Int,
+) -> Proof fails nothing {
   claim result
 
-  twins.agree((edit db) => printing.lock(user, edit db, key.0, key.1, ink, plate))
+  twins.agree((edit db) => printing.lock(user, edit db, key.0, key.1, ink, plate, seen))
 }
 
 pub fn unlock(user: User, edit twins: Twins, key: RoundKey, ink: Ink) -> Proof fails nothing {

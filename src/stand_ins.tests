@@ -62,7 +62,7 @@ test "a printer goes, and another finishes the round with two plates" with scena
     expect refusal(() => ann.send(Server.stand_ins.hand_over(id, 1, magenta, 1, di_id)))
       == "They've left the game."
 
-    cy.send(Server.printing.lock(id, 1, :magenta, Set.of([62, 63])))
+    cy.send(Server.printing.lock(id, 1, :magenta, Set.of([62, 63]), 1))
     bo.send(Server.guessing.show_plate(id, 1, :magenta))
     expect squares_seen(group, bo) == [(:magenta, [62, 63])]
     expect group.holders() == ["Cy", "Cy", "Ed", "Ann", "Bo"]
@@ -76,7 +76,7 @@ test "a plate that's handed back is blank, and nobody gets a third" with scenari
     group.di.send(Server.printing.save(group.id, 1, :magenta, Set.of([8])))
     expect refused(group, magenta, "Di") == "Di has that part already."
     group.hand_over(magenta, "Cy")
-    group.cy.send(Server.printing.save(group.id, 1, :magenta, Set.of([9])))
+    group.cy.send(Server.printing.save(group.id, 1, :magenta, Set.of([9]), 1))
     expect refused(group, :printer(:yellow), "Cy") == "Cy has two plates already."
     group.sit_out("Di", true)
     expect refused(group, magenta, "Di") == "Di is sitting out."
@@ -94,7 +94,7 @@ test "a printer who loses their first plate keeps their second, and has room for
     group.deal("parrot")
     group.hand_over(magenta, "Cy")
     group.cy.send(Server.printing.save(group.id, 1, :cyan, Set.of([1])))
-    group.cy.send(Server.printing.save(group.id, 1, :magenta, Set.of([2])))
+    group.cy.send(Server.printing.save(group.id, 1, :magenta, Set.of([2]), 1))
     group.hand_over(:printer(:cyan), "Ann")
     group.hand_over(:printer(:yellow), "Cy")
     expect squares_seen(group, group.cy) == [(:magenta, [2]), (:yellow, [])]
@@ -147,7 +147,7 @@ test "someone who has had a plate never guesses, even after leaving or a restart
 
     for ink in [Ink.cyan, :yellow] { group.lock(ink) }
     flo.send(Server.printing.lock(id, 1, :black, Set.of([7])))
-    gus.send(Server.printing.lock(id, 1, :magenta, Set.of([8])))
+    gus.send(Server.printing.lock(id, 1, :magenta, Set.of([8]), 1))
     group.try_plate(:cyan, "macaw")
     expect group.inks_seen_by(group.di) == [:cyan]
     counting = Server.guessing.count_guess(id, 1, 0)

@@ -37,11 +37,11 @@ view Workbench(round: ShownRound) {
   live inks = round.lineup.my_inks
   live ink = @inks.first_where(it => it == @chosen) else @inks[0]
 
-  // A stroke shows at once, and goes back if the server refuses it. A call for an earlier round may
-  // still be on its way, so each is checked for being this one's.
-  live this_round = (round.game_id, round.number)
-  live strokes =
-    Server.printing.save.pending.filter(it => (it.args.game_id, it.args.number) == @this_round)
+  // A stroke shows at once, and goes back if the server refuses it.
+  live strokes = Server.printing.save.pending.filter(it => {
+    is_current(round, it.args.game_id, it.args.number, it.args.ink, it.args.hand_overs_seen)
+  })
+
   live layers = round.layers.map(saved => Layer {
     ink: saved.ink,
     plate: @strokes.last_where(it => it.args.ink == saved.ink)?.args.plate else saved.plate,
@@ -50,17 +50,19 @@ view Workbench(round: ShownRound) {
   live plate: Plate = @layers.first_where(layer => layer.ink == @ink)?.plate else Set()
   live is_locked = round.locked.has(@ink)
   live is_locking = Server.printing.lock.pending.any(it => {
-    (it.args.game_id, it.args.number) == @this_round and it.args.ink == @ink
+    it.args.ink == @ink
+      and is_current(round, it.args.game_id, it.args.number, @ink, it.args.hand_overs_seen)
   })
 
   fn save(inked: Plate) {
-    Server.printing.save(round.game_id, round.number, @ink, inked)
+    @chosen = @ink  // so that a plate that's handed back doesn't take this one's place
+    Server.printing.save(round.game_id, round.number, @ink, inked, hand_overs(round, @ink))
   }
 
   <div class="press">
     <PlateTabs round={round} ink={@ink} on.select={@chosen = value}>
       <PlateEditor
-        key={@ink}
+        key={(@ink, hand_overs(round, @ink))}
         ink={@ink}
         plate={@plate}
         under={@layers.first_where(layer => layer.ink != @ink)}
@@ -90,12 +92,25 @@ view Workbench(round: ShownRound) {
   </div>
 }
 
+fn hand_overs(round: ShownRound, ink: Ink) -> Int { round.hand_overs.get(:printer(ink)) else 0 }
+
+// A call may still be on its way from an earlier round, or from before its plate was handed over.
+fn is_current(
+  round: ShownRound,
+  game_id: Str,
+  number: Int,
+  ink: Ink,
+  hand_overs_seen: Int,
+) -> Bool {
+  game_id == round.game_id and number == round.number and hand_overs_seen == hand_overs(round, ink)
+}
+
 fn lock(round: ShownRound, ink: Ink, plate: Plate) {
   if plate.is_empty() and not await dialog.confirm("Lock a blank plate?", accept: "Lock it") {
     return
   }
 
-  await Server.printing.lock(round.game_id, round.number, ink, plate)
+  await Server.printing.lock(round.game_id, round.number, ink, plate, hand_overs(round, ink))
 }
 
 // With just one plate, there's nothing to choose.
