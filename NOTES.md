@@ -83,7 +83,7 @@ What comes out:
 - A stand-in for the guesser goes on from what's been revealed and guessed. Someone who has handed
   on the guessing may be given a plate.
 - A round names whoever has each part now, and uses up the turn of its last guesser only. Someone
-  whose part was handed over is told so while the round is in play.
+  whose part was handed over is told so on that round's screen.
 - A hand-over, a stroke or a lock is refused if that part has changed hands since the screen that it
   came from was drawn, even if the part has come back.
 - The host's subjects are dealt in the order they were entered. Up to 20 can wait, and no two may

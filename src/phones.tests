@@ -15,6 +15,11 @@ test "every stage fits a small phone, even with long words in it" with scenarios
     expect fits(tab)
     group.deal("WWWWWWWWWWWWWWWWWWWWWWWWWWWWWWWWWWWWWWWW")
     expect becomes_true(2s, () => tab.is_visible("Lock my plate")) and fits(tab)
+    tab.click("Hand over black")
+    tab.click("To Cy-Featherstonehaugh-Cholmondeley")
+    expect fits(tab) and not tab.overflows_horizontally(css("dialog"))
+    tab.click("Hand it over")
+    expect becomes_true(2s, () => tab.count(css(".alert")) == 1) and fits(tab)
     group.lock_all()
     group.try_plate(:cyan, "MMMMMMMMMMMMMMMMMMMMMMMMMMMMMMMMMMMMMMMM")
     expect becomes_true(2s, () => tab.count(css(".turns s")) == 1) and fits(tab)

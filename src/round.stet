@@ -2,7 +2,7 @@
 // secrets, the subject and the plates, are in private tables.
 import calls
 import ../share/inks { Ink, Inks }
-import ./seats { Part, Seats, are_different }
+import ./seats { Part, Seats, all_parts, are_different }
 
 const plate_count = 4
 
@@ -59,6 +59,13 @@ pub fn Round.awaits_guess(self) -> Bool {
 pub fn Round.times_handed_over(self, part: Part) -> Int { @hand_overs.get(part) else 0 }
 
 pub fn Round.is_locked(self, part: Part) -> Bool { part is :printer(ink) and @locked.has(ink) }
+
+// The parts that this player has had, and that someone else has now.
+pub fn Round.parts_lost_by(self, player_id: Str) -> List<Part> {
+  all_parts.filter(part => {
+    @relieved.has((Text(player_id), part)) and @seats.holder(part) != player_id
+  })
+}
 
 // Anyone who has ever had a plate knows the subject.
 pub fn Round.has_had_plate(self, player_id: Str) -> Bool {

@@ -7,6 +7,7 @@ import ./account
 import ./game { Game }
 import ./round { Guess, Round, Stage, points_for }
 import ./seats { Part, Seats }
+import ./stand_ins { Offer }
 import ./state { State }
 
 pub data Printer { key ink: Ink, name: Text }
@@ -24,6 +25,8 @@ pub data ShownRound {
   subject: Text?,
   locked: Inks,
   hand_overs: Map<Part, Int>,  // how often each part has changed hands, if it has
+  lost_parts: List<Part>,      // This player had them, and they were handed over.
+  offers: List<Offer>,         // Only the host has any.
   layers: List<Layer>,         // Just the plates that this player may see.
   revealed: List<Ink>,
   turns: List<Turn>,
@@ -43,6 +46,8 @@ export query show(user: User, db: State, game_id: Text, number: Int) -> ShownRou
     subject: access.subject(db, user, game_id, number),
     locked: round.locked,
     hand_overs: round.hand_overs,
+    lost_parts: round.parts_lost_by(user.id),
+    offers: if access.is_host(user, game) { stand_ins.offers(user, db, game, round) } else { [] },
     layers: visible_layers(user, db, game_id, number),
     revealed: round.revealed,
     turns: List.filled_by(4, position => turn(user, game, round, position)),

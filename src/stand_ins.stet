@@ -5,7 +5,7 @@ import ./access
 import ./account
 import ./game { Game }
 import ./round { Round }
-import ./seats { Part }
+import ./seats { Part, all_parts }
 import ./state { State }
 
 // `hand_overs_seen` is how often that part had changed hands on the host's screen, so an
@@ -37,6 +37,28 @@ export mutation hand_over(
   }
 
   db.rounds.put((game_id, number), round)
+}
+
+pub data StandIn { key id: Text, name: Text, is_me: Bool }
+
+pub data Offer { key part: Part, stand_ins: List<StandIn> }
+
+// The parts that the host could hand over now, each with everyone who may take it.
+pub fn offers(user: User, db: State, game: Game, round: Round) -> List<Offer> {
+  if round.is_over() { return [] }
+  everyone =
+    game.players.map(id => StandIn { id, name: account.name_of(db, id), is_me: id == user.id })
+  offers_to(everyone, game, round)
+}
+
+fn offers_to(everyone: [StandIn], game: Game, round: Round) -> List<Offer> {
+  all_parts
+    .filter(part => not round.is_locked(part))
+    .map(part => Offer {
+      part,
+      stand_ins: everyone.filter(it => objection(game, round, part, it.id) is none),
+    })
+    .filter(offer => not offer.stand_ins.is_empty())
 }
 
 // Why one of the game's players can't take this part, in words that follow their name.

@@ -1,10 +1,12 @@
-import server/scenarios { TestClient, kill, start }
+import test_tabs { BrowserTab, css }
+import server/scenarios { TestClient, becomes_true, kill, start, wait }
 import ../share/inks { Ink }
 import ../share/plates { Square }
 import ./dealing
-import ./group { Group, five_friends, guest, our_rows, refusal }
+import ./group { Group, five_friends, guest, our_rows, refusal, some_friends }
 import ./guessing
 import ./main { play }
+import ./pictures { picture }
 import ./players
 import ./printing
 import ./rounds
@@ -180,5 +182,115 @@ test "no part is handed over in a scrapped round, or to a host who is sitting ou
     expect refused(group, magenta, "Ann") == "Ann is sitting out."
     group.ann.send(Server.dealing.scrap(group.id, 1))
     expect refused(group, magenta, "Cy") == "The host has scrapped that round."
+  })
+}
+
+// ## Through the page
+
+fn offered(host: BrowserTab, part: Str) -> List<Text> {
+  wait(1s)
+  host.click("Hand over {part}")
+  items = host.texts(css("[role=menuitem]"))
+  host.press("escape")
+  items
+}
+
+test "only the host is offered a hand-over, and only to those who may take the part"
+    with scenarios, test_tabs {
+  play(() => {
+    (group, _, _) = seven_friends()
+    group.deal("parrot")
+    group.lock(:yellow)
+    group.hand_over(:printer(:black), "Cy")
+    host = group.ann.open_tab(group.address())
+    expect host.texts(css(".offer")) == ["Cyan", "Magenta", "Black", "Guessing"]
+    expect offered(host, "magenta") == ["Take it myself", "To Ed", "To Flo", "To Gus"]
+    expect offered(host, "the guessing") == ["To Gus"]
+
+    group.sit_out("Gus", true)
+    expect offered(host, "cyan") == ["Take it myself", "To Di", "To Ed", "To Flo"]
+    expect host.texts(css(".offer")) == ["Cyan", "Magenta", "Black"]
+    expect group.round_for(group.cy).offers.is_empty()
+    expect not group.cy.open_tab(group.address()).is_visible("Hand over a part")
+    group.ann.send(Server.dealing.scrap(group.id, 1))
+    expect becomes_true(1s, () => not host.is_visible("Hand over a part"))
+  })
+}
+
+test "among three, nobody can stand in until a friend joins" with scenarios, test_tabs {
+  play(() => {
+    group = some_friends(3)
+    group.deal("parrot")
+    (host, cy) = (group.ann.open_tab(group.address()), group.cy.open_tab(group.address()))
+    expect host.is_visible("Nobody is free to stand in. A friend who joins now could.")
+    group.add(group.di)
+    expect offered(host, "cyan") == ["To Di"]
+
+    group.hand_over(:printer(:cyan), "Di")
+    expect becomes_true(1s, () => cy.is_visible("Your part was handed over. Di has cyan now."))
+    cy.click("A1")
+    expect cy.is_visible("Round 1 · Yellow printer")
+    expect squares_seen(group, group.cy) == [(:yellow, [0])]
+  })
+}
+
+test "the host confirms a hand-over, and every open page follows it" with scenarios, test_tabs {
+  play(() => {
+    (group, _, gus) = seven_friends()
+    group.deal("parrot")
+    [host, guesser, di, stand_in] = [copy group.ann, copy group.bo, copy group.di, gus].map(
+      friend => friend.open_tab(group.address())
+    ) else panic("there are four")
+    di.click("A1")
+    for answer in ["Cancel", "Hand it over"] {
+      expect squares_seen(group, group.di) == [(:magenta, [0])]
+      for press in ["Hand over magenta", "To Gus"] { host.click(press) }
+      expect host.is_visible("Hand magenta from Di to Gus?")
+      host.click(answer)
+      wait(1s)
+    }
+
+    expect stand_in.is_visible("Print “parrot”") and stand_in.is_visible("15 squares left")
+    expect di.is_visible("Your part was handed over. Gus has magenta now.")
+    expect di.is_visible("Round 1 · Watching") and not di.screen().contains("parrot")
+    expect guesser.texts(css(".seat span")) == ["Cy", "Gus", "Ed", "Flo", "You"]
+    expect guesser.count(css(".alert")) == 0
+
+    stand_in.click("H1")
+    stand_in.click("Lock my plate")
+    expect squares_seen(group, gus) == [(:magenta, [7])] and group.round_for(gus).locked.magenta
+  })
+}
+
+test "the guessing moves from one open page to another" with scenarios, test_tabs {
+  play(() => {
+    (group, flo, gus) = seven_friends()
+    group.deal("parrot")
+    lock_all_of_seven(group, flo)
+    group.bo.send(Server.guessing.show_plate(group.id, 1, :cyan))
+    (bo, stand_in) = (group.bo.open_tab(group.address()), gus.open_tab(group.address()))
+    host = group.ann.open_tab(group.address())
+    for press in ["Hand over the guessing", "To Gus", "Hand it over"] { host.click(press) }
+    wait(1s)
+    expect bo.is_visible("Your part was handed over. Gus has the guessing now.")
+    expect not bo.is_visible("Your guess") and picture(stand_in, ".round .paper")[0] == "CCC.C..."
+    stand_in.type("Your guess", "parrot")
+    stand_in.click("Guess")
+    expect becomes_true(1s, () => host.is_visible("4 points · Gus guessing"))
+  })
+}
+
+test "a hand-over is refused if the part moves while the host is being asked"
+    with scenarios, test_tabs {
+  play(() => {
+    group = five_friends()
+    group.deal("parrot")
+    host = group.ann.open_tab(group.address())
+    for press in ["Hand over magenta", "To Ed"] { host.click(press) }
+    group.hand_over(magenta, "Cy")
+    wait(2s)
+    host.click("Hand it over")
+    expect host.has_text(css("body"), "That part has changed hands since. Have another look.")
+    expect group.holders()[1] == "Cy"
   })
 }

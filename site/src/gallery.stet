@@ -34,6 +34,6 @@ view RoundScreen(game_id: Text, number: Int) at "/games/{game_id}/rounds/{number
         <Icon name={icons.arrow_left}/>"Back to the game"
       </a>
     </p>
-    <RoundCard key={@round.number} round={@round} may_scrap={@game.am_host}/>
+    <RoundCard key={@round.number} round={@round} am_host={@game.am_host}/>
   </main>
 }

@@ -32,7 +32,7 @@ view CenterStage(game: ShownGame) {
   if game.is_finished {
     <FinalScore game={game}/>
   } else if game.latest is some(round) {
-    <RoundCard key={round.number} round={round} may_scrap={game.am_host}/>
+    <RoundCard key={round.number} round={round} am_host={game.am_host}/>
   } else {
     <InviteCard game={game}/>
     if game.next is some(next) { <NextRoundCard game={game} next={next}/> }

@@ -2,26 +2,31 @@
 import widgets/dialog
 import ../../src/dealing
 import ../../src/rounds { ShownRound }
+import ./hand_overs { HandOverMenus, HandedOverNotice }
 import ./inking { Inking }
 import ./on_the_press { OnThePress }
 import ./outcome { Outcome }
 
-pub view RoundCard(round: ShownRound, may_scrap: Bool) {
+pub view RoundCard(round: ShownRound, am_host: Bool) {
+  live may_step_in = am_host and round.stage is :inking | :guessing
+
   <article class="card round">
     <header>
       <hgroup aria-live="polite">
         <p class="eyebrow">"Round {round.number} · {part_name(round)}"</p>
         <h2>{headline(round)}</h2>
       </hgroup>
-      if may_scrap and round.stage is :inking | :guessing {
+      if @may_step_in {
         <button class="ghost small" on.click={await scrap(round)}>"Scrap the round"</button>
       }
     </header>
+    <HandedOverNotice round={round}/>
     match round.stage {
       :inking => <Inking round={round}/>
       :guessing => <OnThePress round={round}/>
       :scored | :scrapped => <Outcome round={round}/>
     }
+    if @may_step_in { <HandOverMenus round={round}/> }
   </article>
 }
 
@@ -45,7 +50,7 @@ fn headline(round: ShownRound) -> Text {
 }
 
 fn scrap(round: ShownRound) {
-  detail = "It won't be scored, and its subject is given away. Use this if someone has had to go."
+  detail = "It won't be scored, and its subject is given away. To go on, hand over a part instead."
   question = "Scrap round {round.number}?"
   if await dialog.confirm(question, detail: detail, accept: "Scrap it", is_destructive: true) {
     await Server.dealing.scrap(round.game_id, round.number)
