@@ -1,5 +1,14 @@
 .prompt { font-size: 1.15rem; font-weight: 600; overflow-wrap: anywhere }
-.unrevealed { opacity: 0.45 }
+
+/* A plate that's face down is pale, but its printer's name isn't. */
+.rack .unrevealed {
+  --pale: color-mix(in srgb, var(--ink) 35%, var(--paper));
+  border-color: var(--pale);
+  background: var(--pale);
+  color: #0c0908;
+}
+
+.unrevealed > :global(:first-child) { opacity: 0.45 }
 
 .face-down {
   display: grid;

@@ -8,7 +8,7 @@ pub view Welcome() {
   <main class="flow welcome">
     <hgroup>
       <h1><Logo/>"Four Printing Plates"</h1>
-      <p>"Four friends draw one picture, and none of them can see it."</p>
+      <p>"Friends draw one picture, and none of them can see it. Three or more can play."</p>
     </hgroup>
     <div class="sides">
       <figure>
@@ -29,15 +29,19 @@ pub view HowToPlay() {
     <ol class="steps">
       <li class="ink-cyan">
         <h3>"Get a subject"</h3>
-        <p>"Four printers are told the same secret subject, and get one ink each."</p>
+        <p>
+          "Three or more can play. One guesses, and the printers share four inks and a secret subject."
+        </p>
       </li>
       <li class="ink-magenta">
         <h3>"Ink your plate"</h3>
-        <p>"Tick up to fifteen squares, imagining what the other three will cover."</p>
+        <p>
+          "Tick up to fifteen squares, imagining what the other inks will cover. With three or four players, you may have two plates."
+        </p>
       </li>
       <li class="ink-yellow">
         <h3>"Pull the print"</h3>
-        <p>"A fifth player reveals one plate at a time, and guesses after each."</p>
+        <p>"The guesser reveals one plate at a time, and guesses after each."</p>
       </li>
       <li class="ink-black">
         <h3>"Score together"</h3>
