@@ -15,6 +15,8 @@ import ./players { NewCode, Removal }
 import ./printing
 import ./round { Stage }
 import ./rounds { Lineup }
+import ./seats { Part, all_parts }
+import ./stand_ins
 import ./state { State }
 import ./subjects
 import ./wording { Subject }
@@ -33,6 +35,7 @@ type Step =
   | replace_code
   | add_subject
   | deal
+  | hand_over(Part, Friend)
   | lock_all
   | guess(Plates)
   | count_first_guess
@@ -41,7 +44,7 @@ type Step =
   | delete
 
 // Single steps would seldom get far into a game.
-type Stretch = one(Step) | whole_round(Plates)
+type Stretch = one(Step) | whole_round(Plates) | round_with_stand_ins(List<(Part, Friend)>, Plates)
 
 // ## The model
 
@@ -51,6 +54,11 @@ data PlainRound {
   subject: Text?,  // This is none if it's from the deck.
   stage: Stage = :inking,
   points: Int = 0,
+  past_printers: List<Text> = [],
+}
+
+fn place_of(part: Part) -> Int {
+  if part is :printer(ink) { 1 + Int(ink) } else { 0 }
 }
 
 data Model {
@@ -95,6 +103,17 @@ fn Model.may_count(self, player_id: Str) -> Bool {
     and not @is_finished
 }
 
+fn Model.may_take(self, part: Part, player_id: Str) -> Bool {
+  round = @in_play() else return false
+  if not @players.has(player_id) or @sitting_out.has(player_id) { return false }
+  if round.parts[place_of(part)] == player_id or round.parts[0] == player_id { return false }
+  plates = round.parts[1..].count(id => id == player_id)
+  if part is :printer(_) { return round.stage is :inking and plates < 2 }
+  plates == 0
+    and not round.past_printers.has(player_id)
+    and (player_id != "ann" or round.subject is none)
+}
+
 // Returns whether the step is allowed. `subject` and `new_code` haven't been used before.
 fn Model.apply(edit self, step: Step, subject: Str, new_code: Str) -> Bool {
   if @is_deleted { return false }
@@ -129,6 +148,12 @@ fn Model.apply(edit self, step: Step, subject: Str, new_code: Str) -> Bool {
         parts,
         subject: if is_surprise { none } else { @waiting.remove(0) },
       })
+    }
+    :hand_over(part, friend) => {
+      if not @may_take(part, friend.name) { return false }
+      edit round = @rounds[@rounds.size - 1]
+      round.past_printers = round.past_printers + round.parts[1..]
+      round.parts[place_of(part)] = friend.name
     }
     :lock_all => {
       if stage != :inking { return false }
@@ -184,6 +209,7 @@ fn round_printed(layers: [Layer]) -> Int? { (try layers.first()).plate.keys().fi
 
 fn make(edit db: State, edit tx: Tx, step: Step, subject: Subject, new_code: Text) {
   (host, number) = (user("ann"), db.round_count(friday))
+  hand_overs = games.show(host, db, friday).latest?.hand_overs else Map()
   match step {
     :join(friend) => {
       _ = players.join(user(friend.name), edit db, games.show(host, db, friday).code)
@@ -196,8 +222,26 @@ fn make(edit db: State, edit tx: Tx, step: Step, subject: Subject, new_code: Tex
     :replace_code => NewCode { game_id: friday, code: new_code }.save(host, edit db, edit tx)
     :add_subject => subjects.add(host, edit db, edit tx, friday, subject)
     :deal => Deal { game_id: friday, number: number + 1, luck: 7 }.save(host, edit db, edit tx)
+    :hand_over(part, friend) => stand_ins.hand_over(
+      host,
+      edit db,
+      friday,
+      number,
+      part,
+      hand_overs.get(part) else 0,
+      friend.name,
+    )
     :lock_all => for printer in rounds.show(host, db, friday, number).lineup.printers {
-      printing.lock(user(printer.name), edit db, friday, number, printer.ink, Set.of([number]))
+      seen = hand_overs.get(:printer(printer.ink)) else 0
+      printing.lock(
+        user(printer.name),
+        edit db,
+        friday,
+        number,
+        printer.ink,
+        Set.of([number]),
+        seen,
+      )
     }
     :guess(plates) => {
       lineup = rounds.show(host, db, friday, number).lineup
@@ -249,6 +293,17 @@ fn expect_same(db: State, model: Model, player_id: Str) {
       expect latest.turns[0].may_count == model.may_count(player_id)
     }
 
+    for part in all_parts {
+      offered = latest.offers.first_where(it => it.part == part)?.stand_ins else []
+      expect offered.map(it => copy it.id)
+        == model.players.filter(id => player_id == "ann" and model.may_take(part, id))
+    }
+
+    if round.stage is :inking {
+      expect latest.layers.map(it => it.ink)
+        == Ink.all.filter(ink => round.parts[place_of(:printer(ink))] == player_id)
+    }
+
     is_known = model.in_play() is none or round.parts[1..].has(player_id)
     expect (latest.subject is not none) == is_known
     if is_known and round.subject is not none { expect latest.subject == round.subject }
@@ -298,6 +353,8 @@ fn steps_of(stretch: Stretch) -> List<Step> {
   match stretch {
     :one(step) => [step]
     :whole_round(plates) => [:deal, :lock_all, :guess(plates)]
+    :round_with_stand_ins(moves, plates) =>
+      [Step.deal] + moves.map(it => Step.hand_over(it.0, it.1)) + [:lock_all, :guess(plates)]
   }
 }
 
@@ -319,6 +376,14 @@ test "so does one that dwindles to four players, and to three, and to two" {
     :leave(:flo), :leave(:ed), :deal, :lock_all, :guess(2), :sit_out(:bo, true), :deal, :lock_all,
     :guess(3), :count_first_guess, :deal, :scrap, :remove(:di), :deal, :join(:gus), :deal,
   ])
+}
+
+test "so does one where every part is tried on every friend" {
+  set_time_limit(120s)
+  tries = all_parts.flat_map(part => Friend.all.map(friend => Step.hand_over(part, friend)))
+  opening: List<Step> = [:join(:gus), each(Step.add_subject, :replace_code), :deal]
+  ending: List<Step> = [:guess(2), :count_first_guess, :deal]
+  expect_agreement(opening + tries.reversed() + [:lock_all] + tries + ending)
 }
 
 test "so does one where a near miss is counted late" {

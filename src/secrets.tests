@@ -13,12 +13,14 @@ import ./players
 import ./printing
 import ./rehearsal { rehearse }
 import ./reset
+import ./stand_ins { magenta }
 import ./subjects
 
 // Each outsider tries moves that are out of turn or not theirs. No refusal may tell them anything,
 // such as whether a guess would have been right.
 fn try_to_cheat(id: Text, outsiders: [TestClient], subject_id: Str = "unknown") {
   for cheat in outsiders {
+    _ = cheat.post_call(Server.stand_ins.hand_over(id, 1, :printer(:cyan), 0, "unknown"))
     for ink in [Ink.cyan, :black] {
       _ = cheat.post_call(Server.printing.save(id, 1, ink, Set.of([1, 2, 3])))
       _ = cheat.post_call(Server.printing.unlock(id, 1, ink))
@@ -53,6 +55,50 @@ test "nobody else can tell what's on a plate while one is still being inked" wit
       outsiders: outsiders,
       () => group.cy.post_call(Server.printing.lock(group.id, 1, :cyan, Set.of([1, 2, 3]))),
       () => group.cy.post_call(Server.printing.lock(group.id, 1, :cyan, Set.of([60]))),
+    )
+    try_to_cheat(group.id, outsiders)
+  })
+}
+
+// two_worlds needs an owner who still sees a difference at the end, so Ed inks his plate too.
+fn ink_magenta_and_yellow(group: Group, plate: Plate) -> Reply {
+  group.di.send(Server.printing.save(group.id, 1, :magenta, plate))
+  group.ed.post_call(Server.printing.save(group.id, 1, :yellow, plate))
+}
+
+test "nobody can tell what was on a plate that's been handed over, or handed back" with scenarios {
+  set_time_limit(5m)
+  two_worlds.run(play, worlds => {
+    group = warmed_up_friends()
+    group.deal("parrot")
+    outsiders = [copy group.cy, copy group.di]
+    _ = worlds.secretly_either(
+      owner: group.ed,
+      outsiders: outsiders,
+      () => ink_magenta_and_yellow(group, Set.of([1, 2, 3])),
+      () => ink_magenta_and_yellow(group, Set.of([60])),
+    )
+    for name in ["Cy", "Di"] { group.hand_over(magenta, name) }
+    try_to_cheat(group.id, outsiders)
+  })
+}
+
+test "a printer with two plates can't tell what's on a third, nor can the one who had it"
+    with scenarios {
+  set_time_limit(5m)
+  two_worlds.run(play, worlds => {
+    group = warmed_up_friends()
+    for name in ["Di", "Ed"] { group.sit_out(name, true) }
+    group.deal("parrot")
+    group.sit_out("Di", false)
+    group.hand_over(:printer(:cyan), "Di")
+    for ink in [Ink.magenta, :black] { group.lock(ink) }
+    outsiders = [copy group.ann, copy group.cy]
+    _ = worlds.secretly_either(
+      owner: group.di,
+      outsiders: outsiders,
+      () => group.di.post_call(Server.printing.lock(group.id, 1, :cyan, Set.of([1, 2, 3]), 1)),
+      () => group.di.post_call(Server.printing.lock(group.id, 1, :cyan, Set.of([60]), 1)),
     )
     try_to_cheat(group.id, outsiders)
   })
