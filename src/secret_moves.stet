@@ -11,7 +11,9 @@ import ./games
 import ./guessing
 import ./players { NewCode, Removal }
 import ./printing
+import ./seats { Part }
 import ./secrets { RoundKey }
+import ./stand_ins
 import ./state { State }
 import ./subjects
 import ./wording { GuessText, Subject }
@@ -123,6 +125,19 @@ pub fn scrap(user: User, edit twins: Twins, key: RoundKey) -> Proof fails nothin
   claim result
 
   twins.agree((edit db) => dealing.scrap(user, edit db, key.0, key.1))
+}
+
+pub fn hand_over(
+  user: User,
+  edit twins: Twins,
+  key: RoundKey,
+  part: Part,
+  seen: Int,
+  id: Text,
+) -> Proof fails nothing {
+  claim result
+
+  twins.agree((edit db) => stand_ins.hand_over(user, edit db, key.0, key.1, part, seen, id))
 }
 
 pub fn add_subject(

@@ -1,11 +1,12 @@
 // The host hands a part in the round that's in play to a stand-in.
 import calls
 import server/backend { User }
+import ../share/inks { Ink }
 import ./access
 import ./account
 import ./game { Game }
 import ./round { Round }
-import ./seats { Part, all_parts }
+import ./seats { Part, PlateKey, all_parts }
 import ./state { State }
 
 // `hand_overs_seen` is how often that part had changed hands on the host's screen, so an
@@ -19,6 +20,16 @@ export mutation hand_over(
   hand_overs_seen: Int,
   player_id: Text,
 ) {
+  claim succeeds
+    == (old db.games.row(game_id) is some(its_game)
+      and its_game.host_id == user.id
+      and access.players_round(old db, user, game_id, number) is some(was)
+      and hand_overs_seen == was.times_handed_over(part)
+      and may_take(its_game, was, part, player_id))
+  claim if succeeds {
+    moves_just_that_part(db, old db, game_id, number, part, player_id)
+  }
+
   game = access.hosted_game(db, user, game_id)
   var round = access.round(db, user, game_id, number)
   round.check_can_hand_over(part, hand_overs_seen)
@@ -74,4 +85,61 @@ fn objection(game: Game, round: Round, part: Part, player_id: Str) -> Literal? {
   }
 
   none
+}
+
+// `State.rules` would hold if every hand-over were refused, so the claims above say when one is
+// taken, and what it does.
+
+spec fn may_take(game: Game, round: Round, part: Part, player_id: Str) -> Bool {
+  not round.is_over()
+    and game.players.has(player_id)
+    and not game.sitting_out.has(player_id)
+    and player_id != round.seats.guesser
+    and match part {
+      :printer(ink) => not round.locked.has(ink)
+        and player_id != round.seats.printer(ink)
+        and not has_two_plates(round, player_id)
+      :guesser =>
+        not round.has_had_plate(player_id) and (round.is_from_deck or player_id != game.host_id)
+    }
+}
+
+spec fn has_two_plates(round: Round, player_id: Str) -> Bool {
+  any first: Ink, second: Ink {
+    first != second
+      and round.seats.printer(first) == player_id
+      and round.seats.printer(second) == player_id
+  }
+}
+
+// The stand-in has the part. The other parts, their plates, the rest of the round and every other
+// round are as they were, and so are the games, so nobody has been sat out.
+spec fn moves_just_that_part(
+  now: State,
+  was: State,
+  game_id: Str,
+  number: Int,
+  part: Part,
+  player_id: Str,
+) -> Bool {
+  before = was.rounds.row((game_id, number)) else return false
+  after = now.rounds.row((game_id, number)) else return false
+  identical(now, State { ..was, rounds: now.rounds, plates: now.plates })
+    and now.rounds.differs_only_at(was.rounds, (game_id, number))
+    and identical(after, Round {
+      ..before,
+      seats: after.seats,
+      hand_overs: after.hand_overs,
+      relieved: after.relieved,
+    })
+    and every other: Part {
+      after.seats.holder(other)
+        == if other == part { player_id } else { before.seats.holder(other) }
+    }
+    and every key: PlateKey {
+      is_cleared = part is :printer(ink)
+        and (key == before.seats.plate_key(game_id, number, ink)
+          or key == after.seats.plate_key(game_id, number, ink))
+      identical(now.plates.row(key), if is_cleared { none } else { was.plates.row(key) })
+    }
 }
