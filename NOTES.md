@@ -1,10 +1,13 @@
 # Notes
 
 ## Open questions about the spec
-- May a host who is sitting out take a part themselves? For now they can't, like anyone else who is
-  sitting out. They can come back in first.
-- A part goes from Di to Cy and back to Di. Is a screen that still shows Di's first go out of date?
-  For now it is, so its hand-over is refused, and Di's new squares stay.
+- Ann passes the game on with "owl" waiting, and then it's her turn to guess. She mustn't guess a
+  subject that she entered, so what's dealt? For now the deck deals, as it does for a host, and the
+  list keeps its order, even if there's a subject further down that she hasn't seen.
+- May someone guess a subject that they didn't enter, but saw on the list while they were the host?
+  For now they can't, since they know it.
+- The host used to guess only from the deck. May a new host go on guessing, or take over the guessing
+  of, a subject that was dealt before they saw the list? For now they may, since they don't know it.
 
 ## Rules that must always hold
 Who may see what:
@@ -19,21 +22,24 @@ Who may see what:
   once the round has been scored. A scrapped round is never scored. That goes for someone whose last
   part was handed over too.
 - A round's printers are all given the same subject. Nobody else is shown it until the round is over.
-- Only the host sees the subjects that are waiting to be dealt.
+- Only the host sees the subjects that are waiting to be dealt, whoever entered them.
 
 Who may do what:
 - Anyone with an account can host a game, or join one with its code.
-- Nobody starts a game while they host 100.
+- Nobody starts a game, or is passed one, while they host 100.
 - Only the host enters subjects, deals or scraps a round, removes a player, changes the code or
   finishes the game.
 - Only its host deletes a game, and only a finished one. All of it goes, and nothing of any other
   game. That's the only way that a round ever goes.
 - Nobody is put in a game by someone else.
-- A game keeps its host, who is always one of its players.
+- A game has exactly one host, who is one of its players. Only its host passes it on, and never while
+  it's finished.
+- Passing a game on loses no square, point or waiting subject. The rounds, the code, the order of the
+  players and who is sitting out don't change.
 - A round has five parts: a plate for each ink, and the guessing. Each goes to a player in its game
   who isn't sitting out. Nobody has more than two plates.
-- Nobody is a round's guesser who has had a plate in it, or who entered its subject. So the host
-  guesses only from the deck.
+- Nobody is a round's guesser who has had a plate in it, or who entered its subject, or who was the
+  host while that was waiting. So a host who is dealt the guessing gets a subject from the deck.
 - Only the host hands over a part, and never a locked plate, or a part in a round that's over.
 - A round's subject never changes.
 - A game has one round going at a time.
@@ -72,12 +78,13 @@ What comes out:
 - A near miss can be counted during the round or later, if that improves the score and the game
   isn't finished. It scores by the plates that were showing when it was made, and ends the round.
 - A round takes three players who aren't sitting out.
-- The guesser is whoever has waited longest for a turn, and the host goes last. Cyan, magenta, yellow
-  and black go round the others in the order of joining, from the one after the guesser, and start
-  again if those run out. Anyone who's left watches.
+- Turns go round the players in the order of joining, with the present host moved to the end. The
+  guesser is whoever has waited longest for a turn, so among those who've had none the host goes last.
+  Cyan, magenta, yellow and black go round the others, from the one after the guesser, and start again
+  if those run out. Anyone who's left watches.
 - A printer with two plates inks, locks and unlocks each by itself. They see both, and how they mix.
-- A player who is sitting out isn't dealt in, or handed a part. They or the host can change that at
-  any time, and they keep any part that they have.
+- A player who is sitting out isn't dealt in, or handed a part, even if they're the host. They or the
+  host can change that at any time, and they keep any part that they have.
 - The host can hand a part to another player, even one who joined after the deal, or take it
   themselves. The page offers only those who may take it, and asks first. It sits nobody out.
 - A stand-in for the guesser goes on from what's been revealed and guessed. Someone who has handed
@@ -87,11 +94,14 @@ What comes out:
 - A hand-over, a stroke or a lock is refused if that part has changed hands since the screen that it
   came from was drawn, even if the part has come back.
 - The host's subjects are dealt in the order they were entered. Up to 20 can wait, and no two may
-  match. When there are none, or the host is guessing, the deck deals one. It skips the subjects
-  that the game has had, and those that the host has waiting.
+  match. When there are none, or the guesser has seen the next one as a host, the deck deals one. It
+  skips the subjects that the game has had, and those that the host has waiting.
 - The host can scrap any round that isn't scored, even after three wrong guesses. It then doesn't
   count, or use up the guesser's turn. Its subject is shown to everyone, but plates that were hidden
   stay hidden.
+- The host can make any other player the host, even one who is sitting out, and even during a round.
+  The page asks first. The new host can at once do all that a host does, and has the waiting subjects.
+  The old one is an ordinary player, and a host's move from their out-of-date screen is refused.
 - Nobody with a part in the round that's in play can leave or be removed, and the host never can.
   Removing a player changes the invitation code.
 - An invitation code has twelve letters and digits. A game that was saved with a code of eight keeps
@@ -99,8 +109,8 @@ What comes out:
 - The host can give the game a new code at any time, even while it's finished. The old one stops
   working at once, and nothing else changes.
 - Any player can pass on the code. Someone who joins late sees the earlier rounds too.
-- Finished games count toward a host's 100, and games that they only joined don't. An account that
-  had more before there was a limit keeps them.
+- Finished games count toward a host's 100, and games that they only joined, or have passed on, don't.
+  An account that had more before there was a limit keeps them.
 - A game has up to 12 players and 50 rounds. Rounds have no time limit.
 - The host can finish a game between rounds, and take it up again. Meanwhile it gets no new rounds or
   players.
