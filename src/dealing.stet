@@ -4,8 +4,9 @@ import server/backend { After, Tx, User }
 import server/private_rows { Private }
 import ./access
 import ./deck
-import ./game { max_rounds }
+import ./game { Game, max_rounds }
 import ./round { Round }
+import ./seats { Seats }
 import ./state { State }
 import ./wording { Subject }
 
@@ -25,17 +26,32 @@ pub Deal is backend.Change {
       else fail calls.invalid("A round takes three players who aren't sitting out.")
 
     waiting = access.waiting_subjects(db, user, @game_id)
-    is_from_deck = waiting.is_empty() or seats.guesser == game.host_id
-    subject = if is_from_deck {
+    round = listed_round(db, @game_id, game, seats, waiting)
+      else Round { seats, is_from_deck: true }
+    subject = if round.is_from_deck {
       deck.draw(@luck, played_subjects(db, user, @game_id) + waiting.map(it => copy it.1))
     } else {
       db.subjects.remove((@game_id, waiting[0].0))
       copy waiting[0].1
     }
 
-    db.rounds.insert((@game_id, @number), Round { seats, is_from_deck })
+    db.rounds.insert((@game_id, @number), round)
     db.answers.insert((@game_id, @number), Private(@game_id, subject))
   }
+}
+
+// A round for the first subject that's waiting, unless there's none or the guesser knows it.
+fn listed_round(
+  db: State,
+  game_id: Str,
+  game: Game,
+  seats: Seats,
+  waiting: [(Text, Subject)],
+) -> Round? {
+  (id, _) = try waiting.first()
+  (author, seen_by) = ((try db.subjects.get((game_id, id))).owner, game.who_has_seen(id))
+  if seats.guesser == author or seen_by.has(seats.guesser) { return none }
+  Round { seats, is_from_deck: false, entered_by: author, seen_by }
 }
 
 fn check_is_next(db: State, game_id: Str, number: Int) {

@@ -14,9 +14,31 @@ pub data Game {
   title: Title,
   code: Text,  // Whoever has this may join.
   host_id: Text,
-  players: List<Text>,  // Their account ids in the order that they joined, so the host is first.
+  players: List<Text>,  // Their account ids in the order that they joined.
   sitting_out: Set<Text> = Set(),
   is_finished: Bool = false,
+  first_host_id: Text? = none,  // This is none until the game is passed on.
+
+  // Everyone who has passed the game on, with the id of the newest subject that was waiting when
+  // they last did, or "". Ids sort by age, so they've seen the list up to there and no further.
+  past_hosts: Map<Text, Text> = Map(),
+}
+
+pub fn Game.first_host(self) -> Text { @first_host_id else @host_id }
+
+// Everyone who has been the host while this subject was waiting.
+pub fn Game.who_has_seen(self, subject_id: Str) -> Set<Text> {
+  var seen_by = Set.of([copy @host_id])
+  for player_id, newest_seen in @past_hosts {
+    if subject_id <= newest_seen { seen_by.add(player_id) }
+  }
+
+  seen_by
+}
+
+// Who entered this round's subject. If the round doesn't say, it's from before games were passed on.
+pub fn Game.author_of(self, round: Round) -> Text? {
+  if round.is_from_deck { none } else { round.entered_by else @first_host() }
 }
 
 pub fn Game.add_player(edit self, player_id: Str) {

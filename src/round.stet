@@ -14,13 +14,18 @@ pub data Guess { text: Text?, verdict: Verdict }
 
 pub data Round {
   seats: Seats,
-  is_from_deck: Bool,  // If not, the host entered its subject.
+  is_from_deck: Bool,  // If not, a host entered its subject.
   locked: Inks = Inks {},
   revealed: List<Ink> = [],   // in the order that they were revealed
   guesses: List<Guess> = [],  // The first follows the first plate, and so on.
   is_scrapped: Bool = false,
   hand_overs: Map<Part, Int> = Map(),   // how often each part has changed hands
   relieved: Set<(Text, Part)> = Set(),  // everyone who has had a part handed over, and that part
+
+  // Who entered the subject, and everyone who was the host while it waited. Earlier releases
+  // recorded neither.
+  entered_by: Text? = none,
+  seen_by: Set<Text> = Set(),
 }
   where revealed.is_empty() or locked.is_full(),
     revealed.size <= plate_count and are_different(revealed),

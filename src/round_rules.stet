@@ -21,7 +21,12 @@ pub fn host_deals_and_scraps(before: State, after: State, user_id: Str) -> Bool 
 pub fn starts_fresh(before: State, after: State) -> Bool {
   after.rounds.all_changes(before.rounds, (_, was, now) => {
     (none, some(dealt)) = (was, now) else return true
-    dealt == Round { seats: dealt.seats, is_from_deck: dealt.is_from_deck }
+    dealt == Round {
+      seats: dealt.seats,
+      is_from_deck: dealt.is_from_deck,
+      entered_by: dealt.entered_by,
+      seen_by: dealt.seen_by,
+    }
   })
 }
 
@@ -31,16 +36,38 @@ pub fn keeps_the_subject(before: State, after: State) -> Bool {
   })
     and after.rounds.all_changes(before.rounds, (key, was, now) => {
       if is_deleted(before, after, key.0) { return true }
-      was is none or now?.is_from_deck == was?.is_from_deck
+      was is none
+        or (now?.is_from_deck == was?.is_from_deck
+          and now?.entered_by == was?.entered_by
+          and now?.seen_by == was?.seen_by)
     })
 }
 
-pub fn host_guesses_surprises(before: State, after: State) -> Bool {
+pub fn hosts_guess_surprises(before: State, after: State) -> Bool {
   after.rounds.all_changes(before.rounds, (key, was, now) => {
     round = now else return true
-    was?.seats.guesser == round.seats.guesser
+    guesser = round.seats.guesser
+    was?.seats.guesser == guesser
       or round.is_from_deck
-      or before.games.get(key.0)?.host_id != round.seats.guesser
+      or (not round.seen_by.has(guesser)
+        and (round.entered_by else before.games.get(key.0)?.first_host()) != guesser)
+  })
+}
+
+// The rule above rests on this record. A waiting subject is owned by whoever entered it.
+pub fn records_who_knows(before: State, after: State) -> Bool {
+  after.rounds.all_changes(before.rounds, (key, was, now) => {
+    (none, some(dealt)) = (was, now) else return true
+    if dealt.is_from_deck { return true }
+    game = before.games.get(key.0) else return false
+    dealt.seen_by.has(game.host_id)
+      and after.subjects.all_changes(before.subjects, (id, old_row, new_row) => {
+        (some(taken), none) = (old_row, new_row) else return true
+        id.0 != key.0
+          or (dealt.entered_by == taken.owner and game.past_hosts.all((past_host, newest_seen) => {
+            newest_seen < id.1 or dealt.seen_by.has(past_host)
+          }))
+      })
   })
 }
 

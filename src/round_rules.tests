@@ -10,8 +10,14 @@ import ./wording { Subject }
 // Adds a round as a deal does, with a subject from the deck or off the sample game's list.
 fn deal(edit state: State, number: Int, round: Round) {
   subject: Subject = if round.is_from_deck { "owl" } else { "parrot" }
-  if not round.is_from_deck { state.subjects.remove(("friday", "first")) }
-  state.rounds.put(("friday", number), round)
+  var dealt = copy round
+  if not round.is_from_deck {
+    state.subjects.remove(("friday", "first"))
+    dealt.entered_by = "ann"
+    dealt.seen_by.add("ann")
+  }
+
+  state.rounds.put(("friday", number), dealt)
   state.answers.put(("friday", number), Private("friday", subject))
 }
 
@@ -42,6 +48,12 @@ test "a round starts with nothing locked" { expect not may_save("ann", none, loc
 
 test "a round's subject never changes" {
   expect not may_change("ann", new_round(), it => { it.is_from_deck = true })
+  expect not may_change("ann", new_round(), it => { it.entered_by = "cy" })
+  expect not may_change(
+    "ann",
+    Round { ..new_round(), seen_by: Set.of(["flo"]) },
+    it => it.seen_by.clear(),
+  )
   expect not is_allowed_after(
     "ann",
     current => current.answers.put(("friday", 1), Private<Subject>("friday", "parrot")),
@@ -55,6 +67,60 @@ test "the host never guesses a subject of their own" {
   round.seats.guesser = "ann"
   round.is_from_deck = each(false, true)
   expect may_save("ann", none, round) == round.is_from_deck
+}
+
+// Ann entered "parrot", and passed the game to Flo, who passed it to Di. Ed was the host before
+// that.
+fn inherited_game() -> Game {
+  var game = Game { ..sample_game(), host_id: "di", first_host_id: "ed" }
+  game.past_hosts["ed"] = ""
+  for player_id in ["ann", "flo"] { game.past_hosts[player_id] = "first" }
+  game
+}
+
+test "a round says who entered its subject, and who saw it" {
+  entered_by: Text? = each(some("ann"), some("di"), none)
+  hosts: List<Text> = ["ann", "flo", "di"]
+  seen_by = Set.of(hosts.filter(_ => each(false, true)))
+  may_deal = is_allowed_after(
+    "di",
+    current => current.games.put("friday", inherited_game()),
+    current => {
+      deal(edit current, 1, new_round())
+      current.rounds.put(("friday", 1), Round { ..new_round(), entered_by, seen_by })
+    },
+  )
+  expect may_deal == (entered_by == "ann" and seen_by.size == 3)
+}
+
+test "nobody is handed the guessing of a subject that they entered, or saw as the host" {
+  (is_old, player_id) = (each(false, true), each("ann", "flo", "di", "ed"))
+  seats = Seats {
+    cyan: "cy",
+    magenta: "cy",
+    yellow: "gus",
+    black: "gus",
+    guesser: "bo",
+    second: Inks { magenta: true, black: true },
+  }
+
+  // An earlier release's round says nothing, so its subject was the first host's.
+  var was = Round { seats, is_from_deck: false }
+  if not is_old {
+    was = Round { ..was, entered_by: "ann", seen_by: Set.of(["flo"]) }
+  }
+
+  var now = copy was
+  now.hand_over(:guesser, player_id)
+  may_guess = is_allowed_after(
+    "di",
+    current => {
+      current.games.put("friday", inherited_game())
+      current.rounds.put(("friday", 1), was)
+    },
+    current => current.rounds.put(("friday", 1), now),
+  )
+  expect may_guess == if is_old { player_id != "ed" } else { player_id is "di" | "ed" }
 }
 
 test "a round's subject is from the host's list or the deck" {

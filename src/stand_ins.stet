@@ -78,7 +78,8 @@ fn objection(game: Game, round: Round, part: Part, player_id: Str) -> Literal? {
   if game.sitting_out.has(player_id) { return "is sitting out" }
   if part is :guesser {
     if round.has_had_plate(player_id) { return "has had a plate, and knows the subject" }
-    if player_id == game.host_id and not round.is_from_deck { return "entered the subject" }
+    if game.author_of(round) == player_id { return "entered the subject" }
+    if round.seen_by.has(player_id) { return "saw the subject while hosting" }
   } else {
     if player_id == round.seats.guesser { return "is the guesser" }
     if round.seats.plate_count(player_id) >= 2 { return "has two plates already" }
@@ -99,8 +100,9 @@ spec fn may_take(game: Game, round: Round, part: Part, player_id: Str) -> Bool {
       :printer(ink) => not round.locked.has(ink)
         and player_id != round.seats.printer(ink)
         and not has_two_plates(round, player_id)
-      :guesser =>
-        not round.has_had_plate(player_id) and (round.is_from_deck or player_id != game.host_id)
+      :guesser => not round.has_had_plate(player_id)
+        and not round.seen_by.has(player_id)
+        and (round.is_from_deck or player_id != (round.entered_by else game.first_host()))
     }
 }
 

@@ -42,7 +42,7 @@ pub type State {
   pub names: store.Table<Text, UserName> = store.Table(),
   pub games: store.Table<Text, Game, store.InMemory, GameIndexes> = store.Table(),  // by id
 
-  // The subjects that are waiting to be dealt, by game and id. The host owns them.
+  // The subjects that are waiting to be dealt, by game and id. Each is owned by whoever entered it.
   pub subjects: store.Table<(Text, Text), Private<Subject>> = store.Table(),
 
   // By game and number. A game's rounds are numbered from 1.
@@ -171,10 +171,15 @@ pub State is saved_state.Stored {
     kept_answer = tx.keeps_rule("a round's subject never changes", keeps_the_subject)
     proved require kept_answer
 
-    host_guesses_surprises = round_rules.host_guesses_surprises(before, after)
+    is_surprise = round_rules.hosts_guess_surprises(before, after)
     kept_surprise =
-      tx.keeps_rule("the host never guesses a subject of their own", host_guesses_surprises)
+      tx.keeps_rule("nobody guesses a subject that they entered, or saw as the host", is_surprise)
     proved require kept_surprise
+
+    records_who_knows = round_rules.records_who_knows(before, after)
+    kept_knowers =
+      tx.keeps_rule("a round says who entered its subject, and who saw it", records_who_knows)
+    proved require kept_knowers
 
     is_fair = round_rules.deals_a_fair_subject(before, after)
     kept_fair = tx.keeps_rule("a round's subject is from the host's list or the deck", is_fair)
