@@ -72,6 +72,16 @@ pub fn Game.remove_player(edit self, player_id: Str) {
   @sitting_out.swap_remove(player_id)
 }
 
+// `waiting` has the ids of the subjects that the old host has seen, and the new one is about to.
+pub fn Game.pass_to(edit self, player_id: Str, waiting: [Text]) {
+  if @is_finished { fail calls.invalid("This game has finished.") }
+  if not @players.has(player_id) { fail calls.invalid("They've left the game.") }
+  if player_id == @host_id { fail calls.invalid("You're the host already.") }
+  @first_host_id = @first_host()
+  @past_hosts[@host_id] = waiting.max() else ""
+  @host_id = player_id
+}
+
 pub fn Game.set_sitting_out(edit self, player_id: Str, is_sitting_out: Bool) {
   if not @players.has(player_id) { fail calls.invalid("They've left the game.") }
   if is_sitting_out { @sitting_out.add(player_id) } else { @sitting_out.swap_remove(player_id) }

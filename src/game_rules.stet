@@ -2,17 +2,19 @@
 import ./game { Game, max_hosted, max_players }
 import ./state { State }
 
-pub fn keeps_host(before: State, after: State, user_id: Str) -> Bool {
-  after.games.all_changes(before.games, (_, old_game, new_game) => {
-    new_game is none or new_game?.host_id == (old_game?.host_id else user_id)
+pub fn starter_hosts(before: State, after: State, user_id: Str) -> Bool {
+  after.games.all_changes(before.games, (_, was, now) => {
+    (none, some(started)) = (was, now) else return true
+    started.host_id == user_id
   })
 }
 
-// An earlier release had no limit, so this only tests the host of a game that's new.
-pub fn starts_within_limit(before: State, after: State) -> Bool {
+// An earlier release had no limit, so this only tests a host who has just started or been passed a
+// game.
+pub fn hosts_within_limit(before: State, after: State) -> Bool {
   after.games.all_changes(before.games, (_, was, now) => {
-    (none, some(started)) = (was, now) else return true
-    after.hosted_count(started.host_id) <= max_hosted
+    game = now else return true
+    was?.host_id == game.host_id or after.hosted_count(game.host_id) <= max_hosted
   })
 }
 
@@ -66,6 +68,56 @@ pub fn finishes_between_rounds(before: State, after: State) -> Bool {
 pub fn host_enters_subjects(before: State, after: State, user_id: Str) -> Bool {
   after.subjects.all_changes(before.subjects, (key, _, _) => {
     before.games.get(key.0)?.host_id == user_id
+  })
+}
+
+// ## Passing a game on
+
+pub fn host_passes_open_games(before: State, after: State, user_id: Str) -> Bool {
+  after.games.all_changes(before.games, (_, old_game, new_game) => {
+    (some(was), some(now)) = (old_game, new_game) else return true
+    now.host_id == was.host_id or (was.host_id == user_id and not was.is_finished)
+  })
+}
+
+pub fn passes_whole_games(before: State, after: State) -> Bool {
+  // A new table won't compile until it's listed here.
+  State { names: _, games, subjects, rounds, answers, plates } = after
+
+  games.all_changes(before.games, (_, old_game, new_game) => {
+    (some(was), some(now)) = (old_game, new_game) else return true
+    now.host_id == was.host_id
+      or now == Game {
+        ..was,
+        host_id: now.host_id,
+        first_host_id: now.first_host_id,
+        past_hosts: now.past_hosts,
+      }
+  })
+    and subjects.all_changes(before.subjects, (key, _, _) => not is_passed_on(before, after, key.0))
+    and rounds.all_changes(before.rounds, (key, _, _) => not is_passed_on(before, after, key.0))
+    and answers.all_changes(before.answers, (key, _, _) => not is_passed_on(before, after, key.0))
+    and plates.all_changes(before.plates, (key, _, _) => not is_passed_on(before, after, key.0))
+}
+
+fn is_passed_on(before: State, after: State, game_id: Str) -> Bool {
+  before.games.get(game_id) is some(was)
+    and after.games.get(game_id) is some(now)
+    and now.host_id != was.host_id
+}
+
+// A deal goes by this record, to keep a past host from guessing a subject that they know.
+pub fn remembers_past_hosts(before: State, after: State) -> Bool {
+  after.games.all_changes(before.games, (game_id, old_game, new_game) => {
+    (some(was), some(now)) = (old_game, new_game) else return true
+    is_passed = now.host_id != was.host_id
+    now.first_host() == was.first_host()
+      and was.past_hosts.all((id, newest_seen) => {
+        now.past_hosts.get(id) == newest_seen or (is_passed and id == was.host_id)
+      })
+      and (not is_passed
+        or (now.past_hosts.get(was.host_id) is some(newest_seen)
+          and before.subjects_of(game_id).all(((key, _)) => key.1 <= newest_seen)))
   })
 }
 

@@ -2,7 +2,8 @@ import server/private_rows { Private }
 import ../share/plates { Plate }
 import ./wording { Subject }
 import ./roles { Role }
-import ./round { guessed_round, new_round }
+import ./round { Round, guessed_round, new_round }
+import ./seats { PlateKey }
 import ./state { is_allowed, is_allowed_after, sample_game }
 
 fn may_change(user_id: Str, change: fn(edit Game)) -> Bool {
@@ -11,11 +12,10 @@ fn may_change(user_id: Str, change: fn(edit Game)) -> Bool {
   is_allowed(user_id, current => current.games.put("friday", game))
 }
 
-test "whoever starts a game is its host for good" {
+test "whoever starts a game is its host" {
   anns_game = Game { title: "Sunday", code: "NEW", host_id: "ann", players: ["ann"] }
   expect is_allowed("ann", current => current.games.put("sunday", anns_game))
   expect not is_allowed("bo", current => current.games.put("sunday", anns_game))
-  expect not may_change(each("ann", "bo"), game => { game.host_id = "bo" })
   expect not is_allowed(each("ann", "bo"), current => current.games.remove("friday"))
 }
 
@@ -88,6 +88,89 @@ test "only the host changes the subjects" {
   subject = Private<Subject>(user_id, "parrot")
   expect is_allowed(user_id, current => current.subjects.put(("friday", "1"), subject))
     == (user_id == "ann")
+}
+
+// ## Passing a game on
+
+// The sample game, once Ann has passed it to Bo.
+fn passed_game() -> Game {
+  var game = sample_game()
+  game.pass_to("bo", ["first"]) catch _ { panic("Bo is in the game") }
+  game
+}
+
+test "only its host passes a game on, and never a finished one" {
+  (user_id, is_finished) = (each("ann", "bo", "cy", "stranger"), each(false, true))
+  may_pass = is_allowed_after(
+    user_id,
+    role: each(0, Role.admin.rank()),
+    current => current.games.put("friday", Game { ..sample_game(), is_finished }),
+    current => current.games.put("friday", Game { ..passed_game(), is_finished }),
+  )
+  expect may_pass == (user_id == "ann" and not is_finished)
+}
+
+test "a game is only passed to one of its players" {
+  game = Game { ..passed_game(), host_id: "stranger" }
+  expect not is_allowed("ann", current => current.games.put("friday", game))
+}
+
+test "nobody is passed a game while they host 100" {
+  hosted = each(99, 100, 102)
+  may_pass = is_allowed_after(
+    "ann",
+    current => for number in 0..hosted {
+      current.games.put("old {number}", game_of("bo", "OLD{number}"))
+    },
+    current => current.games.put("friday", passed_game()),
+  )
+  expect may_pass == (hosted == 99)
+}
+
+type Extra = nothing | new_code | sit_out | reorder | drop_subject | scrap | clear_plate
+
+// Ann could make each of these changes by itself.
+test "passing a game on changes nothing else in it" {
+  (extra, is_passed) = (each(Extra.all), each(false, true))
+  black: PlateKey = ("friday", 1, "ann", false)
+  may_pass = is_allowed_after(
+    "ann",
+    current => {
+      current.rounds.put(("friday", 1), new_round())
+      current.plates.put(black, Private<Plate>("ann", Set.of([3])))
+    },
+    current => {
+      var game = if is_passed { passed_game() } else { sample_game() }
+      match extra {
+        :nothing => {}
+        :new_code => game.code = "NEW"
+        :sit_out => game.sitting_out.add("cy")
+        :reorder => game.players.swap(0, 1)
+        :drop_subject => current.subjects.remove(("friday", "first"))
+        :scrap => current.rounds.put(("friday", 1), Round { ..new_round(), is_scrapped: true })
+        :clear_plate => current.plates.put(black, Private<Plate>("ann", Set()))
+      }
+
+      current.games.put("friday", game)
+    },
+  )
+  expect may_pass == (extra is :nothing or not is_passed)
+}
+
+test "a game remembers what its past hosts have seen" {
+  var forgetful = passed_game()
+  match each(0, 1, 2) {
+    0 => forgetful.first_host_id = none
+    1 => forgetful.past_hosts.clear()
+    else => forgetful.past_hosts["ann"] = "earlier"
+  }
+
+  expect not is_allowed("ann", current => current.games.put("friday", forgetful))
+  expect not is_allowed_after(
+    each("ann", "bo"),
+    current => current.games.put("friday", passed_game()),
+    current => current.games.put("friday", forgetful),
+  )
 }
 
 // ## Deleting
