@@ -180,27 +180,27 @@ pub fn is_the_subject(db: State, user: User, game_id: Str, number: Int, guess: S
     and wording.is_same_thing(answer, guess)
 }
 
-// The subjects that the host has entered and not yet dealt, with their ids, oldest first.
+// The subjects that haven't been dealt yet, with their ids, oldest first. The host sees them all,
+// including those that a past host entered.
 pub fn waiting_subjects(db: State, user: User, game_id: Str) -> List<(Text, Subject)> {
   claim if succeeds { db.games.row(game_id)?.host_id == user.id }
 
   // They're this game's subjects, and none is left out.
   claim if succeeds {
     every (id, text) in result {
-      db.subjects.row((game_id, id))?.read(private_rows.read_as(user.id)) == text
+      db.subjects.row((game_id, id)) is some(row)
+        and row.read(private_rows.read_as(row.owner)) == text
     }
   }
 
   claim if succeeds {
     every (_, row) in db.subjects_of(game_id) {
-      if row.read(private_rows.read_as(user.id)) is some(own) {
-        any (_, text) in result { text == own }
-      }
+      any (_, text) in result { row.read(private_rows.read_as(row.owner)) == text }
     }
   }
 
   _ = hosted_game(db, user, game_id)
-  reader = private_rows.read_as(user.id)
-  db.subjects_of(game_id)
-    .filter_map(((key, stored)) => { (copy key.1, copy try stored.read(reader)) })
+  db.subjects_of(game_id).filter_map(((key, stored)) => {
+    (copy key.1, copy try stored.read(private_rows.read_as(stored.owner)))
+  })
 }

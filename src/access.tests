@@ -80,6 +80,8 @@ fn play_every_move(group: Group, name: Str) {
   group.ed.send(Server.players.leave(id))
   group.ann.send(Server.players.replace_code(id))
   _ = group.ed.send(Server.players.join(group.shown().code))
+  group.make_host(group.ann, "Bo-{name}")
+  group.make_host(group.bo, "Ann-{name}")
   group.ann.send(Server.dealing.deal(id, 3))
 
   for is_deleted in [true, false] {

@@ -76,6 +76,17 @@ pub fn Group.sit_out(self, name: Str, is_out: Bool) {
   @ann.send(Server.players.set_sitting_out(@id, @id_of(name), is_out))
 }
 
+pub fn Group.make_host(self, host: TestClient, name: Str) {
+  players = host.send(Server.games.show(@id)).players
+  id = players.first_where(it => it.name == name)?.id else panic("they aren't in the game")
+  host.send(Server.players.make_host(@id, id))
+}
+
+// Whoever is shown as the host, which should be just one player.
+pub fn Group.hosts(self) -> List<Text> {
+  @shown().players.filter(it => it.is_host).map(it => copy it.name)
+}
+
 // Among five friends, Bo guesses first. Cy has cyan, Di magenta, Ed yellow and Ann black.
 pub fn Group.deal(self, subject: Subject) {
   @ann.send(Server.subjects.add(@id, subject))

@@ -4,7 +4,7 @@ import test_tabs
 import server/scenarios { TestClient }
 import ./account { joined }
 import ./games
-import ./group { refusal }
+import ./group { Group, five_friends, our_rows, refusal }
 import ./main { play }
 import ./players
 
@@ -40,5 +40,26 @@ test "an account hosts at most 100 games, finished or not, and may join any numb
     tab.type("Name your game", "One too many")
     tab.click("Host a game")
     expect tab.is_visible(no_room) and tab.address() == "/"
+  })
+}
+
+test "a game that's passed on counts toward the new host's 100, and not the old one's"
+    with scenarios {
+  set_time_limit(120s)
+  play(() => {
+    group = five_friends()
+    Group { ann, bo, .. } = copy group
+    for number in 0..99 { _ = ann.send(Server.games.create("Night {number}")) }
+    ids = List.filled_by(100, number => bo.send(Server.games.create("Night {number}")))
+    rows = our_rows()
+    expect refusal(() => group.make_host(ann, "Bo"))
+      == "Bo has no room for another game. The limit is 100 for each host."
+    expect our_rows() == rows and group.hosts() == ["Ann"] and start_game(ann) == no_room
+
+    bo.send(Server.games.set_finished(ids[0], true))
+    bo.send(Server.games.delete(ids[0]))
+    group.make_host(ann, "Bo")
+    expect group.hosts() == ["Bo"]
+    expect start_game(ann) == "" and start_game(bo) == no_room
   })
 }

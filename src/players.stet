@@ -1,10 +1,10 @@
-// Joining a game, sitting out, leaving, and being kept out.
+// Joining a game, sitting out, being made its host, leaving, and being kept out.
 import calls
 import server/backend { After, Tx, User }
 import ./access
 import ./account
 import ./codes
-import ./game { Game }
+import ./game { Game, max_hosted }
 import ./state { State }
 
 // `game_id` is only there for someone who has joined already.
@@ -48,6 +48,17 @@ export mutation set_sitting_out(
 ) {
   var game = access.game_to_change_for(db, user, game_id, player_id)
   game.set_sitting_out(player_id, is_sitting_out)
+  db.games.put(game_id, game)
+}
+
+export mutation make_host(user: User, edit db: State, game_id: Text, player_id: Text) {
+  var game = access.hosted_game(db, user, game_id)
+  game.pass_to(player_id, db.subjects_of(game_id).map(((key, _)) => copy key.1))
+  if db.hosted_count(player_id) >= max_hosted {
+    name = account.name_of(db, player_id)
+    fail calls.invalid("{name} has no room for another game. The limit is {max_hosted} for each host.")
+  }
+
   db.games.put(game_id, game)
 }
 

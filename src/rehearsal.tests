@@ -74,6 +74,8 @@ fn Rehearsal.run_the_game(edit self) {
   _ = @send(ed, Server.players.invitation(code))
   _ = @send(ed, Server.players.join(code))
   ed_id = @friends.id_of("Ed")
+  @send(ann, Server.players.make_host(id, ed_id))
+  @send(ed, Server.players.make_host(id, @friends.id_of("Ann")))
   @send(ed, Server.players.set_sitting_out(id, ed_id, true))
   @send(ann, Server.players.remove(id, ed_id))
 

@@ -35,6 +35,7 @@ fn try_to_cheat(id: Text, outsiders: [TestClient], subject_id: Str = "unknown") 
     _ = cheat.post_call(Server.subjects.add(id, "parrot"))
     _ = cheat.post_call(Server.subjects.remove(id, subject_id))
     _ = cheat.post_call(Server.players.replace_code(id))
+    _ = cheat.post_call(Server.players.make_host(id, "unknown"))
     _ = cheat.post_call(Server.games.delete(id))
     _ = cheat.post_call(Server.reset.set_password("parrot", "a-new-password"))
   }

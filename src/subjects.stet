@@ -1,4 +1,4 @@
-// The subjects that a host has entered, and that are waiting to be dealt.
+// The subjects that a game's hosts have entered, and that are waiting to be dealt.
 import calls
 import unicode
 import server/backend { Tx, User }

@@ -1,0 +1,214 @@
+// The host makes another player the host.
+import server/scenarios { TestClient, kill, start }
+import ../share/inks { Ink }
+import ./dealing
+import ./games
+import ./group { Group, five_friends, our_rows, refusal, some_friends }
+import ./main { play }
+import ./players
+import ./printing
+import ./rounds
+import ./stand_ins { seven_friends }
+import ./subjects
+import ./wording { Subject }
+
+const only_host = "Only the host can do that."
+const host_stays = "The host can't leave their own game."
+
+fn enter(group: Group, host: TestClient, entered: [Subject]) {
+  for subject in entered { host.send(Server.subjects.add(group.id, subject)) }
+}
+
+pub fn waiting(group: Group, host: TestClient) -> List<Text> {
+  host.send(Server.subjects.list(group.id)).map(it => copy it.text)
+}
+
+// Returns what they're told, once it has checked that nothing changed.
+fn refused(group: Group, client: TestClient, player_id: Str) -> Text {
+  rows = our_rows()
+  told = refusal(() => client.send(Server.players.make_host(group.id, player_id)))
+  expect our_rows() == rows
+  told
+}
+
+test "the host passes the game on and goes home, and the rest play on" with scenarios {
+  play(() => {
+    group = five_friends()
+    Group { id, ann, cy, .. } = copy group
+    enter(group, ann, ["parrot", "owl", "boat"])
+    ann.send(Server.dealing.deal(id, 1))
+    group.lock_all()
+    group.try_plate(:cyan, "parrot")
+    (code, gallery) = (group.shown().code, cy.send(Server.rounds.gallery(id)))
+    group.make_host(ann, "Cy")
+    ann.send(Server.players.leave(id))
+
+    shown = cy.send(Server.games.show(id))
+    expect waiting(group, cy) == ["owl", "boat"] and shown.score.points == 4 and shown.code == code
+    expect cy.send(Server.rounds.gallery(id)) == gallery and gallery[0].subject == "parrot"
+    cy.send(Server.dealing.deal(id, 2))
+    round = group.round_for(cy)
+    expect round.lineup.guesser == "Di" and round.subject == "owl"
+    expect round.lineup.printers.map(it => copy it.name) == ["Ed", "Cy", "Bo", "Ed"]
+  })
+}
+
+test "a round goes on under a new host, who sees no more of it than before" with scenarios {
+  play(() => {
+    group = five_friends()
+    Group { id, ann, di, .. } = copy group
+    group.deal("parrot")
+    group.lock(:cyan)
+    ann.send(Server.printing.save(id, 1, :black, Set.of([8, 9, 10, 11, 12, 13])))
+    group.make_host(ann, "Di")
+    expect group.round_for(di).locked.cyan and group.inks_seen_by(di) == [:magenta]
+    expect group.round_for(ann).layers.map(it => it.plate.keys()) == [[8, 9, 10, 11, 12, 13]]
+
+    expect refusal(() => { _ = waiting(group, ann) }) == only_host
+    expect refusal(() => ann.send(Server.dealing.scrap(id, 1))) == only_host
+    expect refusal(() => ann.send(Server.players.replace_code(id))) == only_host
+    expect refusal(() => group.hand_over(:printer(:black), "Ed")) == only_host
+    expect refusal(() => ann.send(Server.players.leave(id)))
+      == "Ann has a part in this round. Finish or scrap it first."
+    di.send(Server.stand_ins.hand_over(id, 1, :printer(:black), 0, group.id_of("Ed")))
+    ann.send(Server.players.leave(id))
+  })
+}
+
+test "only the host passes a game on, to another of its players, and not while it's finished"
+    with scenarios {
+  play(() => {
+    group = five_friends()
+    Group { id, ann, bo, di, ed, .. } = copy group
+    for name in ["Bo", "Cy"] { expect refused(group, bo, group.id_of(name)) == only_host }
+    expect refused(group, ann, group.id_of("Ann")) == "You're the host already."
+    (di_id, ed_id) = (group.id_of("Di"), group.id_of("Ed"))
+    di.send(Server.players.leave(id))
+    expect refused(group, ann, di_id) == "They've left the game."
+    expect refused(group, di, di_id) == "You aren't in that game. Ask its host for an invitation."
+    ann.send(Server.games.set_finished(id, true))
+    expect refused(group, ann, ed_id) == "This game has finished."
+
+    ann.send(Server.games.set_finished(id, false))
+    ed.send(Server.players.set_sitting_out(id, ed_id, true))
+    group.make_host(ann, "Ed")
+    expect group.hosts() == ["Ed"]
+    expect group.shown().players.map(it => it.is_sitting_out) == [false, false, false, true]
+    expect refusal(() => ed.send(Server.players.leave(id))) == host_stays
+  })
+}
+
+test "the new host adds to the list and removes from it, and it can be passed back" with scenarios {
+  play(() => {
+    group = five_friends()
+    Group { id, ann, cy, .. } = copy group
+    enter(group, ann, ["parrot", "owl", "boat"])
+    group.make_host(ann, "Cy")
+    owl_id = copy cy.send(Server.subjects.list(id))[1].id
+    expect refusal(() => ann.send(Server.subjects.remove(id, owl_id))) == only_host
+    expect refusal(() => enter(group, ann, ["kite"])) == only_host
+    expect refusal(() => enter(group, cy, ["Boats"])) == "That's on your list already."
+    cy.send(Server.subjects.remove(id, owl_id))
+    enter(group, cy, ["kite"])
+    group.make_host(cy, "Ann")
+    expect waiting(group, ann) == ["parrot", "boat", "kite"]
+  })
+}
+
+// ## Nobody guesses a subject that they know
+// "okapi", "newt" and "yak" aren't in the deck.
+
+// Returns who would have guessed, and what. The round is scrapped, so it doesn't use up their turn.
+fn try_deal(group: Group, host: TestClient) -> (Text, Text) {
+  number = group.shown().next?.number else panic("no round is in play")
+  host.send(Server.dealing.deal(group.id, number))
+  host.send(Server.dealing.scrap(group.id, number))
+  round = group.round_for(host)
+  (copy round.lineup.guesser, round.subject else "")
+}
+
+test "an old host is dealt a surprise in place of her own subject, even after leaving or a restart"
+    with scenarios {
+  play(() => {
+    group = five_friends()
+    Group { id, ann, cy, .. } = copy group
+    enter(group, ann, ["okapi"])
+    group.make_host(ann, "Cy")
+    enter(group, cy, ["newt"])
+    if each(false, true) {
+      code = group.shown().code
+      ann.send(Server.players.leave(id))
+      kill()
+      start([])
+      _ = ann.send(Server.players.join(code))
+
+      // She's next again once the others have come back after her.
+      for friend in [copy group.bo, copy group.di, copy group.ed] {
+        friend.send(Server.players.leave(id))
+        group.add(friend)
+      }
+    }
+
+    (guesser, subject) = try_deal(group, cy)
+    expect guesser == "Ann" and subject is not "okapi" | "newt"
+    expect waiting(group, cy) == ["okapi", "newt"]
+
+    cy.send(Server.subjects.remove(id, cy.send(Server.subjects.list(id))[0].id))
+    expect try_deal(group, cy) == ("Ann", "newt")
+  })
+}
+
+test "nor is someone dealt a subject that they only saw while they were the host" with scenarios {
+  play(() => {
+    group = five_friends()
+    enter(group, group.ann, ["okapi"])
+    group.make_host(group.ann, "Bo")
+    group.make_host(group.bo, "Ann")
+    (guesser, subject) = try_deal(group, group.ann)
+    expect guesser == "Bo" and subject != "okapi"
+    group.sit_out("Bo", true)
+    expect try_deal(group, group.ann) == ("Cy", "okapi")
+
+    group.sit_out("Bo", false)
+    enter(group, group.ann, ["yak"])
+    expect try_deal(group, group.ann) == ("Bo", "yak")
+  })
+}
+
+test "the guessing isn't handed to a past host who knows the subject, but a new host may take it"
+    with scenarios {
+  play(() => {
+    (group, flo, gus) = seven_friends()
+    Group { id, ann, .. } = copy group
+    for name in ["Ann", "Flo", "Gus"] { group.sit_out(name, true) }
+    enter(group, ann, ["okapi"])
+    group.make_host(ann, "Flo")
+    flo.send(Server.dealing.deal(id, 1))
+    for name in ["Ann", "Flo", "Gus"] {
+      flo.send(Server.players.set_sitting_out(id, group.id_of(name), false))
+    }
+
+    group.make_host(flo, "Gus")
+    offer = group.round_for(gus).offers.first_where(it => it.part is :guesser)
+    expect offer?.stand_ins.map(it => copy it.name) == some(["Gus"])
+    told = ["Ann", "Flo", "Gus"].map(name => refusal(() => {
+      gus.send(Server.stand_ins.hand_over(id, 1, :guesser, 0, group.id_of(name)))
+    }))
+
+    expect told == ["Ann entered the subject.", "Flo saw the subject while hosting.", ""]
+    expect group.round_for(gus).subject is none and waiting(group, gus).is_empty()
+  })
+}
+
+test "a guesser who is made the host goes on guessing, and isn't shown the subject" with scenarios {
+  play(() => {
+    group = five_friends()
+    group.deal("okapi")
+    group.lock_all()
+    group.make_host(group.ann, "Bo")
+    expect group.round_for(group.bo).subject is none and group.inks_seen_by(group.bo).is_empty()
+    enter(group, group.bo, ["okapi"])  // A refusal would give it away.
+    group.try_plate(:cyan, "okapi")
+    expect group.shown().score.points == 4
+  })
+}
