@@ -1,8 +1,10 @@
 // The host makes another player the host.
-import server/scenarios { TestClient, kill, start }
+import test_tabs { BrowserTab, css }
+import server/scenarios { TestClient, becomes_true, kill, start, wait }
 import ../share/inks { Ink }
 import ./dealing
 import ./games
+import ./guessing
 import ./group { Group, five_friends, our_rows, refusal, some_friends }
 import ./main { play }
 import ./players
@@ -210,5 +212,123 @@ test "a guesser who is made the host goes on guessing, and isn't shown the subje
     enter(group, group.bo, ["okapi"])  // A refusal would give it away.
     group.try_plate(:cyan, "okapi")
     expect group.shown().score.points == 4
+  })
+}
+
+// ## Through the page
+
+fn options(tab: BrowserTab, name: Str) -> List<Text> {
+  tab.click("Options for {name}")
+  items = tab.texts(css("[role=menuitem]"))
+  tab.press("escape")
+  items
+}
+
+fn shows_host(tab: BrowserTab, name: Str) -> Bool {
+  badged = tab.texts(css(".players li")).filter(row => row.contains("Host"))
+  badged.size == 1 and badged[0].contains(name)
+}
+
+fn host_controls(tab: BrowserTab) -> Int {
+  ["Deal round 1", "New subject", "New code", "Finish the game", "Options for Di"].count(
+    it => tab.is_visible(it)
+  )
+}
+
+// The plates are left blank, and the guesser passes on all four.
+fn play_round(group: Group, friends: [TestClient], number: Int) {
+  for friend in friends {
+    for ink in group.round_for(friend).lineup.my_inks {
+      friend.send(Server.printing.lock(group.id, number, ink, Set()))
+    }
+  }
+
+  for friend in friends {
+    if not group.round_for(friend).lineup.am_guesser { continue }
+    for seen, ink in Ink.all {
+      friend.send(Server.guessing.show_plate(group.id, number, ink))
+      friend.send(Server.guessing.pass(group.id, number, seen + 1))
+    }
+  }
+}
+
+test "the host confirms passing it on, every open page follows, and the new host guesses last"
+    with scenarios, test_tabs {
+  play(() => {
+    group = some_friends(4)
+    friends = group.everyone()[..4]
+    [ann, bo, cy] =
+      friends[..3].map(it => it.open_tab(group.address())) else panic("there are three")
+    invited = group.ed.open_tab("/join/{group.shown().code}")
+    for answer in ["Cancel", "Pass it on"] {
+      expect shows_host(cy, "Ann") and (host_controls(ann), host_controls(bo)) == (5, 0)
+      for press in ["Options for Bo", "Make host"] { ann.click(press) }
+      expect ann.is_visible("Make Bo the host?")
+      ann.click(answer)
+      wait(1s)
+    }
+
+    expect (host_controls(ann), host_controls(bo)) == (0, 5)
+    for tab in [copy ann, copy bo, copy cy] {
+      expect shows_host(tab, "Bo") and tab.texts(css(".players .name")) == ["Ann", "Bo", "Cy", "Di"]
+      expect not tab.screen().contains(only_host)
+    }
+
+    expect invited.is_visible("Bo is hosting, and 4 players have joined.")
+    expect options(ann, "Ann") == ["Sit out", "Leave the game"] and options(bo, "Bo") == ["Sit out"]
+    for played, guesser in ["Ann", "Cy", "Di", "Bo"] {
+      bo.click("Deal round {played + 1}")
+      expect group.holders()[4] == guesser
+      play_round(group, friends, played + 1)
+      wait(1s)
+    }
+
+    for press in ["Options for Ann", "Make host", "Pass it on"] { bo.click(press) }
+    expect becomes_true(1s, () => shows_host(cy, "Ann") and ann.is_visible("Deal round 5"))
+  })
+}
+
+test "only the host's page offers it, and not while the game is finished"
+    with scenarios, test_tabs {
+  play(() => {
+    group = five_friends()
+    (ann, bo) = (group.ann.open_tab(group.address()), group.bo.open_tab(group.address()))
+    expect options(bo, "Bo") == ["Sit out", "Leave the game"]
+      and not bo.is_visible("Options for Cy")
+    expect options(ann, "Ann") == ["Sit out"]
+    expect options(ann, "Ed") == ["Sit out", "Make host", "Remove from the game"]
+    ann.click("Finish the game")
+    expect options(ann, "Ed") == ["Sit out", "Remove from the game"]
+  })
+}
+
+test "the waiting subjects move from one open page to the other" with scenarios, test_tabs {
+  play(() => {
+    group = five_friends()
+    enter(group, group.ann, ["okapi", "newt"])
+    (ann, cy) = (group.ann.open_tab(group.address()), group.cy.open_tab(group.address()))
+    group.make_host(group.ann, "Cy")
+    expect becomes_true(1s, () => cy.texts(css(".subjects span")) == ["okapi", "newt"])
+    cy.type("New subject", "walrus")
+    cy.click("Add")
+    wait(1s)
+    expect cy.texts(css(".subjects span")) == ["okapi", "newt", "walrus"]
+    expect not ann.screen().contains("okapi") and not ann.received_text().contains("walrus")
+  })
+}
+
+test "a host's move from the old host's out-of-date screen is refused" with scenarios, test_tabs {
+  play(() => {
+    group = five_friends()
+    ann = group.ann.open_tab(group.address())
+    ann.set_network(:late_request(2s))
+    for press in each<List<Text>>(["Deal round 1"], ["Options for Di", "Make host", "Pass it on"]) {
+      ann.click(press)
+    }
+
+    // Meanwhile, on her other device:
+    group.make_host(group.ann, "Cy")
+    expect becomes_true(5s, () => ann.has_text(css("body"), only_host))
+    expect group.hosts() == ["Cy"] and group.shown().latest is none
   })
 }

@@ -13,6 +13,9 @@ test "every stage fits a small phone, even with long words in it" with scenarios
     tab = group.ann.open_tab(group.address())
     tab.resize(340, 700)
     expect fits(tab)
+    for press in ["Options for Cy-Featherstonehaugh-Cholmondeley", "Make host"] { tab.click(press) }
+    expect fits(tab) and not tab.overflows_horizontally(css("dialog"))
+    tab.click("Cancel")
     group.deal("WWWWWWWWWWWWWWWWWWWWWWWWWWWWWWWWWWWWWWWW")
     expect becomes_true(2s, () => tab.is_visible("Lock my plate")) and fits(tab)
     tab.click("Hand over black")

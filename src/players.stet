@@ -56,7 +56,9 @@ export mutation make_host(user: User, edit db: State, game_id: Text, player_id: 
   game.pass_to(player_id, db.subjects_of(game_id).map(((key, _)) => copy key.1))
   if db.hosted_count(player_id) >= max_hosted {
     name = account.name_of(db, player_id)
-    fail calls.invalid("{name} has no room for another game. The limit is {max_hosted} for each host.")
+    fail calls.invalid(
+      "{name} has no room for another game. The limit is {max_hosted} for each host."
+    )
   }
 
   db.games.put(game_id, game)

@@ -47,19 +47,26 @@ pub view PlayerList(game: ShownGame) {
             if player.is_sitting_out { <small>"Sitting out"</small> }
           </div>
           if player.is_host { <span class="badge primary">"Host"</span> }
-          if player.is_me or game.am_host { <PlayerMenu game_id={game.id} player={player}/> }
+          if player.is_me or game.am_host { <PlayerMenu game_id={game.id} player={player} is_finished={game.is_finished}/> }
         </li>
       }
     </ul>
   </div>
 }
 
-view PlayerMenu(game_id: Text, player: Player) {
+view PlayerMenu(game_id: Text, player: Player, is_finished: Bool) {
   fn leave() {
     detail = "You can come back with its invitation code."
     if await dialog.confirm("Leave this game?", detail: detail, accept: "Leave") {
       await Server.players.leave(game_id)
       router.push("/")
+    }
+  }
+
+  fn make_host() {
+    detail = "They'll run the game and see the waiting subjects. You'll be an ordinary player, and can't take it back yourself."
+    if await dialog.confirm("Make {player.name} the host?", detail: detail, accept: "Pass it on") {
+      await Server.players.make_host(game_id, player.id)
     }
   }
 
@@ -79,6 +86,7 @@ view PlayerMenu(game_id: Text, player: Player) {
       if player.is_sitting_out { "Deal in again" } else { "Sit out" }
     </menus.MenuItem>
     if not player.is_me {
+      if not is_finished { <menus.MenuItem on.click={await make_host()}>"Make host"</menus.MenuItem> }
       <menus.MenuItem on.click={await remove()}>"Remove from the game"</menus.MenuItem>
     } else if not player.is_host {
       <menus.MenuItem on.click={await leave()}>"Leave the game"</menus.MenuItem>

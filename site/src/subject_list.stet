@@ -9,7 +9,7 @@ pub view SubjectList(game_id: Text) {
     <hgroup>
       <h2>"Subjects"</h2>
       <p>
-        "Only you can see these. When they run out, or it's your turn to guess, the deck deals a surprise."
+        "Only you can see these. When they run out, or the guesser has seen the next one, the deck deals a surprise."
       </p>
     </hgroup>
     if @waiting is some(listed) and not listed.is_empty() {
