@@ -63,3 +63,19 @@ test "a game that's passed on counts toward the new host's 100, and not the old 
     expect start_game(ann) == "" and start_game(bo) == no_room
   })
 }
+
+test "someone who hosts 99 can't both start a game and be passed one" with scenarios {
+  set_time_limit(120s)
+  play(() => {
+    group = five_friends()
+    for number in 0..99 { _ = group.bo.send(Server.games.create("Night {number}")) }
+    bo_id = group.id_of("Bo")
+    simulate(only: [], () => {
+      (starting, passing) = tasks.all(
+        () => start_game(group.bo),
+        () => refusal(() => group.ann.send(Server.players.make_host(group.id, bo_id))),
+      )
+      expect (starting == "") != (passing == "")
+    })
+  })
+}

@@ -7,7 +7,7 @@ import ../share/inks { Ink }
 import ./account { joined }
 import ./dealing
 import ./games
-import ./group { five_friends, guest, our_rows, refusal }
+import ./group { Group, five_friends, guest, our_rows, refusal }
 import ./guessing
 import ./main { play }
 import ./pictures { picture }
@@ -306,5 +306,75 @@ test "a late stroke or lock doesn't bring back the squares of a plate that was h
     wait(30s)
     shown = group.round_for(group.di)
     expect shown.layers[0].plate.keys() == [63] and not shown.locked.magenta
+  })
+}
+
+// ## Passing a game on
+
+test "a game that's passed to two players at once gets one of them as its host" with scenarios {
+  play(() => {
+    group = five_friends()
+    names = ["Bo", "Cy"]
+    ids = names.map(name => group.id_of(name))
+    simulate(only: [], () => {
+      told = tasks.map_index(
+        2,
+        i => refusal(() => group.ann.send(Server.players.make_host(group.id, ids[i]))),
+      )
+      expect told.sorted() == ["", "Only the host can do that."]
+      expect group.hosts() == [names[if told[0] == "" { 0 } else { 1 }]]
+    })
+  })
+}
+
+test "a player who leaves as they're made the host is either the host or gone" with scenarios {
+  play(() => {
+    group = five_friends()
+    bo_id = group.id_of("Bo")
+    simulate(only: [], () => {
+      (passing, leaving) = tasks.all(
+        () => refusal(() => group.ann.send(Server.players.make_host(group.id, bo_id))),
+        () => refusal(() => group.bo.send(Server.players.leave(group.id))),
+      )
+      if passing == "" {
+        expect group.hosts() == ["Bo"] and leaving == "The host can't leave their own game."
+      } else {
+        expect group.hosts() == ["Ann"] and group.shown().players.size == 4
+        expect leaving == "" and passing == "They've left the game."
+      }
+    })
+  })
+}
+
+test "a subject that's entered as the game is passed on is refused, or kept from its author"
+    with scenarios {
+  play(() => {
+    group = five_friends()
+    Group { id, ann, cy, .. } = copy group
+    cy_id = group.id_of("Cy")
+    simulate(only: [], () => {
+      (entering, _) = tasks.all(
+        () => refusal(() => ann.send(Server.subjects.add(id, "okapi"))),
+        () => ann.send(Server.players.make_host(id, cy_id)),
+      )
+      cy.send(Server.dealing.deal(id, 1))
+      expect group.holders()[4] == "Ann" and group.round_for(cy).subject != "okapi"
+      expect cy.send(Server.subjects.list(id)).size == if entering == "" { 1 } else { 0 }
+    })
+  })
+}
+
+test "a game isn't passed on twice when the reply is lost, even if it has come back"
+    with scenarios, test_tabs {
+  play(() => {
+    group = five_friends()
+    tab = group.ann.open_tab(group.address())
+    for press in ["Options for Bo", "Make host"] { tab.click(press) }
+    tab.set_network(:lost_reply(1))
+    tab.click("Pass it on")
+    expect group.hosts() == ["Bo"]
+    group.make_host(group.bo, "Ann")
+    wait(1m)
+    expect group.hosts() == ["Ann"] and tab.is_visible("Deal round 1")
   })
 }
