@@ -21,7 +21,7 @@ import ./state { State }
 import ./subjects
 import ./wording { Subject }
 
-// Ann is the host, and the first six have joined when the evening begins.
+// When the evening begins, Ann is the host and the first six have joined.
 type Friend = ann | bo | cy | di | ed | flo | gus
 
 // How many plates it takes, where a fifth means that all four guesses miss.
@@ -32,6 +32,7 @@ type Step =
   | leave(Friend)
   | remove(Friend)
   | sit_out(Friend, Bool)
+  | make_host(Friend)
   | replace_code
   | add_subject
   | deal
@@ -55,7 +56,10 @@ data PlainRound {
   stage: Stage = :inking,
   points: Int = 0,
   past_printers: List<Text> = [],
+  saw_it_waiting: List<Text> = [],
 }
+
+data PlainSubject { text: Text, seen_by: List<Text> }
 
 fn place_of(part: Part) -> Int {
   if part is :printer(ink) { 1 + Int(ink) } else { 0 }
@@ -63,9 +67,10 @@ fn place_of(part: Part) -> Int {
 
 data Model {
   players: List<Text>,
+  host: Text = "ann",
   code: Text = "CODE",
   sitting_out: List<Text> = [],
-  waiting: List<Text> = [],
+  waiting: List<PlainSubject> = [],
   rounds: List<PlainRound> = [],
   is_finished: Bool = false,
   is_deleted: Bool = false,
@@ -77,7 +82,8 @@ fn Model.in_play(self) -> PlainRound? {
 }
 
 fn Model.next_parts(self) -> List<Text>? {
-  circle = (@players[1..] + ["ann"]).filter(id => not @sitting_out.has(id))
+  circle =
+    (@players.filter(id => id != @host) + [copy @host]).filter(id => not @sitting_out.has(id))
   if circle.size < 3 { return none }
 
   // Whoever guesses goes to the back of the queue.
@@ -109,9 +115,7 @@ fn Model.may_take(self, part: Part, player_id: Str) -> Bool {
   if round.parts[place_of(part)] == player_id or round.parts[0] == player_id { return false }
   plates = round.parts[1..].count(id => id == player_id)
   if part is :printer(_) { return round.stage is :inking and plates < 2 }
-  plates == 0
-    and not round.past_printers.has(player_id)
-    and (player_id != "ann" or round.subject is none)
+  plates == 0 and not round.past_printers.has(player_id) and not round.saw_it_waiting.has(player_id)
 }
 
 // Returns whether the step is allowed. `subject` and `new_code` haven't been used before.
@@ -124,7 +128,7 @@ fn Model.apply(edit self, step: Step, subject: Str, new_code: Str) -> Bool {
       @players.push(friend.name)
     }
     :leave(friend) | :remove(friend) => {
-      if friend is :ann or @in_play()?.parts.has(friend.name) == true { return false }
+      if friend.name == @host or @in_play()?.parts.has(friend.name) == true { return false }
       if step is :leave(_) and not @players.has(friend.name) { return false }
       @players.retain(id => id != friend.name)
       @sitting_out.retain(id => id != friend.name)
@@ -135,19 +139,25 @@ fn Model.apply(edit self, step: Step, subject: Str, new_code: Str) -> Bool {
       @sitting_out.retain(id => id != friend.name)
       if is_out { @sitting_out.push(friend.name) }
     }
+    :make_host(friend) => {
+      if @is_finished or friend.name == @host or not @players.has(friend.name) { return false }
+      @host = friend.name
+      for edit listed in @waiting { listed.seen_by.push(friend.name) }
+    }
     :replace_code => @code = new_code
     :add_subject => {
       if @waiting.size == 20 { return false }
-      @waiting.push(subject)
+      @waiting.push(PlainSubject { text: subject, seen_by: [copy @host] })
     }
     :deal => {
       parts = @next_parts() else return false
       if @is_finished or @in_play() is not none or @rounds.size == 50 { return false }
-      is_surprise = parts[0] == "ann" or @waiting.is_empty()
-      @rounds.push(PlainRound {
-        parts,
-        subject: if is_surprise { none } else { @waiting.remove(0) },
-      })
+      if @waiting.is_empty() or @waiting[0].seen_by.has(parts[0]) {
+        @rounds.push(PlainRound { parts, subject: none })
+      } else {
+        next = @waiting.remove(0)
+        @rounds.push(PlainRound { parts, subject: next.text, saw_it_waiting: next.seen_by })
+      }
     }
     :hand_over(part, friend) => {
       if not @may_take(part, friend.name) { return false }
@@ -208,7 +218,7 @@ fn parts_of(lineup: Lineup) -> List<Text> {
 fn round_printed(layers: [Layer]) -> Int? { (try layers.first()).plate.keys().first() }
 
 fn make(edit db: State, edit tx: Tx, step: Step, subject: Subject, new_code: Text) {
-  (host, number) = (user("ann"), db.round_count(friday))
+  (host, number) = (user(db.games.get(friday)?.host_id else "ann"), db.round_count(friday))
   hand_overs = games.show(host, db, friday).latest?.hand_overs else Map()
   match step {
     :join(friend) => {
@@ -219,6 +229,7 @@ fn make(edit db: State, edit tx: Tx, step: Step, subject: Subject, new_code: Tex
       Removal { game_id: friday, player_id: friend.name, new_code }.save(host, edit db, edit tx)
     :sit_out(friend, is_out) =>
       players.set_sitting_out(user(friend.name), edit db, friday, friend.name, is_out)
+    :make_host(friend) => players.make_host(host, edit db, friday, friend.name)
     :replace_code => NewCode { game_id: friday, code: new_code }.save(host, edit db, edit tx)
     :add_subject => subjects.add(host, edit db, edit tx, friday, subject)
     :deal => Deal { game_id: friday, number: number + 1, luck: 7 }.save(host, edit db, edit tx)
@@ -280,6 +291,15 @@ fn expect_same(db: State, model: Model, player_id: Str) {
   shown = games.show(user(player_id), db, friday)
   expect shown.players.map(it => copy it.id) == model.players
   expect shown.players.all(it => it.is_sitting_out == model.sitting_out.has(it.id))
+  expect shown.players.all(it => it.is_host == (it.id == model.host))
+  expect shown.am_host == (player_id == model.host)
+  if shown.am_host {
+    expect subjects.list(user(player_id), db, friday).map(it => copy it.text)
+      == model.waiting.map(it => copy it.text)
+  } else {
+    expect subjects.list(user(player_id), db, friday) fails _
+  }
+
   expect shown.is_finished == model.is_finished and shown.code == model.code
 
   may_deal = not model.is_finished and model.in_play() is none and model.rounds.size < 50
@@ -296,7 +316,7 @@ fn expect_same(db: State, model: Model, player_id: Str) {
     for part in all_parts {
       offered = latest.offers.first_where(it => it.part == part)?.stand_ins else []
       expect offered.map(it => copy it.id)
-        == model.players.filter(id => player_id == "ann" and model.may_take(part, id))
+        == model.players.filter(id => player_id == model.host and model.may_take(part, id))
     }
 
     if round.stage is :inking {
@@ -343,9 +363,6 @@ fn expect_agreement(steps: [Step]) {
     expect is_taken == model.apply(step, subject, new_code)
     if is_taken { db = changed }
     for friend in Friend.all { expect_same(db, model, friend.name) }
-    if not model.is_deleted {
-      expect subjects.list(user("ann"), db, friday).map(it => copy it.text) == model.waiting
-    }
   }
 }
 
@@ -384,6 +401,17 @@ test "so does one where every part is tried on every friend" {
   opening: List<Step> = [:join(:gus), each(Step.add_subject, :replace_code), :deal]
   ending: List<Step> = [:guess(2), :count_first_guess, :deal]
   expect_agreement(opening + tries.reversed() + [:lock_all] + tries + ending)
+}
+
+test "so does one where everyone has a go at hosting, and adds a subject" {
+  set_time_limit(120s)
+  every_guesser = Friend.all.map(friend => Step.hand_over(:guesser, friend))
+  expect_agreement(
+    [Step.join(:gus), :add_subject, :add_subject] + Friend.all.reversed().flat_map(friend => {
+      opening: List<Step> = [:deal, :make_host(friend), :add_subject]
+      opening + every_guesser + [:lock_all, :guess(1), :leave(friend), :deal, :scrap]
+    })
+  )
 }
 
 test "so does one where a near miss is counted late" {

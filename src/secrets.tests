@@ -231,3 +231,20 @@ test "no guest can tell what the host has waiting" with scenarios {
     try_to_cheat(group.id, outsiders, subject_id: listed.text_at("0.id"))
   })
 }
+
+test "an old host can't tell what the new one has added to her list" with scenarios {
+  set_time_limit(5m)
+  two_worlds.run(play, worlds => {
+    group = warmed_up_friends()
+    group.ann.send(Server.subjects.add(group.id, "kite"))
+    group.make_host(group.ann, "Cy")
+    outsiders = [copy group.ann]
+    _ = worlds.secretly_either(
+      owner: group.cy,
+      outsiders: outsiders,
+      () => group.cy.post_call(Server.subjects.add(group.id, "parrot")),
+      () => group.cy.post_call(Server.subjects.add(group.id, "fence")),
+    )
+    try_to_cheat(group.id, outsiders)
+  })
+}
