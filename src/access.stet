@@ -185,7 +185,11 @@ pub fn is_the_subject(db: State, user: User, game_id: Str, number: Int, guess: S
 pub fn waiting_subjects(db: State, user: User, game_id: Str) -> List<(Text, Subject)> {
   claim if succeeds { db.games.row(game_id)?.host_id == user.id }
 
-  // They're this game's subjects, and none is left out.
+  // They're this game's subjects, in order, and none is left out.
+  claim if succeeds {
+    result.map(it => it.0) == db.subjects_of(game_id).map(it => it.0.1)
+  }
+
   claim if succeeds {
     every (id, text) in result {
       db.subjects.row((game_id, id)) is some(row)

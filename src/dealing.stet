@@ -26,8 +26,7 @@ pub Deal is backend.Change {
       else fail calls.invalid("A round takes three players who aren't sitting out.")
 
     waiting = access.waiting_subjects(db, user, @game_id)
-    round = listed_round(db, @game_id, game, seats, waiting)
-      else Round { seats, is_from_deck: true }
+    round = listed_round(db, @game_id, game, seats) else Round { seats, is_from_deck: true }
     subject = if round.is_from_deck {
       deck.draw(@luck, played_subjects(db, user, @game_id) + waiting.map(it => copy it.1))
     } else {
@@ -41,15 +40,9 @@ pub Deal is backend.Change {
 }
 
 // A round for the first subject that's waiting, unless there's none or the guesser knows it.
-fn listed_round(
-  db: State,
-  game_id: Str,
-  game: Game,
-  seats: Seats,
-  waiting: [(Text, Subject)],
-) -> Round? {
-  (id, _) = try waiting.first()
-  (author, seen_by) = ((try db.subjects.get((game_id, id))).owner, game.who_has_seen(id))
+fn listed_round(db: State, game_id: Str, game: Game, seats: Seats) -> Round? {
+  (key, stored) = try db.subjects_of(game_id).first()
+  (author, seen_by) = (stored.owner, game.who_has_seen(key.1))
   if seats.guesser == author or seen_by.has(seats.guesser) { return none }
   Round { seats, is_from_deck: false, entered_by: author, seen_by }
 }

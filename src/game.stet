@@ -28,15 +28,27 @@ pub fn Game.first_host(self) -> Text { @first_host_id else @host_id }
 
 // Everyone who has been the host while this subject was waiting.
 pub fn Game.who_has_seen(self, subject_id: Str) -> Set<Text> {
+  claim every id: Text {
+    result.has(id)
+      == (id == @host_id or (@past_hosts.get(id) is some(newest) and subject_id <= newest))
+  }
+
   var seen_by = Set.of([copy @host_id])
   for player_id, newest_seen in @past_hosts {
+    invariant every id: Text {
+      seen_by.has(id)
+        == (id == @host_id
+          or (not _rest.has(id) and @past_hosts.get(id) is some(newest) and subject_id <= newest))
+    }
+
     if subject_id <= newest_seen { seen_by.add(player_id) }
   }
 
   seen_by
 }
 
-// Who entered this round's subject. If the round doesn't say, it's from before games were passed on.
+// Who entered this round's subject. If the round doesn't say, it's from before games were passed
+// on.
 pub fn Game.author_of(self, round: Round) -> Text? {
   if round.is_from_deck { none } else { round.entered_by else @first_host() }
 }

@@ -52,6 +52,36 @@ export mutation set_sitting_out(
 }
 
 export mutation make_host(user: User, edit db: State, game_id: Text, player_id: Text) {
+  claim succeeds
+    == (old db.games.row(game_id) is some(was)
+      and was.players.has(user.id)
+      and was.host_id == user.id
+      and not was.is_finished
+      and was.players.has(player_id)
+      and player_id != user.id
+      and old db.hosted_count(player_id) < 100)
+  claim if succeeds {
+    old db.games.row(game_id) is some(was)
+      and db.games.row(game_id) is some(now)
+      and identical(now, Game {
+        ..was,
+        host_id: player_id,
+        first_host_id: now.first_host_id,
+        past_hosts: now.past_hosts,
+      })
+      and db.games.differs_only_at(old db.games, game_id)
+      and identical(db, State { ..old db, games: db.games })
+  }
+
+  // No subject is lost on the way, as it would be if the new host couldn't open its row.
+  claim if succeeds {
+    every heir: User {
+      if heir.id == player_id and access.waiting_subjects(old db, user, game_id) returns listed {
+        access.waiting_subjects(db, heir, game_id) returns kept and identical(kept, listed)
+      }
+    }
+  }
+
   var game = access.hosted_game(db, user, game_id)
   game.pass_to(player_id, db.subjects_of(game_id).map(((key, _)) => copy key.1))
   if db.hosted_count(player_id) >= max_hosted {

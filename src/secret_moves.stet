@@ -181,6 +181,13 @@ pub fn sit_out(user: User, edit twins: Twins, game_id: Text, id: Text, is_out: B
   twins.agree((edit db) => players.set_sitting_out(user, edit db, game_id, id, is_out))
 }
 
+pub fn make_host(user: User, edit twins: Twins, game_id: Text, id: Text) -> Proof fails nothing {
+  proved require twins.suit_host(user, game_id)
+  claim result
+
+  twins.agree((edit db) => players.make_host(user, edit db, game_id, id))
+}
+
 pub fn remove_player(user: User, edit twins: Twins, edit tx: Tx, change: Removal) -> Proof
     fails nothing {
   claim result

@@ -127,19 +127,23 @@ pub State is saved_state.Stored {
     proved require kept_host
 
     has_room = game_rules.hosts_within_limit(before, after)
-    kept_limit = tx.keeps_rule("nobody starts a game, or is passed one, while they host 100", has_room)
+    kept_limit =
+      tx.keeps_rule("nobody starts a game, or is passed one, while they host 100", has_room)
     proved require kept_limit
 
     may_pass = game_rules.host_passes_open_games(before, after, tx.user_id)
-    kept_passing = tx.keeps_rule("only its host passes a game on, and never a finished one", may_pass)
+    kept_passing =
+      tx.keeps_rule("only its host passes a game on, and never a finished one", may_pass)
     proved require kept_passing
 
     passes_whole_games = game_rules.passes_whole_games(before, after)
-    kept_the_rest = tx.keeps_rule("passing a game on changes nothing else in it", passes_whole_games)
+    kept_the_rest =
+      tx.keeps_rule("passing a game on changes nothing else in it", passes_whole_games)
     proved require kept_the_rest
 
     remembers_hosts = game_rules.remembers_past_hosts(before, after)
-    kept_past_hosts = tx.keeps_rule("a game remembers what its past hosts have seen", remembers_hosts)
+    kept_past_hosts =
+      tx.keeps_rule("a game remembers what its past hosts have seen", remembers_hosts)
     proved require kept_past_hosts
 
     joins_alone = game_rules.joins_alone(before, after, tx.user_id)

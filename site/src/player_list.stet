@@ -47,7 +47,9 @@ pub view PlayerList(game: ShownGame) {
             if player.is_sitting_out { <small>"Sitting out"</small> }
           </div>
           if player.is_host { <span class="badge primary">"Host"</span> }
-          if player.is_me or game.am_host { <PlayerMenu game_id={game.id} player={player} is_finished={game.is_finished}/> }
+          if player.is_me or game.am_host {
+            <PlayerMenu game_id={game.id} player={player} is_finished={game.is_finished}/>
+          }
         </li>
       }
     </ul>
@@ -86,7 +88,9 @@ view PlayerMenu(game_id: Text, player: Player, is_finished: Bool) {
       if player.is_sitting_out { "Deal in again" } else { "Sit out" }
     </menus.MenuItem>
     if not player.is_me {
-      if not is_finished { <menus.MenuItem on.click={await make_host()}>"Make host"</menus.MenuItem> }
+      if not is_finished {
+        <menus.MenuItem on.click={await make_host()}>"Make host"</menus.MenuItem>
+      }
       <menus.MenuItem on.click={await remove()}>"Remove from the game"</menus.MenuItem>
     } else if not player.is_host {
       <menus.MenuItem on.click={await leave()}>"Leave the game"</menus.MenuItem>
