@@ -1,6 +1,6 @@
 # Four Printing Plates
 
-A cooperative drawing game for three to twelve friends, each on their own device. The printers get the same secret subject and share out four inks, one or two each. They tick up to fifteen squares on a plate without seeing anyone else's. The guesser reveals the plates one at a time and guesses after each. The inks mix where they overlap, and the fewer plates it takes, the more the group scores. The parts rotate, and the prints hang in a gallery. If someone has to go, the host hands their part to a stand-in.
+A cooperative drawing game for three to twelve friends, each on their own device. The printers get the same secret subject and share out four inks, one or two each. They tick up to fifteen squares on a plate without seeing anyone else's. The guesser reveals the plates one at a time and guesses after each. The inks mix where they overlap, and the fewer plates it takes, the more the group scores. The parts rotate, and the prints hang in a gallery. If someone has to go, the host hands their part to a stand-in, and a host who has to go makes someone else the host.
 
     stet run --watch    # serves it at http://127.0.0.1:8081
     stet test           # checks the code and runs its tests
@@ -12,7 +12,7 @@ NOTES.md has the rules in full. Start reading at src/round.stet, which is how a 
 
 ## What's proved
 Secrets, in src/secrets.stet and src/secret_moves.stet:
-- **What's hidden.** A plate is hidden from all but its printer until all four are locked. After that, the guesser sees only the plates that they've revealed, and so does a watcher until the round is scored, which a scrapped one never is. A round's subject is hidden from all but its printers until it's over, and the waiting subjects from all but the host. All of that goes by who has each part now, so someone whose last part was handed over is a watcher.
+- **What's hidden.** A plate is hidden from all but its printer until all four are locked. After that, the guesser sees only the plates that they've revealed, and so does a watcher until the round is scored, which a scrapped one never is. A round's subject is hidden from all but its printers until it's over, and the waiting subjects from all but the host. All of that goes by who has each part now, and who is the host now, so someone whose last part was handed over is a watcher.
 - **No screen shows it.** The queries for a game, a round, the gallery, the first screen, an invitation and the host's list each give the same reply or refusal, whatever is hidden from the asker.
 - **No move gives it away.** Every move in a game is taken or refused alike whatever is hidden from the player who makes it, and copies no secret into the game or its rounds. A guess that's taken tells only whether it was right, and nothing but a guess can ask that.
 - **The rest is shown.** The query for a round gives a player each plate that isn't hidden from them, as it was saved, and gives all the printers the one saved subject.
@@ -20,17 +20,18 @@ Secrets, in src/secrets.stet and src/secret_moves.stet:
 - **No other way in.** Only four functions in src/access.stet, and `State.rules`, can open a saved plate or subject. Given the saved data, the four give one only to a player in that game who may see it. No code can make up a plate or a subject to compare with a saved one, apart from the moves that save them, and no export outside src/guessing.stet can make a guess.
 
 Rules for every mutation, including any that's added later, in src/state.stet:
-- **The game.** Nobody starts a game while they host 100. Only the host changes the subjects or the code, deals, scraps, removes a player or finishes the game, and the host stays among its players. Nobody is put in a game by someone else. A full or finished game gets no new players, and a finished one no new rounds.
+- **The game.** Nobody starts a game, or is passed one, while they host 100. Only the host changes the subjects or the code, deals, scraps, removes a player or finishes the game, and the host stays among its players. Nobody is put in a game by someone else. A full or finished game gets no new players, and a finished one no new rounds.
+- **Passing it on.** A game has one host, who is one of its players. Only that host passes it on, and never while it's finished. Its rounds, plates, subjects, code and players, and who is sitting out, are then just as they were.
 - **The deal.** A game has one round going at a time. Its five parts go to players in that game who aren't sitting out, and nobody leaves while they have one. Its subject comes off the host's list or from the deck, and never changes.
-- **Stand-ins.** Only the host hands over a part, only to a player who isn't sitting out, and never a locked plate or a part in a round that's over. The guessing never goes to someone who has had a plate in that round, and the host only has it, by a deal or a hand-over, if the subject is from the deck. When a plate is handed over, its squares are deleted and the stand-in's is blank.
+- **Stand-ins.** Only the host hands over a part, only to a player who isn't sitting out, and never a locked plate or a part in a round that's over. The guessing never goes to someone who has had a plate in that round. Nor does it go, by a deal or a hand-over, to someone who entered the subject, or was the host while it waited. When a plate is handed over, its squares are deleted and the stand-in's is blank.
 - **The plates.** Only its printer inks or locks a plate, and only a hand-over clears it for them. A locked plate doesn't change, and once all four are locked they stay so.
 - **The guesses.** Only the guesser reveals and guesses, one plate and then one guess, and neither is taken back. A new guess is saved as right if it matches the subject, and otherwise as wrong. Only a printer can then count a wrong word as a near miss. Which words match is only tested.
 - **Afterwards.** A scrapped round never changes again, so nobody can reveal the rest of it. A scored round is never scrapped, and its score never goes down. No round's points or stage change while its game is finished. Adding those up is only tested.
 - **Deleting.** Only its host deletes a game, and only a finished one. None of its rounds, plates or subjects is left. That's the only way that a round or its subject ever goes, and the rules above hold for every game that remains.
 
 And also:
-- **Fair moves are taken.** Saving, locking, unlocking, revealing, guessing, passing, counting a near miss, handing over a part, scrapping, starting a game, deleting one and giving one a new code each succeed exactly when NOTES.md allows them. The plate or the word that's saved is the one that was sent. A hand-over, a stroke or a lock is refused if its part has changed hands since the screen that sent it was drawn. That the page says truly what it had seen is only tested.
-- **Nothing else changes.** The mutation that deletes a game leaves every row of every other game as it was, and the one for a new code changes only that game's code. A hand-over gives that one part to the player who was named, and leaves the other parts and their plates, the locks, the guesses and who is sitting out as they were.
+- **Fair moves are taken.** Saving, locking, unlocking, revealing, guessing, passing, counting a near miss, handing over a part, scrapping, starting a game, passing one on, deleting one and giving one a new code each succeed exactly when NOTES.md allows them. The plate or the word that's saved is the one that was sent. A hand-over, a stroke or a lock is refused if its part has changed hands since the screen that sent it was drawn. That the page says truly what it had seen is only tested.
+- **Nothing else changes.** The mutation that deletes a game leaves every row of every other game as it was, and the one for a new code changes only that game's code. A hand-over gives that one part to the player who was named, and leaves the other parts and their plates, the locks, the guesses and who is sitting out as they were. Passing a game on makes the player who was named its host, and gives them the very list of subjects that the old host had.
 - **Joining.** The mutation that joins a game takes that game's code. How a typed code is read, and that a new one is fresh and too long to find by trying, are only tested.
 - **Color.** A square's color depends only on which inks cover it, in any order of the plates, and each of the sixteen mixes has a different color.
 - **The score.** The first guess that counts scores 4, 3, 2 or 1 by the plates that were showing, so fewer plates always score better.
@@ -39,17 +40,17 @@ And also:
 - They take Stet's store and sign-in on trust, and say nothing of a call that panics, or of how long a reply takes.
 - The proofs about screens and moves name each query and mutation, so a new one needs its own. Without one it could tell whether a plate or a subject has been saved, or equals another. It could also get at a secret by way of an altered copy of the data, such as one in which a plate is revealed. Nothing forces that proof, but a test fails until the new route has been added to src/rehearsal.tests. src/secrets.tests then tries it on hidden plates and subjects, also while it's the guesser's move. That covers the moments and arguments in those scenes, and no others.
 - The rules don't see a code, so they'd let a new mutation add its caller to a game without one.
-- The rules are about this build's changes, and not about rows that another release saved. Only that each host is among their players is tested again when a release starts. The proof about a finished game's score takes it that no such game was saved with a round in play.
+- The rules are about this build's changes, and not about rows that another release saved. Only that each host is among their players is tested again when a release starts. The proof about a finished game's score takes it that no such game was saved with a round in play. An earlier release's round doesn't say who entered its subject, so that's taken to be the game's first host.
 - The deck passes over the subjects that the host has waiting, so what it deals is known not to be one of those.
 
 ## What's checked on every call
 The limit of fifteen squares, that nobody has more than two plates, and that no plate goes to the guesser, are part of the types. That only staff can set someone else's name is checked at each change, as the proved rules also are.
 
 ## What's only tested
-- Who is dealt which part, and which subject is next. That the deck's order varies, and that it doesn't repeat itself, or deal a subject that the host has waiting.
+- Who is dealt which part, and which subject is next. That a past host may guess a subject that was entered after their time. That the deck's order varies, and that it doesn't repeat itself, or deal a subject that the host has waiting.
 - That a fair deal, a change to the subjects, joining, leaving, sitting out and finishing are taken, and that removing a player changes the code.
 - Who is offered as a stand-in, and who is told that their part was handed over. That inking or locking one of a printer's two plates leaves the other alone.
-- That games which an earlier release saved open as they were. src/old_store.tests starts on such a release's files.
+- That games which an earlier release saved open as they were. src/old_store.tests and src/store_before_passing.tests start on such releases' files.
 - That a near miss isn't offered in a finished game, and that a deleted game and its code are answered as ones that never existed.
 - The scores, names, statuses and prints that the queries list, the game's total and its rank. src/model.tests plays generated evenings against a plain model of these.
 - Which color each mix makes, and the name, host and number of players that an invitation shows.
@@ -72,6 +73,6 @@ For a hosting service, run `stet release --verify --target x86_64-linux-gnu` and
 - HOST=0.0.0.0 serves other machines, and PORT is 8080 by default. HOSTS lists the names that people call it by, separated by commas, such as notes.example.com or a router's nas.lan or nas.fritz.box. The server refuses any other, apart from an address or a local name such as localhost.
 - STET_BEHIND_PROXY=https says that a proxy in front of it handles TLS. With no proxy, as on a local network, set it to `none`. Passwords and cookies then travel unencrypted.
 - DATA is the folder that it saves in, which has to be on a disk that lasts. After the first start, set DATA_THERE=1, so that it won't start empty if that disk is missing. Back it up with `out/backup --from FOLDER --to NEW_FOLDER`, and never with cp.
-- The first start on data from a release that took five players upgrades its plates. That release can't open the data again, so take a backup first.
+- Take a backup before you deploy over an earlier release. One that took five players can't open the data again after the first start, and one in which a game kept its host can't once a game has been passed on, or a host's subject dealt.
 - ADMIN_EMAIL and ADMIN_PASSWORD add an admin. Use an address that's yours, since its mail can reset the password. If no admin can sign in, a new address adds another.
 - SMTP is the mail relay's HOST:PORT, and SMTP_LOGIN is user:password@HOST if it needs a login. MAIL_FROM is the sender's address, and SITE_URL is where a mail's links lead.
