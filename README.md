@@ -40,7 +40,7 @@ And also:
 - They take Stet's store and sign-in on trust, and say nothing of a call that panics, or of how long a reply takes.
 - The proofs about screens and moves name each query and mutation, so a new one needs its own. Without one it could tell whether a plate or a subject has been saved, or equals another. It could also get at a secret by way of an altered copy of the data, such as one in which a plate is revealed. Nothing forces that proof, but a test fails until the new route has been added to src/rehearsal.tests. src/secrets.tests then tries it on hidden plates and subjects, also while it's the guesser's move. That covers the moments and arguments in those scenes, and no others.
 - The rules don't see a code, so they'd let a new mutation add its caller to a game without one.
-- The rules are about this build's changes, and not about rows that another release saved. Only that each host is among their players is tested again when a release starts. The proof about a finished game's score takes it that no such game was saved with a round in play. An earlier release's round doesn't say who entered its subject, so that's taken to be the game's first host.
+- The rules are about this build's changes, and not about rows that another release saved. Only that each host is among their players is tested again when a release starts. The proof about a finished game's score takes it that no such game was saved with a round in play. An earlier release's round doesn't say who entered its subject, so that's taken to be the game's first host, which is only tested.
 - The deck passes over the subjects that the host has waiting, so what it deals is known not to be one of those.
 
 ## What's checked on every call
