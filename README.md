@@ -11,8 +11,10 @@ It needs Node 22.15 or later, and no settings. Create an account, host a game, a
 NOTES.md has the rules in full. Start reading at src/round.stet, which is how a round goes, and src/access.stet, which says who may see and do what. src/state.stet has the saved data and its rules, share/ mixes the inks, and site/ is the page.
 
 ## What's proved
+The proofs are about the server, and about how the inks mix. What the page draws, and what it sends for a tap or a drag, are only tested. A query is what a screen asks the server, and a mutation is a change that a player asks for.
+
 Secrets, in src/secrets.stet and src/secret_moves.stet:
-- **What's hidden.** A plate is hidden from all but its printer until all four are locked. After that, the guesser sees only the plates that they've revealed, and so does a watcher until the round is scored, which a scrapped one never is. A round's subject is hidden from all but its printers until it's over, and the waiting subjects from all but the host. All of that goes by who has each part now, and who is the host now, so someone whose last part was handed over is a watcher.
+- **What's hidden.** A plate is hidden from all but its printer until all four are locked. After that, the guesser sees only the plates that they've revealed, and so does a watcher until the round is scored, which a scrapped one never is. A round's subject is hidden from all but its printers until it's over, and the waiting subjects from all but the host. All of that goes by who has each part now, and who is the host now. A watcher is any player who has no part, even if they had one earlier.
 - **No screen shows it.** The queries for a game, a round, the gallery, the first screen, an invitation and the host's list each give the same reply or refusal, whatever is hidden from the asker.
 - **No move gives it away.** Every move in a game is taken or refused alike whatever is hidden from the player who makes it, and copies no secret into the game or its rounds. A guess that's taken tells only whether it was right, and nothing but a guess can ask that.
 - **The rest is shown.** The query for a round gives a player each plate that isn't hidden from them, as it was saved, and gives all the printers the one saved subject.
@@ -23,25 +25,26 @@ Rules for every mutation, including any that's added later, in src/state.stet:
 - **The game.** Nobody starts a game, or is passed one, while they host 100. Only the host changes the subjects or the code, deals, scraps, removes a player or finishes the game, and the host stays among its players. Nobody is put in a game by someone else. A full or finished game gets no new players, and a finished one no new rounds.
 - **Passing it on.** A game has one host, who is one of its players. Only that host passes it on, and never while it's finished. Its rounds, plates, subjects, code and players, and who is sitting out, are then just as they were.
 - **The deal.** A game has one round going at a time. Its five parts go to players in that game who aren't sitting out, and nobody leaves while they have one. Its subject comes off the host's list or from the deck, and never changes.
-- **Stand-ins.** Only the host hands over a part, only to a player who isn't sitting out, and never a locked plate or a part in a round that's over. The guessing never goes to someone who has had a plate in that round. Nor does it go, by a deal or a hand-over, to someone who entered the subject, or was the host while it waited. When a plate is handed over, its squares are deleted and the stand-in's is blank.
+- **Stand-ins.** Only the host hands over a part, only to a player who isn't sitting out, and never a locked plate or a part in a round that's over. When a plate is handed over, its squares are deleted and the stand-in's is blank.
+- **Who may guess.** The guessing never goes to someone who has had a plate in that round. Nor does it go to whoever entered the subject, or was the host while it waited. That goes by the entry on the list, and not by the word. If a new host removes a subject and enters it again, as they would to reorder the list, a past host who knows it can be its guesser.
 - **The plates.** Only its printer inks or locks a plate, and only a hand-over clears it for them. A locked plate doesn't change, and once all four are locked they stay so.
 - **The guesses.** Only the guesser reveals and guesses, one plate and then one guess, and neither is taken back. A new guess is saved as right if it matches the subject, and otherwise as wrong. Only a printer can then count a wrong word as a near miss. Which words match is only tested.
 - **Afterwards.** A scrapped round never changes again, so nobody can reveal the rest of it. A scored round is never scrapped, and its score never goes down. No round's points or stage change while its game is finished. Adding those up is only tested.
 - **Deleting.** Only its host deletes a game, and only a finished one. None of its rounds, plates or subjects is left. That's the only way that a round or its subject ever goes, and the rules above hold for every game that remains.
 
 And also:
-- **Fair moves are taken.** Saving, locking, unlocking, revealing, guessing, passing, counting a near miss, handing over a part, scrapping, starting a game, passing one on, deleting one and giving one a new code each succeed exactly when NOTES.md allows them. The plate or the word that's saved is the one that was sent. A hand-over, a stroke or a lock is refused if its part has changed hands since the screen that sent it was drawn. That the page says truly what it had seen is only tested.
-- **Nothing else changes.** The mutation that deletes a game leaves every row of every other game as it was, and the one for a new code changes only that game's code. A hand-over gives that one part to the player who was named, and leaves the other parts and their plates, the locks, the guesses and who is sitting out as they were. Passing a game on makes the player who was named its host, and gives them the very list of subjects that the old host had.
-- **Joining.** The mutation that joins a game takes that game's code. How a typed code is read, and that a new one is fresh and too long to find by trying, are only tested.
+- **Fair moves are taken.** These succeed exactly when NOTES.md allows them: saving, locking or unlocking a plate; revealing, guessing or passing on a guess; counting a near miss; handing over a part; scrapping a round; and starting a game, making someone its host, giving it a new code or deleting it. The plate or the word that's saved is the one that was sent. A hand-over, a stroke or a lock is refused if its part has changed hands since the screen that sent it was drawn. That the page reports this truly is only tested.
+- **Four moves change nothing else.** Deleting a game leaves every other game as it was. Asking for a new code changes only that game's code. A hand-over gives that one part to the player who was named, and leaves the other parts and their plates, the locks, the guesses and who is sitting out as they were. Passing a game on makes the player who was named its host, and gives them the very list of subjects that the old host had.
+- **Joining.** Joining a game needs that game's code. How a typed code is read, and that a new one is fresh and too long to find by trying, are only tested.
 - **Color.** A square's color depends only on which inks cover it, in any order of the plates, and each of the sixteen mixes has a different color.
 - **The score.** The first guess that counts scores 4, 3, 2 or 1 by the plates that were showing, so fewer plates always score better.
 
 ## Where the proofs stop
 - They take Stet's store and sign-in on trust, and say nothing of a call that panics, or of how long a reply takes.
-- The proofs about screens and moves name each query and mutation, so a new one needs its own. Without one it could tell whether a plate or a subject has been saved, or equals another. It could also get at a secret by way of an altered copy of the data, such as one in which a plate is revealed. Nothing forces that proof, but a test fails until the new route has been added to src/rehearsal.tests. src/secrets.tests then tries it on hidden plates and subjects, also while it's the guesser's move. That covers the moments and arguments in those scenes, and no others.
-- The rules don't see a code, so they'd let a new mutation add its caller to a game without one.
-- The rules are about this build's changes, and not about rows that another release saved. Only that each host is among their players is tested again when a release starts. The proof about a finished game's score takes it that no such game was saved with a round in play. An earlier release's round doesn't say who entered its subject, so that's taken to be the game's first host, which is only tested.
-- The deck passes over the subjects that the host has waiting, so what it deals is known not to be one of those.
+- The proofs about secrets cover today's queries and mutations. A new one could leak a secret unless it's given a proof of its own, and nothing forces that. It could tell whether a hidden plate or subject is there, or equals another, or read one from an altered copy of the data. A test does fail until it's added to src/rehearsal.tests, and src/secrets.tests then tries it for leaks, but only at the moments and with the arguments in those scenes.
+- Needing a code is proved only for today's way of joining. A new mutation could let its caller in without one.
+- The rules cover the changes that this release makes, and take what an earlier one saved on trust. For example, they assume that no finished game was saved with a round in play. The one rule that's checked again at the start is that each game's host is one of its players. An earlier release's round doesn't say who entered its subject, so that's taken to be the game's first host, which is only tested.
+- The deck skips the subjects that the host has waiting. So once a round from the deck is over, everyone knows that its subject wasn't on the host's list at the deal.
 
 ## What's checked on every call
 The limit of fifteen squares, that nobody has more than two plates, and that no plate goes to the guesser, are part of the types. That only staff can set someone else's name is checked at each change, as the proved rules also are.
