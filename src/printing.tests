@@ -211,6 +211,49 @@ test "a drag that goes round the outside of the grid inks nothing on the way"
   })
 }
 
+test "a mouse drag goes on after it slips off the grid" with scenarios, test_tabs {
+  set_time_limit(120s)
+  play(() => {
+    group = five_friends()
+    tab = cyan_tab(group)
+    tab.point_at("A1", 10.0, 10.0)
+    tab.pointer_down()
+    tab.point_at("C1", 10.0, 10.0)
+    tab.point_at("C1", 20.0, -2.0)
+    for name in ["D1", "H1"] { tab.point_at(name, 10.0, 10.0) }
+    tab.pointer_up()
+    expect saved_squares(group) == [0, 1, 2, 3, 4, 5, 6, 7]
+  })
+}
+
+test "a mouse drag lasts until its button is let go, wherever that is" with scenarios, test_tabs {
+  set_time_limit(120s)
+  play(() => {
+    group = five_friends()
+    tab = cyan_tab(group)
+    beyond = tab.bounding_box("H1").width + 15.0
+    tab.point_at("A1", 10.0, 10.0)
+    tab.pointer_down()
+    for y in [10.0, -15.0] { tab.point_at("C1", 10.0, y) }
+    tab.point_at("H1", beyond, -15.0)
+    tab.point_at("H3", beyond, 10.0)
+    for name in ["H3", "H4"] { tab.point_at(name, 10.0, 10.0) }
+    tab.pointer_up()
+    expect saved_squares(group) == [0, 1, 2, 23, 31]
+    tab.reload()
+    expect ["A1", "B1", "C1", "H3", "H4"].all(name => tab.is_checked(name))
+    expect tab.is_visible("10 squares left")
+
+    tab.click("Clear")
+    tab.point_at("A1", 10.0, 10.0)
+    tab.pointer_down()
+    for y in [10.0, -120.0] { tab.point_at("C1", 10.0, y) }
+    tab.pointer_up()
+    for column in "ABCDEFGH".chars { tab.point_at("{column}3", 10.0, 10.0) }
+    expect saved_squares(group) == [0, 1, 2] and tab.is_visible("12 squares left")
+  })
+}
+
 test "ticks show at once on a slow network, and none is lost" with scenarios, test_tabs {
   play(() => {
     group = five_friends()
