@@ -63,8 +63,9 @@ What comes out:
 - The grid is 8 by 8. A plate may be left blank.
 - A right guess scores 4 points after one plate, then 3, 2 and 1. A miss scores 0. Points belong to
   the whole group.
-- A drag inks or clears every square that it crosses. If a second finger lands, it takes over, and
-  what the first had drawn is kept.
+- A drag inks or clears every square that it crosses, with a mouse or a finger alike. It lasts until
+  it's let go, even off the grid. If a second finger lands, it takes over, and what the first had
+  drawn is kept.
 - The guesser picks which plate to reveal, and may pass in place of a guess. Once the round is
   scored they can reveal the rest, even in a finished game, and that doesn't change the score.
 - A printer can unlock their plate until the fourth is locked.

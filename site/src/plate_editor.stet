@@ -64,11 +64,8 @@ pub view PlateEditor(
         aria-label="{ink.label} plate"
         on.pointermove={follow(event)}
         on.pointerup={release(event.id)}
-        on.pointerleave={
-          follow(event)
-          release(event.id)
-        }
         on.pointercancel={release(event.id)}
+        on.lostpointercapture={release(event.id)}
         on.keydown={
           if strokes.square_beside(@focused, event.key) is some(next) {
             event.prevent_default()
@@ -88,6 +85,7 @@ pub view PlateEditor(
             disabled={is_locked}
             on.focus={@focused = square}
             on.pointerdown={if event.button == 0 { press(event.id, square) }}
+            on.pointermove={}  // so that the pointer is followed off the grid, until it's lifted
             on.click={toggle(square, event.click_count > 0)}
           >
             if under is some(other) and other.plate.has(square) {
