@@ -1,10 +1,16 @@
 // These need a real layout, so they run in Chromium.
 import test_tabs { BrowserTab, css }
-import server/scenarios { becomes_true }
-import ./group { five_friends, some_friends }
+import server/scenarios { becomes_true, wait }
+import ../share/plates { Square }
+import ./group { Group, five_friends, some_friends }
 import ./main { play }
+import ./printing
 
 fn fits(tab: BrowserTab) -> Bool { not tab.overflows_horizontally(css("html")) }
+
+fn cyan_squares(group: Group) -> List<Square> {
+  group.round_for(group.cy).layers[0].plate.keys().sorted()
+}
 
 test "every stage fits a small phone, even with long words in it" with scenarios, test_tabs {
   set_time_limit(120s)
@@ -66,7 +72,38 @@ test "a finger inks a plate by tapping and by dragging" with scenarios, test_tab
     for name in ["B1", "B2"] { tab.finger_move(name, 10.0, 10.0) }
     tab.finger_up()
     tab.tap("H1")
-    expect group.round_for(group.cy).layers[0].plate.keys().sorted() == [0, 1, 7, 9]
+    expect cyan_squares(group) == [0, 1, 7, 9]
+  })
+}
+
+fn slide_within(tab: BrowserTab, name: Str, pixels: F64) {
+  tab.finger_down(name, 2.0, 10.0)
+  tab.finger_move(name, 2.0 + pixels, 10.0)
+  tab.finger_up()
+}
+
+test "a finger that slides within a square taps it once" with scenarios, test_tabs {
+  set_time_limit(120s)
+  play(() => {
+    group = five_friends()
+    group.deal("parrot")
+    tab = group.cy.open_tab(group.address())
+    tab.resize(390, 800)
+    for pixels in [5.0, 16.0, 20.0, 30.0] {
+      slide_within(tab, "D4", pixels)
+      wait(1s)
+      expect cyan_squares(group) == [27] and tab.is_visible("14 squares left")
+      slide_within(tab, "D4", pixels)
+      expect cyan_squares(group).is_empty()
+    }
+
+    fifteen: List<Square> = List.filled_by(15, square => square)
+    group.cy.send(Server.printing.save(group.id, 1, :cyan, Set.of(fifteen), 0))
+    expect becomes_true(1s, () => tab.is_visible("Out of ink"))
+    slide_within(tab, "D4", 20.0)
+    expect cyan_squares(group) == fifteen
+    slide_within(tab, "A1", 20.0)
+    expect cyan_squares(group) == fifteen[1..]
   })
 }
 
@@ -82,7 +119,7 @@ test "a second finger on the grid doesn't undo the first one's drag" with scenar
     tab.finger_down("H4", 10.0, 10.0, finger: 2)
     tab.finger_up(finger: 2)
     tab.finger_up()
-    expect group.round_for(group.cy).layers[0].plate.keys().sorted() == [0, 1, 2]
+    expect cyan_squares(group) == [0, 1, 2]
   })
 }
 
@@ -107,6 +144,26 @@ test "whenever a second finger rests on the grid, what was shown is saved, and i
     tab.finger_up(finger: lifts_first)
     tab.finger_up(finger: 3 - lifts_first)
     expect shown.size >= 2
-    expect group.round_for(group.cy).layers[0].plate.keys().sorted() == shown
+    expect cyan_squares(group) == shown
+  })
+}
+
+test "fingers that overlap, or are interrupted, tap nothing" with scenarios, test_tabs {
+  set_time_limit(120s)
+  play(() => {
+    group = five_friends()
+    group.deal("parrot")
+    tab = group.cy.open_tab(group.address())
+    tab.resize(390, 800)
+    tab.finger_down("H4", 10.0, 10.0, finger: 2)
+    for pixels in [0.0, 20.0] { slide_within(tab, "D4", pixels) }
+    tab.finger_down("A4", 10.0, 10.0)
+    for finger in [2, 1] { tab.finger_up(finger: finger) }
+    tab.finger_down("B4", 10.0, 10.0)
+    tab.cancel_touch()
+    expect cyan_squares(group).is_empty()
+
+    tab.tap("A1")
+    expect cyan_squares(group) == [0]
   })
 }
