@@ -66,6 +66,8 @@ What comes out:
 - A drag inks or clears every square that it crosses, with a mouse or a finger alike. It lasts until
   it's let go, even off the grid. If a second finger lands, it takes over, and what the first had
   drawn is kept.
+- A press that stays in one square is one tap, however far it slides there. A finger taps nothing if
+  another is on the grid at any time while it's down. A press that starts off the grid does nothing.
 - The guesser picks which plate to reveal, and may pass in place of a guess. Once the round is
   scored they can reveal the rest, even in a finished game, and that doesn't change the score.
 - A printer can unlock their plate until the fourth is locked.

@@ -104,6 +104,12 @@ test "a finger that slides within a square taps it once" with scenarios, test_ta
     expect cyan_squares(group) == fifteen
     slide_within(tab, "A1", 20.0)
     expect cyan_squares(group) == fifteen[1..]
+
+    // No click followed that slide, and the keyboard's isn't taken for it.
+    tab.press_in("B1", "space")
+    expect cyan_squares(group) == fifteen[2..]
+    tab.click("H8")
+    expect tab.is_focused("H8")
   })
 }
 

@@ -4,8 +4,11 @@ import ../../share/plates { Layer, Plate, Square, color_at, max_inked, square_co
 import ./print { Sheet }
 import ./strokes { Spot }
 
-// A drag inks or clears every square that it crosses, whichever it did to the first.
-data Drag { pointer: Int, at: Spot, is_inking: Bool, plate: Plate? = none }
+// A drag inks or clears every square that it crosses, whichever it did to the first. Until it
+// leaves that square it has no `plate`, and may be a `tap`.
+data Drag { pointer: Int, at: Spot, is_inking: Bool, tap: Square?, plate: Plate? = none }
+
+fn spot_of(event: PointerEvent) -> Spot { Spot.at(event.x / event.width, event.y / event.height) }
 
 // `under` is the printer's other plate, if they have two.
 pub view PlateEditor(
@@ -16,44 +19,58 @@ pub view PlateEditor(
   on.change: Plate,
 ) {
   var drag: Drag? = none
-  var has_just_dragged = false
+  var pointers_down = Set<Int>()
+  var has_just_lifted = false
   var focused: Square = 0
   live shown = @drag?.plate else plate
 
-  // The latest finger to land takes over, and what the one before it had drawn is kept.
-  fn press(pointer: Int, square: Square) {
+  // The latest finger to land takes over, and what the one before it had drawn is kept. If another
+  // is down, it may only be resting there, so it doesn't tap.
+  fn press(pressed: PointerEvent) {
+    if is_locked { return }
+    may_tap = not pressed.touch or @pointers_down.is_empty()
+    @pointers_down.add(pressed.id)
+    at = spot_of(pressed)
+    square = at.square() else return
     is_inking = not @shown.has(square)
-    if @drag is some(earlier) { release(earlier.pointer) }
-    @has_just_dragged = false
-    if not is_locked {
-      @drag = Drag { pointer, at: Spot.of_square(square), is_inking }
-    }
+    if @drag is some(earlier) { end_drag(earlier.pointer) }
+    @drag = Drag { pointer: pressed.id, at, is_inking, tap: if may_tap { square } else { none } }
   }
 
-  // A press only becomes a drag once it leaves its first square. Until then it's a click.
   fn follow(moved: PointerEvent) {
     held = @drag else return
-    reached = Spot.at(moved.x / moved.width, moved.y / moved.height)
+    reached = spot_of(moved)
     if held.pointer != moved.id or reached == held.at { return }
     var drawn = copy @shown
     for square in strokes.squares_along(held.at, reached) {
       drawn = strokes.with_square(drawn, square, held.is_inking)
     }
 
-    @drag = Drag { ..held, at: reached, plate: drawn }
+    @drag = Drag { ..held, at: reached, tap: none, plate: drawn }
+  }
+
+  // A tap can't wait for the browser's click, since there's none if the finger has slid.
+  fn lift(lifted: PointerEvent) {
+    is_drawing = @drag?.pointer == lifted.id
+    @has_just_lifted = is_drawing or lifted.touch
+    if is_drawing and @drag?.tap is some(square) { toggle(square) }
+    release(lifted.id)
   }
 
   fn release(pointer: Int) {
+    @pointers_down.swap_remove(pointer)
+    end_drag(pointer)
+  }
+
+  fn end_drag(pointer: Int) {
     if @drag?.pointer != pointer { return }
     dragged = @drag.take()?.plate else return
-    @has_just_dragged = true
     if dragged != plate { on.change(dragged) }
   }
 
-  fn toggle(square: Square, is_by_pointer: Bool) {
-    if is_by_pointer and @has_just_dragged { return }
+  fn toggle(square: Square) {
     toggled = strokes.with_square(plate, square, not plate.has(square))
-    if toggled != plate { on.change(toggled) }
+    if not is_locked and toggled != plate { on.change(toggled) }
   }
 
   <div class="editor ink-{ink.name}" class.full={@shown.size == max_inked} class.locked={is_locked}>
@@ -62,10 +79,13 @@ pub view PlateEditor(
         class="squares"
         role="group"
         aria-label="{ink.label} plate"
+        // With both of these, the grid follows a pointer outside its edges too.
+        on.pointerdown={if event.button == 0 { press(event) }}
         on.pointermove={follow(event)}
-        on.pointerup={release(event.id)}
+        on.pointerup={lift(event)}
         on.pointercancel={release(event.id)}
-        on.lostpointercapture={release(event.id)}
+        on.lostpointercapture={if event.target_is_self { release(event.id) }}
+        on.click={@has_just_lifted = false}
         on.keydown={
           if strokes.square_beside(@focused, event.key) is some(next) {
             event.prevent_default()
@@ -84,9 +104,8 @@ pub view PlateEditor(
             tabindex={if square == @focused { 0 } else { -1 }}
             disabled={is_locked}
             on.focus={@focused = square}
-            on.pointerdown={if event.button == 0 { press(event.id, square) }}
-            on.pointermove={}  // so that the pointer is followed off the grid, until it's lifted
-            on.click={toggle(square, event.click_count > 0)}
+            // This is for the keyboard and screen readers.
+            on.click={if event.click_count == 0 or not @has_just_lifted { toggle(square) }}
           >
             if under is some(other) and other.plate.has(square) {
               mixed = color_at([copy other, Layer { ink, plate: @shown }], square)

@@ -14,8 +14,8 @@ pub fn with_square(plate: Plate, square: Square, is_inked: Bool) -> Plate {
 // Where a pointer is, in squares from the top left. It may be off the grid.
 pub data Spot { column: Int, row: Int }
 
-pub fn Spot.of_square(square: Square) -> Spot {
-  Spot { column: square % grid_side, row: square / grid_side }
+pub fn Spot.square(self) -> Square? {
+  if 0 <= @column < grid_side and 0 <= @row < grid_side { @row * grid_side + @column } else { none }
 }
 
 // `x` and `y` go from 0 to 1 across the grid.
@@ -35,7 +35,7 @@ pub fn squares_along(start: Spot, end: Spot) -> List<Square> {
   for step in 0..=steps {
     column = start.column + (across * step + steps / 2).floor_div(steps)
     row = start.row + (down * step + steps / 2).floor_div(steps)
-    if 0 <= column < grid_side and 0 <= row < grid_side { squares.push(row * grid_side + column) }
+    if (Spot { column, row }).square() is some(square) { squares.push(square) }
   }
 
   squares
@@ -58,10 +58,9 @@ pub fn square_name(square: Square) -> Text {
   "{Char('A' + u8(square % grid_side))}{square / grid_side + 1}"
 }
 
-expect Spot.at(0.99, 0.13) == Spot.of_square(15)
-  and Spot.at(1.0, -0.01) == Spot { column: 8, row: -1 }
+expect Spot.at(0.99, 0.13).square() == 15 and Spot.at(1.0, -0.01) == Spot { column: 8, row: -1 }
 
-expect squares_along(Spot.of_square(11), Spot.of_square(0)) == [11, 10, 1, 0]
+expect squares_along(Spot { column: 3, row: 1 }, Spot { column: 0, row: 0 }) == [11, 10, 1, 0]
 expect square_beside(8, "ArrowUp") == 0 and square_beside(8, "ArrowLeft") is none
 expect square_beside(7, each("ArrowRight", "ArrowUp", "a")) is none
 expect square_name(0) == "A1" and square_name(23) == "H3"
