@@ -1,9 +1,14 @@
 #!/usr/bin/env python3
 """Checks that the inks show in a high-contrast theme, light or dark, where a browser replaces most
 of a page's colors with its own."""
+import re
+from pathlib import Path
+
 from rig import Player, chromium, server, wait_for
 
 PAPER, CYAN, YELLOW, GREEN, BLACK = "#fffcf2", "#12b0e8", "#ffdd1f", "#17a24a", "#2b282b"
+INKS = ["cyan", "magenta", "yellow", "black"]
+MIXES = re.findall(r'"#(\w{6})"', (Path(__file__).parent.parent / "share/inks.stet").read_text())
 SQUARES = [column + row for row in "12345678" for column in "ABCDEFGH"]
 
 
@@ -66,6 +71,47 @@ def check_practice(tab, player):
         check_grid(tab, {name: [CYAN, CYAN] for name in ["A1", "B2", "C3", "D4"]})
 
 
+def colors_of_everything(tab):
+    return tab.run("""[...document.querySelectorAll("body *")].map(it => {
+        const { backgroundColor, color } = getComputedStyle(it);
+        return [it.tagName + " " + it.getAttribute("class"), backgroundColor, color];
+    })""")
+
+
+def check_screen(tab, player, path, landmark):
+    """Whatever has the color of an ink, a mix or the paper keeps it, and so do the words on it."""
+    tab.visit(player, path)
+    tab.wait_for(landmark)
+    mixes = ["rgb({}, {}, {})".format(*bytes.fromhex(it)) for it in MIXES]
+    for scheme in ["light", "dark"]:
+        tab.set_theme(scheme, is_forced=False)
+        usual = [it for it in colors_of_everything(tab) if it[1] in mixes]
+        tab.set_theme(scheme, is_forced=True)
+        forced = colors_of_everything(tab)
+        assert usual, f"there's no ink or paper at {path}"
+        expect(sorted({it[0] for it in usual if forced.count(it) < usual.count(it)}), [])
+
+
+def check_every_stage(tab, ann, bo, cy, game_id):
+    def check_game(landmark):
+        for player in [ann, bo, cy]:
+            check_screen(tab, player, f"/games/{game_id}", landmark)
+
+    first = {"game_id": game_id, "number": 1}
+    check_game(".lineup")
+    for printer, name in zip([cy, ann, cy, ann], INKS):
+        printer.call("printing/lock", **first, ink=name, plate=[0, INKS.index(name)], hand_overs_seen=0)
+    bo.call("guessing/show_plate", **first, ink="cyan")
+    bo.call("guessing/pass", **first, plates_seen=1)
+    check_game(".turns")
+    bo.call("guessing/show_plate", **first, ink="black")
+    bo.call("guessing/guess", **first, plates_seen=2, text="parrot")
+    check_game(".gallery")
+    check_screen(tab, cy, "/", ".games")
+    check_screen(tab, cy, "/practice", ".squares")
+    check_screen(tab, None, "/", ".welcome")
+
+
 with server(), chromium() as tab:
     # Bo guesses, Cy has cyan and yellow, and Ann has magenta and black.
     ann, bo, cy = Player("Ann"), Player("Bo"), Player("Cy")
@@ -78,3 +124,4 @@ with server(), chromium() as tab:
     tab.set_theme("light", is_forced=True)
     check_inking(tab, cy, game_id)
     check_practice(tab, cy)
+    check_every_stage(tab, ann, bo, cy, game_id)
