@@ -75,6 +75,7 @@ What comes out:
   lock saves the plate as that device showed it.
 - After 30 seconds offline, the strokes that haven't been saved are undone, with a notice.
 - Black is a little sheer, so over other inks it makes a dark shade of their color.
+- Inks, mixes and paper keep their colors in a dark or a high-contrast theme, wherever they're shown.
 - A guess matches whatever its case, accents, spaces, punctuation, leading "a", "an" or "the", or
   plain English plural. An irregular one, such as "mice", is left to the printers. Subjects and
   guesses have up to 40 characters.

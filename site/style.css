@@ -21,6 +21,9 @@ h1, h2, h3 { overflow-wrap: anywhere }
 .ink-yellow { --ink: #ffdd1f; --on-ink: #2d2600 }
 .ink-black { --ink: #2b282b; --on-ink: #fffcf2; --ink-edge: light-dark(#2b282b, #8d8573) }
 
+/* These show ink or paper, so they keep their colors in a high-contrast theme. */
+.paper, .plate, .drops, .overlap, .inking-now, .swatch, .worth:not(.ink-none), .dot { forced-color-adjust: none }
+
 .brand { font-family: var(--font-heading) }
 .logo { width: 1.4em; height: 1.4em; flex: none; border-radius: 3px; outline: 1px solid var(--border) }
 .logo rect { fill: var(--ink) }

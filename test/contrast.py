@@ -53,6 +53,11 @@ def check_inking(tab, printer, game_id):
     tab.visit(printer, f"/games/{game_id}")
     ink(tab, "Yellow", ["A1", "B1", "C1"])
     ink(tab, "Cyan", ["A1", "B2"])
+
+    def saved():
+        return [it["plate"] for it in printer.call("games/show", game_id=game_id)["latest"]["layers"]]
+
+    wait_for("the strokes to be saved", lambda: saved() == [[0, 9], [0, 1, 2]])
     dot = [YELLOW, PAPER]
     for scheme in ["light", "dark"]:
         tab.set_theme(scheme, is_forced=True)
@@ -93,14 +98,17 @@ def check_screen(tab, player, path, landmark):
 
 
 def check_every_stage(tab, ann, bo, cy, game_id):
+    di = Player("Di")  # She watches, and Ann is offered her as a stand-in.
+    di.call("players/join", code=ann.call("games/show", game_id=game_id)["code"])
+
     def check_game(landmark):
-        for player in [ann, bo, cy]:
+        for player in [ann, bo, cy, di]:
             check_screen(tab, player, f"/games/{game_id}", landmark)
 
     first = {"game_id": game_id, "number": 1}
     check_game(".lineup")
     for printer, name in zip([cy, ann, cy, ann], INKS):
-        printer.call("printing/lock", **first, ink=name, plate=[0, INKS.index(name)], hand_overs_seen=0)
+        printer.call("printing/lock", **first, ink=name, plate=[0, 1 + INKS.index(name)], hand_overs_seen=0)
     bo.call("guessing/show_plate", **first, ink="cyan")
     bo.call("guessing/pass", **first, plates_seen=1)
     check_game(".turns")

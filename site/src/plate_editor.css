@@ -16,6 +16,7 @@
   height: 100%;
   min-height: 0;
   padding: 0;
+  border-color: #8d8573; /* It only has a border in a high-contrast theme. */
   border-radius: 0;
   background: var(--paper);
   box-shadow: inset 0 0 0 0.5px var(--paper-line);
