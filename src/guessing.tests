@@ -5,6 +5,7 @@ import ./group { Group, five_friends, guest, refusal }
 import ./main { play }
 import ./pictures { picture }
 import ./subjects
+import ./wording { GuessText, Subject }
 
 fn on_the_press() -> Group {
   group = five_friends()
@@ -28,6 +29,32 @@ test "the guesser sees only the plates that they've revealed, even afterwards" w
 
     group.bo.send(Server.guessing.show_the_rest(group.id, 1))
     expect group.inks_seen_by(group.bo) == Ink.all and group.round_for(group.bo).points == 3
+  })
+}
+
+// Each has a subject, a guess after one plate, and what it scores.
+const phrases: [(Subject, GuessText, Int)] = [
+  ("cup of tea", "cups of tea", 4),
+  ("bunches of grapes", "A bunch of grapes", 4),
+  ("loaf of bread", "loaves of bread", 4),
+  ("mother-in-law", "mothers in law", 4),
+  ("cat and dog", "cats and dogs", 4),
+  ("ice cream", "icecreams", 4),
+  ("hot pot", "hot spot", 0),
+  ("a nail", "a snail", 0),
+  ("man in the moon", "men in the moon", 0),
+  ("cup of tea", "cups", 0),
+  ("cup of tea", "tea cups", 0),
+]
+
+test "a plain plural is right wherever it is in the subject, and nothing looser is" with scenarios {
+  play(() => {
+    (subject, word, points) = each(phrases)
+    group = five_friends()
+    group.deal(subject)
+    group.lock_all()
+    group.try_plate(:cyan, word)
+    expect group.shown().score.points == points
   })
 }
 

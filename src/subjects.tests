@@ -34,6 +34,15 @@ test "only the host reads or changes the subjects" with scenarios {
   })
 }
 
+test "the plural of a subject that's waiting is on the list already" with scenarios {
+  play(() => {
+    group = five_friends()
+    group.ann.send(Server.subjects.add(group.id, "cup of tea"))
+    expect refusal(() => group.ann.send(Server.subjects.add(group.id, "cups of tea")))
+      == "That's on your list already."
+  })
+}
+
 test "twenty subjects can wait at once" with scenarios {
   play(() => {
     group = five_friends()
