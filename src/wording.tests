@@ -43,6 +43,73 @@ test "a noun matches its own plural, and no other noun's" {
   }
 }
 
+// How one of a phrase's words is typed. `gap` goes between it and the word before.
+data Styling { is_plural: Bool, is_loud: Bool, gap: Gap }
+
+table Gap  | typed: Str {
+  space    | " "
+  wide     | " \u{a0}"
+  comma    | ", "
+  hyphen   | "-"
+  no_break | "\u{2011}"
+  spaced   | " - "
+}
+
+table Article | typed: Str {
+  absent      | ""
+  a           | "a "
+  the         | "The "
+}
+
+// Each word is a position in `nouns`.
+type Noun = Int where 0 <= it < nouns.size
+type Phrase = List<(Noun, Styling)> where 1 <= it.size <= 5
+
+fn typed(article: Article, phrase: [(Noun, Styling)]) -> Text {
+  var text: Text = article.typed
+  for position, (noun, style) in phrase {
+    word = if style.is_plural { nouns[noun].1 } else { nouns[noun].0 }
+    if position > 0 { text.add(style.gap.typed) }
+    text.add(if style.is_loud { "“{word.upper_ascii()}!”" } else { word })
+  }
+
+  text
+}
+
+type Slip = swap_word(u8, Noun) | add_word(u8, Noun) | drop_word(u8) | reverse
+
+test "two phrases match just if they have the same words in order, whichever are plural" (
+  subject: Phrase,
+  slip: Slip?,
+  styles: [Styling; 6],
+  articles: (Article, Article),
+) {
+  words = subject.map(it => it.0)
+  var guessed: List<Noun> = copy words
+  match slip {
+    some(:swap_word(at, noun)) => guessed[Int(at) % words.size] = noun
+    some(:add_word(at, noun)) => guessed.insert(Int(at) % (words.size + 1), noun)
+    some(:drop_word(at)) => { _ = guessed.remove(Int(at) % words.size) }
+    some(:reverse) => guessed.reverse()
+    none => {}
+  }
+
+  guess = List.filled_by(guessed.size, i => (guessed[i], styles[i]))
+  expect is_same_thing(typed(articles.0, subject), typed(articles.1, guess)) == (guessed == words)
+}
+
+test "an s that begins a word isn't the plural of the word before" {
+  (word, longer) = each(("pot", "spot"), ("nail", "snail"), ("and", "sand"))
+  gap = each(Gap.all).typed
+  for (noun, _) in nouns {
+    expect not is_same_thing("{noun}{gap}{word} rack", "{noun}{gap}{longer} rack")
+  }
+}
+
+test "a hyphen doesn't make an article" {
+  expect not is_same_thing("A-frame house", each("frame house", "frames house"))
+}
+
 test "a word that only looks like the subject's plural isn't right" {
   (subject, guess) =
     each(("cafe", "caves"), ("fife", "fives"), ("princes", "princess"), ("car", "cares"))
