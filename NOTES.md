@@ -52,6 +52,7 @@ Who may do what:
 - A guess costs the guesser their turn, and there's no other way to try a word.
 - A guess is saved as right or wrong. Any one of the round's printers can then count it as a near
   miss, such as "macaw" for "parrot". Nobody else can, and nobody can count a pass.
+- A saved guess is never judged again, even if the rule for matching has changed since.
 - A scrapped round never changes again, and a round's score never goes down.
 - A game's score doesn't change while it's finished.
 
@@ -76,9 +77,7 @@ What comes out:
 - After 30 seconds offline, the strokes that haven't been saved are undone, with a notice.
 - Black is a little sheer, so over other inks it makes a dark shade of their color.
 - Inks, mixes and paper keep their colors in a dark or a high-contrast theme, wherever they're shown.
-- A guess matches whatever its case, accents, spaces, punctuation, leading "a", "an" or "the", or
-  plain English plural. An irregular one, such as "mice", is left to the printers. Subjects and
-  guesses have up to 40 characters.
+- README.md says which guesses match a subject. Subjects and guesses have up to 40 characters.
 - A near miss can be counted during the round or later, if that improves the score and the game
   isn't finished. It scores by the plates that were showing when it was made, and ends the round.
 - A round takes three players who aren't sitting out.
@@ -97,9 +96,9 @@ What comes out:
   whose part was handed over is told so on that round's screen.
 - A hand-over, a stroke or a lock is refused if that part has changed hands since the screen that it
   came from was drawn, even if the part has come back.
-- The host's subjects are dealt in the order they were entered. Up to 20 can wait, and no two may
-  match. When there are none, or the guesser has seen the next one as a host, the deck deals one. It
-  skips the subjects that the game has had, and those that the host has waiting.
+- The host's subjects are dealt in the order they were entered. Up to 20 can wait, and a new one
+  mustn't match any of them. When there are none, or the guesser has seen the next one as a host, the
+  deck deals one. It skips the subjects that the game has had, and those that the host has waiting.
 - The host can scrap any round that isn't scored, even after three wrong guesses. It then doesn't
   count, or use up the guesser's turn. Its subject is shown to everyone, but plates that were hidden
   stay hidden.

@@ -10,6 +10,11 @@ It needs Node 22.15 or later, and no settings. Create an account, host a game, a
 
 NOTES.md has the rules in full. Start reading at src/round.stet, which is how a round goes, and src/access.stet, which says who may see and do what. src/state.stet has the saved data and its rules, share/ mixes the inks, and site/ is the page.
 
+## Which guesses are right
+A guess matches its subject whatever its case, accents, spaces, punctuation, leading "a", "an" or "the", or plain English plural at the end. So "icecreams" is right for "ice cream". Two phrases also match if they agree word for word, where any word may be the plain plural of its partner, as in "cups of tea" for "cup of tea", or "mothers in law" for "mother-in-law". Spaces and hyphens separate words, and any dash counts as a hyphen.
+
+The limit is that it goes by spelling, which can't tell which word is the noun. So "new paper" is right for "news paper". An irregular plural, as in "men in the moon", is wrong, and so is one before the last word if the words don't line up, as in "cups of icecream" for "cup of ice cream". The printers can count those as near misses.
+
 ## What's proved
 The proofs are about the server, and about how the inks mix. What the page draws, and what it sends for a tap or a drag, are only tested. A query is what a screen asks the server, and a mutation is a change that a player asks for.
 

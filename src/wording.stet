@@ -8,22 +8,41 @@ pub type Subject = Text
 pub type GuessText = Text
   where not it.is_blank() and it.char_count() <= 40, "Enter a guess of up to 40 characters."
 
-// This overlooks case, accents, spaces, punctuation, a leading article and a plain English plural.
+// This overlooks case, accents, spaces, punctuation, a leading article and plain English plurals.
 // Anything looser is left to the printers, who can count a near miss.
 pub fn is_same_thing(first: Str, second: Str) -> Bool {
   others = readings(second)
-  readings(first).any(a => others.any(b => a == b or is_plural_of(a, b) or is_plural_of(b, a)))
+  readings(first).any(a => others.any(b => is_same_phrase(a, b)))
 }
 
-// Its letters, both with and without a leading article, which may be the start of "A frame".
-fn readings(text: Str) -> List<Text> {
+// Spelling can't tell which word is the noun, so any may be a plural. Unless it's the last, the
+// words have to line up, or "hot spot" would be a plural of "hot pot".
+fn is_same_phrase(first: [Text], second: [Text]) -> Bool {
+  is_same_word(first.join(""), second.join(""))
+    or (first.size == second.size
+      and every i in 0..first.size { is_same_word(first[i], second[i]) })
+}
+
+fn is_same_word(a: Str, b: Str) -> Bool { a == b or is_plural_of(a, b) or is_plural_of(b, a) }
+
+// Its words, both with and without a leading article, which may be the start of "A frame". Only a
+// space ends an article, so "A-frame" has none.
+fn readings(text: Str) -> List<List<Text>> {
   folded = text_search.fold(unicode.trim(text))
-  words = unicode.words(folded).map(letters_of).filter(word => not word.is_empty())
+  groups = unicode.words(folded).map(split_at_hyphens).filter(group => not group.is_empty())
 
   // A subject such as "?" is nothing but punctuation.
-  if words.is_empty() { return [folded] }
-  has_article = words.size > 1 and words[0] is "a" | "an" | "the"
-  if has_article { [words.join(""), words[1..].join("")] } else { [words.join("")] }
+  if groups.is_empty() { return [[folded]] }
+  words = groups.flat_map(group => copy group)
+  has_article = groups.size > 1 and groups[0].join("") is "a" | "an" | "the"
+  if has_article { [copy words, words[groups[0].size..]] } else { [words] }
+}
+
+fn split_at_hyphens(text: Str) -> List<Text> {
+  unicode
+    .split_where(text, it => unicode.category(it) is :dash_punctuation)
+    .map(letters_of)
+    .filter(word => not word.is_empty())
 }
 
 // This keeps digits and symbols too, since a subject can be an emoji.
