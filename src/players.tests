@@ -1,4 +1,4 @@
-import test_tabs { css, open_tab }
+import test_tabs { BrowserTab, css, open_tab }
 import server/scenarios { StoredRow, becomes_true, wait }
 import ./account { join_by_form, joined }
 import ./dealing
@@ -147,5 +147,37 @@ test "at any point in a game, the host can replace its code and change nothing e
     flo = joined("Flo")
     expect flo.send(Server.players.invitation(old_code)) fails e and e.kind is :not_found
     expect flo.send(Server.players.invitation(code)).title == "Friday"
+  })
+}
+
+// ## Leaving, and coming back
+
+const promise = "You can come back with its invitation code."
+const warning = "This game has finished, so you can't come back unless the host takes it up again."
+
+fn ask_to_leave(tab: BrowserTab) {
+  wait(1s)
+  for press in ["Options for Di", "Leave the game"] { tab.click(press) }
+}
+
+test "someone who leaves a finished game is warned that they can't come back"
+    with scenarios, test_tabs {
+  play(() => {
+    group = five_friends()
+    play_until(group, :finished)
+    tab = group.di.open_tab(group.address())
+    ask_to_leave(tab)
+    expect tab.is_visible(warning) and not tab.is_visible(promise)
+    tab.click("Cancel")
+    expect tab.texts(css(".gallery strong")) == ["parrot"]
+
+    group.ann.send(Server.games.set_finished(group.id, false))
+    ask_to_leave(tab)
+    expect tab.is_visible(promise) and not tab.is_visible(warning)
+    tab.click("Leave")
+    expect group.shown().players.size == 4
+    tab.type("Invitation code", group.shown().code)
+    tab.click("Join a game")
+    expect tab.texts(css(".gallery strong")) == ["parrot"]
   })
 }
