@@ -155,9 +155,9 @@ test "at any point in a game, the host can replace its code and change nothing e
 const promise = "You can come back with its invitation code."
 const warning = "This game has finished, so you can't come back unless the host takes it up again."
 
-fn ask_to_leave(tab: BrowserTab) {
+fn ask_to_leave(tab: BrowserTab, name: Str) {
   wait(1s)
-  for press in ["Options for Di", "Leave the game"] { tab.click(press) }
+  for press in ["Options for {name}", "Leave the game"] { tab.click(press) }
 }
 
 test "someone who leaves a finished game is warned that they can't come back"
@@ -166,18 +166,49 @@ test "someone who leaves a finished game is warned that they can't come back"
     group = five_friends()
     play_until(group, :finished)
     tab = group.di.open_tab(group.address())
-    ask_to_leave(tab)
+    ask_to_leave(tab, "Di")
     expect tab.is_visible(warning) and not tab.is_visible(promise)
     tab.click("Cancel")
     expect tab.texts(css(".gallery strong")) == ["parrot"]
 
     group.ann.send(Server.games.set_finished(group.id, false))
-    ask_to_leave(tab)
+    ask_to_leave(tab, "Di")
     expect tab.is_visible(promise) and not tab.is_visible(warning)
     tab.click("Leave")
     expect group.shown().players.size == 4
     tab.type("Invitation code", group.shown().code)
     tab.click("Join a game")
     expect tab.texts(css(".gallery strong")) == ["parrot"]
+  })
+}
+
+test "whoever leaves has just been told truly whether the code will let them back"
+    with scenarios, test_tabs {
+  play(() => {
+    group = five_friends()
+    (phase, changes_meanwhile) = (each(Phase.all), each(false, true))
+    play_until(group, phase)
+    if phase is :finished { group.ann.send(Server.games.set_finished(group.id, false)) }
+    flo = guest("Flo", group.shown().code)
+    if phase is :finished { group.ann.send(Server.games.set_finished(group.id, true)) }
+    tab = flo.open_tab(group.address())
+    ask_to_leave(tab, "Flo")
+
+    // The host finishes the game, or takes it up again, while the question is open.
+    if changes_meanwhile and phase is not (:inking | :guessing) {
+      group.ann.send(Server.games.set_finished(group.id, phase is not :finished))
+    }
+
+    var told = (false, false)
+    for _ in 0..2 {
+      wait(1s)
+      if tab.address() == "/" { break }
+      told = (tab.is_visible(promise), tab.is_visible(warning))
+      tab.click("Leave")
+    }
+
+    expect group.shown().players.size == 5
+    is_back = flo.send(Server.players.join(group.shown().code)) succeeds
+    expect told == (is_back, not is_back)
   })
 }
