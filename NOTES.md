@@ -116,7 +116,8 @@ What comes out:
   An account that had more before there was a limit keeps them.
 - A game has up to 12 players and 50 rounds. Rounds have no time limit.
 - The host can finish a game between rounds, and take it up again. Meanwhile it gets no new rounds or
-  players.
+  players, so anyone who leaves is first warned that they can't come back until then. If the game is
+  finished or taken up while that question is open, it's asked again.
 - A game that's been deleted, and its code, are answered as ones that never existed.
 - A finished game's rank goes by its average score: Printer's devils below 1, Apprentices below 2,
   Press hands below 3, and otherwise Master printers.

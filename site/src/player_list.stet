@@ -56,13 +56,24 @@ pub view PlayerList(game: ShownGame) {
   </div>
 }
 
+table way_back(is_finished: Bool) -> Literal {
+  false => "You can come back with its invitation code."
+  true  => "This game has finished, so you can't come back unless the host takes it up again."
+}
+
 view PlayerMenu(game_id: Text, player: Player, is_finished: Bool) {
+  // This asks again if the host has finished the game, or taken it up, since it was shown.
   fn leave() {
-    detail = "You can come back with its invitation code."
-    if await dialog.confirm("Leave this game?", detail: detail, accept: "Leave") {
-      await Server.players.leave(game_id)
-      router.push("/")
+    var detail = way_back(is_finished)
+    loop {
+      if not await dialog.confirm("Leave this game?", detail: detail, accept: "Leave") { return }
+      latest = await Server.games.show(game_id)
+      if way_back(latest.is_finished) == detail { break }
+      detail = way_back(latest.is_finished)
     }
+
+    await Server.players.leave(game_id)
+    router.push("/")
   }
 
   fn make_host() {
