@@ -1,0 +1,2 @@
+
+166229067 23873 42 2 5218
