@@ -1,4 +1,6 @@
 // How a game, and its list of subjects, may change. `State.rules` holds every change to these.
+import server/private_rows
+import ../share/visibility { is_visible }
 import ./game { Game, max_hosted, max_players }
 import ./state { State }
 
@@ -69,6 +71,19 @@ pub fn host_enters_subjects(before: State, after: State, user_id: Str) -> Bool {
   after.subjects.all_changes(before.subjects, (key, _, _) => {
     before.games.get(key.0)?.host_id == user_id
   })
+}
+
+// An earlier release took invisible text, so this only tests what has just been entered. It opens a
+// private row, so only `State.rules` may call it.
+pub fn enters_visible_text(before: State, after: State) -> Bool {
+  after.games.all_changes(before.games, (_, was, now) => {
+    game = now else return true
+    was?.title == game.title or is_visible(game.title)
+  })
+    and after.subjects.all_changes(before.subjects, (_, _, now) => {
+      stored = now else return true
+      stored.read(private_rows.read_as(stored.owner)) is some(subject) and is_visible(subject)
+    })
 }
 
 // ## Passing a game on

@@ -90,6 +90,24 @@ test "only the host changes the subjects" {
     == (user_id == "ann")
 }
 
+test "a new subject, or a game's new name, can be seen" {
+  text = each("?", "\u{ad}")
+  subject = Private<Subject>("ann", text)
+  started = Game { ..game_of("ann", "NEW"), title: text }
+  id = each("first", "second")
+  expect is_allowed("ann", current => current.subjects.put(("friday", id), subject))
+    == (text == "?")
+  expect is_allowed("ann", current => current.games.put("sunday", started)) == (text == "?")
+  expect may_change("ann", game => { game.title = text }) == (text == "?")
+
+  // A game that has such a name already can still change.
+  expect is_allowed_after(
+    "ann",
+    current => current.games.put("sunday", started),
+    current => current.games.put("sunday", Game { ..started, code: "NEWER" }),
+  )
+}
+
 // ## Passing a game on
 
 // The sample game, once Ann has passed it to Bo.

@@ -167,6 +167,10 @@ pub State is saved_state.Stored {
     kept_subjects = tx.keeps_rule("only the host changes the subjects", host_enters_subjects)
     proved require kept_subjects
 
+    is_visible = game_rules.enters_visible_text(before, after)
+    kept_visible = tx.keeps_rule("a new subject, or a game's new name, can be seen", is_visible)
+    proved require kept_visible
+
     may_delete = game_rules.host_deletes_finished_games(before, after, tx.user_id)
     kept_games = tx.keeps_rule("only its host deletes a game, and only a finished one", may_delete)
     proved require kept_games
