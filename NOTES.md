@@ -41,6 +41,8 @@ Who may do what:
 - Nobody is a round's guesser who has had a plate in it, or who entered its subject, or who was the
   host while that was waiting. So a host who is dealt the guessing gets a subject from the deck.
 - Only the host hands over a part, and never a locked plate, or a part in a round that's over.
+- A new subject, or a new game's name, has something in it besides spaces, control characters and
+  those that Unicode calls default ignorable. One that was saved without stays, and can be played.
 - A round's subject never changes.
 - A game has one round going at a time.
 - Only its printer inks, locks or unlocks a plate. A hand-over is the one way that anyone else clears

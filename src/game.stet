@@ -1,5 +1,6 @@
 // A game is one group of friends, and the rounds that they play together.
 import calls
+import ../share/visibility { is_visible }
 import ./round { Round }
 import ./seats { Seats }
 
@@ -9,6 +10,9 @@ pub const max_hosted = 100  // for each account
 
 pub type Title = Text
   where not it.is_blank() and it.char_count() <= 60, "Give the game a name of up to 60 characters."
+
+// What a host may enter. A saved Title may be invisible, since an earlier release took those.
+pub type NewTitle = Title where is_visible(it), "Give the game a name of up to 60 characters."
 
 pub data Game {
   title: Title,

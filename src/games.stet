@@ -4,7 +4,7 @@ import server/backend { After, Tx, User }
 import ./access
 import ./account
 import ./codes
-import ./game { Game, Title, max_hosted, max_rounds }
+import ./game { Game, NewTitle, max_hosted, max_rounds }
 import ./rounds { Lineup, ShownRound }
 import ./seats { PlateKey }
 import ./state { State }
@@ -72,11 +72,11 @@ fn next_round(user: User, db: State, game_id: Str, game: Game) -> NextRound? {
 }
 
 // Returns the new game's id.
-export mutation create(_: User, title: Title) -> After<NewGame, Text> {
+export mutation create(_: User, title: NewTitle) -> After<NewGame, Text> {
   After(NewGame { title, code: codes.random_code() })
 }
 
-data NewGame { title: Title, code: Text }
+data NewGame { title: NewTitle, code: Text }
 
 NewGame is backend.Change {
   fn save(self, user: User, edit db: State, edit tx: Tx) -> Text {

@@ -1,7 +1,7 @@
 // A new subject, or a new game's name, has to have something in it to see.
 import json
-import test_tabs { css }
-import server/scenarios { Reply, TestClient, wait }
+import test_tabs
+import server/scenarios { Reply, TestClient }
 import ./group { Group, five_friends, our_rows }
 import ./main { play }
 import ./passing_on { waiting }
@@ -30,8 +30,8 @@ test "the server refuses invisible text as it does a blank, and takes a lone sym
     for text in invisible {
       (subject, name) = (add_subject(group, text), name_game(group, text))
       expect subject.status() == 400 and name.status() == 400
-      expect subject.text_at("/message") == add_subject(group, " ").text_at("/message")
-      expect name.text_at("/message") == name_game(group, " ").text_at("/message")
+      expect subject.text_at("message") == add_subject(group, " ").text_at("message")
+      expect name.text_at("message") == name_game(group, " ").text_at("message")
     }
 
     expect our_rows() == rows

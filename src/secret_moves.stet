@@ -16,7 +16,7 @@ import ./secrets { RoundKey }
 import ./stand_ins
 import ./state { State }
 import ./subjects
-import ./wording { GuessText, Subject }
+import ./wording { GuessText, NewSubject }
 
 pub data Twins { a: State, b: State }
 
@@ -145,7 +145,7 @@ pub fn add_subject(
   edit twins: Twins,
   edit tx: Tx,
   game_id: Text,
-  subject: Subject,
+  subject: NewSubject,
 ) -> Proof fails nothing {
   proved require twins.suit_host(user, game_id)
   claim result

@@ -5,7 +5,7 @@ import server/backend { Tx, User }
 import server/private_rows { Private }
 import ./access
 import ./state { State }
-import ./wording { Subject }
+import ./wording { NewSubject, Subject }
 
 pub const max_waiting = 20
 
@@ -16,7 +16,7 @@ export query list(user: User, db: State, game_id: Text) -> List<ListedSubject> {
   access.waiting_subjects(db, user, game_id).map(((id, text)) => ListedSubject { id, text })
 }
 
-export mutation add(user: User, edit db: State, edit tx: Tx, game_id: Text, subject: Subject) {
+export mutation add(user: User, edit db: State, edit tx: Tx, game_id: Text, subject: NewSubject) {
   waiting = access.waiting_subjects(db, user, game_id)
   if waiting.any(((_, other)) => wording.is_same_thing(other, subject)) {
     fail calls.invalid("That's on your list already.", field: "subject")
@@ -29,9 +29,9 @@ export mutation add(user: User, edit db: State, edit tx: Tx, game_id: Text, subj
     )
   }
 
-  trimmed =
-    Subject.of(unicode.trim(subject)) else fail calls.invalid("Enter a subject.", field: "subject")
-  db.subjects.insert((game_id, tx.new_id()), Private(user.id, trimmed))
+  trimmed = NewSubject.of(unicode.trim(subject))
+    else fail calls.invalid("Enter a subject.", field: "subject")
+  db.subjects.insert((game_id, tx.new_id()), Private<Subject>(user.id, trimmed))
 }
 
 export mutation remove(user: User, edit db: State, game_id: Text, id: Text) {

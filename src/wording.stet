@@ -1,9 +1,13 @@
 // Subjects and guesses, and when two of them name the same thing.
 import text_search
 import unicode
+import ../share/visibility { is_visible }
 
 pub type Subject = Text
   where not it.is_blank() and it.char_count() <= 40, "Enter a subject of up to 40 characters."
+
+// What a host may enter. A saved Subject may be invisible, since an earlier release took those.
+pub type NewSubject = Subject where is_visible(it), "Enter a subject of up to 40 characters."
 
 pub type GuessText = Text
   where not it.is_blank() and it.char_count() <= 40, "Enter a guess of up to 40 characters."
