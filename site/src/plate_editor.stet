@@ -20,7 +20,7 @@ pub view PlateEditor(
 ) {
   var drag: Drag? = none
   var pointers_down = Set<Int>()
-  var has_just_lifted = false
+  var has_just_lifted = false  // so the next click is that pointer's, and has been dealt with
   var focused: Square = 0
   live shown = @drag?.plate else plate
 
@@ -73,7 +73,13 @@ pub view PlateEditor(
     if not is_locked and toggled != plate { on.change(toggled) }
   }
 
-  <div class="editor ink-{ink.name}" class.full={@shown.size == max_inked} class.locked={is_locked}>
+  <div
+    class="editor ink-{ink.name}"
+    class.full={@shown.size == max_inked}
+    class.locked={is_locked}
+    role="presentation"
+    on.click={@has_just_lifted = false}
+  >
     <Sheet>
       <div
         class="squares"
@@ -85,7 +91,6 @@ pub view PlateEditor(
         on.pointerup={lift(event)}
         on.pointercancel={release(event.id)}
         on.lostpointercapture={if event.target_is_self { release(event.id) }}
-        on.click={@has_just_lifted = false}
         on.keydown={
           if strokes.square_beside(@focused, event.key) is some(next) {
             event.prevent_default()
