@@ -22,6 +22,11 @@ pub fn draw(luck: u32, taken: [Subject]) -> Subject {
   claim has(result)
   claim every other in taken { not wording.is_same_thing(other, result) }
 
-  left = subjects.filter(subject => not taken.any(it => wording.is_same_thing(it, subject)))
+  had = taken.map(it => wording.readings(it))
+  left = subjects.filter(subject => {
+    readings = wording.readings(subject)
+    not had.any(it => wording.any_agree(it, readings))
+  })
+
   copy left[Int(luck) % left.size]
 }

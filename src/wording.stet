@@ -15,8 +15,12 @@ pub type GuessText = Text
 // This overlooks case, accents, spaces, punctuation, a leading article and plain English plurals.
 // Anything looser is left to the printers, who can count a near miss.
 pub fn is_same_thing(first: Str, second: Str) -> Bool {
-  others = readings(second)
-  readings(first).any(a => others.any(b => is_same_phrase(a, b)))
+  any_agree(readings(first), readings(second))
+}
+
+// To compare many texts with each other, find each one's `readings` once, and call this.
+pub fn any_agree(first: [List<Text>], second: [List<Text>]) -> Bool {
+  first.any(a => second.any(b => is_same_phrase(a, b)))
 }
 
 // Spelling can't tell which word is the noun, so any may be a plural. Unless it's the last, the
@@ -31,7 +35,7 @@ fn is_same_word(a: Str, b: Str) -> Bool { a == b or is_plural_of(a, b) or is_plu
 
 // Its words, both with and without a leading article, which may be the start of "A frame". Only a
 // space ends an article, so "A-frame" has none.
-fn readings(text: Str) -> List<List<Text>> {
+pub fn readings(text: Str) -> List<List<Text>> {
   folded = text_search.fold(unicode.trim(text))
   groups = unicode.words(folded).map(split_at_hyphens).filter(group => not group.is_empty())
 
