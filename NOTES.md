@@ -1,13 +1,7 @@
 # Notes
 
 ## Open questions about the spec
-- Ann passes the game on with "owl" waiting, and then it's her turn to guess. She mustn't guess a
-  subject that she entered, so what's dealt? For now the deck deals, as it does for a host, and the
-  list keeps its order, even if there's a subject further down that she hasn't seen.
-- May someone guess a subject that they didn't enter, but saw on the list while they were the host?
-  For now they can't, since they know it.
-- The host used to guess only from the deck. May a new host go on guessing, or take over the guessing
-  of, a subject that was dealt before they saw the list? For now they may, since they don't know it.
+There are none.
 
 ## Rules that must always hold
 Who may see what:
@@ -39,7 +33,8 @@ Who may do what:
 - A round has five parts: a plate for each ink, and the guessing. Each goes to a player in its game
   who isn't sitting out. Nobody has more than two plates.
 - Nobody is a round's guesser who has had a plate in it, or who entered its subject, or who was the
-  host while that was waiting. So a host who is dealt the guessing gets a subject from the deck.
+  host while that was waiting. That goes by its entry on the list, and not by the word. So a host who
+  is dealt the guessing gets a subject from the deck.
 - Only the host hands over a part, and never a locked plate, or a part in a round that's over.
 - A new subject, or a new game's name, has something in it besides spaces, control characters and
   those that Unicode calls default ignorable. One that was saved without stays, and can be played.
@@ -101,6 +96,9 @@ What comes out:
 - The host's subjects are dealt in the order they were entered. Up to 20 can wait, and a new one
   mustn't match any of them. When there are none, or the guesser has seen the next one as a host, the
   deck deals one. It skips the subjects that the game has had, and those that the host has waiting.
+  The list keeps its order, even if there's a subject further down that the guesser hasn't seen.
+- A new host may go on guessing, or take over the guessing of, a subject that was dealt before they
+  saw the list.
 - The host can scrap any round that isn't scored, even after three wrong guesses. It then doesn't
   count, or use up the guesser's turn. Its subject is shown to everyone, but plates that were hidden
   stay hidden.
