@@ -28,6 +28,7 @@ Secrets, in src/secrets.stet and src/secret_moves.stet:
 
 Rules for every mutation, including any that's added later, in src/state.stet:
 - **The game.** Nobody starts a game, or is passed one, while they host 100. Only the host changes the subjects or the code, deals, scraps, removes a player or finishes the game, and the host stays among its players. Nobody is put in a game by someone else. A full or finished game gets no new players, and a finished one no new rounds.
+- **Something to see.** No new subject on the host's list, and no new name for a game, is saved unless it has a character that can be seen. That this leaves out just spaces, control characters and Unicode's default ignorables is only tested, on every character.
 - **Passing it on.** A game has one host, who is one of its players. Only that host passes it on, and never while it's finished. Its rounds, plates, subjects, code and players, and who is sitting out, are then just as they were.
 - **The deal.** A game has one round going at a time. Its five parts go to players in that game who aren't sitting out, and nobody leaves while they have one. Its subject comes off the host's list or from the deck, and never changes.
 - **Stand-ins.** Only the host hands over a part, only to a player who isn't sitting out, and never a locked plate or a part in a round that's over. When a plate is handed over, its squares are deleted and the stand-in's is blank.
@@ -58,13 +59,14 @@ The limit of fifteen squares, that nobody has more than two plates, and that no 
 - Who is dealt which part, and which subject is next. That a past host may guess a subject that was entered after their time. That the deck's order varies, and that it doesn't repeat itself, or deal a subject that the host has waiting.
 - That a fair deal, a change to the subjects, joining, leaving, sitting out and finishing are taken, and that removing a player changes the code.
 - Who is offered as a stand-in, and who is told that their part was handed over. That inking or locking one of a printer's two plates leaves the other alone.
-- That games which an earlier release saved open as they were. src/old_store.tests and src/store_before_passing.tests start on such releases' files.
+- That games which an earlier release saved open as they were. src/old_store.tests, src/store_before_passing.tests and src/store_before_plurals.tests start on such releases' files.
+- That someone who leaves is told truly whether they can come back. A game could still be finished in the moment between the page's last check and their leaving.
 - That a near miss isn't offered in a finished game, and that a deleted game and its code are answered as ones that never existed.
 - The scores, names, statuses and prints that the queries list, the game's total and its rank. src/model.tests plays generated evenings against a plain model of these.
 - Which color each mix makes, and the name, host and number of players that an invitation shows.
 - That the running server keeps the secrets on every route, the ones for accounts too, and keeps strangers and admins out of a game.
 - Moves made at the same moment, from an out-of-date screen, after a lost reply and after a restart. Each race is only tried in a few orders.
-- The page. Tests read back its prints, scores and lists, and try it with a mouse, one or two fingers and the keyboard.
+- The page. Tests read back its prints, scores and lists, and try it with a mouse, one or two fingers and the keyboard. src/pointers.tests holds a mouse and a finger to one plain model, on random paths along rows and columns. test/contrast.py reads the colors in Chromium's emulation of a high-contrast theme, and needs Python 3.10 or later.
 
 Nothing stops friends from showing each other their screens, or one person from taking two parts with two accounts. A print can't be read with a screen reader. A deleted game, or the old squares of a plate that was handed over, can stay in the store's files for up to a day, and in any backup.
 
