@@ -1,6 +1,6 @@
 import test_tabs { css }
 import server/scenarios { becomes_true }
-import ./group { Group, five_friends, guest, refusal, some_friends }
+import ./group { Group, five_friends, guest, only_host, refusal, some_friends }
 import ./main { play }
 import ./players
 import ./rounds { Lineup }
@@ -37,7 +37,7 @@ test "those who are sitting out aren't dealt in" with scenarios {
 test "only the host deals and scraps, one round at a time" with scenarios {
   play(() => {
     group = five_friends()
-    (id, only_host) = (group.id, "Only the host can do that.")
+    id = group.id
     expect refusal(() => group.bo.send(Server.dealing.deal(id, 1))) == only_host
     group.ann.send(Server.dealing.deal(id, 1))
     expect refusal(() => group.ann.send(Server.dealing.deal(id, 1)))

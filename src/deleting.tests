@@ -5,7 +5,7 @@ import server/scenarios { TestClient, becomes_true, kill, start, wait }
 import ./account { signed_in, joined }
 import ./dealing
 import ./games
-import ./group { Group, five_friends, our_rows, refusal }
+import ./group { Group, five_friends, only_host, our_rows, refusal }
 import ./home
 import ./main { play }
 import ./players
@@ -49,7 +49,7 @@ test "only its host can delete a game, once it's finished" with scenarios {
 
     friday.ann.send(Server.games.set_finished(friday.id, true))
     (strangers, rows) = ([joined("Flo"), signed_in("admin")], our_rows())
-    expect refusal(() => friday.bo.send(deleting)) == "Only the host can do that."
+    expect refusal(() => friday.bo.send(deleting)) == only_host
     for stranger in strangers {
       (told, expected) =
         (stranger.post_call(deleting), stranger.post_call(Server.games.delete("none")))
@@ -87,7 +87,7 @@ test "a deleted game is as if it had never been, and another is as it was" with 
     expect our_rows().size == rows.size - 11
     expect saturday.shown() == kept and kept.score.points == 4
     expect saturday.cy.send(Server.rounds.gallery(saturday.id)) == prints
-    expect saturday.ann.send(Server.subjects.list(saturday.id)).map(it => it.text) == ["kite"]
+    expect saturday.waiting(saturday.ann) == ["kite"]
   })
 }
 

@@ -5,10 +5,10 @@ import server/scenarios { becomes_true, wait }
 import ../share/inks { Ink }
 import ./account { joined }
 import ./dealing
-import ./group { Group, five_friends, refusal }
+import ./group { Group, five_friends, only_host, refusal }
 import ./guessing
 import ./main { play }
-import ./pictures { picture }
+import ./screens { picture }
 import ./players { NewCode }
 
 test "a game needs a name" with scenarios, test_tabs {
@@ -57,8 +57,7 @@ test "the host finishes the game, and can take it up again" with scenarios, test
   play(() => {
     group = after_three_rounds()
     expect not group.bo.open_tab(group.address()).is_visible("Finish the game")
-    expect refusal(() => group.bo.send(Server.games.set_finished(group.id, true)))
-      == "Only the host can do that."
+    expect refusal(() => group.bo.send(Server.games.set_finished(group.id, true))) == only_host
 
     tab = group.ann.open_tab(group.address())
     tab.click("Finish the game")

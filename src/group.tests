@@ -1,8 +1,8 @@
-// Sets up a group of friends for a scene.
+// Helpers for scenes: they set up a group of friends, make their moves and read back their game.
 import calls { CallError }
 import server/scenarios { StoredRow, TestClient, stored_rows }
 import ../share/inks { Ink }
-import ../share/plates { Plate, Square }
+import ../share/plates { Layer, Plate, Square }
 import ./account { joined }
 import ./games { ShownGame }
 import ./guessing
@@ -14,6 +14,8 @@ import ./seats { Part }
 import ./stand_ins
 import ./subjects
 import ./wording { GuessText, Subject }
+
+// ## Setting up
 
 // Ann is the host, and the others joined in this order.
 pub data Group {
@@ -44,6 +46,12 @@ pub fn some_friends(count: Int, family: Str = "") -> Group {
   group
 }
 
+// Returns Flo and Gus too. Flo will have black, and Gus and Ann will watch.
+pub fn seven_friends() -> (Group, TestClient, TestClient) {
+  group = five_friends()
+  (copy group, guest("Flo", group.shown().code), guest("Gus", group.shown().code))
+}
+
 pub fn Group.add(self, friend: TestClient) { _ = friend.send(Server.players.join(@shown().code)) }
 
 // The same friends, in a second game of Ann's.
@@ -64,6 +72,8 @@ pub fn guest(name: Str, code: Str) -> TestClient {
   client
 }
 
+// ## Reading the game
+
 pub fn Group.shown(self) -> ShownGame { @ann.send(Server.games.show(@id)) }
 
 pub fn Group.address(self) -> Text { "/games/{@id}" }
@@ -72,25 +82,14 @@ pub fn Group.id_of(self, name: Str) -> Text {
   @shown().players.first_where(it => it.name == name)?.id else panic("they aren't in the game")
 }
 
-pub fn Group.sit_out(self, name: Str, is_out: Bool) {
-  @ann.send(Server.players.set_sitting_out(@id, @id_of(name), is_out))
-}
-
-pub fn Group.make_host(self, host: TestClient, name: Str) {
-  players = host.send(Server.games.show(@id)).players
-  id = players.first_where(it => it.name == name)?.id else panic("they aren't in the game")
-  host.send(Server.players.make_host(@id, id))
-}
-
 // Whoever is shown as the host, which should be just one player.
 pub fn Group.hosts(self) -> List<Text> {
   @shown().players.filter(it => it.is_host).map(it => copy it.name)
 }
 
-// Among five friends, Bo guesses first. Cy has cyan, Di magenta, Ed yellow and Ann black.
-pub fn Group.deal(self, subject: Subject) {
-  @ann.send(Server.subjects.add(@id, subject))
-  @ann.send(Server.dealing.deal(@id, @shown().next?.number else 0))
+// The subjects on this host's list.
+pub fn Group.waiting(self, host: TestClient) -> List<Text> {
+  host.send(Server.subjects.list(@id)).map(it => copy it.text)
 }
 
 // The latest round, as this player is shown it.
@@ -108,6 +107,17 @@ pub fn Group.inks_seen_by(self, player: TestClient) -> List<Ink> {
   @round_for(player).layers.map(layer => layer.ink)
 }
 
+pub type Squares = List<(Ink, List<Square>)>
+
+pub fn squares_of(layers: [Layer]) -> Squares { layers.map(it => (it.ink, it.plate.keys())) }
+
+pub fn Group.squares_seen_by(self, player: TestClient) -> Squares {
+  squares_of(@round_for(player).layers)
+}
+
+// What's saved on Cy's first plate, which is cyan in round 1.
+pub fn Group.cyan_squares(self) -> List<Square> { @round_for(@cy).layers[0].plate.keys().sorted() }
+
 // Whoever has such a part in the latest round.
 fn Group.player(self, has_part: fn(Lineup) -> Bool) -> TestClient {
   friends = @everyone()
@@ -116,6 +126,28 @@ fn Group.player(self, has_part: fn(Lineup) -> Bool) -> TestClient {
 }
 
 pub fn Group.printer(self, ink: Ink) -> TestClient { @player(it => it.my_inks.has(ink)) }
+
+// ## Moves
+
+pub fn Group.sit_out(self, name: Str, is_out: Bool) {
+  @ann.send(Server.players.set_sitting_out(@id, @id_of(name), is_out))
+}
+
+pub fn Group.make_host(self, host: TestClient, name: Str) {
+  players = host.send(Server.games.show(@id)).players
+  id = players.first_where(it => it.name == name)?.id else panic("they aren't in the game")
+  host.send(Server.players.make_host(@id, id))
+}
+
+pub fn Group.enter(self, host: TestClient, entered: [Subject]) {
+  for subject in entered { host.send(Server.subjects.add(@id, subject)) }
+}
+
+// Among five friends, Bo guesses first. Cy has cyan, Di magenta, Ed yellow and Ann black.
+pub fn Group.deal(self, subject: Subject) {
+  @ann.send(Server.subjects.add(@id, subject))
+  @ann.send(Server.dealing.deal(@id, @shown().next?.number else 0))
+}
 
 // Together these print a top row of jet, blue, green, red, and then each ink alone.
 table test_plate(ink: Ink) -> List<Square> {
@@ -136,6 +168,8 @@ pub fn Group.lock_all(self) {
   for ink in Ink.all { @lock(ink) }
 }
 
+pub const magenta: Part = :printer(:magenta)
+
 // Ann hands over this part of the latest round, from a screen that's up to date.
 pub fn Group.hand_over(self, part: Part, name: Str) {
   round = @round_for(@ann)
@@ -150,10 +184,22 @@ pub fn Group.try_plate(self, ink: Ink, guess: GuessText) {
   guesser.send(Server.guessing.guess(@id, round.number, round.revealed.size + 1, guess))
 }
 
+// ## Refusals
+
+pub const only_host = "Only the host can do that."
+
 // Returns what the person is told, or "" if the call works.
 pub fn refusal(call: fn() fails CallError) -> Text {
   call() catch error { return copy error.message }
   ""
+}
+
+// The same, once it has checked that the call changed nothing that's saved.
+pub fn clean_refusal(call: fn() fails CallError) -> Text {
+  rows = our_rows()
+  told = refusal(call)
+  expect our_rows() == rows
+  told
 }
 
 // What's on the disk, apart from Stet's rows for accounts and for answering a call that's resent.

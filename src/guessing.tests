@@ -3,8 +3,7 @@ import server/scenarios { becomes_true, wait }
 import ./dealing
 import ./group { Group, five_friends, guest, refusal }
 import ./main { play }
-import ./pictures { picture }
-import ./subjects
+import ./screens { picture }
 import ./wording { GuessText, Subject }
 
 fn on_the_press() -> Group {
@@ -136,7 +135,7 @@ test "on the host's turn to guess, the subject is a surprise and theirs wait" wi
     hosts_view = group.round_for(group.ann)
     expect hosts_view.lineup.am_guesser and hosts_view.subject is none
     expect group.round_for(group.bo).subject is some(surprise) and surprise != "okapi"
-    expect group.ann.send(Server.subjects.list(group.id)).map(it => it.text) == ["okapi"]
+    expect group.waiting(group.ann) == ["okapi"]
   })
 }
 

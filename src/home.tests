@@ -5,7 +5,7 @@ import ./account { joined }
 import ./games
 import ./group { five_friends }
 import ./main { play }
-import ./pictures { picture }
+import ./screens { picture }
 
 test "a player's games are listed newest first, and nobody else's are" with scenarios, test_tabs {
   play(() => {

@@ -4,7 +4,7 @@ import test_tabs
 import server/scenarios { TestClient }
 import ./account { joined }
 import ./games
-import ./group { Group, five_friends, our_rows, refusal }
+import ./group { Group, clean_refusal, five_friends, refusal }
 import ./main { play }
 import ./players
 
@@ -51,10 +51,9 @@ test "a game that's passed on counts toward the new host's 100, and not the old 
     Group { ann, bo, .. } = copy group
     for number in 0..99 { _ = ann.send(Server.games.create("Night {number}")) }
     ids = List.filled_by(100, number => bo.send(Server.games.create("Night {number}")))
-    rows = our_rows()
-    expect refusal(() => group.make_host(ann, "Bo"))
+    expect clean_refusal(() => group.make_host(ann, "Bo"))
       == "Bo has no room for another game. The limit is 100 for each host."
-    expect our_rows() == rows and group.hosts() == ["Ann"] and start_game(ann) == no_room
+    expect group.hosts() == ["Ann"] and start_game(ann) == no_room
 
     bo.send(Server.games.set_finished(ids[0], true))
     bo.send(Server.games.delete(ids[0]))

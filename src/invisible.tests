@@ -4,7 +4,6 @@ import test_tabs
 import server/scenarios { Reply, TestClient }
 import ./group { Group, five_friends, our_rows }
 import ./main { play }
-import ./passing_on { waiting }
 
 // A typed call couldn't hold text that's refused, so these write the JSON.
 fn post(client: TestClient, route: Str, body: Str) -> Reply {
@@ -39,7 +38,7 @@ test "the server refuses invisible text as it does a blank, and takes a lone sym
       expect add_subject(group, text).status() == 200 and name_game(group, text).status() == 200
     }
 
-    expect waiting(group, group.ann) == visible.map(it => Text(it))
+    expect group.waiting(group.ann) == visible.map(it => Text(it))
   })
 }
 
@@ -56,6 +55,6 @@ test "the page says why, at the field" with scenarios, test_tabs {
     tab.paste("New subject", text)
     tab.click("Add")
     expect tab.is_visible("Enter a subject of up to 40 characters.")
-    expect waiting(group, group.ann).is_empty()
+    expect group.waiting(group.ann).is_empty()
   })
 }

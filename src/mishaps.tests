@@ -7,13 +7,13 @@ import ../share/inks { Ink }
 import ./account { joined }
 import ./dealing
 import ./games
-import ./group { Group, five_friends, guest, our_rows, refusal }
+import ./group { Group, clean_refusal, five_friends, guest, magenta, only_host, refusal }
 import ./guessing
 import ./main { play }
-import ./pictures { picture }
+import ./screens { picture }
 import ./players
 import ./printing
-import ./stand_ins { magenta }
+import ./stand_ins
 import ./subjects
 
 test "four printers lock at the same moment, and every plate is kept" with scenarios {
@@ -73,7 +73,7 @@ test "two deals at once use one subject, and two newcomers can't share the last 
     group = five_friends()
     code = group.shown().code
     for number in 6..=11 { _ = guest("guest{number}", code) }
-    for subject in ["newt", "yak"] { group.ann.send(Server.subjects.add(group.id, subject)) }
+    group.enter(group.ann, ["newt", "yak"])
     newcomers = [joined("Flo"), joined("Gus")]
     simulate(only: [], () => {
       _ = tasks.map_index(2, i => {
@@ -83,7 +83,7 @@ test "two deals at once use one subject, and two newcomers can't share the last 
     })
 
     expect group.shown().players.size == 12
-    expect group.ann.send(Server.subjects.list(group.id)).map(it => it.text) == ["yak"]
+    expect group.waiting(group.ann) == ["yak"]
   })
 }
 
@@ -137,7 +137,7 @@ test "a stroke that arrives after the round was scrapped doesn't reach the next"
     group.deal("snail")
     expect refusal(() => group.cy.send(Server.printing.save(group.id, 1, :cyan, Set.of([7]))))
       == "The host has scrapped that round."
-    expect group.round_for(group.cy).layers[0].plate.is_empty()
+    expect group.cyan_squares().is_empty()
   })
 }
 
@@ -156,7 +156,7 @@ test "a stroke that's still on its way isn't inked onto the next round's plate"
     wait(1s)
     tab.click("H8")
     wait(30s)
-    expect group.round_for(group.cy).layers[0].plate.keys() == [63]
+    expect group.cyan_squares() == [63]
   })
 }
 
@@ -184,7 +184,7 @@ test "a new plate is blank and can be inked, whatever is still on its way for an
 test "a deal or a guess whose reply is lost is made once" with scenarios, test_tabs {
   play(() => {
     group = five_friends()
-    for subject in ["newt", "yak"] { group.ann.send(Server.subjects.add(group.id, subject)) }
+    group.enter(group.ann, ["newt", "yak"])
     host = group.ann.open_tab(group.address())
     host.set_network(:lost_reply(1))
     host.click("Deal round 1")
@@ -281,10 +281,10 @@ test "a hand-over from an out-of-date screen is refused, but only for the part t
       Server.printing.save(group.id, 1, :magenta, Set.of([5]), if is_back { 2 } else { 1 })
     )
 
-    rows = our_rows()
-    expect refusal(() => group.ann.send(Server.stand_ins.hand_over(group.id, 1, magenta, 0, ed_id)))
+    out_of_date = Server.stand_ins.hand_over(group.id, 1, magenta, 0, ed_id)
+    expect clean_refusal(() => group.ann.send(out_of_date))
       == "That part has changed hands since. Have another look."
-    expect our_rows() == rows and group.round_for(printer).layers.last()?.plate.keys() == [5]
+    expect group.round_for(printer).layers.last()?.plate.keys() == [5]
     group.ann.send(Server.stand_ins.hand_over(group.id, 1, :printer(:black), 0, ed_id))
   })
 }
@@ -321,7 +321,7 @@ test "a game that's passed to two players at once gets one of them as its host" 
         2,
         i => refusal(() => group.ann.send(Server.players.make_host(group.id, ids[i]))),
       )
-      expect told.sorted() == ["", "Only the host can do that."]
+      expect told.sorted() == ["", only_host]
       expect group.hosts() == [names[if told[0] == "" { 0 } else { 1 }]]
     })
   })

@@ -2,10 +2,8 @@
 // round 1, Bo revealed yellow and then cyan, and got "parrot". Round 2 is "snail", and Cy is to
 // guess. Di has locked cyan and Ed magenta, Ann hasn't begun yellow, and Bo has half inked black.
 import server/scenarios { TestClient, kill, start, wait }
-import ../share/inks { Ink }
-import ../share/plates { Layer, Square }
 import ./account { signed_in }
-import ./group { Group, guest, refusal }
+import ./group { Group, Squares, guest, magenta, refusal, squares_of }
 import ./home
 import ./main { play_on }
 import ./printing
@@ -31,12 +29,6 @@ fn play_old_game(scene: fn(Group)) {
   })
 }
 
-type Squares = List<(Ink, List<Square>)>
-
-fn squares(layers: [Layer]) -> Squares { layers.map(it => (it.ink, it.plate.keys())) }
-
-fn seen_by(group: Group, player: TestClient) -> Squares { squares(group.round_for(player).layers) }
-
 test "an old game has the same score, gallery and squares, hidden from the same people"
     with scenarios {
   play_old_game(group => {
@@ -56,16 +48,17 @@ test "an old game has the same score, gallery and squares, hidden from the same 
       [hung] = friend.send(Server.rounds.gallery(group.id)) else panic("one round was scored")
       expect hung.subject == "parrot" and hung.guesser == "Bo" and hung.points == 3
       is_bo = friend.send(Server.rounds.show(group.id, 1)).lineup.am_guesser
-      expect squares(hung.layers) == parrot.filter(it => not is_bo or it.0 is :cyan | :yellow)
+      expect squares_of(hung.layers) == parrot.filter(it => not is_bo or it.0 is :cyan | :yellow)
     }
 
-    expect seen_by(group, group.di) == [(:cyan, [8, 9])]
-    expect seen_by(group, group.ed) == [(:magenta, [16, 17])]
-    expect seen_by(group, group.ann) == [(:yellow, [])]
-    expect seen_by(group, group.bo) == [(:black, [32, 33, 34])]
+    expect group.squares_seen_by(group.di) == [(:cyan, [8, 9])]
+    expect group.squares_seen_by(group.ed) == [(:magenta, [16, 17])]
+    expect group.squares_seen_by(group.ann) == [(:yellow, [])]
+    expect group.squares_seen_by(group.bo) == [(:black, [32, 33, 34])]
     expect group.round_for(group.bo).subject == "snail"
     for outsider in [copy group.cy, guest("Flo", group.shown().code)] {
-      expect seen_by(group, outsider).is_empty() and group.round_for(outsider).subject is none
+      expect group.squares_seen_by(outsider).is_empty()
+        and group.round_for(outsider).subject is none
     }
   })
 }
@@ -73,12 +66,12 @@ test "an old game has the same score, gallery and squares, hidden from the same 
 test "a plate that was half inked can be handed over" with scenarios {
   play_old_game(group => {
     group.hand_over(:printer(:black), "Di")
-    expect seen_by(group, group.di) == [(:cyan, [8, 9]), (:black, [])]
-    expect seen_by(group, group.bo).is_empty()
+    expect group.squares_seen_by(group.di) == [(:cyan, [8, 9]), (:black, [])]
+    expect group.squares_seen_by(group.bo).is_empty()
     expect refusal(() => group.hand_over(:guesser, "Bo"))
       == "Bo has had a plate, and knows the subject."
     group.hand_over(:printer(:black), "Bo")
-    expect seen_by(group, group.bo) == [(:black, [])]
+    expect group.squares_seen_by(group.bo) == [(:black, [])]
   })
 }
 
@@ -86,7 +79,7 @@ test "a plate that was half inked can be finished" with scenarios {
   play_old_game(group => {
     group.bo.send(Server.printing.lock(group.id, 2, :black, Set.of([32, 33, 34, 35])))
     group.ann.send(Server.printing.lock(group.id, 2, :yellow, Set.of([24])))
-    expect seen_by(group, group.ann)
+    expect group.squares_seen_by(group.ann)
       == [(:cyan, [8, 9]), (:magenta, [16, 17]), (:yellow, [24]), (:black, [32, 33, 34, 35])]
     group.try_plate(:black, "snail")
     expect group.shown().score.points == 7

@@ -5,39 +5,24 @@ import ../share/inks { Ink }
 import ./dealing
 import ./games
 import ./guessing
-import ./group { Group, five_friends, our_rows, refusal, some_friends }
+import ./group {
+  Group, clean_refusal, five_friends, only_host, refusal, seven_friends, some_friends,
+}
 import ./main { play }
 import ./players
 import ./printing
 import ./rounds
-import ./stand_ins { seven_friends }
+import ./screens { menu_items }
+import ./stand_ins
 import ./subjects
-import ./wording { Subject }
 
-const only_host = "Only the host can do that."
 const host_stays = "The host can't leave their own game."
-
-fn enter(group: Group, host: TestClient, entered: [Subject]) {
-  for subject in entered { host.send(Server.subjects.add(group.id, subject)) }
-}
-
-pub fn waiting(group: Group, host: TestClient) -> List<Text> {
-  host.send(Server.subjects.list(group.id)).map(it => copy it.text)
-}
-
-// Returns what they're told, once it has checked that nothing changed.
-fn refused(group: Group, client: TestClient, player_id: Str) -> Text {
-  rows = our_rows()
-  told = refusal(() => client.send(Server.players.make_host(group.id, player_id)))
-  expect our_rows() == rows
-  told
-}
 
 test "the host passes the game on and goes home, and the rest play on" with scenarios {
   play(() => {
     group = five_friends()
     Group { id, ann, cy, .. } = copy group
-    enter(group, ann, ["parrot", "owl", "boat"])
+    group.enter(ann, ["parrot", "owl", "boat"])
     ann.send(Server.dealing.deal(id, 1))
     group.lock_all()
     group.try_plate(:cyan, "parrot")
@@ -46,7 +31,7 @@ test "the host passes the game on and goes home, and the rest play on" with scen
     ann.send(Server.players.leave(id))
 
     shown = cy.send(Server.games.show(id))
-    expect waiting(group, cy) == ["owl", "boat"] and shown.score.points == 4 and shown.code == code
+    expect group.waiting(cy) == ["owl", "boat"] and shown.score.points == 4 and shown.code == code
     expect cy.send(Server.rounds.gallery(id)) == gallery and gallery[0].subject == "parrot"
     cy.send(Server.dealing.deal(id, 2))
     round = group.round_for(cy)
@@ -64,9 +49,9 @@ test "a round goes on under a new host, who sees no more of it than before" with
     ann.send(Server.printing.save(id, 1, :black, Set.of([8, 9, 10, 11, 12, 13])))
     group.make_host(ann, "Di")
     expect group.round_for(di).locked.cyan and group.inks_seen_by(di) == [:magenta]
-    expect group.round_for(ann).layers.map(it => it.plate.keys()) == [[8, 9, 10, 11, 12, 13]]
+    expect group.squares_seen_by(ann) == [(:black, [8, 9, 10, 11, 12, 13])]
 
-    expect refusal(() => { _ = waiting(group, ann) }) == only_host
+    expect refusal(() => { _ = group.waiting(ann) }) == only_host
     expect refusal(() => ann.send(Server.dealing.scrap(id, 1))) == only_host
     expect refusal(() => ann.send(Server.players.replace_code(id))) == only_host
     expect refusal(() => group.hand_over(:printer(:black), "Ed")) == only_host
@@ -82,14 +67,20 @@ test "only the host passes a game on, to another of its players, and not while i
   play(() => {
     group = five_friends()
     Group { id, ann, bo, di, ed, .. } = copy group
-    for name in ["Bo", "Cy"] { expect refused(group, bo, group.id_of(name)) == only_host }
-    expect refused(group, ann, group.id_of("Ann")) == "You're the host already."
+    for name in ["Bo", "Cy"] {
+      expect clean_refusal(() => group.make_host(bo, name)) == only_host
+    }
+
+    expect clean_refusal(() => group.make_host(ann, "Ann")) == "You're the host already."
     (di_id, ed_id) = (group.id_of("Di"), group.id_of("Ed"))
     di.send(Server.players.leave(id))
-    expect refused(group, ann, di_id) == "They've left the game."
-    expect refused(group, di, di_id) == "You aren't in that game. Ask its host for an invitation."
+    expect clean_refusal(() => ann.send(Server.players.make_host(id, di_id)))
+      == "They've left the game."
+    expect clean_refusal(() => di.send(Server.players.make_host(id, di_id)))
+      == "You aren't in that game. Ask its host for an invitation."
     ann.send(Server.games.set_finished(id, true))
-    expect refused(group, ann, ed_id) == "This game has finished."
+    expect clean_refusal(() => ann.send(Server.players.make_host(id, ed_id)))
+      == "This game has finished."
 
     ann.send(Server.games.set_finished(id, false))
     ed.send(Server.players.set_sitting_out(id, ed_id, true))
@@ -104,16 +95,16 @@ test "the new host adds to the list and removes from it, and it can be passed ba
   play(() => {
     group = five_friends()
     Group { id, ann, cy, .. } = copy group
-    enter(group, ann, ["parrot", "owl", "boat"])
+    group.enter(ann, ["parrot", "owl", "boat"])
     group.make_host(ann, "Cy")
     owl_id = copy cy.send(Server.subjects.list(id))[1].id
     expect refusal(() => ann.send(Server.subjects.remove(id, owl_id))) == only_host
-    expect refusal(() => enter(group, ann, ["kite"])) == only_host
-    expect refusal(() => enter(group, cy, ["Boats"])) == "That's on your list already."
+    expect refusal(() => group.enter(ann, ["kite"])) == only_host
+    expect refusal(() => group.enter(cy, ["Boats"])) == "That's on your list already."
     cy.send(Server.subjects.remove(id, owl_id))
-    enter(group, cy, ["kite"])
+    group.enter(cy, ["kite"])
     group.make_host(cy, "Ann")
-    expect waiting(group, ann) == ["parrot", "boat", "kite"]
+    expect group.waiting(ann) == ["parrot", "boat", "kite"]
   })
 }
 
@@ -134,9 +125,9 @@ test "an old host is dealt a surprise in place of her own subject, even after le
   play(() => {
     group = five_friends()
     Group { id, ann, cy, .. } = copy group
-    enter(group, ann, ["okapi"])
+    group.enter(ann, ["okapi"])
     group.make_host(ann, "Cy")
-    enter(group, cy, ["newt"])
+    group.enter(cy, ["newt"])
     if each(false, true) {
       code = group.shown().code
       ann.send(Server.players.leave(id))
@@ -153,7 +144,7 @@ test "an old host is dealt a surprise in place of her own subject, even after le
 
     (guesser, subject) = try_deal(group, cy)
     expect guesser == "Ann" and subject is not "okapi" | "newt"
-    expect waiting(group, cy) == ["okapi", "newt"]
+    expect group.waiting(cy) == ["okapi", "newt"]
 
     cy.send(Server.subjects.remove(id, cy.send(Server.subjects.list(id))[0].id))
     expect try_deal(group, cy) == ("Ann", "newt")
@@ -163,7 +154,7 @@ test "an old host is dealt a surprise in place of her own subject, even after le
 test "nor is someone dealt a subject that they only saw while they were the host" with scenarios {
   play(() => {
     group = five_friends()
-    enter(group, group.ann, ["okapi"])
+    group.enter(group.ann, ["okapi"])
     group.make_host(group.ann, "Bo")
     group.make_host(group.bo, "Ann")
     (guesser, subject) = try_deal(group, group.ann)
@@ -172,7 +163,7 @@ test "nor is someone dealt a subject that they only saw while they were the host
     expect try_deal(group, group.ann) == ("Cy", "okapi")
 
     group.sit_out("Bo", false)
-    enter(group, group.ann, ["yak"])
+    group.enter(group.ann, ["yak"])
     expect try_deal(group, group.ann) == ("Bo", "yak")
   })
 }
@@ -183,7 +174,7 @@ test "the guessing isn't handed to a past host who knows the subject, but a new 
     (group, flo, gus) = seven_friends()
     Group { id, ann, .. } = copy group
     for name in ["Ann", "Flo", "Gus"] { group.sit_out(name, true) }
-    enter(group, ann, ["okapi"])
+    group.enter(ann, ["okapi"])
     group.make_host(ann, "Flo")
     flo.send(Server.dealing.deal(id, 1))
     for name in ["Ann", "Flo", "Gus"] {
@@ -198,7 +189,7 @@ test "the guessing isn't handed to a past host who knows the subject, but a new 
     }))
 
     expect told == ["Ann entered the subject.", "Flo saw the subject while hosting.", ""]
-    expect group.round_for(gus).subject is none and waiting(group, gus).is_empty()
+    expect group.round_for(gus).subject is none and group.waiting(gus).is_empty()
   })
 }
 
@@ -209,20 +200,13 @@ test "a guesser who is made the host goes on guessing, and isn't shown the subje
     group.lock_all()
     group.make_host(group.ann, "Bo")
     expect group.round_for(group.bo).subject is none and group.inks_seen_by(group.bo).is_empty()
-    enter(group, group.bo, ["okapi"])  // A refusal would give it away.
+    group.enter(group.bo, ["okapi"])  // A refusal would give it away.
     group.try_plate(:cyan, "okapi")
     expect group.shown().score.points == 4
   })
 }
 
 // ## Through the page
-
-fn options(tab: BrowserTab, name: Str) -> List<Text> {
-  tab.click("Options for {name}")
-  items = tab.texts(css("[role=menuitem]"))
-  tab.press("escape")
-  items
-}
 
 fn shows_host(tab: BrowserTab, name: Str) -> Bool {
   badged = tab.texts(css(".players li")).filter(row => row.contains("Host"))
@@ -275,7 +259,8 @@ test "the host confirms passing it on, every open page follows, and the new host
     }
 
     expect invited.is_visible("Bo is hosting, and 4 players have joined.")
-    expect options(ann, "Ann") == ["Sit out", "Leave the game"] and options(bo, "Bo") == ["Sit out"]
+    expect menu_items(ann, "Options for Ann") == ["Sit out", "Leave the game"]
+      and menu_items(bo, "Options for Bo") == ["Sit out"]
     for played, guesser in ["Ann", "Cy", "Di", "Bo"] {
       bo.click("Deal round {played + 1}")
       expect group.holders()[4] == guesser
@@ -293,19 +278,19 @@ test "only the host's page offers it, and not while the game is finished"
   play(() => {
     group = five_friends()
     (ann, bo) = (group.ann.open_tab(group.address()), group.bo.open_tab(group.address()))
-    expect options(bo, "Bo") == ["Sit out", "Leave the game"]
+    expect menu_items(bo, "Options for Bo") == ["Sit out", "Leave the game"]
       and not bo.is_visible("Options for Cy")
-    expect options(ann, "Ann") == ["Sit out"]
-    expect options(ann, "Ed") == ["Sit out", "Make host", "Remove from the game"]
+    expect menu_items(ann, "Options for Ann") == ["Sit out"]
+    expect menu_items(ann, "Options for Ed") == ["Sit out", "Make host", "Remove from the game"]
     ann.click("Finish the game")
-    expect options(ann, "Ed") == ["Sit out", "Remove from the game"]
+    expect menu_items(ann, "Options for Ed") == ["Sit out", "Remove from the game"]
   })
 }
 
 test "the waiting subjects move from one open page to the other" with scenarios, test_tabs {
   play(() => {
     group = five_friends()
-    enter(group, group.ann, ["okapi", "newt"])
+    group.enter(group.ann, ["okapi", "newt"])
     (ann, cy) = (group.ann.open_tab(group.address()), group.cy.open_tab(group.address()))
     group.make_host(group.ann, "Cy")
     expect becomes_true(1s, () => cy.texts(css(".subjects span")) == ["okapi", "newt"])

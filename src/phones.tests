@@ -2,15 +2,11 @@
 import test_tabs { BrowserTab, css }
 import server/scenarios { becomes_true, wait }
 import ../share/plates { Square }
-import ./group { Group, five_friends, some_friends }
+import ./group { five_friends, some_friends }
 import ./main { play }
 import ./printing
 
 fn fits(tab: BrowserTab) -> Bool { not tab.overflows_horizontally(css("html")) }
-
-fn cyan_squares(group: Group) -> List<Square> {
-  group.round_for(group.cy).layers[0].plate.keys().sorted()
-}
 
 test "every stage fits a small phone, even with long words in it" with scenarios, test_tabs {
   set_time_limit(120s)
@@ -72,7 +68,7 @@ test "a finger inks a plate by tapping and by dragging" with scenarios, test_tab
     for name in ["B1", "B2"] { tab.finger_move(name, 10.0, 10.0) }
     tab.finger_up()
     tab.tap("H1")
-    expect cyan_squares(group) == [0, 1, 7, 9]
+    expect group.cyan_squares() == [0, 1, 7, 9]
   })
 }
 
@@ -92,22 +88,22 @@ test "a finger that slides within a square taps it once" with scenarios, test_ta
     for pixels in [5.0, 16.0, 20.0, 30.0] {
       slide_within(tab, "D4", pixels)
       wait(1s)
-      expect cyan_squares(group) == [27] and tab.is_visible("14 squares left")
+      expect group.cyan_squares() == [27] and tab.is_visible("14 squares left")
       slide_within(tab, "D4", pixels)
-      expect cyan_squares(group).is_empty()
+      expect group.cyan_squares().is_empty()
     }
 
     fifteen: List<Square> = List.filled_by(15, square => square)
     group.cy.send(Server.printing.save(group.id, 1, :cyan, Set.of(fifteen), 0))
     expect becomes_true(1s, () => tab.is_visible("Out of ink"))
     slide_within(tab, "D4", 20.0)
-    expect cyan_squares(group) == fifteen
+    expect group.cyan_squares() == fifteen
     slide_within(tab, "A1", 20.0)
-    expect cyan_squares(group) == fifteen[1..]
+    expect group.cyan_squares() == fifteen[1..]
 
     // No click followed that slide, and the keyboard's isn't taken for it.
     tab.press_in("B1", "space")
-    expect cyan_squares(group) == fifteen[2..]
+    expect group.cyan_squares() == fifteen[2..]
     tab.click("H8")
     expect tab.is_focused("H8")
   })
@@ -125,7 +121,7 @@ test "a second finger on the grid doesn't undo the first one's drag" with scenar
     tab.finger_down("H4", 10.0, 10.0, finger: 2)
     tab.finger_up(finger: 2)
     tab.finger_up()
-    expect cyan_squares(group) == [0, 1, 2]
+    expect group.cyan_squares() == [0, 1, 2]
   })
 }
 
@@ -150,7 +146,7 @@ test "whenever a second finger rests on the grid, what was shown is saved, and i
     tab.finger_up(finger: lifts_first)
     tab.finger_up(finger: 3 - lifts_first)
     expect shown.size >= 2
-    expect cyan_squares(group) == shown
+    expect group.cyan_squares() == shown
   })
 }
 
@@ -167,9 +163,9 @@ test "fingers that overlap, or are interrupted, tap nothing" with scenarios, tes
     for finger in [2, 1] { tab.finger_up(finger: finger) }
     tab.finger_down("B4", 10.0, 10.0)
     tab.cancel_touch()
-    expect cyan_squares(group).is_empty()
+    expect group.cyan_squares().is_empty()
 
     tab.tap("A1")
-    expect cyan_squares(group) == [0]
+    expect group.cyan_squares() == [0]
   })
 }

@@ -3,7 +3,7 @@ import server/scenarios { StoredRow, becomes_true, wait }
 import ./account { join_by_form, joined }
 import ./dealing
 import ./games
-import ./group { Group, five_friends, guest, our_rows, refusal }
+import ./group { Group, five_friends, guest, only_host, our_rows, refusal }
 import ./main { play }
 
 test "friends join by the link or the code, and the host sees them come" with scenarios, test_tabs {
@@ -83,7 +83,7 @@ test "a player sits out, comes back and leaves" with scenarios, test_tabs {
 test "only the host decides for others, and the host stays" with scenarios {
   play(() => {
     group = five_friends()
-    (id, cy_id, only_host) = (group.id, group.id_of("Cy"), "Only the host can do that.")
+    (id, cy_id) = (group.id, group.id_of("Cy"))
     expect refusal(() => group.bo.send(Server.players.remove(id, cy_id))) == only_host
     expect refusal(() => group.bo.send(Server.players.set_sitting_out(id, cy_id, true)))
       == only_host
@@ -104,8 +104,7 @@ test "the host shuts out someone who has left, with a new code" with scenarios, 
     tabs = group.everyone().map(friend => friend.open_tab(group.address()))
     expect tabs.map(tab => tab.is_visible("New code")) == [true, false, false, false, false]
 
-    expect refusal(() => group.bo.send(Server.players.replace_code(group.id)))
-      == "Only the host can do that."
+    expect refusal(() => group.bo.send(Server.players.replace_code(group.id))) == only_host
     expect flo.send(Server.players.replace_code(group.id)) fails e and e.kind is :not_found
     expect group.shown().code == old_code
 

@@ -86,7 +86,7 @@ test "a mouse and a finger ink the squares on their path, wherever it goes"
       path = random_path(edit rng)
       press_along(tab, pointer, path, edit rng)
       expected = expected_after(expected, path)
-      expect group.round_for(group.cy).layers[0].plate.keys().sorted() == expected
+      expect group.cyan_squares() == expected
       expect tab.count(css(".squares [aria-checked=true]")) == expected.size
     }
   })
@@ -109,7 +109,7 @@ test "a press that starts just off the grid inks nothing, with either" with scen
       tab.finger_down(sheet, 100.0, above)
       tab.finger_move(sheet, 100.0, end)
       tab.finger_up()
-      expect group.round_for(group.cy).layers[0].plate.is_empty()
+      expect group.cyan_squares().is_empty()
     }
   })
 }

@@ -2,7 +2,7 @@ import test_tabs
 import server/scenarios
 import ./account { joined }
 import ./main { play }
-import ./pictures { picture }
+import ./screens { picture }
 
 test "one person can try all four plates, and watch them mix" with scenarios, test_tabs {
   play(() => {

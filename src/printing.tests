@@ -86,10 +86,6 @@ test "the server takes fifteen squares, but no more and none off the grid" with 
 
 // ## Through the page
 
-fn saved_squares(group: Group) -> List<Int> {
-  group.round_for(group.cy).layers[0].plate.keys().sorted()
-}
-
 fn cyan_tab(group: Group) -> BrowserTab {
   group.deal("parrot")
   group.cy.open_tab(group.address())
@@ -111,7 +107,7 @@ test "a printer ticks squares until the ink runs out, and locks them" with scena
     tab.reload()
     expect tab.is_visible("1 square left") and tab.is_checked("G3") and not tab.is_checked("B1")
     tab.click("Lock my plate")
-    expect saved_squares(group) == [0, 2, 3, 4, 5, 6, 7, 16, 17, 18, 19, 20, 21, 22]
+    expect group.cyan_squares() == [0, 2, 3, 4, 5, 6, 7, 16, 17, 18, 19, 20, 21, 22]
     expect tab.is_disabled("B1")
     expect becomes_true(1s, () => guesser.is_visible("1 of 4 plates locked"))
     expect guesser.texts(css(".lineup .badge")) == ["Locked", "Inking", "Inking", "Inking"]
@@ -120,7 +116,7 @@ test "a printer ticks squares until the ink runs out, and locks them" with scena
     tab.click("Unlock")
     wait(1s)
     tab.click("Clear")
-    expect saved_squares(group).is_empty()
+    expect group.cyan_squares().is_empty()
   })
 }
 
@@ -130,7 +126,7 @@ test "a plate can be inked from the keyboard" with scenarios, test_tabs {
     tab = cyan_tab(group)
     tab.focus("A1")
     for key in ["right", "down", "space", "down", "left", "left", "space"] { tab.press(key) }
-    expect saved_squares(group) == [9, 16]
+    expect group.cyan_squares() == [9, 16]
   })
 }
 
@@ -149,11 +145,11 @@ test "a drag inks every square that it crosses, or clears them" with scenarios, 
     group = five_friends()
     tab = cyan_tab(group)
     drag_through(tab, ["B2", "C2", "C3", "B3", "B2"])
-    expect saved_squares(group) == [9, 10, 17, 18]
+    expect group.cyan_squares() == [9, 10, 17, 18]
     drag_through(tab, ["C2", "C3", "C4"])
-    expect saved_squares(group) == [9, 17]
+    expect group.cyan_squares() == [9, 17]
     tab.click("H8")
-    expect saved_squares(group) == [9, 17, 63]
+    expect group.cyan_squares() == [9, 17, 63]
   })
 }
 
@@ -162,7 +158,7 @@ test "a quick drag leaves no gaps" with scenarios, test_tabs {
   play(() => {
     group = five_friends()
     drag_through(cyan_tab(group), ["A1", "E1"])
-    expect saved_squares(group) == [0, 1, 2, 3, 4]
+    expect group.cyan_squares() == [0, 1, 2, 3, 4]
   })
 }
 
@@ -189,7 +185,7 @@ test "one sweep in any direction inks or clears its whole line, even if it ends 
           tab.pointer_down()
           tab.point_at("D4", side * (F64(length * across) + 0.5), side * (F64(length * down) + 0.5))
           tab.pointer_up()
-          expect saved_squares(group) == expected
+          expect group.cyan_squares() == expected
         }
       }
     }
@@ -207,7 +203,7 @@ test "a drag that goes round the outside of the grid inks nothing on the way"
     for name in ["A1", "A5"] { tab.finger_move(name, -15.0, 10.0) }
     tab.finger_move("A5", 10.0, 10.0)
     tab.finger_up()
-    expect saved_squares(group) == [0, 1, 32]
+    expect group.cyan_squares() == [0, 1, 32]
   })
 }
 
@@ -222,7 +218,7 @@ test "a mouse drag goes on after it slips off the grid" with scenarios, test_tab
     tab.point_at("C1", 20.0, -2.0)
     for name in ["D1", "H1"] { tab.point_at(name, 10.0, 10.0) }
     tab.pointer_up()
-    expect saved_squares(group) == [0, 1, 2, 3, 4, 5, 6, 7]
+    expect group.cyan_squares() == [0, 1, 2, 3, 4, 5, 6, 7]
   })
 }
 
@@ -239,7 +235,7 @@ test "a mouse drag lasts until its button is let go, wherever that is" with scen
     tab.point_at("H3", beyond, 10.0)
     for name in ["H3", "H4"] { tab.point_at(name, 10.0, 10.0) }
     tab.pointer_up()
-    expect saved_squares(group) == [0, 1, 2, 23, 31]
+    expect group.cyan_squares() == [0, 1, 2, 23, 31]
     tab.reload()
     expect ["A1", "B1", "C1", "H3", "H4"].all(name => tab.is_checked(name))
     expect tab.is_visible("10 squares left")
@@ -250,7 +246,7 @@ test "a mouse drag lasts until its button is let go, wherever that is" with scen
     for y in [10.0, -120.0] { tab.point_at("C1", 10.0, y) }
     tab.pointer_up()
     for column in "ABCDEFGH".chars { tab.point_at("{column}3", 10.0, 10.0) }
-    expect saved_squares(group) == [0, 1, 2] and tab.is_visible("12 squares left")
+    expect group.cyan_squares() == [0, 1, 2] and tab.is_visible("12 squares left")
   })
 }
 
@@ -263,7 +259,7 @@ test "ticks show at once on a slow network, and none is lost" with scenarios, te
     expect tab.is_visible("12 squares left")
     tab.click("Lock my plate")
     wait(20s)
-    expect saved_squares(group) == [0, 1, 2] and tab.is_visible("Unlock")
+    expect group.cyan_squares() == [0, 1, 2] and tab.is_visible("Unlock")
   })
 }
 

@@ -5,7 +5,7 @@ import server/two_worlds
 import ../share/plates { Plate }
 import ./account { signed_in }
 import ./dealing
-import ./group { Group, guest }
+import ./group { Group, guest, magenta }
 import ./games
 import ./guessing
 import ./main { play }
@@ -13,7 +13,7 @@ import ./players
 import ./printing
 import ./rehearsal { rehearse }
 import ./reset
-import ./stand_ins { magenta }
+import ./stand_ins
 import ./subjects
 
 // Each outsider tries moves that are out of turn or not theirs. No refusal may tell them anything,

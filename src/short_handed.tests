@@ -8,7 +8,7 @@ import ./group { refusal, some_friends }
 import ./guessing
 import ./home
 import ./main { play }
-import ./pictures { picture }
+import ./screens { picture }
 import ./printing
 import ./subjects
 import ./wording { GuessText }

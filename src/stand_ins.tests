@@ -1,39 +1,21 @@
-import test_tabs { BrowserTab, css }
+import test_tabs { css }
 import server/scenarios { TestClient, becomes_true, kill, start, wait }
 import ../share/inks { Ink }
-import ../share/plates { Square }
 import ./dealing
-import ./group { Group, five_friends, guest, our_rows, refusal, some_friends }
+import ./group {
+  Group, clean_refusal, five_friends, magenta, only_host, our_rows, refusal, seven_friends,
+  some_friends,
+}
 import ./guessing
 import ./main { play }
-import ./pictures { picture }
+import ./screens { menu_items, picture }
 import ./players
 import ./printing
 import ./rounds
 
-pub const magenta: Part = :printer(:magenta)
-
-// Returns Flo and Gus too. Flo will have black, and Gus and Ann will watch.
-pub fn seven_friends() -> (Group, TestClient, TestClient) {
-  group = five_friends()
-  (copy group, guest("Flo", group.shown().code), guest("Gus", group.shown().code))
-}
-
-pub fn lock_all_of_seven(group: Group, flo: TestClient) {
+fn lock_all_of_seven(group: Group, flo: TestClient) {
   for ink in [Ink.cyan, :magenta, :yellow] { group.lock(ink) }
   flo.send(Server.printing.lock(group.id, 1, :black, Set.of([7])))
-}
-
-// Returns what the host is told, once it has checked that nothing changed.
-fn refused(group: Group, part: Part, name: Str) -> Text {
-  rows = our_rows()
-  told = refusal(() => group.hand_over(part, name))
-  expect our_rows() == rows
-  told
-}
-
-fn squares_seen(group: Group, player: TestClient) -> List<(Ink, List<Square>)> {
-  group.round_for(player).layers.map(it => (it.ink, it.plate.keys()))
 }
 
 test "a printer goes, and another finishes the round with two plates" with scenarios {
@@ -44,16 +26,17 @@ test "a printer goes, and another finishes the round with two plates" with scena
     stroke = Server.printing.save(id, 1, :magenta, Set.of([8, 9, 10, 11, 12, 13]))
     di.send(stroke)
     for ink in [Ink.cyan, :yellow, :black] { group.lock(ink) }
-    expect refused(group, magenta, "Bo") == "Bo is the guesser."
+    expect clean_refusal(() => group.hand_over(magenta, "Bo")) == "Bo is the guesser."
     for name in ["Ann", "Bo", "Cy", "Di", "Ed"] {
-      expect refused(group, :printer(:yellow), name) == "That plate is locked, so it stands."
+      expect clean_refusal(() => group.hand_over(:printer(:yellow), name))
+        == "That plate is locked, so it stands."
     }
 
     expect refusal(() => cy.send(Server.stand_ins.hand_over(id, 1, magenta, 0, group.id_of("Cy"))))
-      == "Only the host can do that."
+      == only_host
 
     group.hand_over(magenta, "Cy")
-    expect squares_seen(group, cy) == [(:cyan, [0, 1, 2, 4]), (:magenta, [])]
+    expect group.squares_seen_by(cy) == [(:cyan, [0, 1, 2, 4]), (:magenta, [])]
     expect group.round_for(cy).locked.cyan and not group.round_for(cy).locked.magenta
     expect our_rows().count(row => row.table == "plates") == 3
     expect refusal(() => di.send(stroke)) == "Only this round's printers can do that."
@@ -66,7 +49,7 @@ test "a printer goes, and another finishes the round with two plates" with scena
 
     cy.send(Server.printing.lock(id, 1, :magenta, Set.of([62, 63]), 1))
     bo.send(Server.guessing.show_plate(id, 1, :magenta))
-    expect squares_seen(group, bo) == [(:magenta, [62, 63])]
+    expect group.squares_seen_by(bo) == [(:magenta, [62, 63])]
     expect group.holders() == ["Cy", "Cy", "Ed", "Ann", "Bo"]
   })
 }
@@ -76,16 +59,17 @@ test "a plate that's handed back is blank, and nobody gets a third" with scenari
     group = five_friends()
     group.deal("parrot")
     group.di.send(Server.printing.save(group.id, 1, :magenta, Set.of([8])))
-    expect refused(group, magenta, "Di") == "Di has that part already."
+    expect clean_refusal(() => group.hand_over(magenta, "Di")) == "Di has that part already."
     group.hand_over(magenta, "Cy")
     group.cy.send(Server.printing.save(group.id, 1, :magenta, Set.of([9]), 1))
-    expect refused(group, :printer(:yellow), "Cy") == "Cy has two plates already."
+    expect clean_refusal(() => group.hand_over(:printer(:yellow), "Cy"))
+      == "Cy has two plates already."
     group.sit_out("Di", true)
-    expect refused(group, magenta, "Di") == "Di is sitting out."
+    expect clean_refusal(() => group.hand_over(magenta, "Di")) == "Di is sitting out."
     group.sit_out("Di", false)
     group.hand_over(magenta, "Di")
-    expect squares_seen(group, group.di) == [(:magenta, [])]
-    expect squares_seen(group, group.cy) == [(:cyan, [])]
+    expect group.squares_seen_by(group.di) == [(:magenta, [])]
+    expect group.squares_seen_by(group.cy) == [(:cyan, [])]
   })
 }
 
@@ -99,8 +83,8 @@ test "a printer who loses their first plate keeps their second, and has room for
     group.cy.send(Server.printing.save(group.id, 1, :magenta, Set.of([2]), 1))
     group.hand_over(:printer(:cyan), "Ann")
     group.hand_over(:printer(:yellow), "Cy")
-    expect squares_seen(group, group.cy) == [(:magenta, [2]), (:yellow, [])]
-    expect squares_seen(group, group.ann) == [(:cyan, []), (:black, [])]
+    expect group.squares_seen_by(group.cy) == [(:magenta, [2]), (:yellow, [])]
+    expect group.squares_seen_by(group.ann) == [(:cyan, []), (:black, [])]
   })
 }
 
@@ -112,8 +96,9 @@ test "a stand-in goes on guessing from where the guesser left off" with scenario
     lock_all_of_seven(group, flo)
     group.try_plate(:cyan, "fence")
     group.bo.send(Server.guessing.show_plate(id, 1, :yellow))
-    expect refused(group, :guesser, "Cy") == "Cy has had a plate, and knows the subject."
-    expect refused(group, :guesser, "Ann") == "Ann entered the subject."
+    expect clean_refusal(() => group.hand_over(:guesser, "Cy"))
+      == "Cy has had a plate, and knows the subject."
+    expect clean_refusal(() => group.hand_over(:guesser, "Ann")) == "Ann entered the subject."
 
     group.hand_over(:guesser, "Gus")
     expect group.inks_seen_by(gus) == [:cyan, :yellow] and group.round_for(gus).subject is none
@@ -127,7 +112,10 @@ test "a stand-in goes on guessing from where the guesser left off" with scenario
       == [("Gus", 3)]
     expect group.inks_seen_by(gus) == [:cyan, :yellow] and group.inks_seen_by(group.bo) == Ink.all
 
-    for part in seats.all_parts { expect refused(group, part, "Bo") == "That round is over." }
+    for part in seats.all_parts {
+      expect clean_refusal(() => group.hand_over(part, "Bo")) == "That round is over."
+    }
+
     group.deal("snail")
     expect group.holders()[4] == "Bo"
   })
@@ -142,10 +130,12 @@ test "someone who has had a plate never guesses, even after leaving or a restart
     expect group.round_for(gus).subject == "parrot"
     group.di.send(Server.players.leave(id))
     group.add(group.di)
-    expect refused(group, :guesser, "Di") == "Di has had a plate, and knows the subject."
+    expect clean_refusal(() => group.hand_over(:guesser, "Di"))
+      == "Di has had a plate, and knows the subject."
     kill()
     start([])
-    expect refused(group, :guesser, "Di") == "Di has had a plate, and knows the subject."
+    expect clean_refusal(() => group.hand_over(:guesser, "Di"))
+      == "Di has had a plate, and knows the subject."
 
     for ink in [Ink.cyan, :yellow] { group.lock(ink) }
     flo.send(Server.printing.lock(id, 1, :black, Set.of([7])))
@@ -170,7 +160,8 @@ test "the host can take over the guessing of a subject from the deck, until she 
     group.hand_over(:guesser, "Bo")
     group.hand_over(magenta, "Ann")
     group.hand_over(magenta, "Di")
-    expect refused(group, :guesser, "Ann") == "Ann has had a plate, and knows the subject."
+    expect clean_refusal(() => group.hand_over(:guesser, "Ann"))
+      == "Ann has had a plate, and knows the subject."
   })
 }
 
@@ -179,21 +170,14 @@ test "no part is handed over in a scrapped round, or to a host who is sitting ou
     group = five_friends()
     group.deal("parrot")
     group.sit_out("Ann", true)
-    expect refused(group, magenta, "Ann") == "Ann is sitting out."
+    expect clean_refusal(() => group.hand_over(magenta, "Ann")) == "Ann is sitting out."
     group.ann.send(Server.dealing.scrap(group.id, 1))
-    expect refused(group, magenta, "Cy") == "The host has scrapped that round."
+    expect clean_refusal(() => group.hand_over(magenta, "Cy"))
+      == "The host has scrapped that round."
   })
 }
 
 // ## Through the page
-
-fn offered(host: BrowserTab, part: Str) -> List<Text> {
-  wait(1s)
-  host.click("Hand over {part}")
-  items = host.texts(css("[role=menuitem]"))
-  host.press("escape")
-  items
-}
 
 test "only the host is offered a hand-over, and only to those who may take the part"
     with scenarios, test_tabs {
@@ -204,11 +188,14 @@ test "only the host is offered a hand-over, and only to those who may take the p
     group.hand_over(:printer(:black), "Cy")
     host = group.ann.open_tab(group.address())
     expect host.texts(css(".offer")) == ["Cyan", "Magenta", "Black", "Guessing"]
-    expect offered(host, "magenta") == ["Take it myself", "To Ed", "To Flo", "To Gus"]
-    expect offered(host, "the guessing") == ["To Gus"]
+    wait(1s)
+    expect menu_items(host, "Hand over magenta") == ["Take it myself", "To Ed", "To Flo", "To Gus"]
+    wait(1s)
+    expect menu_items(host, "Hand over the guessing") == ["To Gus"]
 
     group.sit_out("Gus", true)
-    expect offered(host, "cyan") == ["Take it myself", "To Di", "To Ed", "To Flo"]
+    wait(1s)
+    expect menu_items(host, "Hand over cyan") == ["Take it myself", "To Di", "To Ed", "To Flo"]
     expect host.texts(css(".offer")) == ["Cyan", "Magenta", "Black"]
     expect group.round_for(group.cy).offers.is_empty()
     expect not group.cy.open_tab(group.address()).is_visible("Hand over a part")
@@ -224,13 +211,14 @@ test "among three, nobody can stand in until a friend joins" with scenarios, tes
     (host, cy) = (group.ann.open_tab(group.address()), group.cy.open_tab(group.address()))
     expect host.is_visible("Nobody is free to stand in. A friend who joins now could.")
     group.add(group.di)
-    expect offered(host, "cyan") == ["To Di"]
+    wait(1s)
+    expect menu_items(host, "Hand over cyan") == ["To Di"]
 
     group.hand_over(:printer(:cyan), "Di")
     expect becomes_true(1s, () => cy.is_visible("Your part was handed over. Di has cyan now."))
     cy.click("A1")
     expect cy.is_visible("Round 1 · Yellow printer")
-    expect squares_seen(group, group.cy) == [(:yellow, [0])]
+    expect group.squares_seen_by(group.cy) == [(:yellow, [0])]
   })
 }
 
@@ -243,7 +231,7 @@ test "the host confirms a hand-over, and every open page follows it" with scenar
     ) else panic("there are four")
     di.click("A1")
     for answer in ["Cancel", "Hand it over"] {
-      expect squares_seen(group, group.di) == [(:magenta, [0])]
+      expect group.squares_seen_by(group.di) == [(:magenta, [0])]
       for press in ["Hand over magenta", "To Gus"] { host.click(press) }
       expect host.is_visible("Hand magenta from Di to Gus?")
       host.click(answer)
@@ -258,7 +246,7 @@ test "the host confirms a hand-over, and every open page follows it" with scenar
 
     stand_in.click("H1")
     stand_in.click("Lock my plate")
-    expect squares_seen(group, gus) == [(:magenta, [7])] and group.round_for(gus).locked.magenta
+    expect group.squares_seen_by(gus) == [(:magenta, [7])] and group.round_for(gus).locked.magenta
   })
 }
 

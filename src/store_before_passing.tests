@@ -11,7 +11,6 @@ import ./games
 import ./group { Group, our_rows, refusal }
 import ./home
 import ./main { play_on }
-import ./passing_on { waiting }
 import ./players
 import ./stand_ins
 
@@ -42,8 +41,8 @@ test "a saved game is passed on, and its new host runs it to the end" with scena
     group.make_host(ann, "Cy")
     kill()
     start([])
-    expect group.hosts() == ["Cy"] and waiting(group, cy) == ["owl"]
-    expect group.round_for(ann).layers.map(it => it.plate.keys()) == [[32, 33, 34]]
+    expect group.hosts() == ["Cy"] and group.waiting(cy) == ["owl"]
+    expect group.squares_seen_by(ann) == [(:black, [32, 33, 34])]
 
     for ink in [Ink.magenta, :yellow, :black] { group.lock(ink) }
     group.try_plate(:cyan, "parrot")
@@ -62,7 +61,7 @@ test "a saved subject isn't dealt to the old host who entered it" with scenarios
     group.cy.send(Server.dealing.scrap(group.id, 1))
     group.cy.send(Server.dealing.deal(group.id, 2))
     expect group.holders()[4] == "Ann" and group.round_for(group.cy).subject != "owl"
-    expect waiting(group, group.cy) == ["owl"]
+    expect group.waiting(group.cy) == ["owl"]
   })
 }
 

@@ -10,7 +10,6 @@ import ./games
 import ./group { Group }
 import ./home
 import ./main { play_on }
-import ./passing_on { waiting }
 import ./round { Guess }
 
 const first_file: [u8] = embed "store_before_plurals/state.0"
@@ -32,7 +31,7 @@ test "a saved game keeps its verdict, its subjects and its invisible name, and p
     (bo, cy, di, ed) = (signed_in("Bo"), signed_in("Cy"), signed_in("Di"), signed_in("Ed"))
     group = Group { id, ann, bo, cy, di, ed }
     subjects: List<Text> = ["bunch of grapes", "bunches of grapes", "\u{0}"]
-    expect group.shown().title == "\u{0}" and waiting(group, ann) == subjects
+    expect group.shown().title == "\u{0}" and group.waiting(ann) == subjects
     expect group.round_for(bo).turns[0].guess == Guess { text: "cups of tea", verdict: :wrong }
     expect group.shown().score.points == 0
 

@@ -1,6 +1,6 @@
 import test_tabs { css }
 import server/scenarios
-import ./group { five_friends, refusal }
+import ./group { five_friends, only_host, refusal }
 import ./main { play }
 
 test "the host lists subjects, which no other player is sent" with scenarios, test_tabs {
@@ -27,7 +27,6 @@ test "only the host reads or changes the subjects" with scenarios {
     group = five_friends()
     group.ann.send(Server.subjects.add(group.id, "parrot"))
     id = copy group.ann.send(Server.subjects.list(group.id))[0].id
-    only_host = "Only the host can do that."
     expect refusal(() => { _ = group.bo.send(Server.subjects.list(group.id)) }) == only_host
     expect refusal(() => group.bo.send(Server.subjects.add(group.id, "parrot"))) == only_host
     expect refusal(() => group.bo.send(Server.subjects.remove(group.id, id))) == only_host

@@ -2,7 +2,7 @@ import test_tabs { css, open_tab }
 import server/scenarios
 import ./group { some_friends }
 import ./main { play }
-import ./pictures { picture }
+import ./screens { picture }
 
 test "a visitor sees the sample print, and can lift a plate off it" with scenarios, test_tabs {
   play(() => {

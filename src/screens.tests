@@ -1,3 +1,4 @@
+// Helpers that read back what a page shows.
 import test_tabs { BrowserTab, css }
 
 // The letter for each color that a test expects, as the page writes that color.
@@ -15,4 +16,12 @@ pub fn picture(tab: BrowserTab, scope: Str) -> List<Text> {
 fn letter_at(tab: BrowserTab, scope: Str, x: Int, y: Int) -> Text {
   fill = tab.attribute(css("{scope} rect[x='{x}'][y='{y}']"), "fill") else ""
   letters.first_where(it => it.0 == fill)?.1 else "?"
+}
+
+// What a menu offers. This opens it by its button's label, and closes it again.
+pub fn menu_items(tab: BrowserTab, button: Str) -> List<Text> {
+  tab.click(button)
+  items = tab.texts(css("[role=menuitem]"))
+  tab.press("escape")
+  items
 }
