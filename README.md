@@ -59,7 +59,7 @@ The limit of fifteen squares, that nobody has more than two plates, and that no 
 - Who is dealt which part, and which subject is next. That a past host may guess a subject that was entered after their time. That the deck's order varies, and that it doesn't repeat itself, or deal a subject that the host has waiting.
 - That a fair deal, a change to the subjects, joining, leaving, sitting out and finishing are taken, and that removing a player changes the code.
 - Who is offered as a stand-in, and who is told that their part was handed over. That inking or locking one of a printer's two plates leaves the other alone.
-- That games which an earlier release saved open as they were. src/old_store.tests, src/store_before_passing.tests and src/store_before_plurals.tests start on such releases' files.
+- That games which an earlier release saved open as they were. src/store_before_stand_ins.tests, src/store_before_passing.tests and src/store_before_plurals.tests start on such releases' files.
 - That someone who leaves is told truly whether they can come back. A game could still be finished in the moment between the page's last check and their leaving.
 - That a near miss isn't offered in a finished game, and that a deleted game and its code are answered as ones that never existed.
 - The scores, names, statuses and prints that the queries list, the game's total and its rank. src/model.tests plays generated evenings against a plain model of these.

@@ -3,40 +3,19 @@
 // - On Friday it's "parrot", and "owl" is waiting. Cy has locked cyan, and Ann has half inked
 //   black.
 // - On Saturday it's "snail", which Ann entered. She and Ed are watching.
-import server/scenarios { kill, start, wait }
+import server/scenarios { kill, start }
 import ../share/inks { Ink }
-import ./account { signed_in }
 import ./dealing
+import ./earlier_releases { play_saved_game }
 import ./games
 import ./group { Group, our_rows, refusal }
-import ./home
-import ./main { play_on }
 import ./players
 import ./stand_ins
 
-const first_file: [u8] = embed "store_before_passing/state.0"
-const second_file: [u8] = embed "store_before_passing/state.1"
-const end_file: [u8] = embed "store_before_passing/state.end"
-
-fn play_saved_game(title: Str, scene: fn(Group)) {
-  files: [(Str, [u8])] = [
-    ("data/state.0", first_file),
-    ("data/state.1", second_file),
-    ("data/state.end", end_file),
-  ]
-  play_on(files, () => {
-    // Every scene numbers its calls alike, so wait until the server has forgotten that one's.
-    wait(168h, jumps: 10)
-    ann = signed_in("Ann")
-    games = ann.send(Server.home.my_games(none)).games
-    id = games.first_where(it => it.title == title)?.id else panic("that game was saved")
-    (bo, cy, di, ed) = (signed_in("Bo"), signed_in("Cy"), signed_in("Di"), signed_in("Ed"))
-    scene(Group { id, ann, bo, cy, di, ed })
-  })
-}
+const saved = embed "store_before_passing/"
 
 test "a saved game is passed on, and its new host runs it to the end" with scenarios {
-  play_saved_game("Friday", group => {
+  play_saved_game(saved, "Friday", group => {
     Group { id, ann, cy, .. } = copy group
     group.make_host(ann, "Cy")
     kill()
@@ -56,7 +35,7 @@ test "a saved game is passed on, and its new host runs it to the end" with scena
 }
 
 test "a saved subject isn't dealt to the old host who entered it" with scenarios {
-  play_saved_game("Friday", group => {
+  play_saved_game(saved, "Friday", group => {
     group.make_host(group.ann, "Cy")
     group.cy.send(Server.dealing.scrap(group.id, 1))
     group.cy.send(Server.dealing.deal(group.id, 2))
@@ -67,7 +46,7 @@ test "a saved subject isn't dealt to the old host who entered it" with scenarios
 
 test "nor is she handed the guessing of a saved round, however often the game is passed on"
     with scenarios {
-  play_saved_game("Saturday", group => {
+  play_saved_game(saved, "Saturday", group => {
     expect refusal(() => group.hand_over(:guesser, "Ann")) == "Ann entered the subject."
     group.make_host(group.ann, "Ed")
     group.make_host(group.ed, "Cy")

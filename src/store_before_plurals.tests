@@ -2,34 +2,20 @@
 // plural at the end of a phrase, and took text that can't be seen. Ann's game is named U+0000. Its
 // round 1 is "cup of tea", and Bo's first guess, "cups of tea", was saved as wrong.
 import test_tabs { css }
-import server/scenarios { kill, start, wait }
+import server/scenarios { kill, start }
 import ../share/inks { Ink }
-import ./account { signed_in }
 import ./dealing
+import ./earlier_releases { play_saved_game }
 import ./games
 import ./group { Group }
-import ./home
-import ./main { play_on }
 import ./round { Guess }
 
-const first_file: [u8] = embed "store_before_plurals/state.0"
-const second_file: [u8] = embed "store_before_plurals/state.1"
-const end_file: [u8] = embed "store_before_plurals/state.end"
+const saved = embed "store_before_plurals/"
 
 test "a saved game keeps its verdict, its subjects and its invisible name, and plays on"
     with scenarios, test_tabs {
-  files: [(Str, [u8])] = [
-    ("data/state.0", first_file),
-    ("data/state.1", second_file),
-    ("data/state.end", end_file),
-  ]
-  play_on(files, () => {
-    // Every scene numbers its calls alike, so wait until the server has forgotten that one's.
-    wait(168h, jumps: 10)
-    ann = signed_in("Ann")
-    id = copy ann.send(Server.home.my_games(none)).games[0].id
-    (bo, cy, di, ed) = (signed_in("Bo"), signed_in("Cy"), signed_in("Di"), signed_in("Ed"))
-    group = Group { id, ann, bo, cy, di, ed }
+  play_saved_game(saved, "\u{0}", group => {
+    Group { id, ann, bo, cy, .. } = copy group
     subjects: List<Text> = ["bunch of grapes", "bunches of grapes", "\u{0}"]
     expect group.shown().title == "\u{0}" and group.waiting(ann) == subjects
     expect group.round_for(bo).turns[0].guess == Guess { text: "cups of tea", verdict: :wrong }

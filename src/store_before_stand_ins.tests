@@ -1,37 +1,18 @@
-// The files in old_store/ were saved in a scene by the last release that took five players. In
-// round 1, Bo revealed yellow and then cyan, and got "parrot". Round 2 is "snail", and Cy is to
-// guess. Di has locked cyan and Ed magenta, Ann hasn't begun yellow, and Bo has half inked black.
-import server/scenarios { TestClient, kill, start, wait }
-import ./account { signed_in }
-import ./group { Group, Squares, guest, magenta, refusal, squares_of }
-import ./home
-import ./main { play_on }
+// The files in store_before_stand_ins/ were saved in a scene by the last release that took just
+// five players, each with one part. In round 1, Bo revealed yellow and then cyan, and got "parrot".
+// Round 2 is "snail", and Cy is to guess. Di has locked cyan and Ed magenta, Ann hasn't begun
+// yellow, and Bo has half inked black.
+import server/scenarios { kill, start }
+import ./earlier_releases { play_saved_game }
+import ./group { Squares, guest, magenta, refusal, squares_of }
 import ./printing
 import ./rounds
 
-const first_file: [u8] = embed "old_store/state.0"
-const second_file: [u8] = embed "old_store/state.1"
-const end_file: [u8] = embed "old_store/state.end"
-
-fn play_old_game(scene: fn(Group)) {
-  files: [(Str, [u8])] = [
-    ("data/state.0", first_file),
-    ("data/state.1", second_file),
-    ("data/state.end", end_file),
-  ]
-  play_on(files, () => {
-    // Every scene numbers its calls alike, so wait until the server has forgotten that one's.
-    wait(168h, jumps: 10)
-    ann = signed_in("Ann")
-    id = copy ann.send(Server.home.my_games(none)).games[0].id
-    (bo, cy, di, ed) = (signed_in("Bo"), signed_in("Cy"), signed_in("Di"), signed_in("Ed"))
-    scene(Group { id, ann, bo, cy, di, ed })
-  })
-}
+const saved = embed "store_before_stand_ins/"
 
 test "an old game has the same score, gallery and squares, hidden from the same people"
     with scenarios {
-  play_old_game(group => {
+  play_saved_game(saved, "Friday", group => {
     if each(false, true) {
       kill()
       start([])
@@ -64,7 +45,7 @@ test "an old game has the same score, gallery and squares, hidden from the same 
 }
 
 test "a plate that was half inked can be handed over" with scenarios {
-  play_old_game(group => {
+  play_saved_game(saved, "Friday", group => {
     group.hand_over(:printer(:black), "Di")
     expect group.squares_seen_by(group.di) == [(:cyan, [8, 9]), (:black, [])]
     expect group.squares_seen_by(group.bo).is_empty()
@@ -76,7 +57,7 @@ test "a plate that was half inked can be handed over" with scenarios {
 }
 
 test "a plate that was half inked can be finished" with scenarios {
-  play_old_game(group => {
+  play_saved_game(saved, "Friday", group => {
     group.bo.send(Server.printing.lock(group.id, 2, :black, Set.of([32, 33, 34, 35])))
     group.ann.send(Server.printing.lock(group.id, 2, :yellow, Set.of([24])))
     expect group.squares_seen_by(group.ann)
