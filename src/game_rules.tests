@@ -2,9 +2,9 @@ import server/private_rows { Private }
 import ../share/plates { Plate }
 import ./wording { Subject }
 import ./roles { Role }
-import ./round { Round, guessed_round, new_round }
+import ./round { Round }
+import ./samples { guessed_round, is_allowed, is_allowed_after, new_round, sample_game }
 import ./seats { PlateKey }
-import ./state { is_allowed, is_allowed_after, sample_game }
 
 fn may_change(user_id: Str, change: fn(edit Game)) -> Bool {
   var game = sample_game()

@@ -1,28 +1,4 @@
-pub fn sample_seats() -> Seats {
-  Seats { cyan: "cy", magenta: "di", yellow: "ed", black: "ann", guesser: "bo" }
-}
-
-pub fn new_round() -> Round { Round { seats: sample_seats(), is_from_deck: false } }
-
-pub fn locked_round() -> Round {
-  var round = new_round()
-  for ink in Ink.all {
-    round.set_locked(ink, true) catch _ { panic("it's being inked") }
-  }
-
-  round
-}
-
-// Reveals a plate and makes a guess for each of these verdicts.
-pub fn guessed_round(verdicts: [Verdict]) -> Round {
-  var round = locked_round()
-  for position, verdict in verdicts {
-    round.revealed.push(Ink.all[position])
-    round.guesses.push(Guess { text: "macaw", verdict })
-  }
-
-  round
-}
+import ./samples { guessed_round, locked_round, new_round }
 
 test "nothing is revealed until the fourth plate is locked, and then none can be unlocked" {
   var round = new_round()

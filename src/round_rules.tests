@@ -2,9 +2,10 @@ import server/private_rows { Private }
 import ../share/inks { Inks }
 import ../share/plates { Plate }
 import ./game { Game }
-import ./round { guessed_round, locked_round, new_round }
+import ./samples {
+  guessed_round, is_allowed, is_allowed_after, locked_round, new_round, sample_game,
+}
 import ./seats { Seats }
-import ./state { is_allowed, is_allowed_after, sample_game }
 import ./wording { Subject }
 
 // Adds a round as a deal does, with a subject from the deck or off the sample game's list.

@@ -1,4 +1,4 @@
-import ./round { guessed_round, new_round }
+import ./samples { guessed_round, new_round }
 
 test "rounds that are scrapped or unfinished don't count, and a miss does" {
   tally = Tally.of_rounds([
