@@ -66,7 +66,7 @@ The limit of fifteen squares, that nobody has more than two plates, and that no 
 - Which color each mix makes, and the name, host and number of players that an invitation shows.
 - That the running server keeps the secrets on every route, the ones for accounts too, and keeps strangers and admins out of a game.
 - Moves made at the same moment, from an out-of-date screen, after a lost reply and after a restart. Each race is only tried in a few orders.
-- The page. Tests read back its prints, scores and lists, and try it with a mouse, one or two fingers and the keyboard. src/pointers.tests holds a mouse and a finger to one plain model, on random paths along rows and columns. test/contrast.py reads the colors in Chromium's emulation of a high-contrast theme, and needs Python 3.10 or later.
+- The page. Tests read back its prints, scores and lists, and try it with a mouse, one or two fingers and the keyboard. src/grid.tests holds a mouse and a finger to one plain model, on random paths along rows and columns. test/contrast.py reads the colors in Chromium's emulation of a high-contrast theme, and needs Python 3.10 or later.
 
 Nothing stops friends from showing each other their screens, or one person from taking two parts with two accounts. A print can't be read with a screen reader. A deleted game, or the old squares of a plate that was handed over, can stay in the store's files for up to a day, and in any backup.
 

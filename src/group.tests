@@ -1,5 +1,6 @@
 // Helpers for scenes: they set up a group of friends, make their moves and read back their game.
 import calls { CallError }
+import test_tabs { BrowserTab }
 import server/scenarios { StoredRow, TestClient, stored_rows }
 import ../share/inks { Ink }
 import ../share/plates { Layer, Plate, Square }
@@ -50,6 +51,13 @@ pub fn some_friends(count: Int, family: Str = "") -> Group {
 pub fn seven_friends() -> (Group, TestClient, TestClient) {
   group = five_friends()
   (copy group, guest("Flo", group.shown().code), guest("Gus", group.shown().code))
+}
+
+// Round 1 has been dealt, and Cy has its page open at his cyan plate.
+pub fn inking_cyan(friends: Int = 5) -> (Group, BrowserTab) {
+  group = some_friends(friends)
+  group.deal("parrot")
+  (copy group, group.cy.open_tab(group.address()))
 }
 
 pub fn Group.add(self, friend: TestClient) { _ = friend.send(Server.players.join(@shown().code)) }

@@ -7,7 +7,9 @@ import ../share/inks { Ink }
 import ./account { joined }
 import ./dealing
 import ./games
-import ./group { Group, clean_refusal, five_friends, guest, magenta, only_host, refusal }
+import ./group {
+  Group, clean_refusal, five_friends, guest, inking_cyan, magenta, only_host, refusal,
+}
 import ./guessing
 import ./main { play }
 import ./screens { picture }
@@ -144,9 +146,7 @@ test "a stroke that arrives after the round was scrapped doesn't reach the next"
 test "a stroke that's still on its way isn't inked onto the next round's plate"
     with scenarios, test_tabs {
   play(() => {
-    group = five_friends()
-    group.deal("parrot")
-    tab = group.cy.open_tab(group.address())
+    (group, tab) = inking_cyan()
     tab.set_network(:late_request(1s))
     for name in ["A1", "B1"] { tab.click(name) }
     group.ann.send(Server.dealing.scrap(group.id, 1))
@@ -164,9 +164,7 @@ test "a new plate is blank and can be inked, whatever is still on its way for an
     with scenarios, test_tabs {
   set_time_limit(120s)
   play(() => {
-    group = five_friends()
-    group.deal("parrot")
-    tab = group.cy.open_tab(group.address())
+    (group, tab) = inking_cyan()
     tab.set_network(:late_request(1s))
     for press in ["A1", each("B1", "Clear", "Lock my plate")] { tab.click(press) }
     group.ann.send(Server.dealing.scrap(group.id, 1))

@@ -1,8 +1,8 @@
 import json
-import test_tabs { BrowserTab, css }
+import test_tabs { css }
 import server/scenarios { becomes_true, kill, start, wait }
 import ../share/inks { Ink }
-import ./group { Group, five_friends, refusal }
+import ./group { Group, five_friends, inking_cyan, refusal }
 import ./main { play }
 import ./dealing
 
@@ -85,16 +85,11 @@ test "the server takes fifteen squares, but no more and none off the grid" with 
 }
 
 // ## Through the page
-
-fn cyan_tab(group: Group) -> BrowserTab {
-  group.deal("parrot")
-  group.cy.open_tab(group.address())
-}
+// These save and lock a plate. grid.tests has what each press or key does to it.
 
 test "a printer ticks squares until the ink runs out, and locks them" with scenarios, test_tabs {
   play(() => {
-    group = five_friends()
-    tab = cyan_tab(group)
+    (group, tab) = inking_cyan()
     guesser = group.bo.open_tab(group.address())
     expect tab.texts(css(".mixes li"))
       == ["Magenta makes blue", "Yellow makes green", "Black makes petrol"]
@@ -120,140 +115,9 @@ test "a printer ticks squares until the ink runs out, and locks them" with scena
   })
 }
 
-test "a plate can be inked from the keyboard" with scenarios, test_tabs {
-  play(() => {
-    group = five_friends()
-    tab = cyan_tab(group)
-    tab.focus("A1")
-    for key in ["right", "down", "space", "down", "left", "left", "space"] { tab.press(key) }
-    expect group.cyan_squares() == [9, 16]
-  })
-}
-
-fn drag_through(tab: BrowserTab, names: [Str]) {
-  for step, name in names {
-    tab.point_at(name, 10.0, 10.0)
-    if step == 0 { tab.pointer_down() }
-  }
-
-  tab.pointer_up()
-}
-
-test "a drag inks every square that it crosses, or clears them" with scenarios, test_tabs {
-  set_time_limit(120s)
-  play(() => {
-    group = five_friends()
-    tab = cyan_tab(group)
-    drag_through(tab, ["B2", "C2", "C3", "B3", "B2"])
-    expect group.cyan_squares() == [9, 10, 17, 18]
-    drag_through(tab, ["C2", "C3", "C4"])
-    expect group.cyan_squares() == [9, 17]
-    tab.click("H8")
-    expect group.cyan_squares() == [9, 17, 63]
-  })
-}
-
-test "a quick drag leaves no gaps" with scenarios, test_tabs {
-  set_time_limit(120s)
-  play(() => {
-    group = five_friends()
-    drag_through(cyan_tab(group), ["A1", "E1"])
-    expect group.cyan_squares() == [0, 1, 2, 3, 4]
-  })
-}
-
-// Each step is across and down, from D4.
-const directions: [(Int, Int)] = [
-  (1, 0), (1, 1), (0, 1), (-1, 1), (-1, 0), (-1, -1), (0, -1), (1, -1),
-]
-
-test "one sweep in any direction inks or clears its whole line, even if it ends off the grid"
-    with scenarios, test_tabs {
-  set_time_limit(120s)
-  play(() => {
-    group = five_friends()
-    tab = cyan_tab(group)
-    side = tab.bounding_box("D4").width
-    for (across, down) in directions {
-      for length in [3, 5] {
-        line = List
-          .filled_by(length + 1, step => (3 + step * across, 3 + step * down))
-          .filter(((column, row)) => 0 <= column < 8 and 0 <= row < 8)
-          .map(((column, row)) => 8 * row + column)
-        for expected in [line.sorted(), List<Int>()] {
-          tab.point_at("D4", side / 2.0, side / 2.0)
-          tab.pointer_down()
-          tab.point_at("D4", side * (F64(length * across) + 0.5), side * (F64(length * down) + 0.5))
-          tab.pointer_up()
-          expect group.cyan_squares() == expected
-        }
-      }
-    }
-  })
-}
-
-test "a drag that goes round the outside of the grid inks nothing on the way"
-    with scenarios, test_tabs {
-  set_time_limit(120s)
-  play(() => {
-    group = five_friends()
-    tab = cyan_tab(group)
-    tab.finger_down("B1", 10.0, 10.0)
-    tab.finger_move("A1", 10.0, 10.0)
-    for name in ["A1", "A5"] { tab.finger_move(name, -15.0, 10.0) }
-    tab.finger_move("A5", 10.0, 10.0)
-    tab.finger_up()
-    expect group.cyan_squares() == [0, 1, 32]
-  })
-}
-
-test "a mouse drag goes on after it slips off the grid" with scenarios, test_tabs {
-  set_time_limit(120s)
-  play(() => {
-    group = five_friends()
-    tab = cyan_tab(group)
-    tab.point_at("A1", 10.0, 10.0)
-    tab.pointer_down()
-    tab.point_at("C1", 10.0, 10.0)
-    tab.point_at("C1", 20.0, -2.0)
-    for name in ["D1", "H1"] { tab.point_at(name, 10.0, 10.0) }
-    tab.pointer_up()
-    expect group.cyan_squares() == [0, 1, 2, 3, 4, 5, 6, 7]
-  })
-}
-
-test "a mouse drag lasts until its button is let go, wherever that is" with scenarios, test_tabs {
-  set_time_limit(120s)
-  play(() => {
-    group = five_friends()
-    tab = cyan_tab(group)
-    beyond = tab.bounding_box("H1").width + 15.0
-    tab.point_at("A1", 10.0, 10.0)
-    tab.pointer_down()
-    for y in [10.0, -15.0] { tab.point_at("C1", 10.0, y) }
-    tab.point_at("H1", beyond, -15.0)
-    tab.point_at("H3", beyond, 10.0)
-    for name in ["H3", "H4"] { tab.point_at(name, 10.0, 10.0) }
-    tab.pointer_up()
-    expect group.cyan_squares() == [0, 1, 2, 23, 31]
-    tab.reload()
-    expect ["A1", "B1", "C1", "H3", "H4"].all(name => tab.is_checked(name))
-    expect tab.is_visible("10 squares left")
-
-    tab.click("Clear")
-    tab.point_at("A1", 10.0, 10.0)
-    tab.pointer_down()
-    for y in [10.0, -120.0] { tab.point_at("C1", 10.0, y) }
-    tab.pointer_up()
-    for column in "ABCDEFGH".chars { tab.point_at("{column}3", 10.0, 10.0) }
-    expect group.cyan_squares() == [0, 1, 2] and tab.is_visible("12 squares left")
-  })
-}
-
 test "ticks show at once on a slow network, and none is lost" with scenarios, test_tabs {
   play(() => {
-    group = five_friends()
-    tab = cyan_tab(group)
+    (group, tab) = inking_cyan()
     tab.set_network(each(:late_request(5s), :lost_reply(1), :repeat(5s)))
     for name in ["A1", "B1", "C1"] { tab.click(name) }
     expect tab.is_visible("12 squares left")
@@ -265,8 +129,7 @@ test "ticks show at once on a slow network, and none is lost" with scenarios, te
 
 test "a blank plate is only locked on purpose" with scenarios, test_tabs {
   play(() => {
-    group = five_friends()
-    tab = cyan_tab(group)
+    (group, tab) = inking_cyan()
     tab.click("Lock my plate")
     expect not group.round_for(group.cy).locked.cyan
     tab.click("Lock it")

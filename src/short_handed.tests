@@ -4,7 +4,7 @@ import server/scenarios { becomes_true, wait }
 import ../share/inks { Ink }
 import ./dealing
 import ./deck
-import ./group { refusal, some_friends }
+import ./group { inking_cyan, refusal, some_friends }
 import ./guessing
 import ./home
 import ./main { play }
@@ -104,9 +104,7 @@ test "unlocking or clearing one plate leaves the other as it is" with scenarios,
 test "on a slow network, each stroke stays on the plate that it was made on"
     with scenarios, test_tabs {
   play(() => {
-    group = some_friends(3)
-    group.deal("parrot")
-    tab = group.cy.open_tab(group.address())
+    (group, tab) = inking_cyan(friends: 3)
     tab.set_network(each(:late_request(5s), :lost_reply(1), :repeat(5s)))
     for name in ["A1", "B1", "Lock cyan"] { tab.click(name) }
     tab.click(css("[role=tab]", text: "Yellow"))
