@@ -20,6 +20,21 @@ test "a game needs a name" with scenarios, test_tabs {
   })
 }
 
+test "a game's name has up to sixty characters" with scenarios, test_tabs {
+  play(() => {
+    tab = joined("Ann").open_tab("/")
+    for size in [60, 61] {
+      tab.visit("/")
+      tab.paste("Name your game", "x".repeat(size))
+      tab.click("Host a game")
+      expect tab.is_visible("Give the game a name of up to 60 characters.") == (size == 61)
+    }
+
+    tab.reload()
+    expect tab.texts(css(".games h3")) == ["x".repeat(60)]
+  })
+}
+
 // Bo gets the parrot from two plates, a round is scrapped, and Cy gets the snail from four.
 fn after_three_rounds() -> Group {
   group = five_friends()

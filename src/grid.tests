@@ -7,6 +7,7 @@ import ../share/plates { Square }
 import ./group { Group, inking_cyan }
 import ./main { play }
 import ./printing
+import ./screens { shown_squares }
 
 // ## The keyboard
 
@@ -28,6 +29,22 @@ fn drag_through(tab: BrowserTab, names: [Str]) {
   }
 
   tab.pointer_up()
+}
+
+// test/buttons.py drags with the other buttons, which these tests can't.
+test "a click or Enter taps once, a double click twice, and a right click not at all"
+    with scenarios, test_tabs {
+  set_time_limit(120s)
+  play(() => {
+    (group, tab) = inking_cyan()
+    tab.right_click("H8")
+    expect group.cyan_squares().is_empty()
+    tab.click("A1")
+    tab.press_in("B1", "enter")
+    expect group.cyan_squares() == [0, 1]
+    tab.double_click("H8")
+    expect group.cyan_squares() == [0, 1] and shown_squares(tab) == ["A1", "B1"]
+  })
 }
 
 test "a drag inks every square that it crosses, or clears them" with scenarios, test_tabs {
@@ -243,6 +260,27 @@ test "a drag that goes round the outside of the grid inks nothing on the way"
 }
 
 // ## A mouse and a finger alike
+
+test "neither changes a locked plate, until it's unlocked" with scenarios, test_tabs {
+  set_time_limit(120s)
+  play(() => {
+    (group, tab) = inking_cyan()
+    pointer = each(Pointer.all)
+    for press in ["A1", "Lock my plate"] { tab.click(press) }
+    var rng = random.new(1)
+    h8 = Place { column: 7, row: 7 }
+    for row in [0, 1] {
+      press_along(tab, pointer, [Place { column: 0, row }, Place { column: 2, row }], edit rng)
+    }
+
+    press_along(tab, pointer, [h8], edit rng)
+    wait(1s)
+    expect shown_squares(tab) == ["A1"] and group.cyan_squares() == [0]
+    tab.click("Unlock")
+    press_along(tab, pointer, [h8], edit rng)
+    expect shown_squares(tab) == ["A1", "H8"] and group.cyan_squares() == [0, 63]
+  })
+}
 
 test "a press that starts just off the grid inks nothing, with either" with scenarios, test_tabs {
   set_time_limit(120s)

@@ -39,6 +39,10 @@ const phrases: [(Subject, GuessText, Int)] = [
   ("mother-in-law", "mothers in law", 4),
   ("cat and dog", "cats and dogs", 4),
   ("ice cream", "icecreams", 4),
+  ("news paper", "new paper", 4),
+  ("cup of ice cream", "cups of ice-cream", 4),
+  ("cup of ice cream", "cup of icecreams", 4),
+  ("cup of ice cream", "cups of icecream", 0),
   ("hot pot", "hot spot", 0),
   ("a nail", "a snail", 0),
   ("man in the moon", "men in the moon", 0),
@@ -175,6 +179,28 @@ test "the print builds up as the guesser reveals plates" with scenarios, test_ta
     wait(1s)
     tab.click("Reveal the rest")
     expect picture(tab, ".round .paper")[0] == "jbgrCMYK" and not tab.is_visible("Reveal the rest")
+  })
+}
+
+test "a guess that's too long or blank is refused, and doesn't cost the turn"
+    with scenarios, test_tabs {
+  play(() => {
+    (group, owls) = (five_friends(), "🦉".repeat(40))
+    group.deal(Subject.of(owls) else panic("that's short enough"))
+    group.lock_all()
+    tab = group.bo.open_tab(group.address())
+    tab.click("Reveal cyan")
+    for guess in ["{owls}🦉", " "] {
+      tab.type("Your guess", guess)
+      tab.click("Guess")
+      expect tab.is_visible("Enter a guess of up to 40 characters.")
+      expect group.round_for(group.bo).awaits_guess
+      wait(1s)
+    }
+
+    tab.type("Your guess", owls)
+    tab.click("Guess")
+    expect tab.texts(css(".points")) == ["4 points"]
   })
 }
 

@@ -3,6 +3,7 @@ import test_tabs { BrowserTab, css }
 import server/scenarios { TestClient, becomes_true, kill, start, wait }
 import ../share/inks { Ink }
 import ./dealing
+import ./deck
 import ./games
 import ./guessing
 import ./group {
@@ -15,6 +16,7 @@ import ./rounds
 import ./screens { menu_items }
 import ./stand_ins
 import ./subjects
+import ./wording { Subject }
 
 const host_stays = "The host can't leave their own game."
 
@@ -120,6 +122,11 @@ fn try_deal(group: Group, host: TestClient) -> (Text, Text) {
   (copy round.lineup.guesser, round.subject else "")
 }
 
+fn is_dealt_a_surprise(group: Group, host: TestClient, name: Str) -> Bool {
+  (guesser, subject) = try_deal(group, host)
+  guesser == name and Subject.of(subject) is some(dealt) and deck.has(dealt)
+}
+
 test "an old host is dealt a surprise in place of her own subject, even after leaving or a restart"
     with scenarios {
   play(() => {
@@ -165,6 +172,44 @@ test "nor is someone dealt a subject that they only saw while they were the host
     group.sit_out("Bo", false)
     group.enter(group.ann, ["yak"])
     expect try_deal(group, group.ann) == ("Bo", "yak")
+  })
+}
+
+test "a subject that's removed and entered again is new, even to whoever first entered it"
+    with scenarios {
+  play(() => {
+    group = five_friends()
+    Group { id, ann, cy, .. } = copy group
+    group.enter(ann, ["okapi", "newt"])
+    group.make_host(ann, "Cy")
+    [okapi, newt] = cy.send(Server.subjects.list(id)) else panic("two are waiting")
+    cy.send(Server.subjects.remove(id, okapi.id))
+    group.enter(cy, ["okapi"])
+    expect clean_refusal(() => cy.send(Server.subjects.remove(id, okapi.id)))
+      == "That subject has already been dealt or removed."
+    expect group.waiting(cy) == ["newt", "okapi"]
+
+    expect is_dealt_a_surprise(group, cy, "Ann") and group.waiting(cy) == ["newt", "okapi"]
+    cy.send(Server.subjects.remove(id, newt.id))
+    expect try_deal(group, cy) == ("Ann", "okapi")
+  })
+}
+
+test "a past host knows only what waited in their time, however often the game is passed on"
+    with scenarios {
+  play(() => {
+    group = five_friends()
+    Group { id, ann, bo, cy, .. } = copy group
+    group.make_host(ann, "Bo")
+    group.make_host(bo, "Cy")
+    group.enter(cy, ["okapi"])
+    group.make_host(cy, "Ann")
+    group.make_host(ann, "Cy")
+    kill()
+    start([])
+    expect is_dealt_a_surprise(group, cy, "Ann")
+    cy.send(Server.players.set_sitting_out(id, group.id_of("Ann"), true))
+    expect try_deal(group, cy) == ("Bo", "okapi")
   })
 }
 

@@ -5,6 +5,7 @@ import ../share/inks { Ink }
 import ./group { Group, five_friends, inking_cyan, refusal }
 import ./main { play }
 import ./dealing
+import ./screens { shown_squares }
 
 test "a printer sees only their own plate until the fourth is locked" with scenarios {
   play(() => {
@@ -124,6 +125,45 @@ test "ticks show at once on a slow network, and none is lost" with scenarios, te
     tab.click("Lock my plate")
     wait(20s)
     expect group.cyan_squares() == [0, 1, 2] and tab.is_visible("Unlock")
+  })
+}
+
+test "a printer's two devices each follow the other" with scenarios, test_tabs {
+  play(() => {
+    (group, laptop) = inking_cyan()
+    phone = group.cy.open_tab(group.address(), browser: "phone")
+    laptop.click("A1")
+    expect becomes_true(1s, () => phone.is_checked("A1"))
+    phone.click("B1")
+    expect becomes_true(1s, () => laptop.is_checked("B1"))
+    expect shown_squares(laptop) == ["A1", "B1"] and shown_squares(phone) == ["A1", "B1"]
+    phone.click("Lock my plate")
+    expect becomes_true(1s, () => laptop.is_visible("Unlock"))
+  })
+}
+
+test "a stroke outlasts ten seconds offline, and is undone with a notice within forty"
+    with scenarios, test_tabs {
+  play(() => {
+    (group, tab) = inking_cyan()
+    tab.click("A1")
+    expect group.cyan_squares() == [0]
+    tab.set_network(:offline)
+    tab.click("B1")
+    expect shown_squares(tab) == ["A1", "B1"]
+
+    is_back_in_time = each(true, false)
+    wait(if is_back_in_time { 10s } else { 40s })
+    expect tab.is_checked("B1") == is_back_in_time
+    expect tab.has_text(css("body"), "The server can't be reached. Please try again.")
+      != is_back_in_time
+    tab.set_network(:ok)
+    wait(30s)
+    if is_back_in_time {
+      expect group.cyan_squares() == [0, 1] and shown_squares(tab) == ["A1", "B1"]
+    } else {
+      expect group.cyan_squares() == [0] and shown_squares(tab) == ["A1"]
+    }
   })
 }
 

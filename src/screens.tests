@@ -18,6 +18,12 @@ fn letter_at(tab: BrowserTab, scope: Str, x: Int, y: Int) -> Text {
   letters.first_where(it => it.0 == fill)?.1 else "?"
 }
 
+// The names of the squares that are inked on a printer's grid, along the rows.
+pub fn shown_squares(tab: BrowserTab) -> List<Text> {
+  names = List.filled_by(64, square => "{Char('A' + u8(square % 8))}{square / 8 + 1}")
+  names.filter(name => tab.is_checked(name))
+}
+
 // What a menu offers. This opens it by its button's label, and closes it again.
 pub fn menu_items(tab: BrowserTab, button: Str) -> List<Text> {
   tab.click(button)

@@ -42,6 +42,20 @@ test "the plural of a subject that's waiting is on the list already" with scenar
   })
 }
 
+test "a subject has up to forty characters" with scenarios, test_tabs {
+  play(() => {
+    group = five_friends()
+    host = group.ann.open_tab(group.address())
+    for size in [40, 41] {
+      host.paste("New subject", "x".repeat(size))
+      host.click("Add")
+      expect host.is_visible("Enter a subject of up to 40 characters.") == (size == 41)
+    }
+
+    expect group.waiting(group.ann) == ["x".repeat(40)]
+  })
+}
+
 test "twenty subjects can wait at once" with scenarios {
   play(() => {
     group = five_friends()

@@ -4,16 +4,12 @@ of a page's colors with its own."""
 import re
 from pathlib import Path
 
-from rig import Player, chromium, server, wait_for
+from rig import Player, chromium, server, square, wait_for
 
 PAPER, CYAN, YELLOW, GREEN, BLACK = "#fffcf2", "#12b0e8", "#ffdd1f", "#17a24a", "#2b282b"
 INKS = ["cyan", "magenta", "yellow", "black"]
 MIXES = re.findall(r'"#(\w{6})"', (Path(__file__).parent.parent / "share/inks.stet").read_text())
 SQUARES = [column + row for row in "12345678" for column in "ABCDEFGH"]
-
-
-def square(name):
-    return f".squares [aria-label={name}]"
 
 
 def choose(tab, label):

@@ -22,6 +22,10 @@ def wait_for(what, find):
     return found
 
 
+def square(name):
+    return f".squares [aria-label={name}]"
+
+
 @contextmanager
 def running(command, **options):
     process = subprocess.Popen(command, **options)
@@ -136,12 +140,21 @@ class Tab:
         self.wait_for(selector)
         return self.run(f"document.querySelector({json.dumps(selector)}).getBoundingClientRect().toJSON()")
 
-    def click(self, selector):
+    def middle(self, selector):
         box = self.box(selector)
-        x, y = box["x"] + box["width"] / 2, box["y"] + box["height"] / 2
-        for kind in ["mousePressed", "mouseReleased"]:
-            self.send("Input.dispatchMouseEvent", type=kind, x=x, y=y, button="left", clickCount=1)
+        return {"x": box["x"] + box["width"] / 2, "y": box["y"] + box["height"] / 2}
+
+    def drag(self, selectors, button="left"):
+        first, *later = [self.middle(it) for it in selectors]
+        self.send("Input.dispatchMouseEvent", type="mousePressed", **first, button=button, clickCount=1)
+        for point in later:
+            self.send("Input.dispatchMouseEvent", type="mouseMoved", **point, button=button)
+        last = later[-1] if later else first
+        self.send("Input.dispatchMouseEvent", type="mouseReleased", **last, button=button, clickCount=1)
         self.send("Input.dispatchMouseEvent", type="mouseMoved", x=0, y=0)
+
+    def click(self, selector, button="left"):
+        self.drag([selector], button)
 
     def press(self, key):
         for kind in ["keyDown", "keyUp"]:
