@@ -61,4 +61,3 @@ pub fn is_allowed_after(
   saved_state.run_rules(before, after, edit tx)
   tx.broken_rule is none  // It's an Error, whose text() is the rule's message, or else its name.
 }
-
