@@ -180,31 +180,35 @@ pub fn is_the_subject(db: State, user: User, game_id: Str, number: Int, guess: S
     and wording.is_same_thing(answer, guess)
 }
 
-// The subjects that haven't been dealt yet, with their ids, oldest first. The host sees them all,
-// including those that a past host entered.
-pub fn waiting_subjects(db: State, user: User, game_id: Str) -> List<(Text, Subject)> {
+pub data WaitingSubject { id: Text, text: Subject, entered_by: Text }
+
+// The subjects that haven't been dealt yet, oldest first. The host sees them all, including those
+// that a past host entered.
+pub fn waiting_subjects(db: State, user: User, game_id: Str) -> List<WaitingSubject> {
   claim if succeeds { db.games.row(game_id)?.host_id == user.id }
 
   // They're this game's subjects, in order, and none is left out.
   claim if succeeds {
-    result.map(it => it.0) == db.subjects_of(game_id).map(it => it.0.1)
+    result.map(it => it.id) == db.subjects_of(game_id).map(it => it.0.1)
   }
 
   claim if succeeds {
-    every (id, text) in result {
-      db.subjects.row((game_id, id)) is some(row)
-        and row.read(private_rows.read_as(row.owner)) == text
+    every subject in result {
+      db.subjects.row((game_id, subject.id)) is some(row)
+        and row.read(private_rows.read_as(row.owner)) == subject.text
+        and row.owner == subject.entered_by
     }
   }
 
   claim if succeeds {
     every (_, row) in db.subjects_of(game_id) {
-      any (_, text) in result { row.read(private_rows.read_as(row.owner)) == text }
+      any subject in result { row.read(private_rows.read_as(row.owner)) == subject.text }
     }
   }
 
   _ = hosted_game(db, user, game_id)
   db.subjects_of(game_id).filter_map(((key, stored)) => {
-    (copy key.1, copy try stored.read(private_rows.read_as(stored.owner)))
+    text = try stored.read(private_rows.read_as(stored.owner))
+    WaitingSubject { id: key.1, text, entered_by: stored.owner }
   })
 }

@@ -2,12 +2,13 @@
 import calls
 import server/backend { After, Tx, User }
 import server/private_rows { Private }
-import ./access
+import ./access { WaitingSubject }
 import ./deck
 import ./game { Game, max_rounds }
 import ./round { Round }
 import ./seats { Seats }
 import ./state { State }
+import ./who_knows
 import ./wording { Subject }
 
 // `number` is the round that the host's screen offered, so an out-of-date one deals nothing.
@@ -26,12 +27,13 @@ pub Deal is backend.Change {
       else fail calls.invalid("A round takes three players who aren't sitting out.")
 
     waiting = access.waiting_subjects(db, user, @game_id)
-    round = listed_round(db, @game_id, game, seats) else Round { seats, is_from_deck: true }
-    subject = if round.is_from_deck {
-      deck.draw(@luck, played_subjects(db, user, @game_id) + waiting.map(it => copy it.1))
+    (round, subject) = if waiting.first() is some(next)
+        and listed_round(game, seats, next) is some(listed) {
+      db.subjects.remove((@game_id, next.id))
+      (copy listed, copy next.text)
     } else {
-      db.subjects.remove((@game_id, waiting[0].0))
-      copy waiting[0].1
+      taken = played_subjects(db, user, @game_id) + waiting.map(it => copy it.text)
+      (Round { seats, is_from_deck: true }, deck.draw(@luck, taken))
     }
 
     db.rounds.insert((@game_id, @number), round)
@@ -39,12 +41,10 @@ pub Deal is backend.Change {
   }
 }
 
-// A round for the first subject that's waiting, unless there's none or the guesser knows it.
-fn listed_round(db: State, game_id: Str, game: Game, seats: Seats) -> Round? {
-  (key, stored) = try db.subjects_of(game_id).first()
-  (author, seen_by) = (stored.owner, game.who_has_seen(key.1))
-  if seats.guesser == author or seen_by.has(seats.guesser) { return none }
-  Round { seats, is_from_deck: false, entered_by: author, seen_by }
+// A round for this subject, unless its guesser knows it.
+fn listed_round(game: Game, seats: Seats, subject: WaitingSubject) -> Round? {
+  round = who_knows.round_for(game, seats, subject)
+  if who_knows.knowledge_of(game, round, seats.guesser) is none { round } else { none }
 }
 
 fn check_is_next(db: State, game_id: Str, number: Int) {

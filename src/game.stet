@@ -3,6 +3,7 @@ import calls
 import ../share/visibility { is_visible }
 import ./round { Round }
 import ./seats { Seats }
+import ./who_knows
 
 pub const max_players = 12
 pub const max_rounds = 50
@@ -21,41 +22,13 @@ pub data Game {
   players: List<Text>,  // Their account ids in the order that they joined.
   sitting_out: Set<Text> = Set(),
   is_finished: Bool = false,
-  first_host_id: Text? = none,  // This is none until the game is passed on.
 
-  // Everyone who has passed the game on, with the id of the newest subject that was waiting when
-  // they last did, or "". Ids sort by age, so they've seen the list up to there and no further.
-  past_hosts: Map<Text, Text> = Map(),
+  // who_knows.stet says what these are for.
+  first_host_id: Text? = none,          // This is none until the game is passed on.
+  past_hosts: Map<Text, Text> = Map(),  // the id of the newest subject that each of them saw
 }
 
 pub fn Game.first_host(self) -> Text { @first_host_id else @host_id }
-
-// Everyone who has been the host while this subject was waiting.
-pub fn Game.who_has_seen(self, subject_id: Str) -> Set<Text> {
-  claim every id: Text {
-    result.has(id)
-      == (id == @host_id or (@past_hosts.get(id) is some(newest) and subject_id <= newest))
-  }
-
-  var seen_by = Set.of([copy @host_id])
-  for player_id, newest_seen in @past_hosts {
-    invariant every id: Text {
-      seen_by.has(id)
-        == (id == @host_id
-          or (not _rest.has(id) and @past_hosts.get(id) is some(newest) and subject_id <= newest))
-    }
-
-    if subject_id <= newest_seen { seen_by.add(player_id) }
-  }
-
-  seen_by
-}
-
-// Who entered this round's subject. If the round doesn't say, it's from before games were passed
-// on.
-pub fn Game.author_of(self, round: Round) -> Text? {
-  if round.is_from_deck { none } else { round.entered_by else @first_host() }
-}
 
 pub fn Game.add_player(edit self, player_id: Str) {
   spec is_in = (old @players).has(player_id)
@@ -93,8 +66,7 @@ pub fn Game.pass_to(edit self, player_id: Str, waiting: [Text]) {
   if @is_finished { fail calls.invalid("This game has finished.") }
   if not @players.has(player_id) { fail calls.invalid("They've left the game.") }
   if player_id == @host_id { fail calls.invalid("You're the host already.") }
-  @first_host_id = @first_host()
-  @past_hosts[@host_id] = waiting.max() else ""
+  who_knows.remember_host(edit self, waiting)
   @host_id = player_id
 }
 

@@ -22,8 +22,8 @@ pub data Round {
   hand_overs: Map<Part, Int> = Map(),   // how often each part has changed hands
   relieved: Set<(Text, Part)> = Set(),  // everyone who has had a part handed over, and that part
 
-  // Who entered the subject, and everyone who was the host while it waited. Earlier releases
-  // recorded neither.
+  // Who entered the subject, and everyone who was the host while it waited. Don't ask these who
+  // knows it, but who_knows.stet, since earlier releases recorded neither.
   entered_by: Text? = none,
   seen_by: Set<Text> = Set(),
 }

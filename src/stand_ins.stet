@@ -8,6 +8,7 @@ import ./game { Game }
 import ./round { Round }
 import ./seats { Part, PlateKey, all_parts }
 import ./state { State }
+import ./who_knows { Knowledge }
 
 // `hand_overs_seen` is how often that part had changed hands on the host's screen, so an
 // out-of-date one takes nothing from a later stand-in.
@@ -77,15 +78,18 @@ fn objection(game: Game, round: Round, part: Part, player_id: Str) -> Literal? {
   if player_id == round.seats.holder(part) { return "has that part already" }
   if game.sitting_out.has(player_id) { return "is sitting out" }
   if part is :guesser {
-    if round.has_had_plate(player_id) { return "has had a plate, and knows the subject" }
-    if game.author_of(round) == player_id { return "entered the subject" }
-    if round.seen_by.has(player_id) { return "saw the subject while hosting" }
-  } else {
-    if player_id == round.seats.guesser { return "is the guesser" }
-    if round.seats.plate_count(player_id) >= 2 { return "has two plates already" }
+    return describe(try who_knows.knowledge_of(game, round, player_id))
   }
 
+  if player_id == round.seats.guesser { return "is the guesser" }
+  if round.seats.plate_count(player_id) >= 2 { return "has two plates already" }
   none
+}
+
+table describe(knowledge: Knowledge) -> Literal {
+  :had_a_plate    => "has had a plate, and knows the subject"
+  :entered_it     => "entered the subject"
+  :saw_it_as_host => "saw the subject while hosting"
 }
 
 // `State.rules` would hold if every hand-over were refused, so the claims above say when one is

@@ -13,12 +13,12 @@ pub data ListedSubject { key id: Text, text: Text }
 
 // They're dealt in this order.
 export query list(user: User, db: State, game_id: Text) -> List<ListedSubject> {
-  access.waiting_subjects(db, user, game_id).map(((id, text)) => ListedSubject { id, text })
+  access.waiting_subjects(db, user, game_id).map(it => ListedSubject { id: it.id, text: it.text })
 }
 
 export mutation add(user: User, edit db: State, edit tx: Tx, game_id: Text, subject: NewSubject) {
   waiting = access.waiting_subjects(db, user, game_id)
-  if waiting.any(((_, other)) => wording.is_same_thing(other, subject)) {
+  if waiting.any(other => wording.is_same_thing(other.text, subject)) {
     fail calls.invalid("That's on your list already.", field: "subject")
   }
 
