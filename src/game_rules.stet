@@ -4,6 +4,16 @@ import ../share/visibility { is_visible }
 import ./game { Game, max_hosted, max_players }
 import ./state { State }
 
+// Tests each game that was started earlier and has now changed. It's given the game's id too.
+pub fn all_edits(before: State, after: State, is_allowed: fn(Str, Game, Game) -> Bool) -> Bool {
+  after.games.all_changes(before.games, (game_id, old_game, new_game) => {
+    (some(was), some(now)) = (old_game, new_game) else return true
+    is_allowed(game_id, was, now)
+  })
+}
+
+// ## Games and players
+
 pub fn starter_hosts(before: State, after: State, user_id: Str) -> Bool {
   after.games.all_changes(before.games, (_, was, now) => {
     (none, some(started)) = (was, now) else return true
@@ -37,8 +47,7 @@ pub fn joins_alone(before: State, after: State, user_id: Str) -> Bool {
 }
 
 pub fn guest_changes_own_place(before: State, after: State, user_id: Str) -> Bool {
-  after.games.all_changes(before.games, (_, old_game, new_game) => {
-    (some(was), some(now)) = (old_game, new_game) else return true
+  all_edits(before, after, (_, was, now) => {
     was.host_id == user_id or changes_only_player(was, now, user_id)
   })
 }
@@ -54,8 +63,7 @@ fn changes_only_player(was: Game, now: Game, player_id: Str) -> Bool {
 }
 
 pub fn joins_only_open_games(before: State, after: State) -> Bool {
-  after.games.all_changes(before.games, (_, old_game, new_game) => {
-    (some(was), some(now)) = (old_game, new_game) else return true
+  all_edits(before, after, (_, was, now) => {
     now.players.all(id => was.players.has(id))
       or (not was.is_finished and now.players.size <= max_players)
   })
@@ -67,7 +75,7 @@ pub fn finishes_between_rounds(before: State, after: State) -> Bool {
   })
 }
 
-pub fn host_enters_subjects(before: State, after: State, user_id: Str) -> Bool {
+pub fn host_changes_subjects(before: State, after: State, user_id: Str) -> Bool {
   after.subjects.all_changes(before.subjects, (key, _, _) => {
     before.games.get(key.0)?.host_id == user_id
   })
@@ -89,18 +97,16 @@ pub fn enters_visible_text(before: State, after: State) -> Bool {
 // ## Passing a game on
 
 pub fn host_passes_open_games(before: State, after: State, user_id: Str) -> Bool {
-  after.games.all_changes(before.games, (_, old_game, new_game) => {
-    (some(was), some(now)) = (old_game, new_game) else return true
+  all_edits(before, after, (_, was, now) => {
     now.host_id == was.host_id or (was.host_id == user_id and not was.is_finished)
   })
 }
 
 pub fn passes_whole_games(before: State, after: State) -> Bool {
   // A new table won't compile until it's listed here.
-  State { names: _, games, subjects, rounds, answers, plates } = after
+  State { names: _, games: _, subjects, rounds, answers, plates } = after
 
-  games.all_changes(before.games, (_, old_game, new_game) => {
-    (some(was), some(now)) = (old_game, new_game) else return true
+  all_edits(before, after, (_, was, now) => {
     now.host_id == was.host_id
       or now == Game {
         ..was,
@@ -123,8 +129,7 @@ fn is_passed_on(before: State, after: State, game_id: Str) -> Bool {
 
 // A deal goes by this record, to keep a past host from guessing a subject that they know.
 pub fn remembers_past_hosts(before: State, after: State) -> Bool {
-  after.games.all_changes(before.games, (game_id, old_game, new_game) => {
-    (some(was), some(now)) = (old_game, new_game) else return true
+  all_edits(before, after, (game_id, was, now) => {
     is_passed = now.host_id != was.host_id
     now.first_host() == was.first_host()
       and was.past_hosts.all((id, newest_seen) => {
@@ -136,7 +141,7 @@ pub fn remembers_past_hosts(before: State, after: State) -> Bool {
   })
 }
 
-// ## Deleting
+// ## Deleting a game
 
 pub fn is_deleted(before: State, after: State, game_id: Str) -> Bool {
   before.games.has(game_id) and not after.games.has(game_id)

@@ -191,7 +191,7 @@ test "a game remembers what its past hosts have seen" {
   )
 }
 
-// ## Deleting
+// ## Deleting a game
 
 type Rows = game | subjects | rounds | answers | plates
 

@@ -4,11 +4,19 @@ import server/private_rows
 import ../share/inks { Ink }
 import ./deck
 import ./game { max_rounds }
-import ./game_rules { is_deleted }
+import ./game_rules { all_edits, is_deleted }
 import ./round { Guess, Round, Verdict }
 import ./seats { Part, PlateKey, all_parts }
 import ./state { State }
 import ./wording
+
+// Tests each round that was dealt earlier and has now changed.
+fn all_moves(before: State, after: State, is_allowed: fn(Round, Round) -> Bool) -> Bool {
+  after.rounds.all_changes(before.rounds, (_, old_round, new_round) => {
+    (some(was), some(now)) = (old_round, new_round) else return true
+    is_allowed(was, now)
+  })
+}
 
 // ## Dealing
 
@@ -30,7 +38,7 @@ pub fn starts_fresh(before: State, after: State) -> Bool {
   })
 }
 
-pub fn keeps_the_subject(before: State, after: State) -> Bool {
+pub fn keeps_the_subject_and_who_saw_it(before: State, after: State) -> Bool {
   after.answers.all_changes(before.answers, (key, was, _) => {
     was is none or is_deleted(before, after, key.0)
   })
@@ -41,34 +49,6 @@ pub fn keeps_the_subject(before: State, after: State) -> Bool {
           and now?.entered_by == was?.entered_by
           and now?.seen_by == was?.seen_by)
     })
-}
-
-pub fn hosts_guess_surprises(before: State, after: State) -> Bool {
-  after.rounds.all_changes(before.rounds, (key, was, now) => {
-    round = now else return true
-    guesser = round.seats.guesser
-    was?.seats.guesser == guesser
-      or round.is_from_deck
-      or (not round.seen_by.has(guesser)
-        and (round.entered_by else before.games.get(key.0)?.first_host()) != guesser)
-  })
-}
-
-// The rule above rests on this record. A waiting subject is owned by whoever entered it.
-pub fn records_who_knows(before: State, after: State) -> Bool {
-  after.rounds.all_changes(before.rounds, (key, was, now) => {
-    (none, some(dealt)) = (was, now) else return true
-    if dealt.is_from_deck { return true }
-    game = before.games.get(key.0) else return false
-    dealt.seen_by.has(game.host_id)
-      and after.subjects.all_changes(before.subjects, (id, old_row, new_row) => {
-        (some(taken), none) = (old_row, new_row) else return true
-        id.0 != key.0
-          or (dealt.entered_by == taken.owner and game.past_hosts.all((past_host, newest_seen) => {
-            newest_seen < id.1 or dealt.seen_by.has(past_host)
-          }))
-      })
-  })
 }
 
 // A round gets its subject as it's dealt, either from the deck or off the host's list.
@@ -119,10 +99,47 @@ pub fn deals_only_in_open_games(before: State, after: State) -> Bool {
 }
 
 pub fn keeps_its_players(before: State, after: State) -> Bool {
-  after.games.all_changes(before.games, (game_id, old_game, new_game) => {
-    (some(was), some(now)) = (old_game, new_game) else return true
+  all_edits(before, after, (game_id, was, now) => {
     round = after.round_in_play(game_id) else return true
     round.seats.all(id => now.players.has(id) or not was.players.has(id))
+  })
+}
+
+// ## Who may guess
+// These don't ask who_knows.stet, or a mistake there would change the rule along with the code.
+
+pub fn guesser_has_not_seen_the_subject(before: State, after: State) -> Bool {
+  after.rounds.all_changes(before.rounds, (key, was, now) => {
+    round = now else return true
+    guesser = round.seats.guesser
+    was?.seats.guesser == guesser
+      or round.is_from_deck
+      or (not round.seen_by.has(guesser)
+        and (round.entered_by else before.games.get(key.0)?.first_host()) != guesser)
+  })
+}
+
+// The rule above rests on this record. A waiting subject is owned by whoever entered it.
+pub fn records_who_knows(before: State, after: State) -> Bool {
+  after.rounds.all_changes(before.rounds, (key, was, now) => {
+    (none, some(dealt)) = (was, now) else return true
+    if dealt.is_from_deck { return true }
+    game = before.games.get(key.0) else return false
+    dealt.seen_by.has(game.host_id)
+      and after.subjects.all_changes(before.subjects, (id, old_row, new_row) => {
+        (some(taken), none) = (old_row, new_row) else return true
+        id.0 != key.0
+          or (dealt.entered_by == taken.owner and game.past_hosts.all((past_host, newest_seen) => {
+            newest_seen < id.1 or dealt.seen_by.has(past_host)
+          }))
+      })
+  })
+}
+
+// Seats' own `where` keeps a plate from going to the guesser.
+pub fn guesser_has_had_no_plate(before: State, after: State) -> Bool {
+  all_moves(before, after, (was, now) => {
+    not changes_hands(was, now, :guesser) or not now.has_had_plate(now.seats.guesser)
   })
 }
 
@@ -146,7 +163,8 @@ pub fn hands_over_open_parts(before: State, after: State) -> Bool {
   }))
 }
 
-// The next rule rests on this record, and so does telling that a screen is out of date.
+// `guesser_has_had_no_plate` rests on this record, and so does telling that a screen is out of
+// date.
 pub fn records_hand_overs(before: State, after: State) -> Bool {
   all_moves(before, after, (was, now) => {
     was.relieved.all(it => now.relieved.has(it))
@@ -156,13 +174,6 @@ pub fn records_hand_overs(before: State, after: State) -> Bool {
       } else {
         now.times_handed_over(part) == was.times_handed_over(part)
       })
-  })
-}
-
-// Seats' own `where` keeps a plate from going to the guesser.
-pub fn guesser_has_had_no_plate(before: State, after: State) -> Bool {
-  all_moves(before, after, (was, now) => {
-    not changes_hands(was, now, :guesser) or not now.has_had_plate(now.seats.guesser)
   })
 }
 
@@ -273,7 +284,7 @@ pub fn judges_fairly(before: State, after: State) -> Bool {
   })
 }
 
-// ## Once it's over
+// ## The score
 
 // What a player may see depends on the round, so this keeps its hidden plates hidden for good.
 pub fn scrapped_stays_as_it_was(before: State, after: State) -> Bool {
@@ -294,13 +305,5 @@ pub fn final_score_stands(before: State, after: State) -> Bool {
     if is_deleted(before, after, key.0) { return true }
     before.games.get(key.0)?.is_finished != true
       or (now?.stage() == was?.stage() and now?.points() == was?.points())
-  })
-}
-
-// Tests each round that was dealt earlier and has now changed.
-fn all_moves(before: State, after: State, is_allowed: fn(Round, Round) -> Bool) -> Bool {
-  after.rounds.all_changes(before.rounds, (_, old_round, new_round) => {
-    (some(was), some(now)) = (old_round, new_round) else return true
-    is_allowed(was, now)
   })
 }

@@ -47,7 +47,7 @@ test "only the host deals or scraps a round" {
 
 test "a round starts with nothing locked" { expect not may_save("ann", none, locked_round()) }
 
-test "a round's subject never changes" {
+test "a round's subject never changes, nor who entered or saw it" {
   expect not may_change("ann", new_round(), it => { it.is_from_deck = true })
   expect not may_change("ann", new_round(), it => { it.entered_by = "cy" })
   expect not may_change(

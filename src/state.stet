@@ -163,7 +163,7 @@ pub State is saved_state.Stored {
       tx.keeps_rule("all that a guest can change is their own place", guest_changes_own_place)
     proved require kept_places
 
-    host_enters_subjects = game_rules.host_enters_subjects(before, after, tx.user_id)
+    host_enters_subjects = game_rules.host_changes_subjects(before, after, tx.user_id)
     kept_subjects = tx.keeps_rule("only the host changes the subjects", host_enters_subjects)
     proved require kept_subjects
 
@@ -187,11 +187,11 @@ pub State is saved_state.Stored {
     kept_fresh = tx.keeps_rule("a round starts with nothing locked", starts_fresh)
     proved require kept_fresh
 
-    keeps_the_subject = round_rules.keeps_the_subject(before, after)
-    kept_answer = tx.keeps_rule("a round's subject never changes", keeps_the_subject)
+    keeps_the_subject = round_rules.keeps_the_subject_and_who_saw_it(before, after)
+    kept_answer = tx.keeps_rule("a round's subject never changes, nor who entered or saw it", keeps_the_subject)
     proved require kept_answer
 
-    is_surprise = round_rules.hosts_guess_surprises(before, after)
+    is_surprise = round_rules.guesser_has_not_seen_the_subject(before, after)
     kept_surprise =
       tx.keeps_rule("nobody guesses a subject that they entered, or saw as the host", is_surprise)
     proved require kept_surprise
