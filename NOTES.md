@@ -22,9 +22,13 @@
   the game, which is only done between rounds.
 - A new subject, or a new game's name, has something in it besides spaces, control characters and
   those that Unicode calls default ignorable.
+
+### Passing a game on
 - Only its host passes a game on, and never while it's finished. It can go to any other player, even
   during a round or to one who is sitting out. The new host at once has all of a host's powers and the
   waiting subjects, the old one is an ordinary player, and nothing else in the game changes.
+
+### Deleting a game
 - Only its host deletes a game, and only a finished one. All of it goes, and nothing of any other
   game. That's the only way that a round ever goes.
 
