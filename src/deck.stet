@@ -1,5 +1,5 @@
 // Surprise subjects, for when the host has run out or it's their own turn to guess.
-import ./wording { Subject }
+import ./wording { Subject, Wording }
 
 // Each has a shape and colors that can be told from a few squares.
 const subjects: List<Subject> = [
@@ -22,10 +22,10 @@ pub fn draw(luck: u32, taken: [Subject]) -> Subject {
   claim has(result)
   claim every other in taken { not wording.is_same_thing(other, result) }
 
-  had = taken.map(it => wording.readings(it))
+  had = taken.map(it => Wording.of(it))
   left = subjects.filter(subject => {
-    readings = wording.readings(subject)
-    not had.any(it => wording.any_agree(it, readings))
+    candidate = Wording.of(subject)
+    not had.any(it => it.matches(candidate))
   })
 
   copy left[Int(luck) % left.size]

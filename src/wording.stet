@@ -15,36 +15,41 @@ pub type GuessText = Text
 // This overlooks case, accents, spaces, punctuation, a leading article and plain English plurals.
 // Anything looser is left to the printers, who can count a near miss.
 pub fn is_same_thing(first: Str, second: Str) -> Bool {
-  any_agree(readings(first), readings(second))
+  Wording.of(first).matches(Wording.of(second))
 }
 
-// To compare many texts with each other, find each one's `readings` once, and call this.
-pub fn any_agree(first: [List<Text>], second: [List<Text>]) -> Bool {
-  first.any(a => second.any(b => is_same_phrase(a, b)))
+// The ways that a text can be read. To compare many texts with each other, make this once for each.
+pub type Wording { readings: List<Words> }
+
+// Each has had its case, accents and punctuation taken off.
+type Words = List<Text>
+
+// A text is read both with and without a leading article, which may be the start of "A frame". Only
+// a space ends an article, so "A-frame" has none.
+pub fn Wording.of(text: Str) -> Wording {
+  folded = text_search.fold(unicode.trim(text))
+  groups = unicode.words(folded).map(split_at_hyphens).filter(group => not group.is_empty())
+
+  // A subject such as "?" is nothing but punctuation.
+  if groups.is_empty() { return Wording { readings: [[folded]] } }
+  words = groups.flat_map(group => copy group)
+  has_article = groups.size > 1 and groups[0].join("") is "a" | "an" | "the"
+  Wording { readings: if has_article { [copy words, words[groups[0].size..]] } else { [words] } }
+}
+
+pub fn Wording.matches(self, other: Wording) -> Bool {
+  @readings.any(mine => other.readings.any(theirs => is_same_phrase(mine, theirs)))
 }
 
 // Spelling can't tell which word is the noun, so any may be a plural. Unless it's the last, the
 // words have to line up, or "hot spot" would be a plural of "hot pot".
-fn is_same_phrase(first: [Text], second: [Text]) -> Bool {
+fn is_same_phrase(first: Words, second: Words) -> Bool {
   is_same_word(first.join(""), second.join(""))
     or (first.size == second.size
       and every i in 0..first.size { is_same_word(first[i], second[i]) })
 }
 
 fn is_same_word(a: Str, b: Str) -> Bool { a == b or is_plural_of(a, b) or is_plural_of(b, a) }
-
-// Its words, both with and without a leading article, which may be the start of "A frame". Only a
-// space ends an article, so "A-frame" has none.
-pub fn readings(text: Str) -> List<List<Text>> {
-  folded = text_search.fold(unicode.trim(text))
-  groups = unicode.words(folded).map(split_at_hyphens).filter(group => not group.is_empty())
-
-  // A subject such as "?" is nothing but punctuation.
-  if groups.is_empty() { return [[folded]] }
-  words = groups.flat_map(group => copy group)
-  has_article = groups.size > 1 and groups[0].join("") is "a" | "an" | "the"
-  if has_article { [copy words, words[groups[0].size..]] } else { [words] }
-}
 
 fn split_at_hyphens(text: Str) -> List<Text> {
   unicode
