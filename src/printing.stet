@@ -8,6 +8,8 @@ import ./state { State }
 
 // The page saves after every stroke, so a plate outlasts a reload or a change of device.
 // `hand_overs_seen` keeps a late stroke from putting old squares on a plate that was handed back.
+// A caller may leave it out for a plate that has never changed hands, as most tests do. That gets
+// nobody past the check, since 0 is refused for any other.
 export mutation save(
   user: User,
   edit db: State,

@@ -124,14 +124,16 @@ pub proof fn fewer_plates_score_better(quick: Round, slow: Round) {
 // ## Moves
 // These say when a move may be made, and access.stet says who may make it.
 
+// Why a move that belongs to another stage can't be made in this one.
+table why_not(stage: Stage) -> Literal {
+  :inking   => "The printers haven't all locked their plates yet."
+  :guessing => "All four plates are locked, and on the press."
+  :scored   => "That round is over."
+  :scrapped => "The host has scrapped that round."
+}
+
 fn Round.check_stage(self, wanted: Stage) {
-  if @stage() == wanted { return }
-  fail calls.invalid(match @stage() {
-    :inking => "The printers haven't all locked their plates yet."
-    :guessing => "All four plates are locked, and on the press."
-    :scored => "That round is over."
-    :scrapped => "The host has scrapped that round."
-  })
+  if @stage() != wanted { fail calls.invalid(why_not(@stage())) }
 }
 
 pub fn Round.check_can_ink(self, ink: Ink, hand_overs_seen: Int) {
@@ -199,7 +201,7 @@ pub fn Round.can_count(self, position: Int) -> Bool {
 pub fn Round.count_guess(edit self, position: Int) {
   claim if succeeds { @plates_used() == position + 1 and @points() > old @points() }
 
-  if @is_scrapped { fail calls.invalid("The host has scrapped that round.") }
+  if @is_scrapped { fail calls.invalid(why_not(:scrapped)) }
   if not @can_count(position) {
     fail calls.invalid("Counting that wouldn't change the score.")
   }
@@ -223,7 +225,7 @@ pub fn Round.show_the_rest(edit self) {
 }
 
 pub fn Round.check_can_hand_over(self, part: Part, hand_overs_seen: Int) {
-  if @is_over() { @check_stage(:inking) }
+  if @is_over() { fail calls.invalid(why_not(@stage())) }
   if hand_overs_seen != @times_handed_over(part) {
     fail calls.invalid("That part has changed hands since. Have another look.")
   }

@@ -27,7 +27,9 @@ pub data Seats {
       (black, second.black),
     ])
 
-// A game's id, a round's number, a printer's id, and whether it's their second plate.
+// A game's id, a round's number, a printer's id, and whether it's their second plate. The ink would
+// be simpler, but earlier releases saved a plate under its printer, and the store upgrades a key
+// without seeing the round that says which ink was theirs (`as_first_plate` in state.stet).
 pub type PlateKey = (Text, Int, Text, Bool)
 
 pub fn are_different<T: Equal>(items: [T]) -> Bool {

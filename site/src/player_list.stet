@@ -64,12 +64,13 @@ table way_back(is_finished: Bool) -> Literal {
 view PlayerMenu(game_id: Text, player: Player, is_finished: Bool) {
   // This asks again if the host has finished the game, or taken it up, since it was shown.
   fn leave() {
-    var detail = way_back(is_finished)
+    var was_finished = is_finished
     loop {
+      detail = way_back(was_finished)
       if not await dialog.confirm("Leave this game?", detail: detail, accept: "Leave") { return }
       latest = await Server.games.show(game_id)
-      if way_back(latest.is_finished) == detail { break }
-      detail = way_back(latest.is_finished)
+      if latest.is_finished == was_finished { break }
+      was_finished = latest.is_finished
     }
 
     await Server.players.leave(game_id)

@@ -13,7 +13,7 @@ pub view RoundCard(round: ShownRound, am_host: Bool) {
   <article class="card round">
     <header>
       <hgroup aria-live="polite">
-        <p class="eyebrow">"Round {round.number} · {part_name(round)}"</p>
+        <p class="eyebrow">"Round {round.number} · {my_role(round)}"</p>
         <h2>{headline(round)}</h2>
       </hgroup>
       if @may_step_in {
@@ -30,7 +30,7 @@ pub view RoundCard(round: ShownRound, am_host: Bool) {
   </article>
 }
 
-fn part_name(round: ShownRound) -> Text {
+fn my_role(round: ShownRound) -> Text {
   match round.lineup.my_inks {
     [ink] => "{ink.label} printer"
     [first, second] => "{first.label} and {second.name} printer"
