@@ -77,7 +77,7 @@
 ## Other rules that a player would notice
 
 ### On the grid
-- The grid is 8 by 8. A plate may be left blank.
+- A plate may be left blank.
 - A drag inks or clears every square that it crosses, with a finger or a mouse's main button. It lasts
   until it's let go, even off the grid. If a second finger lands, it takes over, and what the first had
   drawn is kept.
@@ -103,10 +103,8 @@
   if there's a subject further down that the guesser hasn't seen.
 - The guesser picks which plate to reveal, and may pass in place of a guess. Once the round is
   scored they can reveal the rest, even in a finished game, and that doesn't change the score.
-- A right guess scores 4 points after one plate, then 3, 2 and 1. A miss scores 0. Points belong to
-  the whole group.
 - The host can scrap any round that isn't scored, even after three wrong guesses. It then doesn't
-  count, or use up the guesser's turn.
+  count, or use up the guesser's turn. Its subject is shown to everyone, but no hidden plate is.
 - The page offers a part only to those who may take it, and asks before a part is handed over or the
   game is passed on. A round then names whoever has each part now, tells whoever lost one, and uses up
   the turn of its last guesser only.
@@ -122,7 +120,5 @@
 - A finished game's rank goes by its average score: Printer's devils below 1, Apprentices below 2,
   Press hands below 3, and otherwise Master printers.
 - A game that's been deleted, and its code, are answered as ones that never existed.
-- A game has up to 12 players, 50 rounds and 20 waiting subjects. Subjects and guesses have up to 40
-  characters. Rounds have no time limit.
 - The rules for new things don't reach back. A saved game can still have a code of eight, or a name or
   a subject that can't be seen, and an account can still host more than 100.
