@@ -36,7 +36,7 @@ pub view PlateEditor(
     class.locked={is_locked}
     role="presentation"
     // A click bubbles up to here last, whether it went to a square or, as a mouse's does, to the
-    // grid that held the pointer. With this handler the grid itself would count as a control.
+    // grid that held the pointer. The grid can't hear it, or it would count as a control.
     on.click={@presses.end_click()}
   >
     <Sheet>
@@ -44,8 +44,7 @@ pub view PlateEditor(
         class="squares"
         role="group"
         aria-label="{ink.label} plate"
-        // An element that hears both a pointer's landing and its moves follows it outside its
-        // edges.
+        // With both `pointerdown` and `pointermove`, the grid follows a pointer outside its edges.
         on.pointerdown={
           if event.button == 0 and not is_locked {
             apply(@presses.land(event.id, event.touch, spot_of(event), plate))
